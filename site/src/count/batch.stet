@@ -1,0 +1,118 @@
+// One batch's way from the door to the totals.
+import ./election { Candidate, District, Seat, Team }
+import ./sheet { Sheet }
+
+// A batch of the kind `accepted` is made of challenged envelopes that the clerk has accepted.
+pub type Kind = local | absentee | accepted
+
+pub data Tally { team: Team, sheet: Sheet }
+
+pub type Stage =
+  | expected
+  | check_in
+  | review
+  | first_tally
+  | second_tally(first: Tally)
+  | halted(first: Tally, second: Tally)
+  | counted(first: Tally, second: Tally)
+
+pub type Step = arrive | check_in | review | tally(Tally) | recount
+
+pub type Refusal = out_of_order | same_team | impossible_sheet | already_ruled
+
+pub type Batch {
+  pub readonly district: District,
+  pub readonly kind: Kind,
+  // How many ballots the poll book or the mail log says that it has.
+  pub readonly intake: Size,
+  // How many of those were challenged at review, and taken out unopened.
+  pub readonly set_aside: Size = 0,
+  pub readonly stage: Stage = :expected,
+}
+  claim @set_aside <= @intake
+  claim if @stage is :counted(first, second) {
+    first.team != second.team
+      and first.sheet == second.sheet
+      and first.sheet.ballots + @set_aside == @intake
+  }
+
+pub fn Batch.new(district: District, kind: Kind, intake: Size) -> Batch {
+  Batch { district, kind, intake }
+}
+
+// How many ballots each tally has to find.
+pub fn Batch.due(self) -> Size { @intake - @set_aside }
+
+pub fn Batch.is_counted(self) -> Bool { @stage is :counted(_, _) }
+
+pub fn Batch.is_halted(self) -> Bool { @stage is :halted(_, _) }
+
+// What this batch adds to a candidate's total.
+pub fn Batch.votes(self, candidate: Candidate) -> Size {
+  claim if not @is_counted() { result == 0 }
+
+  if @stage is :counted(_, second) { second.sheet.votes(candidate) } else { 0 }
+}
+
+// How many of its ballots have this seat on them, and aren't in the totals yet.
+pub fn Batch.uncounted(self, seat: Seat) -> Size {
+  if @district.votes_for(seat) and not @is_counted() { @due() } else { 0 }
+}
+
+pub fn Batch.after(self, step: Step) -> Batch {
+  claim if @is_counted() { fails }
+  claim if succeeds { identical(result, Batch { ..self, stage: result.stage }) }
+  claim if succeeds { comes_next(@stage, result.stage) }
+
+  // A second tally by another team is never turned away, and a batch that reconciles isn't halted.
+  claim if @stage is :second_tally(first) and step is :tally(second) {
+    if first.team != second.team and second.sheet.is_possible_in(@district) {
+      succeeds
+        and result.stage
+          == if first.sheet == second.sheet and first.sheet.ballots + @set_aside == @intake {
+            Stage.counted(first, second)
+          } else {
+            Stage.halted(first, second)
+          }
+    }
+  }
+
+  claim if succeeds {
+    every candidate: Candidate {
+      result.votes(candidate) + result.uncounted(candidate.seat) <= @uncounted(candidate.seat)
+    }
+  }
+
+  if step is :tally(tally) and not tally.sheet.is_possible_in(@district) {
+    fail Refusal.impossible_sheet
+  }
+
+  stage: Stage = match (@stage, step) {
+    (:expected, :arrive) => :check_in
+    (:check_in, :check_in) => :review
+    (:review, :review) | (:halted(_, _), :recount) => :first_tally
+    (:first_tally, :tally(first)) => :second_tally(first)
+    (:second_tally(first), :tally(second)) => reconcile(first, second, @due())
+    else => fail Refusal.out_of_order
+  }
+
+  Batch { ..self, stage }
+}
+
+fn reconcile(first: Tally, second: Tally, due: Size) -> Stage {
+  if first.team == second.team { fail Refusal.same_team }
+  reconciles = first.sheet == second.sheet and second.sheet.ballots == due
+  if reconciles { :counted(first, second) } else { :halted(first, second) }
+}
+
+// No table is skipped, and a halted batch needs two new tallies.
+spec fn comes_next(from: Stage, to: Stage) -> Bool {
+  match from {
+    :expected => to is :check_in
+    :check_in => to is :review
+    :review | :halted(_, _) => to is :first_tally
+    :first_tally => to is :second_tally(_)
+    :second_tally(_) => to is :counted(_, _) | :halted(_, _)
+    :counted(_, _) => false
+  }
+}

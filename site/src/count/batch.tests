@@ -1,0 +1,41 @@
+import ./sheet { Ballot }
+
+fn tally(team: Team, frost: Size, garneau: Size) -> Step {
+  stack = List.filled(frost, Ballot { chair: none, councilor: :frost })
+    + List.filled(garneau, Ballot { chair: none, councilor: :garneau })
+  :tally(Tally { team, sheet: Sheet(stack) })
+}
+
+fn reviewed(district: District = :river) -> Batch {
+  Batch(district, :local, 5).after(:arrive).after(:check_in).after(:review)
+}
+
+test "two tallies that agree with each other and with intake are counted, once" {
+  half_done = reviewed().after(tally(:alder, 3, 2))
+  expect half_done.votes(:frost) == 0 and half_done.uncounted(:river) == 5
+  batch = half_done.after(tally(:birch, 3, 2))
+  expect batch.votes(:frost) == 3 and batch.uncounted(:river) == 0
+  expect batch.after(tally(:cedar, 3, 2)) fails Refusal.out_of_order
+  expect batch.after(:recount) fails Refusal.out_of_order
+}
+
+test "tallies that differ halt the batch until two new ones agree" {
+  batch = reviewed().after(tally(:alder, 3, 2)).after(tally(:birch, 2, 3))
+  expect batch.is_halted() and batch.votes(:frost) == 0 and batch.uncounted(:chair) == 5
+  expect batch.after(tally(:cedar, 3, 2)) fails Refusal.out_of_order
+  expect batch.after(:recount).after(tally(:alder, 3, 2)).after(tally(:birch, 3, 2)).is_counted()
+}
+
+test "tallies that agree are still halted if they're over or under intake" {
+  frost = each(2, 4)
+  expect reviewed().after(tally(:alder, frost, 2)).after(tally(:birch, frost, 2)).is_halted()
+}
+
+test "a team can't confirm its own tally" {
+  expect reviewed().after(tally(:alder, 3, 2)).after(tally(:alder, 3, 2)) fails Refusal.same_team
+}
+
+test "a batch can't skip a table, or have votes for another district's seat" {
+  expect Batch(:river, :local, 5).after(:arrive).after(:review) fails Refusal.out_of_order
+  expect reviewed(district: :uplands).after(tally(:alder, 3, 2)) fails Refusal.impossible_sheet
+}

@@ -1,0 +1,46 @@
+// Ballots, and the sheet that a team fills in when it tallies a stack of them.
+import ./election { Candidate, District }
+
+// A voter may leave either seat blank.
+pub data Ballot { chair: Candidate?, councilor: Candidate? }
+
+pub type Sheet { pub readonly ballots: Size, lines: List<Size> }
+  where lines.size == Candidate.all.size
+
+pub fn Sheet.new(stack: [Ballot]) -> Sheet {
+  claim result.ballots == stack.size
+  claim every candidate: Candidate {
+    result.votes(candidate) == stack.count(it => it.chair == candidate or it.councilor == candidate)
+  }
+
+  lines = Candidate.all.map(candidate => marks_for(candidate, stack))
+  Sheet { ballots: stack.size, lines }
+}
+
+fn marks_for(candidate: Candidate, stack: [Ballot]) -> Size {
+  stack.count(ballot => ballot.chair == candidate or ballot.councilor == candidate)
+}
+
+pub fn Sheet.votes(self, candidate: Candidate) -> Size { @lines[Int(candidate)] }
+
+// Nobody can have more votes than there were ballots with their name on them.
+pub fn Sheet.is_possible_in(self, district: District) -> Bool {
+  claim result == every candidate: Candidate {
+    @votes(candidate) <= if district.votes_for(candidate.seat) { @ballots } else { 0 }
+  }
+
+  Candidate.all.all(candidate => {
+    @votes(candidate) <= if district.votes_for(candidate.seat) { @ballots } else { 0 }
+  })
+}
+
+test "a sheet counts each mark, and counts a blank ballot as a ballot" {
+  sheet = Sheet([
+    Ballot { chair: :arden, councilor: :frost },
+    Ballot { chair: :arden, councilor: none },
+    Ballot { chair: none, councilor: none },
+  ])
+  expect (sheet.ballots, sheet.votes(:arden), sheet.votes(:frost), sheet.votes(:corbin))
+    == (3, 2, 1, 0)
+  expect sheet.is_possible_in(:river) and not sheet.is_possible_in(:uplands)
+}
