@@ -59,6 +59,21 @@ pub fn Batch.uncounted(self, seat: Seat) -> Size {
   if @district.votes_for(seat) and not @is_counted() { @due() } else { 0 }
 }
 
+// Takes out one envelope, which has been challenged.
+pub fn Batch.less_one(self) -> Batch {
+  if @stage is not :review or @set_aside == @intake { fail Refusal.out_of_order }
+  Batch { ..self, set_aside: @set_aside + 1 }
+}
+
+// A batch of accepted envelopes is a tray until it goes to check-in, and can be added to till then.
+pub fn Batch.is_tray(self) -> Bool { @kind is :accepted and @stage is :expected }
+
+pub fn Batch.plus_one(self) -> Batch {
+  require @is_tray()
+
+  Batch { ..self, intake: @intake + 1 }
+}
+
 pub fn Batch.after(self, step: Step) -> Batch {
   claim if @is_counted() { fails }
   claim if succeeds { identical(result, Batch { ..self, stage: result.stage }) }

@@ -1,10 +1,4 @@
-import ./sheet { Ballot }
-
-fn tally(team: Team, frost: Size, garneau: Size) -> Step {
-  stack = List.filled(frost, Ballot { chair: none, councilor: :frost })
-    + List.filled(garneau, Ballot { chair: none, councilor: :garneau })
-  :tally(Tally { team, sheet: Sheet(stack) })
-}
+import ./helpers { tally }
 
 fn reviewed(district: District = :river) -> Batch {
   Batch(district, :local, 5).after(:arrive).after(:check_in).after(:review)

@@ -1,0 +1,138 @@
+// The board's record of the count. No total is stored: each is added up from the batches, so
+// there's nothing that a batch could be added to twice.
+import ./batch { Batch, Kind, Refusal, Step }
+import ./election { Candidate, District, Seat }
+
+pub type Ruling = accept | reject
+
+// A challenged envelope. `batch` is the place in the ledger of the batch that it came from.
+pub data Envelope { batch: Size, district: District, ruling: Ruling? = none }
+
+pub type Ledger {
+  pub readonly batches: List<Batch> = [],
+  pub readonly envelopes: List<Envelope> = [],
+  // How many ballots were cast, by the poll books and the mail log.
+  pub readonly cast: Int = 0,
+}
+  // Every ballot that was cast is in just one batch, or is challenged, or has been rejected.
+  claim @cast == @batches.sum(batch => batch.due()) + @envelopes.count(it => it.ruling != :accept)
+
+pub data Intake { district: District, kind: Kind, ballots: Size }
+
+// All the batches are listed before the count begins, so one that's still on the road is
+// outstanding.
+pub fn Ledger.new(manifest: [Intake]) -> Ledger {
+  claim result.cast == manifest.sum(intake => intake.ballots)
+
+  var batches = List<Batch>(), cast = 0
+  for at, intake in manifest {
+    invariant cast == batches.sum(batch => batch.due())
+    invariant cast == manifest[..at].sum(it => it.ballots)
+
+    batches.push(Batch(intake.district, intake.kind, intake.ballots))
+    cast += intake.ballots
+  }
+
+  Ledger { batches, cast }
+}
+
+pub fn Ledger.votes(self, candidate: Candidate) -> Int {
+  claim result == total(self, candidate)
+
+  @batches.sum(batch => batch.votes(candidate))
+}
+
+pub fn Ledger.uncounted(self, seat: Seat) -> Int { @batches.sum(batch => batch.uncounted(seat)) }
+
+pub fn Ledger.challenged(self, seat: Seat) -> Int {
+  @envelopes.count(envelope => envelope.ruling is none and envelope.district.votes_for(seat))
+}
+
+pub fn Ledger.outstanding(self, seat: Seat) -> Int {
+  claim result == still_out(self, seat)
+
+  @uncounted(seat) + @challenged(seat)
+}
+
+// The claims go by these two definitions, and not by the code above.
+pub spec fn total(ledger: Ledger, candidate: Candidate) -> Int {
+  ledger.batches.sum(it => if it.stage is :counted(first, _) {
+    first.sheet.votes(candidate)
+  } else {
+    0
+  })
+}
+
+pub spec fn still_out(ledger: Ledger, seat: Seat) -> Int {
+  claim result >= 0
+
+  in_batches = ledger.batches.sum(it => {
+    is_out = it.stage is not :counted(_, _) and it.district.votes_for(seat)
+    if is_out { it.intake - it.set_aside } else { 0 }
+  })
+
+  in_batches + ledger.envelopes.count(it => it.ruling is none and it.district.votes_for(seat))
+}
+
+// Every change to a ledger claims this: nobody's total falls, and the most that they could end with
+// never rises.
+pub spec fn narrows(earlier: Ledger, later: Ledger) -> Bool {
+  every candidate: Candidate {
+    gained = total(later, candidate) - total(earlier, candidate)
+    0 <= gained <= still_out(earlier, candidate.seat) - still_out(later, candidate.seat)
+  }
+}
+
+pub fn Ledger.record(edit self, at: Size, step: Step) {
+  require at < @batches.size
+  claim narrows(old self, self)
+  claim if fails { identical(self, old self) }
+  claim if (old @batches)[at].is_counted() { fails }
+
+  // The totals grow by just this batch's sheet, and only at the step that counts it.
+  claim if succeeds {
+    every candidate: Candidate {
+      total(self, candidate)
+        == total(old self, candidate)
+          + if @batches[at].stage is :counted(first, _) { first.sheet.votes(candidate) } else { 0 }
+    }
+  }
+
+  @batches[at] = @batches[at].after(step)
+}
+
+// Sets aside one envelope from a batch that's at review.
+pub fn Ledger.challenge(edit self, at: Size) {
+  require at < @batches.size
+  claim narrows(old self, self)
+  claim every candidate: Candidate { total(self, candidate) == total(old self, candidate) }
+  claim every seat: Seat { still_out(self, seat) == still_out(old self, seat) }
+
+  @batches[at] = @batches[at].less_one()
+  @envelopes.push(Envelope { batch: at, district: @batches[at].district })
+}
+
+// An accepted envelope goes in its district's tray, and has to pass every table like any other
+// ballot.
+pub fn Ledger.rule(edit self, at: Size, ruling: Ruling) {
+  require at < @envelopes.size
+  claim narrows(old self, self)
+  claim fails == ((old @envelopes)[at].ruling is not none)
+  claim if fails { identical(self, old self) } else { @envelopes[at].ruling == ruling }
+  claim every candidate: Candidate { total(self, candidate) == total(old self, candidate) }
+  claim if ruling is :accept {
+    every seat: Seat { still_out(self, seat) == still_out(old self, seat) }
+  }
+
+  if @envelopes[at].ruling is not none { fail Refusal.already_ruled }
+  if ruling is :accept { add_to_tray(edit @batches, @envelopes[at].district) }
+  @envelopes[at].ruling = ruling
+}
+
+fn add_to_tray(edit batches: List<Batch>, district: District) {
+  if batches.find_where(batch => batch.is_tray() and batch.district == district) is some(at) {
+    batches[at] = batches[at].plus_one()
+  } else {
+    batches.push(Batch(district, :accepted, 1))
+  }
+}

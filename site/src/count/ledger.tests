@@ -1,0 +1,45 @@
+import ./helpers { review, tally, tally_twice }
+
+fn two_batches() -> Ledger {
+  Ledger([
+    Intake { district: :river, kind: :absentee, ballots: 10 },
+    Intake { district: :uplands, kind: :local, ballots: 4 },
+  ])
+}
+
+test "a ballot is outstanding only for the seats that are on it" {
+  ledger = two_batches()
+  expect Seat.all.map(seat => ledger.outstanding(seat)) == [14, 0, 10, 4]
+}
+
+test "challenged envelopes stay outstanding after their batch is counted" {
+  var ledger = two_batches()
+  review(edit ledger, 0, challenges: 3)
+  tally_twice(edit ledger, 0, 5, 2)
+  expect (ledger.votes(:frost), ledger.uncounted(:river), ledger.challenged(:river)) == (5, 0, 3)
+  expect ledger.record(0, tally(:cedar, 5, 2)) fails Refusal.out_of_order
+  expect ledger.challenge(0) fails Refusal.out_of_order
+}
+
+test "accepted envelopes make a batch, which counts only after its own two tallies" {
+  var ledger = two_batches()
+  review(edit ledger, 0, challenges: 3)
+  tally_twice(edit ledger, 0, 5, 2)
+  ledger.rule(0, :accept)
+  ledger.rule(1, :reject)
+  ledger.rule(2, :accept)
+  expect ledger.rule(1, :accept) fails Refusal.already_ruled
+  expect (ledger.votes(:garneau), ledger.uncounted(:river), ledger.challenged(:river)) == (2, 2, 0)
+  review(edit ledger, 2)
+  tally_twice(edit ledger, 2, 0, 2)
+  expect (ledger.votes(:garneau), ledger.outstanding(:river)) == (4, 0)
+}
+
+test "an envelope isn't added to a tray that has already left" {
+  var ledger = two_batches()
+  review(edit ledger, 0, challenges: 2)
+  ledger.rule(0, :accept)
+  ledger.record(2, :arrive)
+  ledger.rule(1, :accept)
+  expect ledger.batches.map(batch => batch.intake) == [10, 4, 1, 1]
+}
