@@ -1,0 +1,79 @@
+// The counting room, a minute at a time. It can change the ledger only by the ledger's own methods,
+// so a mistake here can't get a batch into the totals without its two tallies.
+import ../count/batch { Step, Tally }
+import ../count/election { Seat, Team }
+import ../count/ledger { Ledger }
+import ../count/race { Race }
+import ../count/sheet { Sheet }
+import ./ballot_box { BallotBox }
+import ./crew { Crew, Job, Station, opening_crews, station_of }
+import ./log { Entry, Event, Handling }
+import ./ordinance { Ordinance }
+import ./scenario { Challenge, Delivery }
+
+part work
+part orders
+
+pub type Evening {
+  pub readonly rules: Ordinance,
+  pub readonly ledger: Ledger,
+  // There's a box for each of the ledger's batches, and a challenge for each of its envelopes.
+  pub readonly boxes: List<BallotBox>,
+  pub readonly challenges: List<Challenge> = [],
+  pub readonly crews: List<Crew>,
+  pub readonly minute: Int = 0,
+  pub readonly entries: List<Entry> = [],
+}
+
+pub fn Evening.new(rules: Ordinance, deliveries: [Delivery]) -> Evening {
+  ledger = Ledger(deliveries.map(delivery => delivery.intake))
+  var boxes = List<BallotBox>()
+  for at, delivery in deliveries {
+    Delivery { place, ballots, challenges, arrives, .. } = delivery
+    boxes.push(BallotBox { code: code_for(ledger, at), place, ballots, challenges, arrives })
+  }
+
+  Evening { rules, ledger, boxes, crews: opening_crews() }
+}
+
+// Each district's batches are numbered from 1, as in "R2".
+fn code_for(ledger: Ledger, at: Size) -> Text {
+  district = ledger.batches[at].district
+  "{district.letter}{ledger.batches[..=at].count(batch => batch.district == district)}"
+}
+
+pub fn Evening.batch_ids(self) -> List<Size> { List.filled_by(@boxes.size, at => at) }
+
+pub fn Evening.holder_of(self, at: Size) -> Crew? { @crews.first_where(it => it.job?.batch == at) }
+
+// The batches that are waiting at a table, in the order that they'll be taken.
+pub fn Evening.line_at(self, station: Station) -> List<Size> {
+  @batch_ids()
+    .filter(at => station_of(@ledger.batches[at].stage) == station and @holder_of(at) is none)
+    .sorted_by(at => (not @boxes[at].is_rushed, @boxes[at].waiting_since))
+}
+
+pub fn Evening.may_take(self, team: Team, at: Size) -> Bool {
+  not (@ledger.batches[at].stage is :second_tally(first) and first.team == team)
+}
+
+// The minute at which a seat was settled, or found to be tied.
+pub fn Evening.called_at(self, seat: Seat) -> Int? {
+  @entries.first_where(entry => entry.event is :called(it) and it.seat == seat)?.minute
+}
+
+// The chair is on every ballot, so its outstanding ballots are all that there are.
+pub fn Evening.is_over(self) -> Bool { @ledger.outstanding(:chair) == 0 }
+
+// When the room is idle, nothing more can happen until the clerk does something.
+pub fn Evening.is_idle(self) -> Bool {
+  @crews.all(it => it.job is none)
+    and not @boxes.any(it => it.arrives is some(due) and due > @minute)
+}
+
+fn Evening.note(edit self, event: Event) { @entries.push(Entry { minute: @minute, event }) }
+
+fn Evening.record(edit self, at: Size, step: Step) {
+  @ledger.record(at, step) catch refusal { panic("the ledger refused a step: {refusal.name}") }
+  @boxes[at].waiting_since = @minute
+}

@@ -1,0 +1,22 @@
+// What's written in the evening's log. A batch or an envelope is known by its place in the ledger.
+import ../count/batch { Tally }
+import ../count/election { Seat, Team }
+import ../count/race { Race }
+import ./crew { Station }
+
+pub data Entry { minute: Int, event: Event }
+
+pub type Event =
+  | custody(batch: Size, handling: Handling)
+  | assigned(team: Team, station: Station?)
+  | called(race: Race)
+
+pub type Handling =
+  | arrived
+  | taken(team: Team, station: Station)
+  | put_back(team: Team)
+  | checked_in(team: Team, intake: Size)
+  | reviewed(team: Team, set_aside: Size)
+  | tallied(team: Team)
+  | halted(first: Tally, second: Tally, due: Size)
+  | counted(ballots: Size)

@@ -1,0 +1,71 @@
+// What happens in the room without the clerk.
+part of evening
+
+// Lets a minute pass. The clock stands still while the room is idle.
+pub fn Evening.tick(edit self) {
+  if @is_idle() { return }
+  @minute += 1
+  for at in @batch_ids().filter(at => @boxes[at].arrives == @minute) { @receive(at) }
+  for team in Team.all {
+    job = @crews[Int(team)].job else continue
+    if job.ends == @minute { @finish(team, job) }
+  }
+
+  @follow_up()
+}
+
+// Does whatever the latest change has made possible.
+fn Evening.follow_up(edit self) {
+  for team in Team.all { @take_next(team) }
+  for seat in Seat.all.filter(seat => @called_at(seat) is none) {
+    latest = Race(@ledger, seat)
+    if latest.standing is not :open { @note(:called(latest)) }
+  }
+}
+
+fn Evening.receive(edit self, at: Size) {
+  @record(at, :arrive)
+  @note(:custody(at, :arrived))
+}
+
+fn Evening.take_next(edit self, team: Team) {
+  Crew { station: some(station), job: none, .. } = @crews[Int(team)] else return
+  at = @line_at(station).first_where(at => @may_take(team, at)) else return
+  ends = @minute + station.minutes_for(@ledger.batches[at])
+  @crews[Int(team)].job = Job { batch: at, station, began: @minute, ends }
+  @note(:custody(at, :taken(team, station)))
+}
+
+fn Evening.finish(edit self, team: Team, job: Job) {
+  @crews[Int(team)].job = none
+  match job.station {
+    :check_in => @check_in(team, job.batch)
+    :review => @review(team, job.batch)
+    :first_tally | :second_tally => @tally(team, job.batch)
+  }
+}
+
+fn Evening.check_in(edit self, team: Team, at: Size) {
+  @record(at, :check_in)
+  @note(:custody(at, :checked_in(team, @ledger.batches[at].intake)))
+}
+
+fn Evening.review(edit self, team: Team, at: Size) {
+  for challenge in replace(edit @boxes[at].challenges, []) {
+    @ledger.challenge(at) catch refusal { panic("the ledger refused a challenge: {refusal.name}") }
+    @challenges.push(challenge)
+  }
+
+  @record(at, :review)
+  @note(:custody(at, :reviewed(team, @ledger.batches[at].set_aside)))
+}
+
+fn Evening.tally(edit self, team: Team, at: Size) {
+  @record(at, :tally(Tally { team, sheet: Sheet(@boxes[at].ballots) }))
+  @note(:custody(at, :tallied(team)))
+  due = @ledger.batches[at].due()
+  if @ledger.batches[at].is_counted() { @note(:custody(at, :counted(due))) }
+  if @ledger.batches[at].stage is :halted(first, second) {
+    @note(:custody(at, :halted(first, second, due)))
+  }
+}
