@@ -1,6 +1,20 @@
 // The paper that's in a batch's box. The ledger knows only what the teams report about it.
-import ../count/sheet { Ballot }
+import ../count/election { Team }
+import ../count/sheet { Ballot, Sheet }
+import ./crew { Station }
 import ./scenario { Challenge }
+
+// A slip spoils one tally, so a recount mends it. The others change what's in the box, so they
+// spoil every tally until there's a search.
+pub table Miscount | is_slip: Bool | label: Str       | summary: Str {
+  misread          | true          | "Misread vote"   | "One team gives a vote to the wrong candidate."
+  doubled          | true          | "Double count"   | "One team counts the same ballot twice."
+  mislaid          | false         | "Mislaid ballot" | "A ballot slips out of the stack, until there's a search."
+  stray            | false         | "Stray ballot"   | "A test ballot gets into the stack, until there's a search."
+}
+
+// `station` is the first tally that the miscount will spoil.
+pub data Planted { miscount: Miscount, station: Station }
 
 pub data BallotBox {
   code: Text,
@@ -11,4 +25,23 @@ pub data BallotBox {
   // When it joined the line that it's in.
   waiting_since: Int = 0,
   is_rushed: Bool = false,
+  planted: Planted? = none,
+  search_ends: Int? = none,
+  // The teams that the board's rules keep from recounting it.
+  barred: List<Team> = [],
+}
+
+// The sheet that a team at this table comes up with.
+pub fn BallotBox.tallied_at(self, station: Station) -> Sheet {
+  var stack = @ballots
+  if @planted is some(planted) and (planted.station == station or not planted.miscount.is_slip) {
+    match planted.miscount {
+      :misread => stack[0].chair = if stack[0].chair == :arden { :belcourt } else { :arden }
+      :doubled => stack.push(stack[0])
+      :mislaid => _ = stack.pop()
+      :stray => stack.push(Ballot { chair: :corbin, councilor: none })
+    }
+  }
+
+  Sheet(stack)
 }

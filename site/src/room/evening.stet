@@ -4,8 +4,7 @@ import ../count/batch { Step, Tally }
 import ../count/election { Seat, Team }
 import ../count/ledger { Ledger }
 import ../count/race { Race }
-import ../count/sheet { Sheet }
-import ./ballot_box { BallotBox }
+import ./ballot_box { BallotBox, Miscount, Planted }
 import ./crew { Crew, Job, Station, opening_crews, station_of }
 import ./log { Entry, Event, Handling }
 import ./ordinance { Ordinance }
@@ -54,7 +53,8 @@ pub fn Evening.line_at(self, station: Station) -> List<Size> {
 }
 
 pub fn Evening.may_take(self, team: Team, at: Size) -> Bool {
-  not (@ledger.batches[at].stage is :second_tally(first) and first.team == team)
+  tallied_it_first = @ledger.batches[at].stage is :second_tally(first) and first.team == team
+  not tallied_it_first and not @boxes[at].barred.has(team)
 }
 
 // The minute at which a seat was settled, or found to be tied.
@@ -69,6 +69,7 @@ pub fn Evening.is_over(self) -> Bool { @ledger.outstanding(:chair) == 0 }
 pub fn Evening.is_idle(self) -> Bool {
   @crews.all(it => it.job is none)
     and not @boxes.any(it => it.arrives is some(due) and due > @minute)
+    and @boxes.all(it => it.search_ends is none)
 }
 
 fn Evening.note(edit self, event: Event) { @entries.push(Entry { minute: @minute, event }) }

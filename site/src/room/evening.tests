@@ -46,3 +46,36 @@ test "a rushed batch goes to the front of the line" {
   room.obey(:rush(2, true))
   expect room.line_at(:check_in) == [2, 0, 1]
 }
+
+test "every miscount halts its batch, whichever table it has reached" {
+  var room = opening()
+  room.run(minutes: each(0, 2, 6, 24, 25, 41))
+  room.obey(:inject(0, Miscount.all[each(0..4)]))
+  room.run()
+  expect room.halted() == [0] and room.ledger.uncounted(:chair) == 84
+}
+
+test "a recount mends a slip, and only a search mends the stack" {
+  miscount = Miscount.all[each(0..4)]
+  var room = opening()
+  room.obey(:inject(0, miscount))
+  room.run()
+  room.obey(:recount(0))
+  room.run()
+  expect room.halted().is_empty() == (miscount is :misread | :doubled)
+  room.obey(:search(0))
+  expect not room.allows(:recount(0)) and not room.allows(:search(0))
+  room.run()
+  expect room.totals() == [291, 196, 104, 78, 157, 99, 98, 41, 86, 30]
+}
+
+test "the board can keep a recount from the teams that made the halted tallies" {
+  var room = opening(rules: Ordinance { needs_fresh_teams: true })
+  room.obey(:inject(0, :misread))
+  room.run()
+  room.obey(:recount(0))
+  room.obey(:assign(:maple, Station.first_tally))
+  expect room.is_idle()
+  room.obey(:assign(:alder, Station.first_tally))
+  expect room.holder_of(0)?.team == :alder
+}

@@ -2,6 +2,7 @@
 import ../count/batch { Tally }
 import ../count/election { Seat, Team }
 import ../count/race { Race }
+import ./ballot_box { Miscount }
 import ./crew { Station }
 
 pub data Entry { minute: Int, event: Event }
@@ -19,4 +20,8 @@ pub type Handling =
   | reviewed(team: Team, set_aside: Size)
   | tallied(team: Team)
   | halted(first: Tally, second: Tally, due: Size)
+  | planted(miscount: Miscount)
+  | search_begun
+  | searched(found: Miscount?)
+  | sent_back
   | counted(ballots: Size)

@@ -1,14 +1,36 @@
 // What the clerk can do.
 part of evening
 
-pub type Order = assign(team: Team, station: Station?) | rush(batch: Size, is_rushed: Bool)
+pub const search_minutes = 10
+
+pub type Order =
+  | assign(team: Team, station: Station?)
+  | rush(batch: Size, is_rushed: Bool)
+  | inject(batch: Size, miscount: Miscount)
+  | recount(batch: Size)
+  | search(batch: Size)
 
 // An order may come from a stale screen or from saved text, so it can name anything at all.
 pub fn Evening.allows(self, order: Order) -> Bool {
   match order {
     :assign(team, station) => @crews[Int(team)].station != station and not @is_over()
     :rush(at, _) => at < @boxes.size and not @ledger.batches[at].is_counted()
+    :inject(at, _) => @open_to_miscount().has(at)
+    :recount(at) | :search(at) => @halted().has(at) and @boxes[at].search_ends is none
   }
+}
+
+pub fn Evening.halted(self) -> List<Size> {
+  @batch_ids().filter(at => @ledger.batches[at].is_halted())
+}
+
+// A batch takes one miscount at a time, since the same slip in both tallies would get past any
+// board.
+pub fn Evening.open_to_miscount(self) -> List<Size> {
+  @batch_ids().filter(at => {
+    batch = @ledger.batches[at]
+    not batch.is_counted() and not batch.is_halted() and @boxes[at].planted is none
+  })
 }
 
 // Does nothing if the order isn't allowed.
@@ -17,6 +39,9 @@ pub fn Evening.obey(edit self, order: Order) {
   match order {
     :assign(team, station) => @assign(team, station)
     :rush(at, is_rushed) => @boxes[at].is_rushed = is_rushed
+    :inject(at, miscount) => @inject(at, miscount)
+    :recount(at) => @send_back(at)
+    :search(at) => @begin_search(at)
   }
 
   @follow_up()
@@ -27,4 +52,35 @@ fn Evening.assign(edit self, team: Team, station: Station?) {
   before = replace(edit @crews[Int(team)], Crew { team, station })
   if before.job is some(job) { @note(:custody(job.batch, :put_back(team))) }
   @note(:assigned(team, station))
+}
+
+fn Evening.inject(edit self, at: Size, miscount: Miscount) {
+  has_one_tally = @ledger.batches[at].stage is :second_tally(_)
+  station: Station = if has_one_tally { :second_tally } else { :first_tally }
+  @boxes[at].planted = Planted { miscount, station }
+  @note(:custody(at, :planted(miscount)))
+}
+
+fn Evening.send_back(edit self, at: Size) {
+  if @rules.needs_fresh_teams and @ledger.batches[at].stage is :halted(first, second) {
+    @boxes[at].barred = [first.team, second.team]
+  }
+
+  if @boxes[at].planted is some(planted) and planted.miscount.is_slip { @boxes[at].planted = none }
+  @record(at, :recount)
+  @boxes[at].is_rushed = true
+  @note(:custody(at, :sent_back))
+}
+
+fn Evening.begin_search(edit self, at: Size) {
+  @boxes[at].search_ends = @minute + search_minutes
+  @note(:custody(at, :search_begun))
+}
+
+fn Evening.end_search(edit self, at: Size) {
+  planted = @boxes[at].planted.take()
+  found = if planted is some(it) and not it.miscount.is_slip { some(it.miscount) } else { none }
+  @boxes[at].search_ends = none
+  @note(:custody(at, :searched(found)))
+  @send_back(at)
 }

@@ -6,6 +6,7 @@ pub fn Evening.tick(edit self) {
   if @is_idle() { return }
   @minute += 1
   for at in @batch_ids().filter(at => @boxes[at].arrives == @minute) { @receive(at) }
+  for at in @batch_ids().filter(at => @boxes[at].search_ends == @minute) { @end_search(at) }
   for team in Team.all {
     job = @crews[Int(team)].job else continue
     if job.ends == @minute { @finish(team, job) }
@@ -41,7 +42,7 @@ fn Evening.finish(edit self, team: Team, job: Job) {
   match job.station {
     :check_in => @check_in(team, job.batch)
     :review => @review(team, job.batch)
-    :first_tally | :second_tally => @tally(team, job.batch)
+    :first_tally | :second_tally => @tally(team, job.batch, job.station)
   }
 }
 
@@ -60,8 +61,8 @@ fn Evening.review(edit self, team: Team, at: Size) {
   @note(:custody(at, :reviewed(team, @ledger.batches[at].set_aside)))
 }
 
-fn Evening.tally(edit self, team: Team, at: Size) {
-  @record(at, :tally(Tally { team, sheet: Sheet(@boxes[at].ballots) }))
+fn Evening.tally(edit self, team: Team, at: Size, station: Station) {
+  @record(at, :tally(Tally { team, sheet: @boxes[at].tallied_at(station) }))
   @note(:custody(at, :tallied(team)))
   due = @ledger.batches[at].due()
   if @ledger.batches[at].is_counted() { @note(:custody(at, :counted(due))) }
