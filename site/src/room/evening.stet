@@ -1,8 +1,8 @@
 // The counting room, a minute at a time. It can change the ledger only by the ledger's own methods,
 // so a mistake here can't get a batch into the totals without its two tallies.
 import ../count/batch { Step, Tally }
-import ../count/election { Seat, Team }
-import ../count/ledger { Ledger }
+import ../count/election { District, Seat, Team }
+import ../count/ledger { Ledger, Ruling }
 import ../count/race { Race }
 import ./ballot_box { BallotBox, Miscount, Planted }
 import ./crew { Crew, Job, Station, opening_crews, station_of }
@@ -12,6 +12,7 @@ import ./scenario { Challenge, Delivery }
 
 part work
 part orders
+part envelopes
 
 pub type Evening {
   pub readonly rules: Ordinance,

@@ -79,3 +79,90 @@ test "the board can keep a recount from the teams that made the halted tallies" 
   room.obey(:assign(:alder, Station.first_tally))
   expect room.holder_of(0)?.team == :alder
 }
+
+fn Evening.rule_by_the_book(edit self) {
+  for at in @undecided() { @obey(:rule(at, @rules.calls_for(@challenges[at].ground))) }
+}
+
+fn finished(rules: Ordinance, scenario: Scenario = :close) -> Evening {
+  var room = Evening(rules, scenario.deliveries(1))
+  room.run()
+  room.rule_by_the_book()
+  room.run()
+  room
+}
+
+test "the board's rules decide the close race, and the dead heat is a tie" {
+  expect Race(finished(Ordinance {}).ledger, :river).standing == :settled(:garneau)
+  expect Race(finished(Ordinance { deadline: :eight }).ledger, :river).standing == :tied
+  lenient = Ordinance { deadline: :eight, needs_witness: false }
+  expect Race(finished(lenient).ledger, :river).standing == :settled(:frost)
+  expect Race(finished(Ordinance {}, scenario: :dead_heat).ledger, :chair).standing == :tied
+}
+
+test "a tray waits for its district's last ruling, and for no other" {
+  var room = opening()
+  room.run()
+  room.obey(:rule(0, :accept))
+  room.obey(:rule(1, :accept))
+  expect room.is_idle() and room.departures() == [1]
+  room.obey(:rule(2, :reject))
+  expect (room.boxes[10].code, room.ledger.batches[10].intake) == ("L5", 2)
+  expect room.holder_of(10)?.team == :alder and room.departures() == [1, 2]
+}
+
+type Place = u8 where it < 14
+
+type Move =
+  | wait(Place)
+  | assign(Team, Station?)
+  | inject(Place, Miscount)
+  | recount(Place)
+  | search(Place)
+  | rule(Place, Ruling)
+
+fn Evening.play(edit self, move: Move) {
+  match move {
+    :wait(turns) => @run(minutes: Int(turns) * 10)
+    :assign(team, station) => @obey(:assign(team, station))
+    :inject(at, miscount) => @obey(:inject(at, miscount))
+    :recount(at) => @obey(:recount(at))
+    :search(at) => @obey(:search(at))
+    :rule(at, ruling) => @obey(:rule(at, ruling))
+  }
+}
+
+fn Evening.wind_up(edit self) {
+  for each_crew in opening_crews() { @obey(:assign(each_crew.team, each_crew.station)) }
+  for _ in 0..3 {
+    @obey(:assign(:willow, Station.second_tally))
+    @run()
+    @rule_by_the_book()
+    for at in @halted() { @obey(:search(at)) }
+  }
+}
+
+test "whatever the clerk does, the count can finish, is true, and bears out each call" (
+  scenario: Scenario,
+  seed: u8,
+  moves: List<Move>,
+) {
+  deliveries = scenario.deliveries(seed)
+  var room = Evening(Ordinance {}, deliveries)
+  for move in moves { room.play(move) }
+  room.wind_up()
+  expect room.is_over()
+
+  var paper = deliveries.flat_map(it => it.ballots)
+  for at, envelope in room.ledger.envelopes {
+    if envelope.ruling == :accept { paper.push(room.challenges[at].ballot) }
+  }
+
+  expect room.totals()
+    == Candidate.all.map(name => Int(paper.count(it => it.chair == name or it.councilor == name)))
+  for entry in room.entries {
+    if entry.event is :called(then) {
+      expect Race(room.ledger, then.seat).standing == then.standing
+    }
+  }
+}

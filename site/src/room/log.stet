@@ -1,6 +1,7 @@
 // What's written in the evening's log. A batch or an envelope is known by its place in the ledger.
 import ../count/batch { Tally }
 import ../count/election { Seat, Team }
+import ../count/ledger { Ruling }
 import ../count/race { Race }
 import ./ballot_box { Miscount }
 import ./crew { Station }
@@ -10,6 +11,7 @@ pub data Entry { minute: Int, event: Event }
 pub type Event =
   | custody(batch: Size, handling: Handling)
   | assigned(team: Team, station: Station?)
+  | ruled(envelope: Size, ruling: Ruling)
   | called(race: Race)
 
 pub type Handling =

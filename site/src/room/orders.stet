@@ -9,6 +9,7 @@ pub type Order =
   | inject(batch: Size, miscount: Miscount)
   | recount(batch: Size)
   | search(batch: Size)
+  | rule(envelope: Size, ruling: Ruling)
 
 // An order may come from a stale screen or from saved text, so it can name anything at all.
 pub fn Evening.allows(self, order: Order) -> Bool {
@@ -17,6 +18,7 @@ pub fn Evening.allows(self, order: Order) -> Bool {
     :rush(at, _) => at < @boxes.size and not @ledger.batches[at].is_counted()
     :inject(at, _) => @open_to_miscount().has(at)
     :recount(at) | :search(at) => @halted().has(at) and @boxes[at].search_ends is none
+    :rule(at, _) => @undecided().has(at)
   }
 }
 
@@ -42,6 +44,7 @@ pub fn Evening.obey(edit self, order: Order) {
     :inject(at, miscount) => @inject(at, miscount)
     :recount(at) => @send_back(at)
     :search(at) => @begin_search(at)
+    :rule(at, ruling) => @rule(at, ruling)
   }
 
   @follow_up()

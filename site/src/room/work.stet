@@ -17,6 +17,7 @@ pub fn Evening.tick(edit self) {
 
 // Does whatever the latest change has made possible.
 fn Evening.follow_up(edit self) {
+  @seal_trays()
   for team in Team.all { @take_next(team) }
   for seat in Seat.all.filter(seat => @called_at(seat) is none) {
     latest = Race(@ledger, seat)
