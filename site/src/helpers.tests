@@ -1,0 +1,17 @@
+import test_tabs { BrowserTab, open_tab, wait }
+
+// Runs the evening's clock, and leaves it paused.
+pub fn run_for(tab: BrowserTab, minutes: Int) {
+  tab.click("1×")
+  tab.click(if tab.is_visible("Start") { "Start" } else { "Resume" })
+  wait(1s * minutes + 500ms)
+  if tab.is_visible("Pause") { tab.click("Pause") }
+}
+
+// Left alone, the first evening counts L1 at minute 42, and then R1 at 58, L2 at 68, U1 at 82, R2
+// at 95, L3 at 110, U2 at 119, R3 at 132, L4 at 141 and U3 at 153.
+pub fn opened_at(minute: Int) -> BrowserTab {
+  tab = open_tab("/")
+  tab.store(:local, "rehearsal", "\{\"minute\": {minute}}")
+  tab
+}

@@ -1,0 +1,46 @@
+// The page's state: the saved script, the evening that it plays out to, and the clock that runs it.
+import storage
+import ./room/script { Script }
+
+pub table Speed | label: Str | minute_takes: Duration {
+  slow          | "1×"       | 1s
+  brisk         | "3×"       | 333ms
+  fast          | "10×"      | 100ms
+}
+
+pub var is_playing = false
+pub var speed = Speed.brisk
+
+// Tabs share the evening. So this one pauses when another changes it, or starts its clock.
+live saved = storage.slot("rehearsal", Script {}, on.outside_change: @is_playing = false)
+
+live clock_starts =
+  storage.slot("clock-starts", 0, shows_notice: false, on.outside_change: @is_playing = false)
+
+pub live room = @saved.value.replay()
+
+task run_clock {
+  run while @is_playing and not @room.is_idle()
+  restart on @speed
+
+  loop {
+    await sleep(@speed.minute_takes)
+    go_to(@room.minute + 1)
+  }
+}
+
+fn go_to(minute: Int) { @saved.change(it => it.minute = minute) }
+
+pub fn play_or_pause() {
+  @is_playing = not @is_playing
+  if @is_playing { @clock_starts.change(it => it += 1) }
+}
+
+pub fn set_speed(choice: Speed) { @speed = choice }
+
+// Moves the clock on to the next minute in which something is logged.
+pub fn step() {
+  var ahead = copy @room
+  while ahead.entries.size == @room.entries.size and not ahead.is_idle() { ahead.tick() }
+  go_to(ahead.minute)
+}

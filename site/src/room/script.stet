@@ -1,0 +1,42 @@
+// All that's needed to play an evening again. The page saves this and never a total, so whatever is
+// saved has to pass the ledger's rules each time it's loaded.
+import json { Json }
+import ./evening { Evening, Order }
+import ./ordinance { Ordinance }
+import ./scenario { Scenario }
+
+pub data Setup { scenario: Scenario = :close, seed: Int = 1, rules: Ordinance = Ordinance {} }
+pub data Decision { minute: Int, order: Order }
+pub data Script { setup: Setup = Setup {}, decisions: List<Decision> = [], minute: Int = 0 }
+pub Script is Json
+
+pub fn Script.replay(self) -> Evening {
+  var room = Evening(@setup.rules, @setup.scenario.deliveries(@setup.seed))
+  for decision in @decisions {
+    run_until(edit room, decision.minute)
+    room.obey(decision.order)
+  }
+
+  run_until(edit room, @minute)
+  room
+}
+
+fn run_until(edit room: Evening, minute: Int) {
+  while room.minute < minute and not room.is_idle() { room.tick() }
+}
+
+// Goes back to the moment before the clerk's last decision.
+pub fn Script.rewind(edit self) {
+  if @decisions.pop() is some(last) { @minute = last.minute }
+}
+
+test "rewinding takes back a decision and all that followed it" {
+  var script = Script { decisions: [Decision { minute: 5, order: :inject(0, :stray) }], minute: 60 }
+  expect script.replay().halted() == [0]
+  script.rewind()
+  expect script == Script { minute: 5 }
+}
+
+test "any script can be played, even one that was written by hand" (script: Script) {
+  expect script.replay().ledger.cast == 610
+}

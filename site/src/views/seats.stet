@@ -1,0 +1,87 @@
+// A card for each seat, which shows who leads and how far each rival could still get.
+import icons { Icon }
+import ../count/election { Seat }
+import ../count/race { Race, Runner }
+import ../rehearsal
+
+pub view Seats() {
+  <section aria-label="Council seats">
+    <header class="section-head">
+      <h2>"Council seats"</h2>
+      <ul class="key" aria-hidden="true">
+        <li><i class="won"></i>"Counted votes"</li>
+        <li><i class="reach"></i>"If every outstanding ballot were theirs"</li>
+        <li><i class="goal"></i>"Leader's total"</li>
+      </ul>
+    </header>
+    <div class="seats">
+      for seat in Seat.all { <SeatCard contest={Race(rehearsal.room.ledger, seat)}/> }
+    </div>
+  </section>
+}
+
+view SeatCard(contest: Race) {
+  <article
+    class="seat panel"
+    class.settled={contest.standing is :settled(_)}
+    id="seat-{contest.seat.name}"
+  >
+    <header>
+      <h3>{contest.seat.label}</h3>
+      match contest.standing {
+        :open => <span class="badge">"Open"</span>
+        :tied => <span class="badge warning">"Tied"</span>
+        :settled(_) => <span class="badge success"><Icon name={icons.lock}/>"Settled"</span>
+      }
+    </header>
+    <ul class="runners">
+      for runner in contest.runners key runner.candidate {
+        <RunnerRow runner={runner} contest={contest}/>
+      }
+    </ul>
+    <p class="verdict">{verdict(contest)}</p>
+  </article>
+}
+
+// A full bar is every ballot that was cast with this seat on it, so the scale never shifts.
+fn bar_percent(votes: Int, seat: Seat) -> F64 {
+  cast = rehearsal.room.ledger.batches
+    .filter(it => it.kind is not :accepted and it.district.votes_for(seat))
+    .sum(it => it.intake)
+  F64(votes * 1000 / cast) / 10.0
+}
+
+view RunnerRow(runner: Runner, contest: Race) {
+  live to_catch = contest.top_two().0.votes
+
+  <li
+    class.beaten={runner.ceiling < @to_catch}
+    class.winner={contest.standing == :settled(runner.candidate)}
+  >
+    <span class="name">{runner.candidate.label}</span>
+    <b class="votes">"{runner.votes}"</b>
+    <div class="bar" aria-hidden="true">
+      <i class="reach" style.width="{bar_percent(runner.ceiling, contest.seat)}%"></i>
+      <i class="won" style.width="{bar_percent(runner.votes, contest.seat)}%"></i>
+      <i class="goal" style.left="{bar_percent(@to_catch, contest.seat)}%"></i>
+    </div>
+    <small class="ceiling">
+      if contest.outstanding() > 0 { "at most {runner.ceiling}" } else { "final" }
+    </small>
+  </li>
+}
+
+pub fn verdict(contest: Race) -> Text {
+  (leader, rival) = contest.top_two()
+  (name, lead) = (leader.candidate.label, leader.votes - rival.votes)
+  rest = "{contest.uncounted} uncounted and {contest.challenged} challenged"
+  match contest.standing {
+    :tied =>
+      "Tied at {leader.votes}. The board's rules call for {rehearsal.room.rules.tiebreak.label}."
+    :settled(_) if contest.outstanding() == 0 => "{name} wins by {lead.with_noun("vote", "votes")}."
+    :settled(_) => "{name} leads by {lead}. The {rest} can't change or tie that."
+    :open if lead == 0 => "Nobody leads, with {rest}."
+    :open if lead == contest.outstanding() => "{name} leads by {lead}, but the {rest} could tie it."
+    :open => "{name} leads by {lead}, but the {rest} could change that."
+  }
+}

@@ -1,0 +1,62 @@
+// The page's name, the evening's clock, and the controls that run it.
+import icons { Icon }
+import ../rehearsal { Speed }
+import ./wording { clock_time }
+
+pub view TopBar() {
+  <header class="dark">
+    <div class="title">
+      <Icon name={icons.vote}/>
+      <hgroup>
+        <h1>"Ballot Count Rehearsal"</h1>
+        <p>"Tamarack Narrows Nation Election Board"</p>
+      </hgroup>
+    </div>
+    <ClockControls/>
+  </header>
+}
+
+fn clock_status() -> Str {
+  if rehearsal.room.is_over() { return "Count complete" }
+  if rehearsal.room.is_idle() { return "Waiting for you" }
+  if rehearsal.is_playing { return "Counting" }
+  if rehearsal.room.minute == 0 { "Polls closed" } else { "Paused" }
+}
+
+view ClockControls() {
+  <div class="controls">
+    <p class="clock">
+      <time>{clock_time(rehearsal.room.minute)}</time>
+      <small role="status">{clock_status()}</small>
+    </p>
+    <button
+      class="primary play"
+      disabled={rehearsal.room.is_over()}
+      on.click={rehearsal.play_or_pause()}
+    >
+      if rehearsal.is_playing and not rehearsal.room.is_over() {
+        <Icon name={icons.pause}/>
+        "Pause"
+      } else {
+        <Icon name={icons.play}/>
+        if rehearsal.room.minute == 0 { "Start" } else { "Resume" }
+      }
+    </button>
+    <button
+      class="icon"
+      aria-label="Next event"
+      data-tip="Skip to the next event"
+      disabled={rehearsal.room.is_idle()}
+      on.click={rehearsal.step()}
+    >
+      <Icon name={icons.skip_forward}/>
+    </button>
+    <div class="segmented" role="group" aria-label="Speed">
+      for speed in Speed.all {
+        <button aria-pressed={speed == rehearsal.speed} on.click={rehearsal.set_speed(speed)}>
+          {speed.label}
+        </button>
+      }
+    </div>
+  </div>
+}
