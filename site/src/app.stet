@@ -1,6 +1,7 @@
 // An election board's practice count. count/ has the rules, room/ simulates the evening, and views/
 // draws it.
 import widgets/tooltips
+import ./views/floor { Floor }
 import ./views/outstanding { Outstanding }
 import ./views/seats { Seats }
 import ./views/top_bar { TopBar }
@@ -11,6 +12,7 @@ view Page() {
     <main>
       <Outstanding/>
       <Seats/>
+      <Floor/>
     </main>
     <tooltips.Tooltips/>
   </div>

@@ -1,6 +1,7 @@
 // The page's state: the saved script, the evening that it plays out to, and the clock that runs it.
 import storage
-import ./room/script { Script }
+import ./room/evening { Order }
+import ./room/script { Decision, Script }
 
 pub table Speed | label: Str | minute_takes: Duration {
   slow          | "1×"       | 1s
@@ -43,4 +44,10 @@ pub fn step() {
   var ahead = copy @room
   while ahead.entries.size == @room.entries.size and not ahead.is_idle() { ahead.tick() }
   go_to(ahead.minute)
+}
+
+pub fn give(order: Order) {
+  if not @room.allows(order) { return }
+  decision = Decision { minute: @room.minute, order }
+  @saved.change(it => it.decisions.push(decision))
 }

@@ -1,4 +1,5 @@
 // How the page puts times and events into words.
+import ../room/evening { Evening }
 
 const polls_close = 20 * 60
 
@@ -10,3 +11,24 @@ pub fn time_of_day(minutes: Int) -> Text {
 pub fn clock_time(minute: Int) -> Text { time_of_day(polls_close + minute) }
 
 expect [0, 239, 240, 960].map(clock_time) == ["8:00 pm", "11:59 pm", "12:00 am", "12:00 pm"]
+
+// Who has a batch now, in a few words.
+pub fn custody(room: Evening, at: Size) -> Text {
+  box = room.boxes[at]
+  if room.holder_of(at) is some(holder) { return "With {holder.team.label}" }
+  if box.search_ends is some(end) { return "Search ends {clock_time(end)}" }
+  match room.ledger.batches[at].stage {
+    :expected => if box.arrives is some(due) {
+      "Due {clock_time(due)}"
+    } else {
+      "In the clerk's tray"
+    }
+    :halted(_, _) => "With the clerk"
+    :counted(_, _) => "Sealed {clock_time(box.waiting_since)}"
+    :check_in | :review | :first_tally | :second_tally(_) => if box.is_rushed {
+      "In line, rushed"
+    } else {
+      "In line"
+    }
+  }
+}

@@ -1,0 +1,28 @@
+import test_tabs { css }
+import ../helpers { opened_at, run_for }
+
+with test_tabs
+
+test "each batch is drawn once, where it is, with whoever has it" {
+  tab = opened_at(45)
+  expect tab.texts(css("#to-come .tag")) == ["R3", "L4", "U3"]
+  expect tab.texts(css("#to-come .custody")) == ["Due 8:55 pm", "Due 9:06 pm", "Due 9:20 pm"]
+  expect tab.texts(css("#table-check_in .batch :not(i)")) == ["U2", "Absentee", "43", "With Alder"]
+  expect tab.texts(css("#table-review .tag")) == []
+  expect tab.texts(css("#table-first_tally .tag")) == ["L2", "U1", "R2", "L3"]
+  expect tab.texts(css("#table-first_tally .ballots")) == ["46", "66", "60", "72"]
+  expect tab.texts(css("#table-first_tally .custody"))
+    == ["With Cedar", "In line", "In line", "In line"]
+  expect tab.texts(css("#table-second_tally .tag")) == ["R1"]
+  expect tab.texts(css("#totals .batch *")) == ["L1", "Community Hall", "84", "Sealed 8:42 pm"]
+}
+
+test "a team that's dragged to a table takes the next batch there, while the clock runs" {
+  tab = opened_at(45)
+  tab.resize(1440, 1000)
+  tab.click("1×")
+  tab.click("Resume")
+  tab.drag(css(".team", text: "Willow"), css("#table-first_tally .roster"))
+  expect tab.texts(css("#table-first_tally .team")) == ["Cedar", "Willow"]
+  expect tab.texts(css("#batch-3 .custody")) == ["With Willow"]
+}
