@@ -18,16 +18,7 @@ h1, h2, h3, p { margin: 0 }
 h2 { font-family: var(--font-heading) }
 :where(main) :is(ul, ol) { margin: 0; padding: 0; list-style: none }
 
-main {
-  display: grid;
-  gap: 1.25rem;
-  max-width: 104rem;
-  margin-inline: auto;
-  padding: 1rem var(--page-margin) 3rem;
-}
-
-main > section { container-type: inline-size }
-
+.pair { display: grid; grid-template-columns: 1fr 1fr; gap: 0.4rem }
 .panel { padding: 0.8rem; border: 1px solid var(--border); border-radius: 0.6rem; background: var(--card) }
 
 .section-head {

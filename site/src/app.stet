@@ -1,6 +1,7 @@
 // An election board's practice count. count/ has the rules, room/ simulates the evening, and views/
 // draws it.
 import widgets/tooltips
+import ./views/desk { Desk }
 import ./views/floor { Floor }
 import ./views/outstanding { Outstanding }
 import ./views/seats { Seats }
@@ -10,9 +11,12 @@ view Page() {
   <div>
     <TopBar/>
     <main>
-      <Outstanding/>
-      <Seats/>
-      <Floor/>
+      <Desk/>
+      <div class="count">
+        <Outstanding/>
+        <Seats/>
+        <Floor/>
+      </div>
     </main>
     <tooltips.Tooltips/>
   </div>

@@ -29,7 +29,9 @@ test "the evening outlasts a reload, and only one tab runs its clock" {
   (first, second) = (open_tab("/"), open_tab("/"))
   first.click("Start")
   wait(1100ms)
-  run_for(second, 10)
+  second.click("1×")
+  second.click("Resume")
+  wait(10.5s)
   expect first.texts(css(".clock *")) == ["8:13 pm", "Paused"]
   second.reload()
   expect second.texts(css(".clock *")) == ["8:13 pm", "Paused"]

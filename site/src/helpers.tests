@@ -2,9 +2,9 @@ import test_tabs { BrowserTab, open_tab, wait }
 
 // Runs the evening's clock, and leaves it paused.
 pub fn run_for(tab: BrowserTab, minutes: Int) {
-  tab.click("1×")
+  tab.click("10×")
   tab.click(if tab.is_visible("Start") { "Start" } else { "Resume" })
-  wait(1s * minutes + 500ms)
+  wait(100ms * minutes + 50ms)
   if tab.is_visible("Pause") { tab.click("Pause") }
 }
 

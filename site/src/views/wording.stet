@@ -1,4 +1,6 @@
 // How the page puts times and events into words.
+import ../count/batch { Tally }
+import ../count/election { Candidate }
 import ../room/evening { Evening }
 
 const polls_close = 20 * 60
@@ -31,4 +33,27 @@ pub fn custody(room: Evening, at: Size) -> Text {
       "In line"
     }
   }
+}
+
+pub fn batch_name(room: Evening, at: Size) -> Text {
+  "{room.boxes[at].code} {room.boxes[at].place}"
+}
+
+pub fn ballots(count: Int) -> Text { count.with_noun("ballot", "ballots") }
+
+pub fn why_halted(first: Tally, second: Tally, due: Size) -> Text {
+  (one, other) = (first.sheet, second.sheet)
+  if one.ballots != other.ballots {
+    counts = "{first.team.label} counted {ballots(one.ballots)} and {second.team.label} counted {other.ballots}"
+    return "{counts}. By the intake count there should be {due}."
+  }
+
+  if one.ballots != due {
+    return "Both tallies found {ballots(one.ballots)}, but by the intake count there should be {due}."
+  }
+
+  differences = Candidate.all
+    .filter(it => one.votes(it) != other.votes(it))
+    .map(it => "{it.label} ({one.votes(it)} and {other.votes(it)})")
+  "{first.team.label} and {second.team.label} disagree on {differences.join(", ")}."
 }

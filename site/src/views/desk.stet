@@ -1,0 +1,37 @@
+// The clerk's desk, which has whatever is waiting on a decision.
+import icons { Icon }
+import ../rehearsal
+import ../room/crew { Station }
+import ./miscounts { HaltedBatches, MiscountForm }
+
+pub view Desk() {
+  <aside aria-label="The clerk's desk" tabindex="-1">
+    <header class="section-head"><h2>"The clerk's desk"</h2></header>
+    if rehearsal.room.minute == 0 { <Welcome/> }
+    <HaltedBatches/>
+    for holdup in Station.all.filter_map(holdup_at) {
+      <p class="holdup panel" role="status"><Icon name={icons.users}/>{holdup}</p>
+    }
+    if not rehearsal.room.is_over() { <MiscountForm/> }
+  </aside>
+}
+
+view Welcome() {
+  <section class="panel welcome">
+    <h3>"The polls have closed, and you're the clerk."</h3>
+    <p>
+      "Press Start, and the boxes will come in. Keep the tables staffed, rule on the challenged envelopes, and try to slip a miscount past the board."
+    </p>
+  </section>
+}
+
+// Says why a table can't get through its line, if it can't.
+fn holdup_at(station: Station) -> Text? {
+  room = rehearsal.room
+  staff = room.crews.filter(it => it.station == station)
+  stuck =
+    try room.line_at(station).first_where(at => not staff.any(it => room.may_take(it.team, at)))
+  waiting = "{room.boxes[stuck].code} is waiting at {station.phrase}"
+  if staff.is_empty() { return "{waiting}, which has no team." }
+  "{waiting} for a team that hasn't already tallied it."
+}
