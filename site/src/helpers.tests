@@ -15,3 +15,10 @@ pub fn opened_at(minute: Int) -> BrowserTab {
   tab.store(:local, "rehearsal", "\{\"minute\": {minute}}")
   tab
 }
+
+pub fn rule_on(tab: BrowserTab, envelopes: [Int], button: Str) {
+  for number in envelopes {
+    tab.click("Envelope {number}, undecided")
+    tab.click(button)
+  }
+}

@@ -19,6 +19,7 @@ live clock_starts =
   storage.slot("clock-starts", 0, shows_notice: false, on.outside_change: @is_playing = false)
 
 pub live room = @saved.value.replay()
+pub live can_rewind = not @saved.value.decisions.is_empty()
 
 task run_clock {
   run while @is_playing and not @room.is_idle()
@@ -50,4 +51,9 @@ pub fn give(order: Order) {
   if not @room.allows(order) { return }
   decision = Decision { minute: @room.minute, order }
   @saved.change(it => it.decisions.push(decision))
+}
+
+pub fn rewind() {
+  @is_playing = false
+  @saved.change(it => it.rewind())
 }

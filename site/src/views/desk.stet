@@ -2,6 +2,7 @@
 import icons { Icon }
 import ../rehearsal
 import ../room/crew { Station }
+import ./challenges { Challenges }
 import ./miscounts { HaltedBatches, MiscountForm }
 
 pub view Desk() {
@@ -12,6 +13,7 @@ pub view Desk() {
     for holdup in Station.all.filter_map(holdup_at) {
       <p class="holdup panel" role="status"><Icon name={icons.users}/>{holdup}</p>
     }
+    <Challenges/>
     if not rehearsal.room.is_over() { <MiscountForm/> }
   </aside>
 }

@@ -9,7 +9,13 @@ pub view MiscountForm() {
   var miscount = Miscount.misread
   var chosen: Size? = none
   live open = rehearsal.room.open_to_miscount()
-  live target: Size = @chosen else @open.first() else 0
+
+  // A rewind can take away the batch that was chosen.
+  live target: Size = if @chosen is some(at) and at < rehearsal.room.boxes.size {
+    at
+  } else {
+    @open.first() else 0
+  }
 
   // The target stays put, so that a double click can't spoil a second batch.
   fn inject() {
@@ -35,7 +41,8 @@ pub view MiscountForm() {
       </select>
       <button disabled={not @open.has(@target)} on.click={inject()}>"Inject"</button>
     </div>
-    if rehearsal.room.boxes.get(@target) is some(box) and not @open.has(@target) {
+    if not @open.has(@target) {
+      box = rehearsal.room.boxes[@target]
       <p role="status">
         if box.planted is none {
           "{box.code} is already in the totals."

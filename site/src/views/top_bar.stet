@@ -13,6 +13,17 @@ pub view TopBar() {
       </hgroup>
     </div>
     <ClockControls/>
+    <div class="controls">
+      <button
+        class="ghost"
+        data-tip="Go back to just before your last decision"
+        disabled={not rehearsal.can_rewind}
+        on.click={rehearsal.rewind()}
+      >
+        <Icon name={icons.undo_2}/>
+        "Rewind"
+      </button>
+    </div>
   </header>
 }
 

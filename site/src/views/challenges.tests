@@ -1,0 +1,44 @@
+import test_tabs { css }
+import ../helpers { opened_at, rule_on, run_for }
+
+with test_tabs
+
+test "an envelope shows its facts and its rule, and a double click decides only that one" {
+  tab = opened_at(100)
+  expect tab.texts(css(".envelope *, .rule")) == [
+    "No. 1 · Lakeshore · from L2",
+    "An observer says that it came late. It was stamped at 3:40 pm today.",
+    "The board's rule: An envelope has to arrive by 5:00 pm on election day.",
+  ]
+  tab.double_click("Reject")
+  expect tab.is_visible("That goes against the rule.") and tab.is_visible("9 left")
+  expect tab.is_visible("1 rejected") and tab.is_visible("275 of 610 ballots outstanding")
+  tab.click("Next envelope")
+  tab.click("Reject")
+  expect tab.is_visible("That follows the rule.") and tab.is_focused("Next envelope")
+}
+
+test "one accepted envelope keeps a lead of one open until it's been tallied" {
+  tab = opened_at(153)
+  rule_on(tab, [4], "Accept")
+  expect tab.texts(css("#to-come .batch *")) == ["R4", "Accepted", "1", "In the clerk's tray"]
+  rule_on(tab, [5, 6, 7], "Reject")
+  expect tab.texts(css("#seat-river .verdict"))
+    == ["Lena Frost leads by 1, but the 1 uncounted and 0 challenged could tie it."]
+  run_for(tab, 13)
+  expect tab.texts(css("#seat-river .verdict")) == ["Lena Frost wins by 2 votes."]
+}
+
+test "Rewind takes back the last decision, and the clock goes back with it" {
+  tab = opened_at(20)
+  expect tab.is_disabled("Rewind")
+  tab.click("Accept")
+  run_for(tab, 25)
+  tab.click("Envelope 7, undecided")
+  tab.type("Batch to miscount", "L5 Accepted")
+  tab.click("Resume")
+  tab.click("Rewind")
+  expect tab.texts(css(".clock *")) == ["8:20 pm", "Paused"]
+  expect tab.is_visible("3 left") and tab.is_visible("No. 1 · Lakeshore · from L2")
+  expect not tab.is_disabled("Inject")
+}
