@@ -39,3 +39,12 @@ h2 { font-family: var(--font-heading) }
 @media (prefers-reduced-motion: reduce) {
   * { animation: none !important; transition: none !important }
 }
+
+dialog.roomy { width: min(52rem, 100vw - 1.5rem); max-width: none }
+.dialog-head { display: flex; align-items: start; justify-content: space-between }
+.dialog-head h2 { font-size: 1.5rem }
+.halves { display: grid; grid-template-columns: repeat(auto-fit, minmax(min(19rem, 100%), 1fr)); align-items: start; gap: 1.5rem 2rem }
+
+.figures { display: flex; flex-wrap: wrap; gap: 0.5rem 1.6rem; margin: 0 }
+.figures dt { font-size: 0.78rem; color: var(--muted-foreground) }
+.figures dd { margin: 0; font-size: 1.4rem; font-weight: 700; line-height: 1.2 }

@@ -1,6 +1,7 @@
 // An election board's practice count. count/ has the rules, room/ simulates the evening, and views/
 // draws it.
 import widgets/tooltips
+import ./views/batch_record { BatchRecordDialog }
 import ./views/desk { Desk }
 import ./views/floor { Floor }
 import ./views/outstanding { Outstanding }
@@ -18,6 +19,7 @@ view Page() {
         <Floor/>
       </div>
     </main>
+    <BatchRecordDialog/>
     <tooltips.Tooltips/>
   </div>
 }

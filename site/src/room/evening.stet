@@ -63,6 +63,15 @@ pub fn Evening.called_at(self, seat: Seat) -> Int? {
   @entries.first_where(entry => entry.event is :called(it) and it.seat == seat)?.minute
 }
 
+// The batch that an event is about.
+pub fn Evening.batch_in(self, event: Event) -> Size? {
+  match event {
+    :custody(at, _) => at
+    :ruled(at, _) => @ledger.envelopes[at].batch
+    :assigned(_, _) | :called(_) => none
+  }
+}
+
 // The chair is on every ballot, so its outstanding ballots are all that there are.
 pub fn Evening.is_over(self) -> Bool { @ledger.outstanding(:chair) == 0 }
 

@@ -16,6 +16,7 @@
   animation: slide-in 0.4s ease-out;
 }
 
+.batch:hover { box-shadow: 0 0 0 1.5px var(--counted) }
 .halted { box-shadow: 0 0 0 1.5px var(--halted) }
 .place { font-weight: 600 }
 .ballots, .custody { font-size: 0.72rem; color: var(--muted-foreground) }

@@ -1,15 +1,21 @@
 // A batch as it sits in the room.
 import ../rehearsal
-import ./wording { custody }
+import ./batch_record { open_record }
+import ./wording { ballots, custody }
 
 pub view BatchCard(at: Size) {
   live box = rehearsal.room.boxes[at]
   live batch = rehearsal.room.ledger.batches[at]
 
-  <div class="batch" id="batch-{at}" class.halted={@batch.is_halted()}>
+  <button
+    class="plain batch"
+    id="batch-{at}"
+    class.halted={@batch.is_halted()}
+    on.click={open_record(at)}
+  >
     <BatchTag at={at}/>
     <span class="place">{@box.place}</span>
-    <b class="ballots" data-tip={@batch.due().with_noun("ballot", "ballots")}>"{@batch.due()}"</b>
+    <b class="ballots" data-tip={ballots(@batch.due())}>"{@batch.due()}"</b>
     <small class="custody">{custody(rehearsal.room, at)}</small>
     if rehearsal.room.holder_of(at)?.job is some(job) {
       <i
@@ -17,7 +23,7 @@ pub view BatchCard(at: Size) {
         style.width="{(rehearsal.room.minute - job.began) * 100 / (job.ends - job.began)}%"
       ></i>
     }
-  </div>
+  </button>
 }
 
 pub view BatchTag(at: Size) {

@@ -36,7 +36,7 @@ pub view Floor() {
   <section aria-label="The counting room">
     <header class="section-head">
       <h2>"The counting room"</h2>
-      <p>"Drag a team to another table to assign it."</p>
+      <p>"Drag a team to another table to assign it. Open a batch to see its record."</p>
     </header>
     <div class="floor">
       <div class="zone" id="to-come">

@@ -1,0 +1,49 @@
+import test_tabs { css }
+import ../helpers { opened_at }
+
+with test_tabs
+
+test "a record has the batch's counts and custody, and its sheets once both are in" {
+  tab = opened_at(67)
+  tab.click(css("#batch-2"))
+  expect tab.texts(css("dialog dd")) == ["49", "3", "46"] and tab.count(css("dialog td")) == 0
+  tab.press("escape")
+  tab.click("Next event")
+  tab.click(css("#batch-2"))
+  expect tab.texts(css("dialog td:nth-child(2)")) == ["46", "22", "12", "12", "10", "35"]
+  expect tab.texts(css(".chain time"))
+    == ["8:08", "8:08", "8:11", "8:12", "8:20", "8:41", "8:51", "8:58", "9:08", "9:08"].map(
+      it => "{it} pm"
+    )
+  expect tab.texts(css(".chain p")) == [
+    "It arrived under seal.",
+    "Alder signed for it at check-in.",
+    "Alder logged an intake count of 49.",
+    "Birch signed for it at review.",
+    "Birch set aside 3 challenged envelopes.",
+    "Cedar signed for it at the first tally.",
+    "Cedar handed in a tally sheet.",
+    "Maple signed for it at the second tally.",
+    "Maple handed in a tally sheet.",
+    "It reconciled, and its 46 ballots joined the totals.",
+  ]
+}
+
+test "a halted batch's record marks the lines that differ" {
+  tab = opened_at(41)
+  tab.click("Stray ballot")
+  tab.click("Inject")
+  tab.click("Next event")
+  tab.click(css("#batch-0"))
+  expect tab.texts(css("dialog th")) == ["Tallied by", "Cedar", "Maple"]
+  expect tab.texts(css(".mismatch")) == ["Ballots", "84", "85", "Joy Corbin", "20", "21"]
+}
+
+test "a rushed batch goes ahead of those in line, and back when it's no longer rushed" {
+  tab = opened_at(45)
+  tab.click(css("#batch-5"))
+  tab.click("Rush it to the front of each line")
+  expect tab.texts(css("#table-first_tally .tag")) == ["L2", "L3", "U1", "R2"]
+  tab.click("Rush it to the front of each line")
+  expect tab.texts(css("#table-first_tally .tag")) == ["L2", "U1", "R2", "L3"]
+}

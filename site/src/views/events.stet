@@ -1,0 +1,43 @@
+// The log's events, in words.
+import ../count/race { Race }
+import ../room/evening { Evening }
+import ../room/log { Event, Handling }
+import ./grounds { ruling_word }
+import ./wording { ballots, why_halted }
+
+pub fn describe(room: Evening, event: Event) -> Text {
+  match event {
+    :custody(at, :arrived) if room.ledger.batches[at].kind is :accepted =>
+      "The clerk sealed the accepted envelopes into a batch."
+    :custody(_, handling) => describe_handling(handling)
+    :assigned(team, some(station)) => "{team.label} went to {station.phrase}."
+    :assigned(team, none) => "{team.label} went on a break."
+    :ruled(at, ruling) => "The clerk {ruling_word(ruling)} envelope {at + 1}."
+    :called(contest) => describe_call(contest)
+  }
+}
+
+fn describe_call(contest: Race) -> Text {
+  :settled(winner) = contest.standing else return "{contest.seat.label}: tied."
+  "{contest.seat.label}: settled for {winner.label}, with {ballots(contest.outstanding())} outstanding."
+}
+
+fn describe_handling(handling: Handling) -> Text {
+  match handling {
+    :arrived => "It arrived under seal."
+    :taken(team, station) => "{team.label} signed for it at {station.phrase}."
+    :put_back(team) => "{team.label} left it at the table, unfinished."
+    :checked_in(team, intake) => "{team.label} logged an intake count of {intake}."
+    :reviewed(team, 0) => "{team.label} reviewed it, and nothing was challenged."
+    :reviewed(team, count) =>
+      "{team.label} set aside {count.with_noun("challenged envelope", "challenged envelopes")}."
+    :tallied(team) => "{team.label} handed in a tally sheet."
+    :halted(first, second, due) => "Halted. {why_halted(first, second, due)}"
+    :planted(miscount) => "The clerk injected a {miscount.label.lower_ascii()}."
+    :search_begun => "The clerk began a search."
+    :searched(some(found)) => "The search found the {found.label.lower_ascii()}."
+    :searched(none) => "The search found nothing out of place."
+    :sent_back => "The clerk sent it back for two new tallies."
+    :counted(count) => "It reconciled, and its {ballots(count)} joined the totals."
+  }
+}
