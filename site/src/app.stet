@@ -5,6 +5,7 @@ import ./views/batch_record { BatchRecordDialog }
 import ./views/desk { Desk }
 import ./views/floor { Floor }
 import ./views/outstanding { Outstanding }
+import ./views/records { Records }
 import ./views/seats { Seats }
 import ./views/top_bar { TopBar }
 
@@ -17,6 +18,7 @@ view Page() {
         <Outstanding/>
         <Seats/>
         <Floor/>
+        <Records/>
       </div>
     </main>
     <BatchRecordDialog/>

@@ -1,0 +1,128 @@
+// The board's paperwork: the evening's log, and the returns that the totals are added up from.
+import fields
+import extra/data_table { DataTable }
+import widgets/tabs
+import ../count/election { Seat }
+import ../rehearsal
+import ./events { describe }
+import ./wording { batch_name, clock_time }
+
+type Paper = log | returns(Seat)
+
+pub view Records() {
+  var shown = Paper.log
+  live papers: List<Paper> = [Paper.log] + Seat.all.map(seat => Paper.returns(seat))
+
+  <section aria-label="The record" id="records">
+    <header class="section-head">
+      <h2>"The record"</h2>
+      <p>"All that has happened, and each seat's returns by batch."</p>
+    </header>
+    <div class="panel">
+      <tabs.Tabs
+        id="papers"
+        aria-label="Papers"
+        items={@papers}
+        selected={@shown}
+        on.select={@shown = value}
+      >
+        view label(paper) {
+          if paper is :returns(seat) { {seat.label} } else { "Log" }
+        }
+      </tabs.Tabs>
+      <tabs.Panel id="papers">
+        match @shown {
+          :log => <LogTable/>
+          :returns(seat) => <Returns seat={seat} key={seat}/>
+        }
+      </tabs.Panel>
+    </div>
+  </section>
+}
+
+// The rows sort by `number`, since several can share a minute.
+data LogRow { number: Int, time: Text, batch: Text, event: Text }
+LogRow is fields.Fields
+
+fn log_row(number: Size) -> LogRow {
+  room = rehearsal.room
+  entry = room.entries[number]
+  batch: Text = if room.batch_in(entry.event) is some(at) { room.boxes[at].code } else { "" }
+  LogRow {
+    number: number + 1,
+    time: clock_time(entry.minute),
+    batch,
+    event: describe(room, entry.event),
+  }
+}
+
+view LogTable() {
+  var query = data_table.Query { page_size: 10 }
+  live rows = List.filled_by(rehearsal.room.entries.size, at => log_row(at))
+  live columns = [
+    data_table.column("number", "No.", width: 72, searchable: false),
+    data_table.column("time", "Time", sortable: false, width: 96),
+    data_table.column("batch", "Batch", width: 88),
+    data_table.column("event", "What happened", sortable: false, cell_class: "wrap"),
+  ]
+  live entries = data_table.table(
+    @rows,
+    row => "{row.number}",
+    @columns,
+    @query,
+    default_sort: "-number",
+    on.query: @query = value,
+  )
+
+  <DataTable table={@entries} label="Log" empty="Nothing has happened yet."/>
+}
+
+// `votes` has a number for each of the seat's candidates.
+data ReturnRow { batch: Text, votes: List<Int>, blank: Int, ballots: Int }
+ReturnRow is fields.Fields
+
+fn return_row(batch: Str, votes: List<Int>, ballots: Int) -> ReturnRow {
+  ReturnRow { batch, votes, blank: ballots - votes.sum(), ballots }
+}
+
+fn return_rows(seat: Seat) -> List<ReturnRow> {
+  ledger = rehearsal.room.ledger
+  var rows = List<ReturnRow>()
+  for at, batch in ledger.batches {
+    if not batch.is_counted() or not batch.district.votes_for(seat) { continue }
+    votes = seat.candidates().map(it => Int(batch.votes(it)))
+    rows.push(return_row(batch_name(rehearsal.room, at), votes, batch.due()))
+  }
+
+  if rows.is_empty() { return rows }
+  rows + [
+    return_row("Total", seat.candidates().map(it => ledger.votes(it)), rows.sum(it => it.ballots)),
+  ]
+}
+
+view Returns(seat: Seat) {
+  live columns = [data_table.column("batch", "Batch", sortable: false)]
+    + seat.candidates()
+      .map(it => data_table.column(it.name, it.label, numeric: true, has_data: false))
+    + [
+      data_table.column("blank", "Blank", sortable: false),
+      data_table.column("ballots", "Ballots", sortable: false),
+    ]
+  live by_batch = data_table.table(return_rows(seat), row => row.batch, @columns)
+
+  <data_table.Table
+    class="returns"
+    table={@by_batch}
+    label="Returns"
+    cards={false}
+    empty="No batch with this seat on it is in the totals yet."
+  >
+    view cell(row, field) {
+      if seat.candidates().find_where(it => it.name == field) is some(at) {
+        "{row.votes[at]}"
+      } else {
+        {@by_batch.cell_text(row, field)}
+      }
+    }
+  </data_table.Table>
+}

@@ -1,0 +1,25 @@
+import test_tabs { css, role }
+import ../helpers { opened_at }
+
+with test_tabs
+
+test "the log has the newest event first" {
+  tab = opened_at(110)
+  expect tab.texts(css("#records tbody tr:first-child td"))[1..]
+    == ["9:50 pm", "", "Lakeshore seat: settled for Nadine Ellery, with 41 ballots outstanding."]
+}
+
+test "a seat's returns have just its counted batches, and add up" {
+  tab = opened_at(100)
+  tab.click(role(:tab, "River seat"))
+  expect tab.texts(css("#records th")) == ["Batch", "Lena Frost", "Wes Garneau", "Blank", "Ballots"]
+  expect tab.texts(css("#records td")).join(" ")
+    == "R1 Fish Hatchery 32 45 1 78 R2 Absentee 33 27 0 60 Total 65 72 1 138"
+}
+
+test "the record says so when it's empty" {
+  tab = opened_at(0)
+  expect tab.is_visible("Nothing has happened yet.")
+  tab.click(role(:tab, "Council Chair"))
+  expect tab.is_visible("No batch with this seat on it is in the totals yet.")
+}
