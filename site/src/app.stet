@@ -1,5 +1,6 @@
 // An election board's practice count. count/ has the rules, room/ simulates the evening, and views/
 // draws it.
+import widgets/dialog
 import widgets/tooltips
 import ./views/batch_record { BatchRecordDialog }
 import ./views/desk { Desk }
@@ -7,6 +8,7 @@ import ./views/floor { Floor }
 import ./views/outstanding { Outstanding }
 import ./views/records { Records }
 import ./views/seats { Seats }
+import ./views/setup { SetupDialog }
 import ./views/top_bar { TopBar }
 
 view Page() {
@@ -22,6 +24,8 @@ view Page() {
       </div>
     </main>
     <BatchRecordDialog/>
+    <SetupDialog/>
+    <dialog.ConfirmDialog/>
     <tooltips.Tooltips/>
   </div>
 }

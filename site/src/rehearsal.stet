@@ -1,7 +1,9 @@
 // The page's state: the saved script, the evening that it plays out to, and the clock that runs it.
 import storage
 import ./room/evening { Order }
-import ./room/script { Decision, Script }
+import ./room/ordinance { Ordinance }
+import ./room/scenario { Scenario }
+import ./room/script { Decision, Script, Setup }
 
 pub table Speed | label: Str | minute_takes: Duration {
   slow          | "1×"       | 1s
@@ -18,6 +20,7 @@ live saved = storage.slot("rehearsal", Script {}, on.outside_change: @is_playing
 live clock_starts =
   storage.slot("clock-starts", 0, shows_notice: false, on.outside_change: @is_playing = false)
 
+pub live setup = @saved.value.setup
 pub live room = @saved.value.replay()
 pub live can_rewind = not @saved.value.decisions.is_empty()
 
@@ -38,6 +41,8 @@ pub fn play_or_pause() {
   if @is_playing { @clock_starts.change(it => it += 1) }
 }
 
+pub fn pause() { @is_playing = false }
+
 pub fn set_speed(choice: Speed) { @speed = choice }
 
 // Moves the clock on to the next minute in which something is logged.
@@ -56,4 +61,8 @@ pub fn give(order: Order) {
 pub fn rewind() {
   @is_playing = false
   @saved.change(it => it.rewind())
+}
+
+pub fn begin(choice: Scenario, rules: Ordinance) {
+  @saved.set(Script { setup: Setup { scenario: choice, seed: Random.below(1_000_000), rules } })
 }

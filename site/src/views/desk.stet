@@ -14,7 +14,7 @@ pub view Desk() {
       <p class="holdup panel" role="status"><Icon name={icons.users}/>{holdup}</p>
     }
     <Challenges/>
-    if not rehearsal.room.is_over() { <MiscountForm/> }
+    if not rehearsal.room.is_over() { <MiscountForm key={rehearsal.setup.seed}/> }
   </aside>
 }
 

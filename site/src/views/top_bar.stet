@@ -1,6 +1,7 @@
 // The page's name, the evening's clock, and the controls that run it.
 import icons { Icon }
 import ../rehearsal { Speed }
+import ./setup { open_setup }
 import ./wording { clock_time }
 
 pub view TopBar() {
@@ -9,7 +10,7 @@ pub view TopBar() {
       <Icon name={icons.vote}/>
       <hgroup>
         <h1>"Ballot Count Rehearsal"</h1>
-        <p>"Tamarack Narrows Nation Election Board"</p>
+        <p>"Tamarack Narrows Nation Election Board · {rehearsal.setup.scenario.label}"</p>
       </hgroup>
     </div>
     <ClockControls/>
@@ -23,6 +24,7 @@ pub view TopBar() {
         <Icon name={icons.undo_2}/>
         "Rewind"
       </button>
+      <button on.click={open_setup()}><Icon name={icons.scroll_text}/>"Set up"</button>
     </div>
   </header>
 }

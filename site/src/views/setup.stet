@@ -1,0 +1,100 @@
+// The board picks an evening to rehearse, and sets its rules. Neither can change in mid-count.
+import widgets/dialog
+import ../rehearsal
+import ../room/ordinance { Deadline, Ordinance, Tiebreak }
+import ../room/scenario { Scenario }
+
+var is_open = false
+
+pub fn open_setup() {
+  rehearsal.pause()
+  @is_open = true
+}
+
+pub view SetupDialog() {
+  if @is_open {
+    <dialog.Dialog class="roomy" aria-label="Set up a rehearsal" on.close={@is_open = false}>
+      <SetupForm/>
+    </dialog.Dialog>
+  }
+}
+
+fn may_start_over() -> Bool {
+  if rehearsal.room.entries.is_empty() or rehearsal.room.is_over() { return true }
+  await dialog.confirm(
+    "Abandon this count?",
+    detail: "Its totals and its log will be lost.",
+    accept: "Abandon it",
+    decline: "Keep it",
+    is_destructive: true,
+  )
+}
+
+view SetupForm() {
+  var choice = rehearsal.setup.scenario
+  var rules = rehearsal.setup.rules
+
+  action begin() {
+    skip if running
+
+    if not await may_start_over() { return }
+    rehearsal.begin(@choice, @rules)
+    @is_open = false
+  }
+
+  <form on.submit={begin()}>
+    <header class="dialog-head"><h2>"Set up a rehearsal"</h2></header>
+    <div class="halves">
+      <fieldset>
+        <legend>"The evening"</legend>
+        for option in Scenario.all {
+          <label class="scenario">
+            <input
+              type="radio"
+              name="scenario"
+              aria-label={option.label}
+              checked={option == @choice}
+              on.change={@choice = option}
+            />
+            <span><b>{option.label}</b><small>{option.summary}</small></span>
+          </label>
+        }
+      </fieldset>
+      <RuleFields rules={edit @rules}/>
+    </div>
+    <footer>
+      <button type="button" on.click={@is_open = false}>"Cancel"</button>
+      <button class="primary">"Begin a new count"</button>
+    </footer>
+  </form>
+}
+
+view RuleFields(edit rules: Ordinance) {
+  <fieldset>
+    <legend>"The board's rules"</legend>
+    <label>
+      "Absentee envelopes are due by"
+      <select value={edit @rules.deadline}>
+        for deadline in Deadline.all { <option value={deadline.name}>{deadline.label}</option> }
+      </select>
+    </label>
+    <label>
+      "A tie is broken by"
+      <select value={edit @rules.tiebreak}>
+        for tiebreak in Tiebreak.all { <option value={tiebreak.name}>{tiebreak.label}</option> }
+      </select>
+    </label>
+    <label>
+      <input type="checkbox" role="switch" checked={edit @rules.needs_witness}/>
+      "An envelope needs a witness"
+    </label>
+    <label>
+      <input type="checkbox" role="switch" checked={edit @rules.allows_cure}/>
+      "A voter may swear to an unsigned envelope"
+    </label>
+    <label>
+      <input type="checkbox" role="switch" checked={edit @rules.needs_fresh_teams}/>
+      "A recount needs two fresh teams"
+    </label>
+  </fieldset>
+}

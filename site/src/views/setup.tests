@@ -1,0 +1,36 @@
+import test_tabs { css }
+import ../helpers { opened_at, run_for }
+
+with test_tabs
+
+test "the rules that the board sets are the ones that the desk goes by" {
+  tab = opened_at(0)
+  tab.click("Set up")
+  tab.click("Sight unseen")
+  tab.type("Absentee envelopes are due by", "noon")
+  tab.click("A voter may swear to an unsigned envelope")
+  tab.click("Begin a new count")
+  tab.reload()
+  run_for(tab, 20)
+  tab.click("Accept")
+  expect tab.has_text(css(".rule"), "by noon") and tab.is_visible("That goes against the rule.")
+  tab.click("Envelope 3, undecided")
+  expect tab.has_text(css(".rule"), "An unsigned envelope never counts.")
+  tab.click("Set up")
+  expect tab.is_checked("Sight unseen")
+}
+
+test "a count is abandoned only if the clerk agrees, and a canceled form changes nothing" {
+  tab = opened_at(50)
+  tab.click("Set up")
+  tab.click("An envelope needs a witness")
+  tab.click("Begin a new count")
+  tab.click("Keep it")
+  tab.click("Cancel")
+  expect tab.texts(css(".clock time")) == ["8:50 pm"]
+  tab.click("Set up")
+  expect tab.is_checked("An envelope needs a witness")
+  tab.click("Begin a new count")
+  tab.click("Abandon it")
+  expect tab.texts(css(".clock *")) == ["8:00 pm", "Polls closed"]
+}
