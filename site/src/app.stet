@@ -2,6 +2,7 @@
 // draws it.
 import widgets/dialog
 import widgets/tooltips
+import ./views/announcements { Announcements }
 import ./views/batch_record { BatchRecordDialog }
 import ./views/desk { Desk }
 import ./views/floor { Floor }
@@ -26,6 +27,7 @@ view Page() {
     <BatchRecordDialog/>
     <SetupDialog/>
     <dialog.ConfirmDialog/>
+    <Announcements/>
     <tooltips.Tooltips/>
   </div>
 }

@@ -4,11 +4,13 @@ import ../rehearsal
 import ../room/crew { Station }
 import ./challenges { Challenges }
 import ./miscounts { HaltedBatches, MiscountForm }
+import ./summary { Summary }
 
 pub view Desk() {
   <aside aria-label="The clerk's desk" tabindex="-1">
     <header class="section-head"><h2>"The clerk's desk"</h2></header>
     if rehearsal.room.minute == 0 { <Welcome/> }
+    if rehearsal.room.is_over() { <Summary/> }
     <HaltedBatches/>
     for holdup in Station.all.filter_map(holdup_at) {
       <p class="holdup panel" role="status"><Icon name={icons.users}/>{holdup}</p>

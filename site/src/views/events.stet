@@ -17,6 +17,12 @@ pub fn describe(room: Evening, event: Event) -> Text {
   }
 }
 
+// The same, with the code of the batch that it's about.
+pub fn headline(room: Evening, event: Event) -> Text {
+  at = room.batch_in(event) else return describe(room, event)
+  "{room.boxes[at].code}: {describe(room, event)}"
+}
+
 fn describe_call(contest: Race) -> Text {
   :settled(winner) = contest.standing else return "{contest.seat.label}: tied."
   "{contest.seat.label}: settled for {winner.label}, with {ballots(contest.outstanding())} outstanding."

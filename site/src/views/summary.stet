@@ -1,0 +1,79 @@
+// How the evening went, once it's over.
+import browser
+import icons { Icon }
+import ../count/election { Seat }
+import ../count/race { Race }
+import ../rehearsal
+import ../room/evening { Evening }
+import ./events { headline }
+import ./grounds { rule_for, ruling_word }
+import ./seats { verdict }
+import ./setup { open_setup }
+import ./wording { clock_time }
+
+pub view Summary() {
+  live room = rehearsal.room
+
+  <section class="panel" id="summary">
+    <h3><Icon name={icons.stamp}/>"The count closed at {clock_time(@room.minute)}"</h3>
+    <ul class="results">
+      for seat in Seat.all { <SeatResult seat={seat}/> }
+    </ul>
+    <dl class="figures">
+      <div>
+        <dt>"Miscounts"</dt>
+        <dd>"{@room.entries.count(it => it.event is :custody(_, :planted(_)))}"</dd>
+      </div>
+      <div>
+        <dt>"Halts"</dt>
+        <dd>"{@room.entries.count(it => it.event is :custody(_, :halted(_, _, _)))}"</dd>
+      </div>
+      <div>
+        <dt>"Rulings by the book"</dt>
+        <dd>"{@room.challenges.size - @room.departures().size} of {@room.challenges.size}"</dd>
+      </div>
+    </dl>
+    for at in @room.departures() { <p class="danger">{departure(@room, at)}</p> }
+    <button class="primary" on.click={open_setup()}>"Rehearse another evening"</button>
+    <button on.click={Files.download(File([report(@room)], "rehearsal-report.txt"))}>
+      <Icon name={icons.download}/>
+      "Download the report"
+    </button>
+  </section>
+}
+
+view SeatResult(seat: Seat) {
+  minute = rehearsal.room.called_at(seat) else return
+
+  <li>
+    if Race(rehearsal.room.ledger, seat).standing is :settled(winner) {
+      <b>{winner.label}</b>
+      <small>"{seat.label}, settled at {clock_time(minute)}"</small>
+    } else {
+      <b>"A tie"</b>
+      <small>"{seat.label}, which goes to {rehearsal.room.rules.tiebreak.label}"</small>
+    }
+  </li>
+}
+
+fn departure(room: Evening, at: Size) -> Text {
+  ruling = ruling_word(room.ledger.envelopes[at].ruling)
+  "Envelope {at + 1} was {ruling} against the rule: {rule_for(room.rules, room.challenges[at].ground)}"
+}
+
+fn report(room: Evening) -> Text {
+  var text = "Tamarack Narrows Nation: a practice count, and not a real result\n"
+  for seat in Seat.all {
+    contest = Race(room.ledger, seat)
+    text.add("\n{seat.label}: {verdict(contest)}\n")
+    for runner in contest.runners { text.add("  {runner.candidate.label}: {runner.votes}\n") }
+  }
+
+  for at in room.departures() { text.add("\n{departure(room, at)}\n") }
+  text.add("\nLog\n")
+  for entry in room.entries {
+    text.add("  {clock_time(entry.minute)}  {headline(room, entry.event)}\n")
+  }
+
+  text
+}

@@ -1,0 +1,45 @@
+import test_tabs { css }
+import ../helpers { opened_at, rule_on, run_for }
+
+with test_tabs
+
+test "ruling by the book turns the River seat, and the summary has the results" {
+  set_time_limit(120s)
+  tab = opened_at(153)
+  rule_on(tab, [1, 3, 5, 7, 9], "Accept")
+  rule_on(tab, [2, 4, 6, 8, 10], "Reject")
+  run_for(tab, 25)
+  expect tab.texts(css(".clock *")) == ["10:54 pm", "Count complete"]
+  expect tab.texts(css(".votes")).join(" ") == "292 199 105 79 158 99 100 41 86 31"
+  expect tab.is_visible("605 counted") and tab.is_visible("5 rejected")
+  expect tab.texts(css(".results b"))
+    == ["Marlene Arden", "Nadine Ellery", "Wes Garneau", "Dolores Ives"]
+  expect tab.is_visible("Lakeshore seat, settled at 9:50 pm")
+  expect tab.texts(css("#summary dd")) == ["0", "0", "10 of 10"]
+}
+
+test "one wrong ruling ties the seat, and the summary and the report say so" {
+  set_time_limit(120s)
+  tab = opened_at(153)
+  rule_on(tab, [1, 3, 4, 5, 7, 9], "Accept")
+  rule_on(tab, [2, 6, 8, 10], "Reject")
+  tab.click("Stray ballot")
+  tab.click("Inject")
+  run_for(tab, 25)
+  tab.click("Recount L5")
+  run_for(tab, 6)
+  expect tab.is_visible("L5 Accepted didn't reconcile. It's on your desk.")
+  tab.click("Search L5")
+  run_for(tab, 16)
+  expect tab.texts(css(".seat .badge")) == ["Settled", "Settled", "Tied", "Settled"]
+  expect tab.is_visible("River seat, which goes to a runoff election")
+  expect tab.texts(css("#summary dd")) == ["1", "2", "9 of 10"]
+
+  tab.click("Download the report")
+  text = tab.downloads()[0].text()
+  expect text.contains(
+    "River seat: Tied at 100. The board's rules call for a runoff election.\n  Lena Frost: 100"
+  )
+  expect text.contains("Envelope 4 was accepted against the rule")
+  expect text.contains("11:10 pm  L5: The search found the stray ballot.")
+}
