@@ -13,6 +13,7 @@
   --challenged: light-dark(#7450b8, #b79cf0);
 }
 
+html { scroll-padding-block: 5rem }
 html, body { background: var(--paper) }
 h1, h2, h3, p { margin: 0 }
 h2 { font-family: var(--font-heading) }
@@ -48,3 +49,7 @@ dialog.roomy { width: min(52rem, 100vw - 1.5rem); max-width: none }
 .figures { display: flex; flex-wrap: wrap; gap: 0.5rem 1.6rem; margin: 0 }
 .figures dt { font-size: 0.78rem; color: var(--muted-foreground) }
 .figures dd { margin: 0; font-size: 1.4rem; font-weight: 700; line-height: 1.2 }
+
+@media (width < 40rem) {
+  .toasts { --toasts-inset: auto 0.75rem 4.5rem auto }
+}

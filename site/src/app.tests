@@ -51,3 +51,11 @@ test "saved text that can't be read gives a fresh evening" {
   run_for(tab, 2)
   expect tab.texts(css(".clock time")) == ["8:02 pm"]
 }
+
+test "the page fits a phone, a tablet and a small laptop" {
+  tab = opened_at(110)
+  for width in [360, 768, 1024, 1280] {
+    tab.resize(width, 800)
+    expect not tab.overflows_horizontally(css("html"))
+  }
+}

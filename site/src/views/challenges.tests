@@ -24,7 +24,7 @@ test "one accepted envelope keeps a lead of one open until it's been tallied" {
   expect tab.texts(css("#to-come .batch *")) == ["R4", "Accepted", "1", "In the clerk's tray"]
   rule_on(tab, [5, 6, 7], "Reject")
   expect tab.texts(css("#seat-river .verdict"))
-    == ["Lena Frost leads by 1, but the 1 uncounted and 0 challenged could tie it."]
+    == ["Lena Frost leads by 1, but 1 uncounted ballot could tie it."]
   run_for(tab, 13)
   expect tab.texts(css("#seat-river .verdict")) == ["Lena Frost wins by 2 votes."]
 }

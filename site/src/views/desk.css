@@ -5,3 +5,4 @@ aside :global(h3) { display: flex; align-items: center; gap: 0.4rem; font-size: 
 
 .welcome { border-color: var(--gold); background: var(--warning-soft) }
 .holdup { display: flex; align-items: center; gap: 0.6rem; border-color: var(--warning-mark); background: var(--warning-soft) }
+.standing { padding: 0.5rem 0.85rem }

@@ -17,6 +17,7 @@ pub view Desk() {
     }
     <Challenges/>
     if not rehearsal.room.is_over() { <MiscountForm key={rehearsal.setup.seed}/> }
+    <StandingRules/>
   </aside>
 }
 
@@ -25,6 +26,18 @@ view Welcome() {
     <h3>"The polls have closed, and you're the clerk."</h3>
     <p>
       "Press Start, and the boxes will come in. Keep the tables staffed, rule on the challenged envelopes, and try to slip a miscount past the board."
+    </p>
+  </section>
+}
+
+view StandingRules() {
+  <section class="standing muted">
+    <h3>"Two rules never bend"</h3>
+    <p>
+      "A batch joins the totals once, and only after its two tallies agree and its ballots match the intake count."
+    </p>
+    <p>
+      "A seat is settled only if the uncounted and challenged ballots together couldn't change or tie it."
     </p>
   </section>
 }

@@ -1,4 +1,4 @@
-.floor { display: grid; grid-template: minmax(19rem, 1fr) auto / repeat(6, minmax(0, 1fr)); gap: 0.6rem }
+.floor { display: grid; grid-template: minmax(19.5rem, auto) 1fr / repeat(6, minmax(0, 1fr)); gap: 0.6rem }
 .zone { display: flex; flex-direction: column; gap: 0.5rem; padding: 0.5rem; border: 1px dashed var(--input); border-radius: 0.6rem }
 .zone h3 { display: flex; align-items: center; gap: 0.4rem; font-size: 0.9rem }
 .note { padding: 0 0.2rem; font-size: 0.78rem; line-height: 1.35; opacity: 0.75 }
@@ -33,7 +33,7 @@
 .roster :global(button) { color: inherit }
 .team { font-size: 0.82rem; font-weight: 600 }
 
-@container (width < 54rem) {
+@container (width < 63rem) {
   .floor { grid-template: none / repeat(4, minmax(0, 1fr)) }
   .work-table { min-height: 11rem }
   #to-come, #totals { grid-area: auto / 1 / auto / -1 }

@@ -1,6 +1,6 @@
 // The board's paperwork: the evening's log, and the returns that the totals are added up from.
 import fields
-import extra/data_table { DataTable }
+import extra/data_table
 import widgets/tabs
 import ../count/election { Seat }
 import ../rehearsal
@@ -60,9 +60,8 @@ view LogTable() {
   var query = data_table.Query { page_size: 10 }
   live rows = List.filled_by(rehearsal.room.entries.size, at => log_row(at))
   live columns = [
-    data_table.column("number", "No.", width: 72, searchable: false),
-    data_table.column("time", "Time", sortable: false, width: 96),
-    data_table.column("batch", "Batch", width: 88),
+    data_table.column("number", "Time", width: 84, searchable: false),
+    data_table.column("batch", "Batch", width: 110),
     data_table.column("event", "What happened", sortable: false, cell_class: "wrap"),
   ]
   live entries = data_table.table(
@@ -74,7 +73,15 @@ view LogTable() {
     on.query: @query = value,
   )
 
-  <DataTable table={@entries} label="Log" empty="Nothing has happened yet."/>
+  <div class="stack">
+    <data_table.Search table={@entries}/>
+    <data_table.Table table={@entries} label="Log" cards={false} empty="Nothing has happened yet.">
+      view cell(row, field) {
+        if field == "number" { {row.time} } else { {@entries.cell_text(row, field)} }
+      }
+    </data_table.Table>
+    <data_table.Footer table={@entries}/>
+  </div>
 }
 
 // `votes` has a number for each of the seat's candidates.

@@ -5,7 +5,7 @@ with test_tabs
 
 test "the log has the newest event first" {
   tab = opened_at(110)
-  expect tab.texts(css("#records tbody tr:first-child td"))[1..]
+  expect tab.texts(css("#records tbody tr:first-child td"))
     == ["9:50 pm", "", "Lakeshore seat: settled for Nadine Ellery, with 41 ballots outstanding."]
 }
 

@@ -34,6 +34,11 @@
   from { opacity: 0; transform: scale(2.2) rotate(-12deg) }
 }
 
+@container (54rem <= width < 62rem) {
+  .seat h3 { font-size: 0.95rem }
+  .badge :global(svg) { display: none }
+}
+
 @container (width < 54rem) {
   .seats { grid-template-columns: 1fr 1fr }
   .verdict { min-height: 2.8rem }

@@ -74,14 +74,22 @@ view RunnerRow(runner: Runner, contest: Race) {
 pub fn verdict(contest: Race) -> Text {
   (leader, rival) = contest.top_two()
   (name, lead) = (leader.candidate.label, leader.votes - rival.votes)
-  rest = "{contest.uncounted} uncounted and {contest.challenged} challenged"
+  rest = still_to_count(contest)
   match contest.standing {
     :tied =>
       "Tied at {leader.votes}. The board's rules call for {rehearsal.room.rules.tiebreak.label}."
     :settled(_) if contest.outstanding() == 0 => "{name} wins by {lead.with_noun("vote", "votes")}."
-    :settled(_) => "{name} leads by {lead}. The {rest} can't change or tie that."
+    :settled(_) => "{name} leads by {lead}, and {rest} can't change or tie that."
     :open if lead == 0 => "Nobody leads, with {rest}."
-    :open if lead == contest.outstanding() => "{name} leads by {lead}, but the {rest} could tie it."
-    :open => "{name} leads by {lead}, but the {rest} could change that."
+    :open if lead == contest.outstanding() => "{name} leads by {lead}, but {rest} could tie it."
+    :open => "{name} leads by {lead}, but {rest} could change that."
+  }
+}
+
+fn still_to_count(contest: Race) -> Text {
+  match (contest.uncounted, contest.challenged) {
+    (uncounted, 0) => uncounted.with_noun("uncounted ballot", "uncounted ballots")
+    (0, challenged) => challenged.with_noun("challenged ballot", "challenged ballots")
+    (uncounted, challenged) => "{uncounted} uncounted and {challenged} challenged ballots"
   }
 }

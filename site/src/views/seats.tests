@@ -7,7 +7,7 @@ test "before the count, every ballot is outstanding and nobody leads" {
   tab = opened_at(0)
   expect tab.is_visible("610 of 610 ballots outstanding")
   expect tab.texts(css(".verdict"))
-    == [610, 243, 204, 163].map(n => "Nobody leads, with {n} uncounted and 0 challenged.")
+    == [610, 243, 204, 163].map(n => "Nobody leads, with {n} uncounted ballots.")
 }
 
 test "the figures are those of the five batches that have been counted" {
@@ -19,7 +19,7 @@ test "the figures are those of the five batches that have been counted" {
   expect tab.texts(css(".ceiling"))
     == [439, 385, 332, 152, 201, 131, 138, 114, 135, 107].map(n => "at most {n}")
   expect tab.texts(css("#seat-river .verdict"))
-    == ["Wes Garneau leads by 7, but the 62 uncounted and 4 challenged could change that."]
+    == ["Wes Garneau leads by 7, but 62 uncounted and 4 challenged ballots could change that."]
 }
 
 test "the bars are drawn to scale" {
@@ -38,13 +38,14 @@ test "a seat is settled in the minute that its lead passes what's outstanding" {
   expect tab.texts(css(".seat .badge")) == ["Open", "Open", "Open", "Open"]
   tab.click("Next event")
   expect tab.texts(css(".seat .badge")) == ["Open", "Settled", "Open", "Open"]
-  expect tab.texts(css("#seat-lakeshore .verdict"))
-    == ["Nadine Ellery leads by 76. The 38 uncounted and 3 challenged can't change or tie that."]
+  expect tab.texts(css("#seat-lakeshore .verdict")) == [
+    "Nadine Ellery leads by 76, and 38 uncounted and 3 challenged ballots can't change or tie that.",
+  ]
   expect tab.texts(css(".winner .name")) == ["Nadine Ellery"]
   expect tab.texts(css(".beaten .name")) == ["Ray Dumont"]
 }
 
 test "challenged envelopes alone keep a close seat open" {
   expect opened_at(153).texts(css("#seat-river .verdict"))
-    == ["Lena Frost leads by 1, but the 0 uncounted and 4 challenged could change that."]
+    == ["Lena Frost leads by 1, but 4 challenged ballots could change that."]
 }

@@ -23,8 +23,13 @@ hgroup p { margin: 0; font-size: 0.8rem; color: #b3cdc8 }
 .play { min-width: 6.4rem; background: var(--gold); color: #241a02 }
 .play:hover:enabled { filter: brightness(1.08) }
 
-@media (width >= 64rem) {
+@media (width >= 40rem) {
   header { position: sticky; top: 0; z-index: 10 }
+}
+
+/* On a phone the page is long, so the clock stays within reach at the bottom. */
+@media (width < 40rem) {
+  .transport { position: fixed; inset: auto 0 0; z-index: 10; justify-content: space-between; padding: 0.5rem var(--page-margin); background: inherit }
 }
 
 @media (width < 30rem) {

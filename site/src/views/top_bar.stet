@@ -37,7 +37,7 @@ fn clock_status() -> Str {
 }
 
 view ClockControls() {
-  <div class="controls">
+  <div class="controls transport">
     <p class="clock">
       <time>{clock_time(rehearsal.room.minute)}</time>
       <small role="status">{clock_status()}</small>
