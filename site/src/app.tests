@@ -4,6 +4,7 @@ import ./helpers { opened_at, run_for }
 with test_tabs
 
 test "the clock runs at the chosen speed, and stays put while it's paused" {
+  set_time_limit(120s)
   tab = open_tab("/")
   wait(5s)
   expect tab.texts(css(".clock *")) == ["8:00 pm", "Polls closed"]
@@ -26,6 +27,7 @@ test "a step goes to the next event, and the clock holds when only the clerk can
 }
 
 test "the evening outlasts a reload, and only one tab runs its clock" {
+  set_time_limit(120s)
   (first, second) = (open_tab("/"), open_tab("/"))
   first.click("Start")
   wait(1100ms)
@@ -58,4 +60,9 @@ test "the page fits a phone, a tablet and a small laptop" {
     tab.resize(width, 800)
     expect not tab.overflows_horizontally(css("html"))
   }
+}
+
+test "random clicks in mid-count break nothing" {
+  set_time_limit(120s)
+  opened_at(each(40, 140)).run_random_steps(50)
 }

@@ -23,10 +23,12 @@ pub data Intake { district: District, kind: Kind, ballots: Size }
 // outstanding.
 pub fn Ledger.new(manifest: [Intake]) -> Ledger {
   claim result.cast == manifest.sum(intake => intake.ballots)
+  claim every batch in result.batches { batch.stage is :expected }
 
   var batches = List<Batch>(), cast = 0
   for at, intake in manifest {
     invariant cast == batches.sum(batch => batch.due())
+    invariant every batch in batches { batch.stage is :expected }
     invariant cast == manifest[..at].sum(it => it.ballots)
 
     batches.push(Batch(intake.district, intake.kind, intake.ballots))
@@ -88,6 +90,7 @@ pub fn Ledger.record(edit self, at: Size, step: Step) {
   claim narrows(old self, self)
   claim if fails { identical(self, old self) }
   claim if (old @batches)[at].is_counted() { fails }
+  claim every other, batch in old @batches { other == at or @batches[other] == batch }
 
   // The totals grow by just this batch's sheet, and only at the step that counts it.
   claim if succeeds {

@@ -28,6 +28,13 @@ view EnvelopePile() {
   live next = rehearsal.room.undecided().first_where(at => at > @shown)
     else rehearsal.room.undecided().first_where(at => at < @shown)
 
+  // Otherwise that envelope would come back later, in place of one that the clerk is reading.
+  task forget_lost_choice {
+    run while @chosen != @shown
+
+    @chosen = @shown
+  }
+
   <div class="picker" role="group" aria-label="Envelopes">
     for at, envelope in rehearsal.room.ledger.envelopes key at {
       <button
@@ -54,7 +61,7 @@ view EnvelopeFace(at: Size) {
 
   fn decide(ruling: Ruling) {
     rehearsal.give(:rule(at, ruling))
-    Window.focus("next-envelope")
+    Window.focus(if rehearsal.room.undecided().is_empty() { "challenges" } else { "next-envelope" })
   }
 
   <div class="envelope">

@@ -25,11 +25,13 @@ test "one accepted envelope keeps a lead of one open until it's been tallied" {
   rule_on(tab, [5, 6, 7], "Reject")
   expect tab.texts(css("#seat-river .verdict"))
     == ["Lena Frost leads by 1, but 1 uncounted ballot could tie it."]
+  expect tab.texts(css("#seat-river .beaten")) == []
   run_for(tab, 13)
   expect tab.texts(css("#seat-river .verdict")) == ["Lena Frost wins by 2 votes."]
 }
 
 test "Rewind takes back the last decision, and the clock goes back with it" {
+  set_time_limit(120s)
   tab = opened_at(20)
   expect tab.is_disabled("Rewind")
   tab.click("Accept")
@@ -41,4 +43,6 @@ test "Rewind takes back the last decision, and the clock goes back with it" {
   expect tab.texts(css(".clock *")) == ["8:20 pm", "Paused"]
   expect tab.is_visible("3 left") and tab.is_visible("No. 1 · Lakeshore · from L2")
   expect not tab.is_disabled("Inject")
+  run_for(tab, 15)
+  expect tab.is_visible("7 left") and tab.is_visible("No. 1 · Lakeshore · from L2")
 }

@@ -26,3 +26,17 @@ test "a team that's dragged to a table takes the next batch there, while the clo
   expect tab.texts(css("#table-first_tally .team")) == ["Cedar", "Willow"]
   expect tab.texts(css("#batch-3 .custody")) == ["With Willow"]
 }
+
+test "a team can be moved by the keys, and a move that's canceled changes nothing" {
+  tab = opened_at(45)
+  tab.resize(1440, 1000)
+  tab.press_in("Move Cedar", "space")
+  tab.press("down")
+  tab.press("escape")
+  expect tab.texts(css("#batch-2 .custody")) == ["With Cedar"] and tab.is_disabled("Rewind")
+  tab.press_in("Move Cedar", "space")
+  tab.press("down")
+  tab.press("space")
+  expect tab.texts(css("#table-second_tally .team")) == ["Cedar", "Maple"]
+  expect tab.texts(css("#batch-2 .custody")) == ["In line"]
+}

@@ -17,6 +17,12 @@ pub view MiscountForm() {
     @open.first() else 0
   }
 
+  task forget_lost_choice {
+    run while @chosen is some(at) and at != @target
+
+    @chosen = none
+  }
+
   // The target stays put, so that a double click can't spoil a second batch.
   fn inject() {
     @chosen = @target

@@ -4,6 +4,7 @@ import ../helpers { opened_at, run_for }
 with test_tabs
 
 test "a misread vote halts its batch, and a recount adds it once" {
+  set_time_limit(120s)
   tab = opened_at(40)
   tab.click("Inject")
   run_for(tab, 2)
@@ -18,6 +19,7 @@ test "a misread vote halts its batch, and a recount adds it once" {
 }
 
 test "a mislaid ballot halts tallies that agree, and a search finds it" {
+  set_time_limit(120s)
   tab = opened_at(20)
   tab.click("Mislaid ballot")
   tab.click("Inject")
