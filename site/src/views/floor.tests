@@ -14,6 +14,7 @@ test "each batch is drawn once, where it is, with whoever has it" {
   expect tab.texts(css("#table-first_tally .custody"))
     == ["With Cedar", "In line", "In line", "In line"]
   expect tab.texts(css("#table-second_tally .tag")) == ["R1"]
+  expect tab.attribute(css("#batch-2 .progress"), "style") == "width: 40%;"
   expect tab.texts(css("#totals .batch *")) == ["L1", "Community Hall", "84", "Sealed 8:42 pm"]
 }
 
@@ -39,4 +40,6 @@ test "a team can be moved by the keys, and a move that's canceled changes nothin
   tab.press("space")
   expect tab.texts(css("#table-second_tally .team")) == ["Cedar", "Maple"]
   expect tab.texts(css("#batch-2 .custody")) == ["In line"]
+  expect tab.texts(css("#records td:last-child"))[..2]
+    == ["Cedar went to the second tally.", "Cedar left it at the table, unfinished."]
 }
