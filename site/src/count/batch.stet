@@ -61,6 +61,8 @@ pub fn Batch.uncounted(self, seat: Seat) -> Size {
 
 // Takes out one envelope, which has been challenged.
 pub fn Batch.less_one(self) -> Batch {
+  claim if succeeds { result.stage is :review and @stage is :review }
+
   if @stage is not :review or @set_aside == @intake { fail Refusal.out_of_order }
   Batch { ..self, set_aside: @set_aside + 1 }
 }
@@ -70,6 +72,7 @@ pub fn Batch.is_tray(self) -> Bool { @kind is :accepted and @stage is :expected 
 
 pub fn Batch.plus_one(self) -> Batch {
   require @is_tray()
+  claim result.stage is :expected
 
   Batch { ..self, intake: @intake + 1 }
 }
@@ -78,6 +81,8 @@ pub fn Batch.after(self, step: Step) -> Batch {
   claim if @is_counted() { fails }
   claim if succeeds { identical(result, Batch { ..self, stage: result.stage }) }
   claim if succeeds { comes_next(@stage, result.stage) }
+
+  claim if succeeds and result.stage is :second_tally(first) { step == :tally(first) }
 
   // A second tally by another team is never turned away, and a batch that reconciles isn't halted.
   claim if @stage is :second_tally(first) and step is :tally(second) {
