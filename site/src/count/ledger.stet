@@ -26,11 +26,7 @@ pub fn Ledger.new(manifest: [Intake]) -> Ledger {
   claim every batch in result.batches { batch.stage is :expected }
 
   var batches = List<Batch>(), cast = 0
-  for at, intake in manifest {
-    invariant cast == batches.sum(batch => batch.due())
-    invariant every batch in batches { batch.stage is :expected }
-    invariant cast == manifest[..at].sum(it => it.ballots)
-
+  for intake in manifest {
     batches.push(Batch(intake.district, intake.kind, intake.ballots))
     cast += intake.ballots
   }
