@@ -1,4 +1,5 @@
 import ./helpers { tally }
+import ./sheet { Ballot }
 
 fn reviewed(district: District = :river) -> Batch {
   Batch(district, :local, 5).after(:arrive).after(:check_in).after(:review)
@@ -32,4 +33,11 @@ test "a team can't confirm its own tally" {
 test "a batch can't skip a table, or have votes for another district's seat" {
   expect Batch(:river, :local, 5).after(:arrive).after(:review) fails Refusal.out_of_order
   expect reviewed(district: :uplands).after(tally(:alder, 3, 2)) fails Refusal.impossible_sheet
+}
+
+test "a sheet with more votes for the chair than ballots is refused at either tally" {
+  sheet = Sheet(List.filled(5, Ballot { chair: :arden, councilor: :belcourt }))
+  overvoted = Step.tally(Tally { team: :birch, sheet })
+  expect reviewed().after(overvoted) fails Refusal.impossible_sheet
+  expect reviewed().after(tally(:alder, 3, 2)).after(overvoted) fails Refusal.impossible_sheet
 }

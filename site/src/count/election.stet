@@ -48,5 +48,12 @@ claim every district: District {
 }
 
 pub fn Seat.candidates(self) -> List<Candidate> {
+  claim match self {
+    :chair => result == [:arden, :belcourt, :corbin]
+    :lakeshore => result == [:dumont, :ellery]
+    :river => result == [:frost, :garneau]
+    :uplands => result == [:hale, :ives, :jourdain]
+  }
+
   Candidate.all.filter(candidate => candidate.seat == self)
 }

@@ -1,5 +1,5 @@
 // Ballots, and the sheet that a team fills in when it tallies a stack of them.
-import ./election { Candidate, District }
+import ./election { Candidate, District, Seat }
 
 // A voter may leave either seat blank.
 pub data Ballot { chair: Candidate?, councilor: Candidate? }
@@ -23,15 +23,32 @@ fn marks_for(candidate: Candidate, stack: [Ballot]) -> Size {
 
 pub fn Sheet.votes(self, candidate: Candidate) -> Size { @lines[Int(candidate)] }
 
-// Nobody can have more votes than there were ballots with their name on them.
+// A seat's candidates can't have more votes between them than there were ballots with it on them.
 pub fn Sheet.is_possible_in(self, district: District) -> Bool {
-  claim result == every candidate: Candidate {
-    @votes(candidate) <= if district.votes_for(candidate.seat) { @ballots } else { 0 }
+  claim result == every seat: Seat {
+    votes_for_seat(self, seat) <= if district.votes_for(seat) { @ballots } else { 0 }
   }
 
-  Candidate.all.all(candidate => {
-    @votes(candidate) <= if district.votes_for(candidate.seat) { @ballots } else { 0 }
+  claim if result {
+    every candidate: Candidate {
+      @votes(candidate) <= if district.votes_for(candidate.seat) { @ballots } else { 0 }
+    }
+  }
+
+  Seat.all.all(seat => {
+    marks = seat.candidates().sum(candidate => @votes(candidate))
+    marks <= if district.votes_for(seat) { @ballots } else { 0 }
   })
+}
+
+// The names are spelled out, so that the claims don't lean on the code that lists a seat's runners.
+pub spec fn votes_for_seat(sheet: Sheet, seat: Seat) -> Int {
+  match seat {
+    :chair => sheet.votes(:arden) + sheet.votes(:belcourt) + sheet.votes(:corbin)
+    :lakeshore => sheet.votes(:dumont) + sheet.votes(:ellery)
+    :river => sheet.votes(:frost) + sheet.votes(:garneau)
+    :uplands => sheet.votes(:hale) + sheet.votes(:ives) + sheet.votes(:jourdain)
+  }
 }
 
 test "a sheet counts each mark, and counts a blank ballot as a ballot" {

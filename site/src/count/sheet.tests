@@ -1,0 +1,12 @@
+test "a sheet can't have more votes for a seat than it has ballots" {
+  expect not Sheet([Ballot { chair: :arden, councilor: :belcourt }]).is_possible_in(:river)
+  expect not Sheet([Ballot { chair: :frost, councilor: :garneau }]).is_possible_in(:river)
+}
+
+test "a sheet may have a vote for both seats from every ballot, or no ballots at all" {
+  full = Sheet([
+    Ballot { chair: :arden, councilor: :frost },
+    Ballot { chair: :belcourt, councilor: :garneau },
+  ])
+  expect full.is_possible_in(:river) and Sheet([]).is_possible_in(:river)
+}
