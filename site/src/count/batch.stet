@@ -1,6 +1,6 @@
 // One batch's way from the door to the totals.
 import ./election { Candidate, District, Seat, Team }
-import ./sheet { Sheet }
+import ./sheet { Sheet, is_possible }
 
 // A batch of the kind `accepted` is made of challenged envelopes that the clerk has accepted.
 pub type Kind = local | absentee | accepted
@@ -35,6 +35,7 @@ pub type Batch {
       and first.sheet == second.sheet
       and first.sheet.ballots + @set_aside == @intake
   }
+  claim if @stage is :counted(_, second) { is_possible(second.sheet, @district) }
 
 pub fn Batch.new(district: District, kind: Kind, intake: Size) -> Batch {
   Batch { district, kind, intake }
@@ -78,6 +79,9 @@ pub fn Batch.plus_one(self) -> Batch {
 }
 
 pub fn Batch.after(self, step: Step) -> Batch {
+  claim succeeds == is_ready_for(self, step)
+  claim if succeeds { took_step(self, step, result) }
+
   claim if @is_counted() { fails }
   claim if succeeds { identical(result, Batch { ..self, stage: result.stage }) }
   claim if succeeds { comes_next(@stage, result.stage) }
@@ -123,6 +127,40 @@ fn reconcile(first: Tally, second: Tally, due: Size) -> Stage {
   if first.team == second.team { fail Refusal.same_team }
   reconciles = first.sheet == second.sheet and second.sheet.ballots == due
   if reconciles { :counted(first, second) } else { :halted(first, second) }
+}
+
+// Each step is taken at its own table, and nowhere else.
+pub spec fn is_ready_for(batch: Batch, step: Step) -> Bool {
+  match step {
+    :arrive => batch.stage is :expected
+    :check_in => batch.stage is :check_in
+    :review => batch.stage is :review
+    :recount => batch.stage is :halted(_, _)
+    :tally(tally) => {
+      is_second = batch.stage is :second_tally(first) and first.team != tally.team
+      (batch.stage is :first_tally or is_second) and is_possible(tally.sheet, batch.district)
+    }
+  }
+}
+
+// A step moves a batch on by one table, keeps each tally as it was given, and changes nothing else.
+pub spec fn took_step(earlier: Batch, step: Step, later: Batch) -> Bool {
+  has_its_tallies = match (earlier.stage, step) {
+    (:second_tally(first), :tally(second)) => {
+      if first.sheet == second.sheet and first.sheet.ballots + earlier.set_aside == earlier.intake {
+        later.stage == :counted(first, second)
+      } else {
+        later.stage == :halted(first, second)
+      }
+    }
+    (_, :tally(first)) => later.stage == :second_tally(first)
+    else => true
+  }
+
+  comes_next(earlier.stage, later.stage)
+    and has_its_tallies
+    and (later.district, later.kind) == (earlier.district, earlier.kind)
+    and (later.intake, later.set_aside) == (earlier.intake, earlier.set_aside)
 }
 
 // No table is skipped, and a halted batch needs two new tallies.

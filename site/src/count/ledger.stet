@@ -1,6 +1,6 @@
 // The board's record of the count. No total is stored: each is added up from the batches, so
 // there's nothing that a batch could be added to twice.
-import ./batch { Batch, Kind, Refusal, Step }
+import ./batch { Batch, Kind, Refusal, Step, is_ready_for, took_step }
 import ./election { Candidate, District, Seat }
 
 pub type Ruling = accept | reject
@@ -87,6 +87,12 @@ pub fn Ledger.record(edit self, at: Size, step: Step) {
   claim if fails { identical(self, old self) }
   claim if (old @batches)[at].is_counted() { fails }
   claim every other, batch in old @batches { other == at or @batches[other] == batch }
+  claim @batches.size == old @batches.size
+  claim identical(self, Ledger { ..old self, batches: @batches })
+
+  // The batch takes the very step that's given, whenever it's ready for it and only then.
+  claim succeeds == is_ready_for((old @batches)[at], step)
+  claim if succeeds { took_step((old @batches)[at], step, @batches[at]) }
 
   // The totals grow by just this batch's sheet, and only at the step that counts it.
   claim if succeeds {

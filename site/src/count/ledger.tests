@@ -43,3 +43,19 @@ test "an envelope isn't added to a tray that has already left" {
   ledger.rule(1, :accept)
   expect ledger.batches.map(batch => batch.intake) == [10, 4, 1, 1]
 }
+
+test "the ledger refuses any step but the next, and doesn't take another in its place" {
+  var ledger = two_batches()
+  steps: List<Step> = [:arrive, :check_in, :review, tally(:alder, 6, 4), :recount]
+  for next in steps[..4] {
+    for other in steps.filter(step => step != next) {
+      expect ledger.record(0, other) fails Refusal.out_of_order
+    }
+
+    ledger.record(0, next)
+  }
+
+  ledger.record(0, tally(:birch, 4, 6))
+  expect ledger.batches[0].is_halted()
+  expect ledger.record(0, :review) fails Refusal.out_of_order
+}

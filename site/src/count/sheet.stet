@@ -25,10 +25,7 @@ pub fn Sheet.votes(self, candidate: Candidate) -> Size { @lines[Int(candidate)] 
 
 // A seat's candidates can't have more votes between them than there were ballots with it on them.
 pub fn Sheet.is_possible_in(self, district: District) -> Bool {
-  claim result == every seat: Seat {
-    votes_for_seat(self, seat) <= if district.votes_for(seat) { @ballots } else { 0 }
-  }
-
+  claim result == is_possible(self, district)
   claim if result {
     every candidate: Candidate {
       @votes(candidate) <= if district.votes_for(candidate.seat) { @ballots } else { 0 }
@@ -39,6 +36,12 @@ pub fn Sheet.is_possible_in(self, district: District) -> Bool {
     marks = seat.candidates().sum(candidate => @votes(candidate))
     marks <= if district.votes_for(seat) { @ballots } else { 0 }
   })
+}
+
+pub spec fn is_possible(sheet: Sheet, district: District) -> Bool {
+  every seat: Seat {
+    votes_for_seat(sheet, seat) <= if district.votes_for(seat) { sheet.ballots } else { 0 }
+  }
 }
 
 // The names are spelled out, so that the claims don't lean on the code that lists a seat's runners.
