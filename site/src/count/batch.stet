@@ -68,6 +68,12 @@ pub fn Batch.less_one(self) -> Batch {
   Batch { ..self, set_aside: @set_aside + 1 }
 }
 
+pub spec fn gave_up_one(earlier: Batch, later: Batch) -> Bool {
+  later.set_aside == earlier.set_aside + 1
+    and (later.district, later.kind) == (earlier.district, earlier.kind)
+    and (later.intake, later.stage) == (earlier.intake, earlier.stage)
+}
+
 // A batch of accepted envelopes is a tray until it goes to check-in, and can be added to till then.
 pub fn Batch.is_tray(self) -> Bool { @kind is :accepted and @stage is :expected }
 

@@ -1,6 +1,6 @@
 // The board's record of the count. No total is stored: each is added up from the batches, so
 // there's nothing that a batch could be added to twice.
-import ./batch { Batch, Kind, Refusal, Step, is_ready_for, took_step }
+import ./batch { Batch, Kind, Refusal, Step, gave_up_one, is_ready_for, took_step }
 import ./election { Candidate, District, Seat }
 
 pub type Ruling = accept | reject
@@ -16,6 +16,12 @@ pub type Ledger {
 }
   // Every ballot that was cast is in just one batch, or is challenged, or has been rejected.
   claim @cast == @batches.sum(batch => batch.due()) + @envelopes.count(it => it.ruling != :accept)
+  // An envelope has the district of the batch that it names, and each batch is short by just the
+  // envelopes that name it.
+  claim every envelope in @envelopes {
+    envelope.batch < @batches.size and @batches[envelope.batch].district == envelope.district
+  }
+  claim every at, batch in @batches { batch.set_aside == @envelopes.count(it => it.batch == at) }
 
 pub data Intake { district: District, kind: Kind, ballots: Size }
 
@@ -24,6 +30,15 @@ pub data Intake { district: District, kind: Kind, ballots: Size }
 pub fn Ledger.new(manifest: [Intake]) -> Ledger {
   claim result.cast == manifest.sum(intake => intake.ballots)
   claim every batch in result.batches { batch.stage is :expected }
+  claim result.batches.size == manifest.size and result.envelopes.is_empty()
+  claim every at, batch in result.batches {
+    manifest[at] == Intake { district: batch.district, kind: batch.kind, ballots: batch.intake }
+  }
+
+  claim every seat: Seat {
+    still_out(result, seat)
+      == manifest.sum(it => if it.district.votes_for(seat) { it.ballots } else { 0 })
+  }
 
   var batches = List<Batch>(), cast = 0
   for intake in manifest {
@@ -112,6 +127,17 @@ pub fn Ledger.challenge(edit self, at: Size) {
   claim narrows(old self, self)
   claim every candidate: Candidate { total(self, candidate) == total(old self, candidate) }
   claim every seat: Seat { still_out(self, seat) == still_out(old self, seat) }
+
+  spec source = (old @batches)[at]
+  claim succeeds == (source.stage is :review and source.set_aside < source.intake)
+  claim if fails { identical(self, old self) }
+  claim if succeeds {
+    @envelopes == old @envelopes + [Envelope { batch: at, district: source.district }]
+      and gave_up_one(source, @batches[at])
+  }
+
+  claim @cast == old @cast and @batches.size == old @batches.size
+  claim every other, batch in old @batches { other == at or @batches[other] == batch }
 
   @batches[at] = @batches[at].less_one()
   @envelopes.push(Envelope { batch: at, district: @batches[at].district })

@@ -59,3 +59,13 @@ test "the ledger refuses any step but the next, and doesn't take another in its 
   expect ledger.batches[0].is_halted()
   expect ledger.record(0, :review) fails Refusal.out_of_order
 }
+
+test "an envelope names the batch that it came from, which can't give up more than it has" {
+  var ledger = two_batches()
+  ledger.record(1, :arrive)
+  ledger.record(1, :check_in)
+  for _ in 0..4 { ledger.challenge(1) }
+  expect ledger.challenge(1) fails Refusal.out_of_order
+  expect ledger.envelopes == List.filled(4, Envelope { batch: 1, district: :uplands })
+  expect Seat.all.map(seat => ledger.challenged(seat)) == [4, 0, 0, 4]
+}
