@@ -155,9 +155,29 @@ pub fn Ledger.rule(edit self, at: Size, ruling: Ruling) {
     every seat: Seat { still_out(self, seat) == still_out(old self, seat) }
   }
 
+  // A ruling decides one envelope. No batch changes but a tray, and then only to take it in.
+  spec ruled_on = (old @envelopes)[at]
+  claim if succeeds { @envelopes[at] == Envelope { ..ruled_on, ruling } }
+  claim @cast == old @cast and @envelopes.size == old @envelopes.size
+  claim every other, envelope in old @envelopes { other == at or @envelopes[other] == envelope }
+  claim if ruling is :reject { @batches == old @batches }
+  claim @batches.size >= old @batches.size
+  claim every place, batch in @batches {
+    if place < old @batches.size {
+      was = (old @batches)[place]
+      batch == was or (is_tray_for(was, ruled_on) and is_tray_for(batch, ruled_on))
+    } else {
+      is_tray_for(batch, ruled_on)
+    }
+  }
+
   if @envelopes[at].ruling is not none { fail Refusal.already_ruled }
   if ruling is :accept { add_to_tray(edit @batches, @envelopes[at].district) }
   @envelopes[at].ruling = ruling
+}
+
+spec fn is_tray_for(batch: Batch, envelope: Envelope) -> Bool {
+  batch.kind is :accepted and batch.stage is :expected and batch.district == envelope.district
 }
 
 fn add_to_tray(edit batches: List<Batch>, district: District) {
