@@ -37,6 +37,21 @@ pub spec fn is_beyond_reach(ledger: Ledger, leader: Candidate) -> Bool {
   }
 }
 
+// Two candidates have the same total, and nobody is ahead of them.
+spec fn is_level(ledger: Ledger, seat: Seat) -> Bool {
+  any one: Candidate {
+    any other: Candidate {
+      one != other and is_at_the_top(ledger, seat, one) and is_at_the_top(ledger, seat, other)
+    }
+  }
+}
+
+spec fn is_at_the_top(ledger: Ledger, seat: Seat, leader: Candidate) -> Bool {
+  leader.seat == seat and every rival: Candidate {
+    if rival.seat == seat { total(ledger, rival) <= total(ledger, leader) }
+  }
+}
+
 // The harm to rule out is telling someone that they've won, and then taking it back. Each change to
 // a ledger narrows it, and by the next lemma so does any series of changes.
 pub proof fn a_call_is_never_taken_back(earlier: Ledger, later: Ledger, winner: Candidate) {
@@ -56,18 +71,36 @@ pub proof fn changes_add_up(first: Ledger, second: Ledger, third: Ledger) {
 pub data Runner { candidate: Candidate, votes: Int, ceiling: Int }
 
 // All that the page shows about a seat. The runners are in the order that they have on the ballot.
-pub data Race {
-  seat: Seat,
-  standing: Standing,
-  runners: List<Runner>,
-  uncounted: Int,
-  challenged: Int,
+// Its fields are read-only, so that a view can draw only what `Race.new` has made.
+pub type Race {
+  pub readonly seat: Seat,
+  pub readonly standing: Standing,
+  pub readonly runners: List<Runner>,
+  pub readonly uncounted: Int,
+  pub readonly challenged: Int,
 }
+  claim @runners.map(runner => runner.candidate) == @seat.candidates()
 
 pub fn Race.new(ledger: Ledger, seat: Seat) -> Race {
   claim if result.standing is :settled(winner) {
     winner.seat == seat and is_beyond_reach(ledger, winner)
   }
+
+  claim every leader: Candidate {
+    if leader.seat == seat and is_beyond_reach(ledger, leader) {
+      result.standing == :settled(leader)
+    }
+  }
+
+  claim (result.standing is :tied) == (still_out(ledger, seat) == 0 and is_level(ledger, seat))
+
+  // Each figure is the ledger's, and a ceiling has the challenged ballots in it too.
+  claim result.seat == seat
+  claim result.uncounted + result.challenged == still_out(ledger, seat)
+  claim result.outstanding() == still_out(ledger, seat)
+  claim result.challenged
+    == ledger.envelopes.count(it => it.ruling is none and it.district.votes_for(seat))
+  claim every runner in result.runners { is_true_to(ledger, runner) }
 
   runners = seat.candidates().map(candidate => {
     votes = ledger.votes(candidate)
@@ -83,10 +116,26 @@ pub fn Race.new(ledger: Ledger, seat: Seat) -> Race {
   }
 }
 
+pub spec fn is_true_to(ledger: Ledger, runner: Runner) -> Bool {
+  runner.votes == total(ledger, runner.candidate)
+    and runner.ceiling == runner.votes + still_out(ledger, runner.candidate.seat)
+}
+
+// Nobody who has been told "at most 138" ever has more, or loses a vote that they were shown.
+pub proof fn a_ceiling_is_never_passed(earlier: Ledger, later: Ledger, runner: Runner) {
+  require narrows(earlier, later) and is_true_to(earlier, runner)
+  claim runner.votes <= total(later, runner.candidate) <= runner.ceiling
+}
+
 pub fn Race.outstanding(self) -> Int { @uncounted + @challenged }
 
 // The leader, and then the nearest rival.
 pub fn Race.top_two(self) -> (Runner, Runner) {
+  claim @runners.has(result.0) and @runners.has(result.1)
+  claim every runner in @runners { runner.votes <= result.0.votes }
+  claim every runner in @runners { runner == result.0 or runner.votes <= result.1.votes }
+  claim result.0.candidate != result.1.candidate
+
   ranked = @runners.sorted_by(runner => -runner.votes)
   (ranked[0], ranked[1])
 }

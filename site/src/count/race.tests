@@ -48,3 +48,9 @@ test "a race has each runner's votes and ceiling" {
       Runner { candidate: :frost, votes: 5, ceiling: 9 },
     )
 }
+
+test "a level race stays open while an envelope is challenged, which either runner could get" {
+  contest = Race(river(5, 5, challenged: 1), :river)
+  expect (contest.standing, contest.uncounted, contest.challenged) == (Standing.open, 0, 1)
+  expect contest.runners.map(runner => runner.ceiling) == [6, 6]
+}
