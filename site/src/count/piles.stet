@@ -1,6 +1,6 @@
 // Where the ballots are, in round terms.
 import ./batch { Stage }
-import ./ledger { Ledger }
+import ./ledger { Ledger, still_out }
 
 pub table Pile | label: Str {
   counted      | "counted"
@@ -19,10 +19,36 @@ pub table pile_for(stage: Stage) -> Pile {
 }
 
 pub fn Pile.size_in(self, ledger: Ledger) -> Int {
+  claim result == held(ledger, self)
+
   match self {
     :rejected => ledger.envelopes.count(it => it.ruling == :reject)
     :challenged => ledger.envelopes.count(it => it.ruling is none)
     :counted | :at_tables | :halted | :to_come =>
       ledger.batches.sum(it => if pile_for(it.stage) == self { it.due() } else { 0 })
   }
+}
+
+// The claims go by this definition, and not by the code above.
+pub spec fn held(ledger: Ledger, pile: Pile) -> Int {
+  match pile {
+    :counted => ledger.batches.sum(it => if it.stage is :counted(_, _) { it.due() } else { 0 })
+    :rejected => ledger.envelopes.count(it => it.ruling == :reject)
+    :at_tables => ledger.batches.sum(it => {
+      if it.stage is :check_in | :review | :first_tally | :second_tally(_) { it.due() } else { 0 }
+    })
+    :halted => ledger.batches.sum(it => if it.stage is :halted(_, _) { it.due() } else { 0 })
+    :challenged => ledger.envelopes.count(it => it.ruling is none)
+    :to_come => ledger.batches.sum(it => if it.stage is :expected { it.due() } else { 0 })
+  }
+}
+
+// The bar has every ballot once, and agrees with the count of outstanding ballots above it.
+pub proof fn the_piles_add_up(ledger: Ledger) {
+  claim held(ledger, :counted) + held(ledger, :rejected) + still_out(ledger, :chair) == ledger.cast
+  claim still_out(ledger, :chair)
+    == held(ledger, :at_tables)
+      + held(ledger, :halted)
+      + held(ledger, :challenged)
+      + held(ledger, :to_come)
 }
