@@ -1,8 +1,8 @@
 // The counting room, a minute at a time. It can change the ledger only by the ledger's own methods,
 // so a mistake here can't get a batch into the totals without its two tallies.
-import ../count/batch { Step, Tally }
+import ../count/batch { Step, Tally, took_step }
 import ../count/election { District, Seat, Team }
-import ../count/ledger { Ledger, Ruling }
+import ../count/ledger { Ledger, Ruling, narrows }
 import ../count/race { Race }
 import ./ballot_box { BallotBox, Miscount, Planted }
 import ./crew { Crew, Job, Station, opening_crews, station_of }
@@ -34,6 +34,14 @@ pub fn Evening.new(rules: Ordinance, deliveries: [Delivery]) -> Evening {
   }
 
   Evening { rules, ledger, boxes, crews: opening_crews() }
+}
+
+// Every minute and every order claims this, so neither can unsettle a seat or change the board's
+// rules.
+pub spec fn goes_forward(earlier: Evening, later: Evening) -> Bool {
+  narrows(earlier.ledger, later.ledger)
+    and later.ledger.cast == earlier.ledger.cast
+    and later.rules == earlier.rules
 }
 
 // Each district's batches are numbered from 1, as in "R2".
@@ -85,6 +93,9 @@ pub fn Evening.is_idle(self) -> Bool {
 fn Evening.note(edit self, event: Event) { @entries.push(Entry { minute: @minute, event }) }
 
 fn Evening.record(edit self, at: Size, step: Step) {
+  claim goes_forward(old self, self)
+  claim took_step((old @ledger).batches[at], step, @ledger.batches[at])
+
   @ledger.record(at, step) catch refusal { panic("the ledger refused a step: {refusal.name}") }
   @boxes[at].waiting_since = @minute
 }

@@ -37,6 +37,8 @@ pub fn Evening.open_to_miscount(self) -> List<Size> {
 
 // Does nothing if the order isn't allowed.
 pub fn Evening.obey(edit self, order: Order) {
+  claim goes_forward(old self, self)
+
   if not @allows(order) { return }
   match order {
     :assign(team, station) => @assign(team, station)

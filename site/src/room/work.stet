@@ -3,11 +3,25 @@ part of evening
 
 // Lets a minute pass. The clock stands still while the room is idle.
 pub fn Evening.tick(edit self) {
+  claim goes_forward(old self, self)
+
   if @is_idle() { return }
   @minute += 1
-  for at in @batch_ids().filter(at => @boxes[at].arrives == @minute) { @receive(at) }
-  for at in @batch_ids().filter(at => @boxes[at].search_ends == @minute) { @end_search(at) }
+  for at in @batch_ids().filter(at => @boxes[at].arrives == @minute) {
+    invariant goes_forward(old self, self)
+
+    @receive(at)
+  }
+
+  for at in @batch_ids().filter(at => @boxes[at].search_ends == @minute) {
+    invariant goes_forward(old self, self)
+
+    @end_search(at)
+  }
+
   for team in Team.all {
+    invariant goes_forward(old self, self)
+
     job = @crews[Int(team)].job else continue
     if job.ends == @minute { @finish(team, job) }
   }
@@ -17,6 +31,8 @@ pub fn Evening.tick(edit self) {
 
 // Does whatever the latest change has made possible.
 fn Evening.follow_up(edit self) {
+  claim goes_forward(old self, self)
+
   @seal_trays()
   for team in Team.all { @take_next(team) }
   for seat in Seat.all.filter(seat => @called_at(seat) is none) {
@@ -39,6 +55,8 @@ fn Evening.take_next(edit self, team: Team) {
 }
 
 fn Evening.finish(edit self, team: Team, job: Job) {
+  claim goes_forward(old self, self)
+
   @crews[Int(team)].job = none
   match job.station {
     :check_in => @check_in(team, job.batch)
