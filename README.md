@@ -56,6 +56,9 @@ These are **only tested**:
 - A seat that ends level is shown as tied, and never as settled.
 - A batch takes one miscount at a time. Two teams who misread a vote in the same way would agree,
   and these rules couldn't catch that.
+- When a recount needs two fresh teams, only the two that made the batch's latest halted tallies are
+  barred. So after a second halt, the first two are fresh again. There are just five teams, and
+  barring all four would leave too few to finish the count.
 - A batch of accepted envelopes may be so small that it shows how they voted. A real board would
   need a rule to keep those votes secret.
 

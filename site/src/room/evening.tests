@@ -80,6 +80,38 @@ test "the board can keep a recount from the teams that made the halted tallies" 
   expect room.holder_of(0)?.team == :alder
 }
 
+fn Evening.recount_by(edit self, at: Size, first: Team, second: Team) {
+  for team in Team.all { @obey(:assign(team, none)) }
+  @obey(:recount(at))
+  @obey(:assign(first, Station.first_tally))
+  @obey(:assign(second, Station.second_tally))
+  @run()
+}
+
+test "after a second halt, only the two teams that made the latest tallies are barred" {
+  var room = opening(rules: Ordinance { needs_fresh_teams: true })
+  room.obey(:inject(0, :stray))
+  room.run()
+  room.recount_by(0, :alder, :birch)
+  expect room.halted() == [0]
+  room.obey(each(Order.recount(0), Order.search(0)))
+  room.run()
+  expect room.line_at(:first_tally) == [0]
+  expect Team.all.filter(team => room.may_take(team, 0)) == [:cedar, :maple, :willow]
+}
+
+test "any two teams can finish a recount, unless the board's rule bars one of them" {
+  needs_fresh_teams = each(false, true)
+  (first, second) = (Team.all[each(0..5)], Team.all[each(0..5)])
+  var room = opening(rules: Ordinance { needs_fresh_teams })
+  room.obey(:inject(0, :misread))
+  room.run()
+  room.recount_by(0, first, second)
+  are_fresh = first is not :cedar | :maple and second is not :cedar | :maple
+  expect room.ledger.batches[0].is_counted()
+    == (first != second and (are_fresh or not needs_fresh_teams))
+}
+
 fn Evening.rule_by_the_book(edit self) {
   for at in @undecided() { @obey(:rule(at, @rules.calls_for(@challenges[at].ground))) }
 }
