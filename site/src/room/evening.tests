@@ -1,4 +1,5 @@
 import ../count/election { Candidate }
+import ../count/sheet { Ballot }
 import ./scenario { Scenario }
 
 fn opening(rules: Ordinance = Ordinance {}) -> Evening {
@@ -148,19 +149,39 @@ type Place = u8 where it < 14
 type Move =
   | wait(Place)
   | assign(Team, Station?)
+  | rush(Place, Bool)
   | inject(Place, Miscount)
   | recount(Place)
   | search(Place)
   | rule(Place, Ruling)
+  // Single orders seldom get a batch to its second halt, so these give several at once.
+  | rotate_teams(Place)
+  | recount_all
+
+// Puts a team at each table. Any five shifts in a row give every team a turn at every table.
+fn Evening.rotate_teams(edit self, shift: Int) {
+  for team in Team.all {
+    @obey(:assign(team, Station.all.get((Int(team) + shift) % 5)))
+  }
+}
 
 fn Evening.play(edit self, move: Move) {
   match move {
     :wait(turns) => @run(minutes: Int(turns) * 10)
     :assign(team, station) => @obey(:assign(team, station))
+    :rush(at, is_rushed) => @obey(:rush(at, is_rushed))
     :inject(at, miscount) => @obey(:inject(at, miscount))
     :recount(at) => @obey(:recount(at))
     :search(at) => @obey(:search(at))
     :rule(at, ruling) => @obey(:rule(at, ruling))
+    :rotate_teams(shift) => @rotate_teams(shift)
+    :recount_all => {
+      for shift in 0..5 {
+        @rotate_teams(shift)
+        @run()
+        for at in @halted() { @obey(:recount(at)) }
+      }
+    }
   }
 }
 
@@ -172,29 +193,104 @@ fn Evening.wind_up(edit self) {
     @rule_by_the_book()
     for at in @halted() { @obey(:search(at)) }
   }
+
+  // The teams at the tally tables may be barred. At worst, a batch has four tallies to go.
+  if not @rules.needs_fresh_teams { return }
+  for shift in 0..20 {
+    @rotate_teams(shift)
+    @run()
+    for at in @halted() { @obey(:search(at)) }
+  }
 }
 
-test "whatever the clerk does, the count can finish, is true, and bears out each call" (
-  scenario: Scenario,
-  seed: u8,
-  moves: List<Move>,
-) {
-  deliveries = scenario.deliveries(seed)
-  var room = Evening(Ordinance {}, deliveries)
+// The ballots that should count. They come from the deliveries, and not from the room's boxes.
+fn Evening.valid_paper(self, deliveries: [Delivery]) -> List<Ballot> {
+  var paper = deliveries.flat_map(it => it.ballots)
+  for at, delivery in deliveries {
+    taken_out = @ledger.envelopes.filter(it => it.batch == at)
+    expect taken_out.size == delivery.challenges.size
+    for place, envelope in taken_out {
+      if envelope.ruling == :accept { paper.push(delivery.challenges[place].ballot) }
+    }
+  }
+
+  paper
+}
+
+// Reads a counted batch's chain of custody as an observer would, with no help from the room's code.
+fn Evening.audit_custody(self, at: Size, rules: Ordinance) {
+  var holder: Team? = none
+  var tallied_by = List<Team>(), barred = List<Team>(), times_counted = 0, is_spoiled = false
+  for entry in @entries {
+    :custody(about, handling) = entry.event else continue
+    if about != at { continue }
+    expect times_counted == 0
+    match handling {
+      :taken(team, _) => {
+        expect holder is none and not tallied_by.has(team) and not barred.has(team)
+        holder = team
+      }
+      :put_back(team) | :checked_in(team, _) | :reviewed(team, _) | :tallied(team) => {
+        expect holder == team
+        holder = none
+        if handling is :tallied(_) { tallied_by.push(team) }
+      }
+      :planted(_) => is_spoiled = true
+      :halted(first, second, _) => expect tallied_by == [first.team, second.team]
+      :sent_back => {
+        if rules.needs_fresh_teams { barred = tallied_by }
+        tallied_by = []
+        is_spoiled = false
+      }
+      :counted(_) => {
+        expect tallied_by.size == 2 and not is_spoiled
+        times_counted += 1
+      }
+      :arrived | :search_begun | :searched(_) => expect holder is none
+    }
+  }
+
+  expect times_counted == 1
+}
+
+fn rehearse(rules: Ordinance, deliveries: [Delivery], moves: [Move]) -> Evening {
+  var room = Evening(rules, deliveries)
   for move in moves { room.play(move) }
   room.wind_up()
   expect room.is_over()
 
-  var paper = deliveries.flat_map(it => it.ballots)
-  for at, envelope in room.ledger.envelopes {
-    if envelope.ruling == :accept { paper.push(room.challenges[at].ballot) }
-  }
-
+  paper = room.valid_paper(deliveries)
   expect room.totals()
     == Candidate.all.map(name => Int(paper.count(it => it.chair == name or it.councilor == name)))
+  for at in room.batch_ids() { room.audit_custody(at, rules) }
   for entry in room.entries {
     if entry.event is :called(then) {
       expect Race(room.ledger, then.seat).standing == then.standing
     }
+  }
+
+  for seat in Seat.all {
+    expect room.entries.count(it => it.event is :called(then) and then.seat == seat) == 1
+  }
+
+  room
+}
+
+test "whatever the clerk does, the count can finish, is true, and bears out each call" (
+  rules: Ordinance,
+  scenario: Scenario,
+  seed: u8,
+  moves: List<Move>,
+) {
+  _ = rehearse(rules, scenario.deliveries(seed), moves)
+}
+
+test "the count can finish when every batch halts again and again, and needs fresh teams" {
+  var moves = List.filled_by(10, at => Move.inject(Place(at), :mislaid))
+  moves.grow_by(3, :recount_all)
+  room = rehearse(Ordinance { needs_fresh_teams: true }, Scenario.close.deliveries(1), moves)
+  for at in 0..10 {
+    expect room.entries.count(it => it.event is :custody(about, :halted(_, _, _)) and about == at)
+      > 2
   }
 }

@@ -1,5 +1,6 @@
 // The clerk's desk, which has whatever is waiting on a decision.
 import icons { Icon }
+import ../count/election { Team }
 import ../rehearsal
 import ../room/crew { Station }
 import ./challenges { Challenges }
@@ -50,5 +51,12 @@ fn holdup_at(station: Station) -> Text? {
     try room.line_at(station).first_where(at => not staff.any(it => room.may_take(it.team, at)))
   waiting = "{room.boxes[stuck].code} is waiting at {station.phrase}"
   if staff.is_empty() { return "{waiting}, which has no team." }
-  "{waiting} for a team that hasn't already tallied it."
+  if room.boxes[stuck].barred.is_empty() {
+    return "{waiting} for a team that hasn't already tallied it."
+  }
+
+  // After a second halt, a team that has tallied the batch can be fresh again, so they're named.
+  var fresh = Team.all.filter(team => room.may_take(team, stuck)).map(team => team.label)
+  last = fresh.pop() else panic("every team is barred from a recount")
+  "{waiting} for a fresh team: {fresh.join(", ")} or {last}."
 }
