@@ -16,3 +16,16 @@ test "a scripted evening has the same votes however they're shuffled" (seed: Int
   sheet = Sheet(Scenario.close.deliveries(seed).flat_map(it => it.ballots))
   expect Candidate.all.map(it => sheet.votes(it)) == [291, 196, 104, 78, 157, 99, 98, 41, 86, 30]
 }
+
+// A sheet can't show this of a ballot if there's a blank one to make up for it.
+test "every ballot, even a sealed one, has at most one vote for each of its own two seats" (
+  scenario: Scenario,
+  seed: Int,
+) {
+  for delivery in scenario.deliveries(seed) {
+    for ballot in delivery.ballots + delivery.challenges.map(it => it.ballot) {
+      if ballot.chair is some(name) { expect name.seat == :chair }
+      if ballot.councilor is some(name) { expect name.seat.district == delivery.intake.district }
+    }
+  }
+}
