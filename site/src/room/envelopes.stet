@@ -4,7 +4,13 @@ part of evening
 pub fn Evening.envelope_ids(self) -> List<Size> { List.filled_by(@challenges.size, at => at) }
 
 pub fn Evening.undecided(self) -> List<Size> {
-  @envelope_ids().filter(at => @ledger.envelopes[at].ruling is none)
+  claim every at in 0..@challenges.size {
+    result.has(at) == (@ledger.envelopes.get(at)?.ruling is none)
+  }
+
+  ids = @envelope_ids()
+  prove every at in 0..@challenges.size { ids[at] == at and ids.has(at) }
+  ids.filter(at => @ledger.envelopes[at].ruling is none)
 }
 
 // The envelopes on which the clerk went against the board's rules.

@@ -70,6 +70,17 @@ test "a recount mends a slip, and only a search mends the stack" {
   expect room.totals() == [291, 196, 104, 78, 157, 99, 98, 41, 86, 30]
 }
 
+test "a batch takes one miscount at a time, and is rushed after a recount or a search" {
+  var room = opening()
+  room.obey(:inject(0, :misread))
+  room.run(minutes: 30)
+  expect not room.allows(:inject(0, :misread))
+  room.run()
+  room.obey(each(Order.recount(0), Order.search(0)))
+  room.run(minutes: search_minutes)
+  expect room.boxes[0].is_rushed and room.allows(:inject(0, :misread))
+}
+
 test "the board can keep a recount from the teams that made the halted tallies" {
   var room = opening(rules: Ordinance { needs_fresh_teams: true })
   room.obey(:inject(0, :misread))

@@ -39,6 +39,11 @@ pub fn Evening.open_to_miscount(self) -> List<Size> {
 pub fn Evening.obey(edit self, order: Order) {
   claim goes_forward(old self, self)
 
+  // An undecided envelope gets the ruling that the clerk gave, even one against the board's rule.
+  claim if order is :rule(at, ruling) and at < old @challenges.size {
+    @ledger.envelopes.get(at)?.ruling == ((old @ledger).envelopes.get(at)?.ruling else ruling)
+  }
+
   if not @allows(order) { return }
   match order {
     :assign(team, station) => @assign(team, station)

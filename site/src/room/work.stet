@@ -32,6 +32,7 @@ pub fn Evening.tick(edit self) {
 // Does whatever the latest change has made possible.
 fn Evening.follow_up(edit self) {
   claim goes_forward(old self, self)
+  claim @ledger.envelopes == (old @ledger).envelopes
 
   @seal_trays()
   for team in Team.all { @take_next(team) }
