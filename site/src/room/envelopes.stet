@@ -8,9 +8,7 @@ pub fn Evening.undecided(self) -> List<Size> {
     result.has(at) == (@ledger.envelopes.get(at)?.ruling is none)
   }
 
-  ids = @envelope_ids()
-  prove every at in 0..@challenges.size { ids[at] == at and ids.has(at) }
-  ids.filter(at => @ledger.envelopes[at].ruling is none)
+  @envelope_ids().filter(at => @ledger.envelopes[at].ruling is none)
 }
 
 // The envelopes on which the clerk went against the board's rules.

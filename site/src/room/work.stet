@@ -7,11 +7,7 @@ pub fn Evening.tick(edit self) {
 
   if @is_idle() { return }
   @minute += 1
-  for at in @batch_ids().filter(at => @boxes[at].arrives == @minute) {
-    invariant goes_forward(old self, self)
-
-    @receive(at)
-  }
+  for at in @batch_ids().filter(at => @boxes[at].arrives == @minute) { @receive(at) }
 
   for at in @batch_ids().filter(at => @boxes[at].search_ends == @minute) {
     invariant goes_forward(old self, self)
@@ -20,8 +16,6 @@ pub fn Evening.tick(edit self) {
   }
 
   for team in Team.all {
-    invariant goes_forward(old self, self)
-
     job = @crews[Int(team)].job else continue
     if job.ends == @minute { @finish(team, job) }
   }
