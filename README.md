@@ -29,23 +29,48 @@ Each seat has one winner. Every ballot has the chair on it, and its own district
 
 ## The rules that it keeps
 
-These are **proved**, of the code in site/src/count:
+These are **proved**, of the ledger in site/src/count:
 
+- It starts with just the batches that it's given, each with its district, kind and intake count.
+  Those never change, except that a tray of accepted envelopes grows until it goes to check-in.
+- A batch takes the very step that the ledger is given, whenever it's at that step's table and only
+  then. No table can be skipped, and a halted batch needs two new tallies.
 - A batch is counted only if two different teams' sheets are the same, and their ballots, with the
   envelopes that were set aside, come to the intake count. It's counted whenever that's so, unless a
-  sheet is impossible. No table can be skipped, and a halted batch needs two new tallies.
+  sheet is impossible: one with more votes for a seat than it has ballots with that seat on them.
 - A batch joins the totals once. They grow by just its sheet, at the step that counts it, and it
   takes no step after that. Challenging an envelope or ruling on one changes no total.
 - A seat is settled exactly when no rival could pass or tie the leader, even with every uncounted and
   challenged ballot that has the seat on it. Halted batches and those still to come are uncounted.
-- No later step, challenge or ruling can unsettle a seat.
+  It's tied exactly when nothing is outstanding and the leaders are level.
+- A seat's card is given each of its candidates' totals, and an "at most" that adds every uncounted
+  and challenged ballot. No later step, challenge or ruling can pass that figure, or unsettle a seat.
+- A challenged envelope names the batch that it came from, and has that batch's district. It's ruled
+  on only once, and if it's accepted it goes in that district's tray.
 - The ballots in the batches, with those that are challenged or rejected, add up to the number that
-  were cast. An envelope is ruled on only once.
+  were cast, which never changes. So do the six piles in the bar of outstanding ballots.
+
+These are **proved**, of the room in site/src/room:
+
+- No minute that passes, and no order of the clerk's, can unsettle a seat or change the board's rules.
+- The ruling that the clerk gives an undecided envelope is the one that's recorded.
+
+**Where the proofs stop.** They take the list of batches and the teams' sheets as given, and end at
+the figures that the views are handed. A sheet has only totals, so a ballot that's marked twice for
+a seat could hide behind a blank one. They cover one run of an evening: Rewind and Set up start
+another, so they can reopen a seat. They say nothing of a call that panics.
+
+These are **checked at run time**, with a panic if they fail, and are tested too:
+
+- That the room never asks the ledger for a step, a challenge or a ruling that it refuses, or names
+  a batch or an envelope that isn't there.
 
 These are **only tested**:
 
-- That the simulated room gives the ledger the right batches and sheets, that each miscount halts
-  its batch, and that the final totals equal a plain count of the paper whatever the clerk does.
+- That the simulated room gives the ledger the right batches and sheets, that no practice ballot is
+  marked twice for a seat, and that each miscount halts its batch.
+- That under any of the board's rules, and whatever the clerk does, the count can finish, its totals
+  equal a plain count of the paper, and each batch is in just one team's hands at a time.
 - What the board's rules say about each envelope, and which teams may do a recount.
 - All that's drawn and worded, along with the clock, saving and Rewind.
 
