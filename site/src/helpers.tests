@@ -1,4 +1,6 @@
+import json
 import test_tabs { BrowserTab, open_tab, wait }
+import ./room/script { Script }
 
 // Runs the evening's clock, and leaves it paused.
 pub fn run_for(tab: BrowserTab, minutes: Int) {
@@ -13,6 +15,12 @@ pub fn run_for(tab: BrowserTab, minutes: Int) {
 pub fn opened_at(minute: Int) -> BrowserTab {
   tab = open_tab("/")
   tab.store(:local, "rehearsal", "\{\"minute\": {minute}}")
+  tab
+}
+
+pub fn opened_with(script: Script) -> BrowserTab {
+  tab = open_tab("/")
+  tab.store(:local, "rehearsal", json.encode(script))
   tab
 }
 

@@ -1,5 +1,7 @@
-import test_tabs { css, wait }
-import ../helpers { opened_at, rule_on }
+import test_tabs { BrowserTab, css, wait }
+import ../count/election { Seat }
+import ../helpers { opened_at, opened_with, rule_on }
+import ../room/script { Decision, Script }
 
 with test_tabs
 
@@ -22,4 +24,50 @@ test "a seat that Rewind reopens is no longer announced as settled" {
   tab.click("Rewind")
   expect tab.texts(css("#seat-river .badge")) == ["Open"]
   expect tab.texts(css(".toast")) == []
+}
+
+// Three seats are settled, River by the last of these rulings, and U3 is halted.
+fn eventful_evening() -> Script {
+  var decisions: List<Decision> = [Decision { minute: 100, order: :inject(9, :stray) }]
+  for at in 3..7 {
+    decisions.push(Decision { minute: 100 + at * 8, order: :rule(at, :reject) })
+  }
+
+  Script { decisions, minute: 153 }
+}
+
+// How a toast could truthfully begin, going by the seats' cards and the clerk's desk.
+fn true_news(tab: BrowserTab) -> List<Text> {
+  var news = tab.texts(css(".halt h3")).map(it => it.replace("is halted", "didn't reconcile"))
+  for seat in Seat.all {
+    card = "#seat-{seat.name}"
+    if tab.texts(css("{card} .badge")) == ["Tied"] { news.push("{seat.label}: tied") }
+    for name in tab.texts(css("{card} .winner .name")) {
+      news.push("{seat.label}: settled for {name}")
+    }
+  }
+
+  news
+}
+
+table Press | buttons: List<Text> {
+  rewind    | ["Rewind"]
+  step      | ["Next event"]
+  recount   | ["Recount U3"]
+  new_count | ["Set up", "Begin a new count", "Abandon it"]
+}
+
+type Presses = List<Press> where 1 <= it.size <= 4
+
+test "whatever is pressed, every toast agrees with the seats' cards and the desk" (
+  presses: Presses,
+) {
+  set_time_limit(120s)
+  tab = opened_with(eventful_evening())
+  expect tab.count(css(".toast")) == 4
+  for button in presses.flat_map(press => press.buttons) {
+    if tab.is_visible(button) and tab.is_enabled(button) { tab.click(button) }
+    news = true_news(tab)
+    expect tab.texts(css(".toast")).filter(toast => not news.any(it => toast.starts_with(it))) == []
+  }
 }
