@@ -1,33 +1,52 @@
 // Calls out each halt and each settled seat, since either may happen out of sight.
 import widgets/toasts
+import ../count/election { Seat }
 import ../rehearsal
-import ../room/log { Event }
 import ./events { describe }
 import ./wording { batch_name }
 
+// `place` is the id of the part of the page that it's about.
+data News { text: Text, kind: toasts.Kind, place: Text }
+
 pub view Announcements() {
-  var heard = rehearsal.room.entries.size
-
-  task listen {
-    restart on rehearsal.room.entries.size
-
-    for at in @heard..rehearsal.room.entries.size { announce(rehearsal.room.entries[at].event) }
-    @heard = rehearsal.room.entries.size
-  }
-
+  for seat in Seat.all { <Announcer news={news_of_seat(seat)}/> }
+  for at in rehearsal.room.batch_ids() { <Announcer news={news_of_batch(at)}/> }
   <toasts.ToastList/>
 }
 
-fn announce(news: Event) {
-  if news is :called(contest) {
-    toasts.show(
-      describe(rehearsal.room, news),
-      kind: if contest.standing is :tied { :warning } else { :success },
-    )
-  } else if news is :custody(at, :halted(_, _, _)) {
-    toasts.show(
-      "{batch_name(rehearsal.room, at)} didn't reconcile. It's on your desk.",
-      kind: :warning,
-    )
+// Announces news when it comes, and withdraws it as soon as it's no longer true. Only a toast with
+// a button can be withdrawn, by stopping the task that waits for it.
+view Announcer(news: News?) {
+  var heard = news
+
+  task announce {
+    restart on news
+
+    if news == @heard { return }
+    @heard = news
+    News { text, kind, place } = news else return
+    if await toasts.show_with_button(text, "Show", kind: kind, duration: 5s) {
+      Window.scroll_into_view(place)
+    }
   }
+}
+
+fn news_of_seat(seat: Seat) -> News? {
+  for entry in rehearsal.room.entries {
+    if entry.event is :called(contest) and contest.seat == seat {
+      return News {
+        text: describe(rehearsal.room, entry.event),
+        kind: if contest.standing is :tied { :warning } else { :success },
+        place: "seat-{seat.name}",
+      }
+    }
+  }
+
+  none
+}
+
+fn news_of_batch(at: Size) -> News? {
+  if not rehearsal.room.halted().has(at) { return none }
+  text = "{batch_name(rehearsal.room, at)} didn't reconcile. It's on your desk."
+  News { text, kind: :warning, place: "halt-{at}" }
 }

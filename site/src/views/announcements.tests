@@ -57,12 +57,9 @@ table Press | buttons: List<Text> {
   new_count | ["Set up", "Begin a new count", "Abandon it"]
 }
 
-type Presses = List<Press> where 1 <= it.size <= 4
-
-test "whatever is pressed, every toast agrees with the seats' cards and the desk" (
-  presses: Presses,
-) {
+test "whatever is pressed, every toast agrees with the seats' cards and the desk" {
   set_time_limit(120s)
+  presses = [Press.all[each(0..4)], Press.all[each(0..4)]]
   tab = opened_with(eventful_evening())
   expect tab.count(css(".toast")) == 4
   for button in presses.flat_map(press => press.buttons) {
@@ -70,4 +67,16 @@ test "whatever is pressed, every toast agrees with the seats' cards and the desk
     news = true_news(tab)
     expect tab.texts(css(".toast")).filter(toast => not news.any(it => toast.starts_with(it))) == []
   }
+}
+
+test "a toast's button brings its seat or its halted batch into view" {
+  (news, place) = each(("River seat", "#seat-river"), ("U3", ".halt"))
+  tab = opened_with(eventful_evening())
+  tab.resize(390, 600)
+  tab.focus("Search")
+  expect tab.bounding_box(css(place)).y < 0.0
+  position = tab.texts(css(".toast")).find_where(it => it.starts_with(news)) else panic("no toast")
+  tab.click(css(".toast:nth-child({position + 1}) button", text: "Show"))
+  wait(1s)
+  expect 0.0 <= tab.bounding_box(css(place)).y < 600.0
 }

@@ -69,7 +69,7 @@ view HaltedBatch(at: Size) {
   live batch = rehearsal.room.ledger.batches[at]
   live box = rehearsal.room.boxes[at]
 
-  <section class="panel halt">
+  <section class="panel halt" id="halt-{at}">
     <h3><Icon name={icons.octagon_alert}/>"{batch_name(rehearsal.room, at)} is halted"</h3>
     if @batch.stage is :halted(first, second) {
       <p role="alert">{why_halted(first, second, @batch.due())}</p>
