@@ -1,6 +1,7 @@
 import json
-import test_tabs { css }
-import ./helpers { opened_at }
+import test_tabs { css, wait }
+import ./helpers { opened_at, opened_with }
+import ./views/wording { clock_time }
 
 with test_tabs
 
@@ -11,4 +12,32 @@ test "a ruling in a tab that slept doesn't land in the count that another tab be
   tab.click("Accept")
   expect tab.texts(css(".clock *")) == ["8:00 pm", "Polls closed"]
   expect tab.stored(:local, "rehearsal") == new_count
+}
+
+const every_change: List<List<Text>> = [
+  ["Resume"],
+  ["Next event"],
+  ["Reject"],
+  ["Rewind"],
+  ["Set up", "Begin a new count", "Abandon it"],
+]
+
+test "whatever is pressed in a tab that's behind, it only catches up" {
+  set_time_limit(120s)
+  shown = Script { decisions: [Decision { minute: 10, order: :rush(3, true) }], minute: 30 }
+  ruling = Decision { minute: 30, order: :rule(0, :accept) }
+  newest = each(
+    Script { ..shown, minute: 120 },
+    Script { ..shown, decisions: shown.decisions + [ruling] },
+    Script { minute: 10 },
+    Script { ..shown, setup: Setup { seed: 2 } },
+  )
+  buttons = every_change[each(0..every_change.size)]
+
+  tab = opened_with(shown)
+  tab.store(:local, "rehearsal", json.encode(newest), is_heard: false)
+  for button in buttons { tab.click(button) }
+  wait(1s)
+  expect tab.stored(:local, "rehearsal") == json.encode(newest)
+  expect tab.texts(css(".clock *")) == [clock_time(newest.minute), "Paused"]
 }
