@@ -34,7 +34,18 @@ task run_clock {
   }
 }
 
-fn go_to(minute: Int) { @saved.change(it => it.minute = minute) }
+// Every change is worked out from the evening that's shown, and a tab that slept may be showing an
+// old one. In that case this saves nothing and returns false, and the tab catches up.
+fn save(next: Script) -> ignorable Bool {
+  shown = copy @saved.value
+  @saved.change(newest => {
+    if newest != shown { return false }
+    newest = copy next
+    true
+  })
+}
+
+fn go_to(minute: Int) { save(Script { ..@saved.value, minute }) }
 
 pub fn play_or_pause() {
   @is_playing = not @is_playing
@@ -54,15 +65,19 @@ pub fn step() {
 
 pub fn give(order: Order) {
   if not @room.allows(order) { return }
-  decision = Decision { minute: @room.minute, order }
-  @saved.change(it => it.decisions.push(decision))
+  var next = copy @saved.value
+  next.decisions.push(Decision { minute: @room.minute, order })
+  save(next)
 }
 
 pub fn rewind() {
   @is_playing = false
-  @saved.change(it => it.rewind())
+  var next = copy @saved.value
+  next.rewind()
+  save(next)
 }
 
-pub fn begin(choice: Scenario, rules: Ordinance) {
-  @saved.set(Script { setup: Setup { scenario: choice, seed: Random.below(1_000_000), rules } })
+// Returns false if the count that it would replace isn't the one that was shown.
+pub fn begin(choice: Scenario, rules: Ordinance) -> Bool {
+  save(Script { setup: Setup { scenario: choice, seed: Random.below(1_000_000), rules } })
 }

@@ -1,6 +1,6 @@
 import json
 import test_tabs { css, wait }
-import ./helpers { opened_at, opened_with }
+import ./helpers { opened_at, opened_with, rule_on }
 import ./views/wording { clock_time }
 
 with test_tabs
@@ -40,4 +40,15 @@ test "whatever is pressed in a tab that's behind, it only catches up" {
   wait(1s)
   expect tab.stored(:local, "rehearsal") == json.encode(newest)
   expect tab.texts(css(".clock *")) == [clock_time(newest.minute), "Paused"]
+}
+
+test "a tab that can't save isn't taken to be behind" {
+  tab = opened_at(100)
+  tab.set_storage_full(true)
+  rule_on(tab, [1, 2, 3], "Reject")
+  tab.click("Rewind")
+  tab.set_storage_full(false)
+  rule_on(tab, [4], "Reject")
+  tab.reload()
+  expect tab.is_visible("3 rejected")
 }

@@ -38,8 +38,7 @@ view SetupForm() {
     skip if running
 
     if not await may_start_over() { return }
-    rehearsal.begin(@choice, @rules)
-    @is_open = false
+    if rehearsal.begin(@choice, @rules) { @is_open = false }
   }
 
   <form on.submit={begin()}>
