@@ -1,5 +1,5 @@
 import test_tabs { css }
-import ../helpers { opened_at, run_for }
+import ../helpers { opened_at, rule_on, run_for }
 
 with test_tabs
 
@@ -33,4 +33,26 @@ test "a count is abandoned only if the clerk agrees, and a canceled form changes
   tab.click("Begin a new count")
   tab.click("Abandon it")
   expect tab.texts(css(".clock *")) == ["8:00 pm", "Polls closed"]
+}
+
+test "a finished count isn't erased unless the clerk agrees" {
+  set_time_limit(120s)
+  tab = opened_at(153)
+  rule_on(tab, [1, 2, 3, 4, 5, 6, 7, 8, 9, 10], "Reject")
+  tab.click("Rehearse another evening")
+  tab.click("Begin a new count")
+  expect tab.count(css("dialog.confirm")) == 1
+  tab.click("Keep it")
+  tab.click("Cancel")
+  expect tab.is_visible("Download the report")
+}
+
+test "a decision that isn't in the log isn't erased unless the clerk agrees" {
+  tab = opened_at(0)
+  tab.click(css("#batch-5"))
+  tab.click("Rush it to the front of each line")
+  tab.click("Close")
+  tab.click("Set up")
+  tab.click("Begin a new count")
+  expect tab.is_visible("Abandon this count?")
 }
