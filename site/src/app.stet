@@ -2,6 +2,7 @@
 // draws it.
 import widgets/dialog
 import widgets/tooltips
+import ./rehearsal
 import ./views/announcements { Announcements }
 import ./views/batch_record { BatchRecordDialog }
 import ./views/desk { Desk }
@@ -11,6 +12,11 @@ import ./views/records { Records }
 import ./views/seats { Seats }
 import ./views/setup { SetupDialog }
 import ./views/top_bar { TopBar }
+
+// A new count can't be undone, so it never replaces the clerk's work unless they've agreed.
+claim before rehearsal.begin(_, _) {
+  dialog.confirm returned true or rehearsal.is_untouched returned true
+}
 
 view Page() {
   <div>
