@@ -20,7 +20,7 @@ pub view SetupDialog() {
 }
 
 fn may_start_over() -> Bool {
-  if rehearsal.room.entries.is_empty() or rehearsal.room.is_over() { return true }
+  if rehearsal.is_untouched() { return true }
   await dialog.confirm(
     "Abandon this count?",
     detail: "Its totals and its log will be lost.",
