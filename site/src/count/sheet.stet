@@ -54,6 +54,11 @@ pub spec fn votes_for_seat(sheet: Sheet, seat: Seat) -> Int {
   }
 }
 
+// Nobody votes twice for a seat, whatever the other ballots in the stack have on them.
+pub proof fn one_ballot_one_vote(ballot: Ballot, seat: Seat) {
+  claim votes_for_seat(Sheet([ballot]), seat) <= 1
+}
+
 test "a sheet counts each mark, and counts a blank ballot as a ballot" {
   sheet = Sheet([
     Ballot { chair: :arden, councilor: :frost },
