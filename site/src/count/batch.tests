@@ -1,5 +1,5 @@
 import ./helpers { tally }
-import ./sheet { Ballot }
+import ./sheet { overvoted }
 
 fn reviewed(district: District = :river) -> Batch {
   Batch(district, :local, 5).after(:arrive).after(:check_in).after(:review)
@@ -36,8 +36,8 @@ test "a batch can't skip a table, or have votes for another district's seat" {
 }
 
 test "a sheet with more votes for the chair than ballots is refused at either tally" {
-  sheet = Sheet(List.filled(5, Ballot { chair: :arden, councilor: :belcourt }))
-  overvoted = Step.tally(Tally { team: :birch, sheet })
-  expect reviewed().after(overvoted) fails Refusal.impossible_sheet
-  expect reviewed().after(tally(:alder, 3, 2)).after(overvoted) fails Refusal.impossible_sheet
+  sheet = overvoted(5, [:arden, :belcourt])
+  impossible = Step.tally(Tally { team: :birch, sheet })
+  expect reviewed().after(impossible) fails Refusal.impossible_sheet
+  expect reviewed().after(tally(:alder, 3, 2)).after(impossible) fails Refusal.impossible_sheet
 }

@@ -1,8 +1,11 @@
 // Ballots, and the sheet that a team fills in when it tallies a stack of them.
 import ./election { Candidate, District, Seat }
 
+pub type ForChair = Candidate where it.seat == :chair
+pub type ForCouncilor = Candidate where it.seat != :chair
+
 // A voter may leave either seat blank.
-pub data Ballot { chair: Candidate?, councilor: Candidate? }
+pub data Ballot { chair: ForChair?, councilor: ForCouncilor? }
 
 pub type Sheet { pub readonly ballots: Size, lines: List<Size> }
   where lines.size == Candidate.all.size

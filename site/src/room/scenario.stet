@@ -3,7 +3,7 @@ import random
 import ../count/election { Candidate, District, Seat }
 import ../count/ledger { Intake }
 import ../count/batch { Kind }
-import ../count/sheet { Ballot }
+import ../count/sheet { Ballot, ForChair, ForCouncilor }
 import ./ordinance { Ground }
 
 pub table Scenario | label: Str              | summary: Str {
@@ -43,7 +43,7 @@ table Source | place: Str        | district: District | kind: Kind | ballots: Si
 // An envelope that will be challenged, and the ballot that's sealed in it.
 pub data Challenge { ground: Ground, ballot: Ballot }
 
-fn sealed(ground: Ground, chair: Candidate, councilor: Candidate) -> Challenge {
+fn sealed(ground: Ground, chair: ForChair, councilor: ForCouncilor) -> Challenge {
   Challenge { ground, ballot: Ballot { chair, councilor } }
 }
 
