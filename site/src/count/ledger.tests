@@ -69,3 +69,12 @@ test "an envelope names the batch that it came from, which can't give up more th
   expect ledger.envelopes == List.filled(4, Envelope { batch: 1, district: :uplands })
   expect Seat.all.map(seat => ledger.challenged(seat)) == [4, 0, 0, 4]
 }
+
+test "an envelope that has been accepted can't be challenged again" {
+  var ledger = two_batches()
+  review(edit ledger, 0, challenges: 1)
+  ledger.rule(0, :accept)
+  ledger.record(2, :arrive)
+  ledger.record(2, :check_in)
+  expect ledger.challenge(2) fails Refusal.already_ruled
+}
