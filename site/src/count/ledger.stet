@@ -22,6 +22,8 @@ pub type Ledger {
     envelope.batch < @batches.size and @batches[envelope.batch].district == envelope.district
   }
   claim every at, batch in @batches { batch.set_aside == @envelopes.count(it => it.batch == at) }
+  // No ballot comes before the clerk a second time.
+  claim every envelope in @envelopes { @batches[envelope.batch].kind is not :accepted }
 
 pub data Intake { district: District, kind: Kind, ballots: Size }
 
