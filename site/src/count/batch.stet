@@ -64,6 +64,7 @@ pub fn Batch.uncounted(self, seat: Seat) -> Size {
 pub fn Batch.less_one(self) -> Batch {
   claim if succeeds { result.stage is :review and @stage is :review }
 
+  if @kind is :accepted { fail Refusal.already_ruled }
   if @stage is not :review or @set_aside == @intake { fail Refusal.out_of_order }
   Batch { ..self, set_aside: @set_aside + 1 }
 }

@@ -131,7 +131,10 @@ pub fn Ledger.challenge(edit self, at: Size) {
   claim every seat: Seat { still_out(self, seat) == still_out(old self, seat) }
 
   spec source = (old @batches)[at]
-  claim succeeds == (source.stage is :review and source.set_aside < source.intake)
+  claim succeeds
+    == (source.kind is not :accepted
+      and source.stage is :review
+      and source.set_aside < source.intake)
   claim if fails { identical(self, old self) }
   claim if succeeds {
     @envelopes == old @envelopes + [Envelope { batch: at, district: source.district }]
