@@ -52,3 +52,10 @@ test "a tab that can't save isn't taken to be behind" {
   tab.reload()
   expect tab.is_visible("3 rejected")
 }
+
+test "the clock starts, whatever count of its starts is saved" {
+  tab = opened_at(0)
+  tab.store(:local, "clock-starts", "{Int.max_value()}")
+  tab.click("Start")
+  expect tab.is_visible("Counting")
+}
