@@ -49,7 +49,7 @@ fn go_to(minute: Int) { save(Script { ..@saved.value, minute }) }
 
 pub fn play_or_pause() {
   @is_playing = not @is_playing
-  if @is_playing { @clock_starts.change(it => it += 1) }
+  if @is_playing { @clock_starts.change(it => it = it +% 1) }
 }
 
 pub fn pause() { @is_playing = false }
