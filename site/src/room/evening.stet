@@ -44,6 +44,11 @@ pub spec fn goes_forward(earlier: Evening, later: Evening) -> Bool {
     and later.rules == earlier.rules
 }
 
+// This is none for an envelope that's undecided, or that hasn't been challenged yet.
+pub spec fn ruling_on(room: Evening, envelope: Size) -> Ruling? {
+  room.ledger.envelopes.get(envelope)?.ruling
+}
+
 // Each district's batches are numbered from 1, as in "R2".
 fn code_for(ledger: Ledger, at: Size) -> Text {
   district = ledger.batches[at].district

@@ -41,7 +41,12 @@ pub fn Evening.obey(edit self, order: Order) {
 
   // An undecided envelope gets the ruling that the clerk gave, even one against the board's rule.
   claim if order is :rule(at, ruling) and at < old @challenges.size {
-    @ledger.envelopes.get(at)?.ruling == ((old @ledger).envelopes.get(at)?.ruling else ruling)
+    ruling_on(self, at) == (ruling_on(old self, at) else ruling)
+  }
+
+  // No other envelope is decided along with it, and no other kind of order decides any.
+  claim every at: Size {
+    (order is :rule(named, _) and named == at) or ruling_on(self, at) == ruling_on(old self, at)
   }
 
   if not @allows(order) { return }

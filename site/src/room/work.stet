@@ -5,6 +5,9 @@ part of evening
 pub fn Evening.tick(edit self) {
   claim goes_forward(old self, self)
 
+  // Only the clerk decides an envelope.
+  claim every at: Size { ruling_on(self, at) == ruling_on(old self, at) }
+
   if @is_idle() { return }
   @minute += 1
   for at in @batch_ids().filter(at => @boxes[at].arrives == @minute) { @receive(at) }
@@ -51,6 +54,7 @@ fn Evening.take_next(edit self, team: Team) {
 
 fn Evening.finish(edit self, team: Team, job: Job) {
   claim goes_forward(old self, self)
+  claim every at: Size { ruling_on(self, at) == ruling_on(old self, at) }
 
   @crews[Int(team)].job = none
   match job.station {
