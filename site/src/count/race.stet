@@ -127,6 +127,15 @@ pub proof fn a_ceiling_is_never_passed(earlier: Ledger, later: Ledger, runner: R
   claim runner.votes <= total(later, runner.candidate) <= runner.ceiling
 }
 
+// The seat was called, for a winner or as a tie, and the ledger bears that out.
+pub spec fn is_rightly_called(ledger: Ledger, contest: Race) -> Bool {
+  match contest.standing {
+    :open => false
+    :settled(winner) => winner.seat == contest.seat and is_beyond_reach(ledger, winner)
+    :tied => still_out(ledger, contest.seat) == 0 and is_level(ledger, contest.seat)
+  }
+}
+
 pub fn Race.outstanding(self) -> Int { @uncounted + @challenged }
 
 // The leader, and then the nearest rival.

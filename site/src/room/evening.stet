@@ -3,7 +3,7 @@
 import ../count/batch { Step, Tally, took_step }
 import ../count/election { District, Seat, Team }
 import ../count/ledger { Ledger, Ruling, narrows }
-import ../count/race { Race }
+import ../count/race { Race, is_rightly_called }
 import ./ballot_box { BallotBox, Miscount, Planted }
 import ./crew { Crew, Job, Station, opening_crews, station_of }
 import ./log { Entry, Event, Handling }
@@ -95,7 +95,12 @@ pub fn Evening.is_idle(self) -> Bool {
     and @boxes.all(it => it.search_ends is none)
 }
 
-fn Evening.note(edit self, event: Event) { @entries.push(Entry { minute: @minute, event }) }
+fn Evening.note(edit self, event: Event) {
+  // The toasts and the report repeat the log, so it's held to the same rule as a seat's card.
+  proved require if event is :called(contest) { is_rightly_called(@ledger, contest) }
+
+  @entries.push(Entry { minute: @minute, event })
+}
 
 fn Evening.record(edit self, at: Size, step: Step) {
   claim goes_forward(old self, self)
