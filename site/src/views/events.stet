@@ -24,8 +24,11 @@ pub fn headline(room: Evening, event: Event) -> Text {
 }
 
 fn describe_call(contest: Race) -> Text {
-  :settled(winner) = contest.standing else return "{contest.seat.label}: tied."
-  "{contest.seat.label}: settled for {winner.label}, with {ballots(contest.outstanding())} outstanding."
+  match contest.standing {
+    :settled(winner) => "{contest.seat.label}: settled for {winner.label}, with {ballots(contest.outstanding())} outstanding."
+    :tied => "{contest.seat.label}: tied."
+    :open => panic("an open seat was called")
+  }
 }
 
 fn describe_handling(handling: Handling) -> Text {

@@ -43,7 +43,7 @@ pub view Summary() {
 }
 
 view SeatResult(seat: Seat) {
-  minute = rehearsal.room.called_at(seat) else return
+  minute = rehearsal.room.called_at(seat) else panic("the count closed with a seat open")
 
   <li>
     if Race(rehearsal.room.ledger, seat).standing is :settled(winner) {

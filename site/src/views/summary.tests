@@ -43,3 +43,12 @@ test "one wrong ruling ties the seat, and the summary and the report say so" {
   expect text.contains("Envelope 4 was accepted against the rule")
   expect text.contains("11:10 pm  L5: The search found the stray ballot.")
 }
+
+test "Rewind reopens a finished count, and takes its summary away" {
+  set_time_limit(120s)
+  tab = opened_at(153)
+  rule_on(tab, [1, 2, 3, 8, 9, 10, 4, 5, 6, 7], "Reject")
+  expect tab.is_visible("River seat, settled at 10:33 pm")
+  tab.click("Rewind")
+  expect tab.count(css("#summary")) == 0 and tab.texts(css("#seat-river .badge")) == ["Open"]
+}
