@@ -11,6 +11,21 @@ been tried only in Chromium.
     stet prove          # proves the claims
     stet test           # runs the tests, which need Chromium
 
+## Questions for the owner
+
+1. **Should a small batch of accepted envelopes be kept secret?** Each district's are a batch of
+   their own, with its own returns. Played by the book, the first evening's U4 is just envelope 9, so
+   the page shows how that person voted. They could be mixed with a batch that's held back for them,
+   which would delay that batch, and any call that needs it, until the district's last ruling.
+2. **Who is a "fresh" team after a second halt?** Only the two that made the batch's latest halted
+   tallies are barred, so the first two may count it again. There are just five teams, and barring
+   all four would leave too few. A stricter rule needs more teams, or a count by the board itself.
+3. **Should the clerk be able to rehearse a miscount that gets through?** Two teams who misread a vote
+   in the same way would agree, and a mislaid ballot with a stray one would match the intake count.
+   The brief's rule would count either batch. The page allows one miscount in a batch at a time, so
+   every one is caught, which may make the rule look safer than it is.
+4. **Should Rewind be undoable?** Each press drops one decision for good, without asking or naming it.
+
 ## Using it
 
 - **Start** runs the evening. The clock waits whenever only you can move things on.
@@ -23,7 +38,12 @@ been tried only in Chromium.
 - **Open a batch** to see its tally sheets and its chain of custody, or to rush it.
 - **Set up** picks one of four evenings, and sets the board's rules on deadlines, witnesses, missing
   signatures, recounts and ties. In the first evening, those rules decide who wins the River seat.
-- **Rewind** goes back to just before your last decision. The evening is saved in your browser.
+  It asks before it replaces a count, even a finished one.
+- **Rewind** goes back to just before your last decision.
+- A toast announces each halt and each seat that's called, and goes as soon as that's no longer so.
+- The evening is saved in your browser, and its tabs share it. If a tab has missed another's changes,
+  the first press there only brings it up to date. If two save within a few milliseconds of each
+  other, one change may be lost, since a browser has no lock on its storage.
 
 Each seat has one winner. Every ballot has the chair on it, and its own district's seat.
 
@@ -38,6 +58,7 @@ These are **proved**, of the ledger in site/src/count:
 - A batch is counted only if two different teams' sheets are the same, and their ballots, with the
   envelopes that were set aside, come to the intake count. It's counted whenever that's so, unless a
   sheet is impossible: one with more votes for a seat than it has ballots with that seat on them.
+- No ballot gives a seat more than one vote.
 - A batch joins the totals once. They grow by just its sheet, at the step that counts it, and it
   takes no step after that. Challenging an envelope or ruling on one changes no total.
 - A seat is settled exactly when no rival could pass or tie the leader, even with every uncounted and
@@ -46,46 +67,47 @@ These are **proved**, of the ledger in site/src/count:
 - A seat's card is given each of its candidates' totals, and an "at most" that adds every uncounted
   and challenged ballot. No later step, challenge or ruling can pass that figure, or unsettle a seat.
 - A challenged envelope names the batch that it came from, and has that batch's district. It's ruled
-  on only once, and if it's accepted it goes in that district's tray.
+  on only once, and if it's accepted it goes in that district's tray, and can't be challenged again.
 - The ballots in the batches, with those that are challenged or rejected, add up to the number that
   were cast, which never changes. So do the six piles in the bar of outstanding ballots.
 
 These are **proved**, of the room in site/src/room:
 
 - No minute that passes, and no order of the clerk's, can unsettle a seat or change the board's rules.
-- The ruling that the clerk gives an undecided envelope is the one that's recorded.
+- The ruling that the clerk gives an undecided envelope is the one that's recorded. No other order,
+  and no minute that passes, decides an envelope.
+- When a seat is noted in the log as settled or tied, the ledger bears that out.
+
+This is **proved** of the page, if Stet's experimental model of pages is right:
+
+- A new count is begun only if the clerk has said yes, or the evening was found to be untouched.
+  Finding that is only tested.
 
 **Where the proofs stop.** They take the list of batches and the teams' sheets as given, and end at
-the figures that the views are handed. A sheet has only totals, so a ballot that's marked twice for
-a seat could hide behind a blank one. They cover one run of an evening: Rewind and Set up start
+the figures that the views are handed. They cover one run of an evening: Rewind and Set up start
 another, so they can reopen a seat. They say nothing of a call that panics.
 
 These are **checked at run time**, with a panic if they fail, and are tested too:
 
 - That the room never asks the ledger for a step, a challenge or a ruling that it refuses, or names
   a batch or an envelope that isn't there.
+- That each practice ballot is dealt a candidate for the chair, and one for a district's seat, or a
+  blank in their place.
 
 These are **only tested**:
 
-- That the simulated room gives the ledger the right batches and sheets, that no practice ballot is
-  marked twice for a seat, and that each miscount halts its batch.
+- That the simulated room gives the ledger the right batches and sheets, and that each miscount
+  halts its batch.
 - That under any of the board's rules, and whatever the clerk does, the count can finish, its totals
   equal a plain count of the paper, and each batch is in just one team's hands at a time.
 - What the board's rules say about each envelope, and which teams may do a recount.
-- All that's drawn and worded, along with the clock, saving and Rewind.
+- All that's drawn and worded, along with the clock, saving, sharing between tabs and Rewind.
 
 ## What the brief left open
 
 - Every intake count is known from the poll books and the mail log when the polls close, and can't
   be amended. If unlisted ballots could turn up, no seat could safely be called.
 - A seat that ends level is shown as tied, and never as settled.
-- A batch takes one miscount at a time. Two teams who misread a vote in the same way would agree,
-  and these rules couldn't catch that.
-- When a recount needs two fresh teams, only the two that made the batch's latest halted tallies are
-  barred. So after a second halt, the first two are fresh again. There are just five teams, and
-  barring all four would leave too few to finish the count.
-- A batch of accepted envelopes may be so small that it shows how they voted. A real board would
-  need a rule to keep those votes secret.
 
 ## The code
 
