@@ -11,21 +11,6 @@ been tried only in Chromium.
     stet prove          # proves the claims
     stet test           # runs the tests, which need Chromium
 
-## Questions for the owner
-
-1. **Should a small batch of accepted envelopes be kept secret?** Each district's are a batch of
-   their own, with its own returns. Played by the book, the first evening's U4 is just envelope 9, so
-   the page shows how that person voted. They could be mixed with a batch that's held back for them,
-   which would delay that batch, and any call that needs it, until the district's last ruling.
-2. **Who is a "fresh" team after a second halt?** Only the two that made the batch's latest halted
-   tallies are barred, so the first two may count it again. There are just five teams, and barring
-   all four would leave too few. A stricter rule needs more teams, or a count by the board itself.
-3. **Should the clerk be able to rehearse a miscount that gets through?** Two teams who misread a vote
-   in the same way would agree, and a mislaid ballot with a stray one would match the intake count.
-   The brief's rule would count either batch. The page allows one miscount in a batch at a time, so
-   every one is caught, which may make the rule look safer than it is.
-4. **Should Rewind be undoable?** Each press drops one decision for good, without asking or naming it.
-
 ## Using it
 
 - **Start** runs the evening. The clock waits whenever only you can move things on.
@@ -42,8 +27,7 @@ been tried only in Chromium.
 - **Rewind** goes back to just before your last decision.
 - A toast announces each halt and each seat that's called, and goes as soon as that's no longer so.
 - The evening is saved in your browser, and its tabs share it. If a tab has missed another's changes,
-  the first press there only brings it up to date. If two save within a few milliseconds of each
-  other, one change may be lost, since a browser has no lock on its storage.
+  the first press there only brings it up to date.
 
 Each seat has one winner. Every ballot has the chair on it, and its own district's seat.
 
@@ -103,11 +87,17 @@ These are **only tested**:
 - What the board's rules say about each envelope, and which teams may do a recount.
 - All that's drawn and worded, along with the clock, saving, sharing between tabs and Rewind.
 
-## What the brief left open
+## Rules and limits that the owner has settled
 
 - Every intake count is known from the poll books and the mail log when the polls close, and can't
   be amended. If unlisted ballots could turn up, no seat could safely be called.
 - A seat that ends level is shown as tied, and never as settled.
+- When a recount needs fresh teams, only the two from the batch's latest halt are barred.
+- A batch takes one miscount at a time, so here every miscount is caught. Two matching errors would
+  get past a real board's two tallies: the same misread by both teams, or a mislaid ballot with a
+  stray one in its place.
+- If two tabs save within a few milliseconds of each other, one change may be lost, since a browser
+  has no lock on its storage. That's an accepted limit.
 
 ## The code
 
