@@ -1,5 +1,5 @@
 import test_tabs { css, role }
-import ../helpers { opened_at }
+import ../helpers { opened_at, rule_on, run_for }
 
 with test_tabs
 
@@ -22,4 +22,14 @@ test "the record says so when it's empty" {
   expect tab.is_visible("Nothing has happened yet.")
   tab.click(role(:tab, "Council Chair"))
   expect tab.is_visible("No batch with this seat on it is in the totals yet.")
+}
+
+test "the returns don't show the vote of the one Uplands envelope that's accepted" {
+  set_time_limit(120s)
+  tab = opened_at(153)
+  rule_on(tab, [9], "Accept")
+  rule_on(tab, [8, 10], "Reject")
+  run_for(tab, 20)
+  tab.click(role(:tab, "Uplands seat"))
+  expect tab.texts(css("#records td:last-child")) == ["66", "30", "54", "11", "161"]
 }
