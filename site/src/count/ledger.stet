@@ -24,6 +24,13 @@ pub type Ledger {
   claim every at, batch in @batches { batch.set_aside == @envelopes.count(it => it.batch == at) }
   // No ballot comes before the clerk a second time.
   claim every envelope in @envelopes { @batches[envelope.batch].kind is not :accepted }
+  // A batch that takes accepted envelopes has ten more ballots than its district has accepted.
+  claim every batch in @batches {
+    if batch.kind is :accepted {
+      batch.due()
+        == 10 + @envelopes.count(it => it.ruling == :accept and it.district == batch.district)
+    }
+  }
 
 pub data Intake { district: District, kind: Kind, ballots: Size }
 

@@ -1,5 +1,5 @@
 import ../count/election { Candidate }
-import ../count/sheet { Ballot }
+import ../count/sheet { Ballot, Sheet }
 import ./scenario { Scenario }
 
 fn opening(rules: Ordinance = Ordinance {}) -> Evening {
@@ -303,5 +303,48 @@ test "the count can finish when every batch halts again and again, and needs fre
   for at in 0..10 {
     expect room.entries.count(it => it.event is :custody(about, :halted(_, _, _)) and about == at)
       > 2
+  }
+}
+
+// Only the sealed ballots are marked, so a sheet shows just how many of them were in its stack.
+fn with_only_envelopes_marked(deliveries: [Delivery]) -> List<Delivery> {
+  deliveries.map(delivery => Delivery {
+    ..delivery,
+    ballots: delivery.ballots.map(_ => Ballot { chair: none, councilor: none }),
+    challenges: delivery.challenges.map(it => Challenge {
+      ..it,
+      ballot: Ballot { ..it.ballot, chair: :belcourt },
+    }),
+  })
+}
+
+// A sheet has none of its district's accepted envelopes, or all of them, intact and among ten
+// other ballots. If one of those has been mislaid, the batch still has it.
+fn Evening.audit_secrecy(self, at: Size, sheet: Sheet) {
+  batch = @ledger.batches[at]
+  opened = Candidate.all.filter(it => it.seat != :chair).sum(it => sheet.votes(it))
+  accepted = @ledger.envelopes.count(it => it.ruling == :accept and it.district == batch.district)
+  is_of_envelopes = batch.kind is not :local | :absentee
+  expect opened == (if is_of_envelopes { accepted } else { 0 }) and sheet.votes(:belcourt) == opened
+  expect batch.due() - opened >= 10 and sheet.ballots - opened >= 9
+}
+
+test "no sheet singles out an envelope's vote, whatever is ruled or miscounted" (
+  before: List<Move>,
+  accepted: List<Place>,
+  miscounts: List<Miscount>,
+  after: List<Move>,
+) {
+  var moves = before + [Move.wait(13)] + accepted.map(at => Move.rule(at, :accept))
+  for at, miscount in miscounts { moves.push(:inject(Place(10 + at % 3), miscount)) }
+  deliveries = with_only_envelopes_marked(Scenario.close.deliveries(1))
+  room = rehearse(Ordinance {}, deliveries, moves + after)
+  for entry in room.entries {
+    :custody(at, :halted(first, second, _)) = entry.event else continue
+    for tally in [first, second] { room.audit_secrecy(at, tally.sheet) }
+  }
+
+  for at, batch in room.ledger.batches {
+    if batch.stage is :counted(tally, _) { room.audit_secrecy(at, tally.sheet) }
   }
 }
