@@ -19,7 +19,7 @@ been tried only in Chromium.
 - **Inject a miscount**, and the batch halts after its second tally. A recount mends a team's slip.
   A mislaid or stray ballot takes a search. Either way, the batch is rushed through two new tallies.
 - **Rule on each challenged envelope.** You can go against the board's rule, and the report will say
-  so. Once a district's last one is decided, those that were accepted become a batch of their own.
+  so. Those that you accept join the ballots that are held back in their district's tray.
 - **Open a batch** to see its tally sheets and its chain of custody, or to rush it.
 - **Set up** picks one of four evenings, and sets the board's rules on deadlines, witnesses, missing
   signatures, recounts and ties. In the first evening, those rules decide who wins the River seat.
@@ -31,23 +31,44 @@ been tried only in Chromium.
 
 Each seat has one winner. Every ballot has the chair on it, and its own district's seat.
 
+## Keeping an envelope's vote secret
+
+- When an absentee batch's review ends, the top ten of its unchallenged ballots are held back, unread,
+  in its district's tray. That's a batch called "Held back". The absentee batch goes on without them.
+- The tray goes to check-in at the district's last ruling, even if no envelope was accepted. Its
+  intake count is ten plus those that were. Until then, its ballots are "to come".
+- A miscount in that batch never falls on an accepted envelope, since the sheets before and after a
+  recount would then show its vote. A mislaid ballot is one of the ten, so until the search, the
+  halted sheets have just the other nine with the envelopes.
+
+The secrecy has two limits:
+
+- **If a batch's voters all chose alike,** its returns show how each of them voted. They likewise show
+  that nobody in it chose a candidate who got no votes there.
+- **Comparing two runs of an evening** shows an envelope's vote, if it's accepted in one and rejected
+  in the other. Rewind makes that easy here. A real count is run only once.
+
 ## The rules that it keeps
 
 These are **proved**, of the ledger in site/src/count:
 
 - It starts with just the batches that it's given, each with its district, kind and intake count.
-  Those never change, except that a tray of accepted envelopes grows until it goes to check-in.
+  Those never change. The only batches that are added are trays, which grow until they go to check-in.
+- A tray is made by moving ten unchallenged ballots out of an absentee batch of its district, and a
+  district has at most one. It always has those ten and one for each of the district's accepted
+  envelopes, and no envelope can be accepted without it.
 - A batch takes the very step that the ledger is given, whenever it's at that step's table and only
   then. No table can be skipped, and a halted batch needs two new tallies.
 - A batch is counted only if two different teams' sheets are the same, and their ballots, with the
-  envelopes that were set aside, come to the intake count. It's counted whenever that's so, unless a
-  sheet is impossible: one with more votes for a seat than it has ballots with that seat on them.
+  envelopes that were set aside and the ballots that were held back, come to the intake count. It's
+  counted whenever that's so, unless a sheet is impossible: one with more votes for a seat than it
+  has ballots with that seat on them. A tray is held to the same rule.
 - No ballot gives a seat more than one vote.
 - A batch joins the totals once. They grow by just its sheet, at the step that counts it, and it
-  takes no step after that. Challenging an envelope or ruling on one changes no total.
+  takes no step after that. No challenge, ruling or holding back changes a total.
 - A seat is settled exactly when no rival could pass or tie the leader, even with every uncounted and
-  challenged ballot that has the seat on it. Halted batches and those still to come are uncounted.
-  It's tied exactly when nothing is outstanding and the leaders are level.
+  challenged ballot that has the seat on it. Halted batches, trays and batches still to come are
+  uncounted. It's tied exactly when nothing is outstanding and the leaders are level.
 - A seat's card is given each of its candidates' totals, and an "at most" that adds every uncounted
   and challenged ballot. No later step, challenge or ruling can pass that figure, or unsettle a seat.
 - A challenged envelope names the batch that it came from, and has that batch's district. It's ruled
@@ -60,6 +81,8 @@ These are **proved**, of the room in site/src/room:
 - No minute that passes, and no order of the clerk's, can unsettle a seat or change the board's rules.
 - The ruling that the clerk gives an undecided envelope is the one that's recorded. No other order,
   and no minute that passes, decides an envelope.
+- An absentee batch's review always ends with ten of its ballots held back.
+- Whatever the miscount, a sheet has every vote from the accepted envelopes in its box, just once.
 - When a seat is noted in the log as settled or tied, the ledger bears that out.
 
 This is **proved** of the page, if Stet's experimental model of pages is right:
@@ -73,8 +96,8 @@ another, so they can reopen a seat. They say nothing of a call that panics.
 
 These are **checked at run time**, with a panic if they fail, and are tested too:
 
-- That the room never asks the ledger for a step, a challenge or a ruling that it refuses, or names
-  a batch or an envelope that isn't there.
+- That the room never asks the ledger for a step, a challenge, a tray or a ruling that it refuses, or
+  names a batch or an envelope that isn't there.
 - That each practice ballot is dealt a candidate for the chair, and one for a district's seat, or a
   blank in their place.
 
@@ -82,6 +105,8 @@ These are **only tested**:
 
 - That the simulated room gives the ledger the right batches and sheets, and that each miscount
   halts its batch.
+- That the paper follows the ledger: the ten that are held back are the top ten, each accepted
+  envelope goes in its tray's box, and the tray leaves at its district's last ruling.
 - That under any of the board's rules, and whatever the clerk does, the count can finish, its totals
   equal a plain count of the paper, and each batch is in just one team's hands at a time.
 - What the board's rules say about each envelope, and which teams may do a recount.

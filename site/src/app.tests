@@ -19,10 +19,10 @@ test "the clock runs at the chosen speed, and stays put while it's paused" {
 }
 
 test "a step goes to the next event, and the clock holds when only the clerk can act" {
-  tab = opened_at(145)
+  tab = opened_at(141)
   tab.click("Next event")
   run_for(tab, 10)
-  expect tab.texts(css(".clock *")) == ["10:33 pm", "Waiting for you"]
+  expect tab.texts(css(".clock *")) == ["10:29 pm", "Waiting for you"]
   expect tab.is_disabled("Next event")
 }
 

@@ -10,8 +10,8 @@ pub fn run_for(tab: BrowserTab, minutes: Int) {
   if tab.is_visible("Pause") { tab.click("Pause") }
 }
 
-// Left alone, the first evening counts L1 at minute 42, and then R1 at 58, L2 at 68, U1 at 82, R2
-// at 95, L3 at 110, U2 at 119, R3 at 132, L4 at 141 and U3 at 153.
+// Left alone, the first evening counts L1 at minute 42, and then R1 at 58, L2 at 67, U1 at 81, R2
+// at 92, L3 at 107, U2 at 115, R3 at 128, L4 at 137 and U3 at 149.
 pub fn opened_at(minute: Int) -> BrowserTab {
   tab = open_tab("/")
   tab.store(:local, "rehearsal", "\{\"minute\": {minute}}")

@@ -2,8 +2,12 @@
 import ./election { Candidate, District, Seat, Team }
 import ./sheet { Sheet, is_possible }
 
-// A batch of the kind `accepted` is made of challenged envelopes that the clerk has accepted.
-pub type Kind = local | absentee | accepted
+// How many of an absentee batch's ballots wait to be tallied with its accepted envelopes, so that
+// no sheet shows how one person voted.
+pub const ballots_held_back = 10
+
+// A batch of the kind `held_back` is made of those ballots, and the envelopes that join them.
+pub type Kind = local | absentee | held_back
 
 pub data Tally { team: Team, sheet: Sheet }
 
@@ -18,7 +22,7 @@ pub type Stage =
 
 pub type Step = arrive | check_in | review | tally(Tally) | recount
 
-pub type Refusal = out_of_order | same_team | impossible_sheet | already_ruled
+pub type Refusal = out_of_order | same_team | impossible_sheet | already_ruled | no_tray
 
 pub type Batch {
   pub readonly district: District,
@@ -27,13 +31,15 @@ pub type Batch {
   pub readonly intake: Size,
   // How many of those were challenged at review, and taken out unopened.
   pub readonly set_aside: Size = 0,
+  // How many of the rest were held back at review, and are in its district's tray.
+  pub readonly held_back: Size = 0,
   pub readonly stage: Stage = :expected,
 }
-  claim @set_aside <= @intake
+  claim @set_aside + @held_back <= @intake
   claim if @stage is :counted(first, second) {
     first.team != second.team
       and first.sheet == second.sheet
-      and first.sheet.ballots + @set_aside == @intake
+      and first.sheet.ballots + @set_aside + @held_back == @intake
   }
   claim if @stage is :counted(_, second) { is_possible(second.sheet, @district) }
 
@@ -42,7 +48,7 @@ pub fn Batch.new(district: District, kind: Kind, intake: Size) -> Batch {
 }
 
 // How many ballots each tally has to find.
-pub fn Batch.due(self) -> Size { @intake - @set_aside }
+pub fn Batch.due(self) -> Size { @intake - @set_aside - @held_back }
 
 pub fn Batch.is_counted(self) -> Bool { @stage is :counted(_, _) }
 
@@ -64,19 +70,34 @@ pub fn Batch.uncounted(self, seat: Seat) -> Size {
 pub fn Batch.less_one(self) -> Batch {
   claim if succeeds { result.stage is :review and @stage is :review }
 
-  if @kind is :accepted { fail Refusal.already_ruled }
-  if @stage is not :review or @set_aside == @intake { fail Refusal.out_of_order }
+  if @kind is :held_back { fail Refusal.already_ruled }
+  if @stage is not :review or @due() == 0 { fail Refusal.out_of_order }
   Batch { ..self, set_aside: @set_aside + 1 }
 }
 
 pub spec fn gave_up_one(earlier: Batch, later: Batch) -> Bool {
   later.set_aside == earlier.set_aside + 1
     and (later.district, later.kind) == (earlier.district, earlier.kind)
-    and (later.intake, later.stage) == (earlier.intake, earlier.stage)
+    and (later.intake, later.held_back, later.stage)
+      == (earlier.intake, earlier.held_back, earlier.stage)
 }
 
-// A batch of accepted envelopes is a tray until it goes to check-in, and can be added to till then.
-pub fn Batch.is_tray(self) -> Bool { @kind is :accepted and @stage is :expected }
+// Takes out the unchallenged ballots that are held back.
+pub fn Batch.less_held_back(self) -> Batch {
+  can_spare_them = @kind is :absentee and @held_back == 0 and @due() >= ballots_held_back
+  if @stage is not :review or not can_spare_them { fail Refusal.out_of_order }
+  Batch { ..self, held_back: ballots_held_back }
+}
+
+pub spec fn gave_up_ten(earlier: Batch, later: Batch) -> Bool {
+  (earlier.held_back, later.held_back) == (0, 10)
+    and (later.district, later.kind) == (earlier.district, earlier.kind)
+    and (later.intake, later.set_aside, later.stage)
+      == (earlier.intake, earlier.set_aside, earlier.stage)
+}
+
+// A batch of held-back ballots is a tray until it goes to check-in, and can be added to till then.
+pub fn Batch.is_tray(self) -> Bool { @kind is :held_back and @stage is :expected }
 
 pub fn Batch.plus_one(self) -> Batch {
   require @is_tray()
@@ -100,11 +121,12 @@ pub fn Batch.after(self, step: Step) -> Batch {
     if first.team != second.team and second.sheet.is_possible_in(@district) {
       succeeds
         and result.stage
-          == if first.sheet == second.sheet and first.sheet.ballots + @set_aside == @intake {
-            Stage.counted(first, second)
-          } else {
-            Stage.halted(first, second)
-          }
+          == if first.sheet == second.sheet
+              and first.sheet.ballots + @set_aside + @held_back == @intake {
+                Stage.counted(first, second)
+              } else {
+                Stage.halted(first, second)
+              }
     }
   }
 
@@ -154,7 +176,8 @@ pub spec fn is_ready_for(batch: Batch, step: Step) -> Bool {
 pub spec fn took_step(earlier: Batch, step: Step, later: Batch) -> Bool {
   has_its_tallies = match (earlier.stage, step) {
     (:second_tally(first), :tally(second)) => {
-      if first.sheet == second.sheet and first.sheet.ballots + earlier.set_aside == earlier.intake {
+      accounted_for = first.sheet.ballots + earlier.set_aside + earlier.held_back
+      if first.sheet == second.sheet and accounted_for == earlier.intake {
         later.stage == :counted(first, second)
       } else {
         later.stage == :halted(first, second)
@@ -168,6 +191,7 @@ pub spec fn took_step(earlier: Batch, step: Step, later: Batch) -> Bool {
     and has_its_tallies
     and (later.district, later.kind) == (earlier.district, earlier.kind)
     and (later.intake, later.set_aside) == (earlier.intake, earlier.set_aside)
+    and later.held_back == earlier.held_back
 }
 
 // No table is skipped, and a halted batch needs two new tallies.

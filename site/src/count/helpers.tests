@@ -10,10 +10,11 @@ pub fn tally(team: Team, frost: Size, garneau: Size) -> Step {
   :tally(Tally { team, sheet: Sheet(stack) })
 }
 
-pub fn review(edit ledger: Ledger, at: Size, challenges: Size = 0) {
+pub fn review(edit ledger: Ledger, at: Size, challenges: Size = 0, holds_back: Bool = false) {
   ledger.record(at, :arrive)
   ledger.record(at, :check_in)
   for _ in 0..challenges { ledger.challenge(at) }
+  if holds_back { ledger.hold_back(at) }
   ledger.record(at, :review)
 }
 

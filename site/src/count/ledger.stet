@@ -1,6 +1,8 @@
 // The board's record of the count. No total is stored: each is added up from the batches, so
 // there's nothing that a batch could be added to twice.
-import ./batch { Batch, Kind, Refusal, Step, gave_up_one, is_ready_for, took_step }
+import ./batch {
+  Batch, Kind, Refusal, Step, ballots_held_back, gave_up_one, gave_up_ten, is_ready_for, took_step,
+}
 import ./election { Candidate, District, Seat }
 
 pub type Ruling = accept | reject
@@ -23,16 +25,37 @@ pub type Ledger {
   }
   claim every at, batch in @batches { batch.set_aside == @envelopes.count(it => it.batch == at) }
   // No ballot comes before the clerk a second time.
-  claim every envelope in @envelopes { @batches[envelope.batch].kind is not :accepted }
+  claim every envelope in @envelopes { @batches[envelope.batch].kind is not :held_back }
   // A batch that takes accepted envelopes has ten more ballots than its district has accepted.
   claim every batch in @batches {
-    if batch.kind is :accepted {
+    if batch.kind is :held_back {
       batch.due()
         == 10 + @envelopes.count(it => it.ruling == :accept and it.district == batch.district)
     }
   }
+  // A district has at most one such batch, and the ten were taken from its own absentee ballots.
+  claim every at, batch in @batches {
+    every other, twin in @batches {
+      if batch.kind is :held_back and twin.kind is :held_back and batch.district == twin.district {
+        at == other
+      }
+    }
+  }
+  claim every district: District {
+    @batches.sum(it => if it.district == district { it.held_back } else { 0 })
+      == 10 * @batches.count(it => it.district == district and it.kind is :held_back)
+  }
+  // No envelope is accepted until there are ballots for it to join.
+  claim every envelope in @envelopes {
+    if envelope.ruling == :accept { has_held_back(@batches, envelope.district) }
+  }
 
-pub data Intake { district: District, kind: Kind, ballots: Size }
+fn has_held_back(batches: [Batch], district: District) -> Bool {
+  batches.any(it => it.kind is :held_back and it.district == district)
+}
+
+// Only the ledger makes a batch of held-back ballots.
+pub data Intake { district: District, kind: Kind, ballots: Size } where kind is not :held_back
 
 // All the batches are listed before the count begins, so one that's still on the road is
 // outstanding.
@@ -41,7 +64,8 @@ pub fn Ledger.new(manifest: [Intake]) -> Ledger {
   claim every batch in result.batches { batch.stage is :expected }
   claim result.batches.size == manifest.size and result.envelopes.is_empty()
   claim every at, batch in result.batches {
-    manifest[at] == Intake { district: batch.district, kind: batch.kind, ballots: batch.intake }
+    listed = manifest[at]
+    (batch.district, batch.kind, batch.intake) == (listed.district, listed.kind, listed.ballots)
   }
 
   claim every seat: Seat {
@@ -90,7 +114,7 @@ pub spec fn still_out(ledger: Ledger, seat: Seat) -> Int {
 
   in_batches = ledger.batches.sum(it => {
     is_out = it.stage is not :counted(_, _) and it.district.votes_for(seat)
-    if is_out { it.intake - it.set_aside } else { 0 }
+    if is_out { it.intake - it.set_aside - it.held_back } else { 0 }
   })
 
   in_batches + ledger.envelopes.count(it => it.ruling is none and it.district.votes_for(seat))
@@ -139,9 +163,9 @@ pub fn Ledger.challenge(edit self, at: Size) {
 
   spec source = (old @batches)[at]
   claim succeeds
-    == (source.kind is not :accepted
+    == (source.kind is not :held_back
       and source.stage is :review
-      and source.set_aside < source.intake)
+      and source.set_aside + source.held_back < source.intake)
   claim if fails { identical(self, old self) }
   claim if succeeds {
     @envelopes == old @envelopes + [Envelope { batch: at, district: source.district }]
@@ -155,12 +179,51 @@ pub fn Ledger.challenge(edit self, at: Size) {
   @envelopes.push(Envelope { batch: at, district: @batches[at].district })
 }
 
+// Moves ten ballots from an absentee batch that's at review to a new tray for its district, which
+// is the last of the batches.
+pub fn Ledger.hold_back(edit self, at: Size) {
+  require at < @batches.size
+  claim narrows(old self, self)
+  claim every candidate: Candidate { total(self, candidate) == total(old self, candidate) }
+  claim every seat: Seat { still_out(self, seat) == still_out(old self, seat) }
+
+  spec source = (old @batches)[at]
+  claim succeeds
+    == (source.kind is :absentee
+      and source.stage is :review
+      and source.intake - source.set_aside >= 10
+      and not any it in old @batches { it.kind is :held_back and it.district == source.district })
+  claim if fails { identical(self, old self) }
+  claim if succeeds {
+    @batches.size == old @batches.size + 1
+      and gave_up_ten(source, @batches[at])
+      and is_tray_for(@batches[old @batches.size], source.district)
+      and @batches[old @batches.size].intake == 10
+  }
+
+  claim @cast == old @cast and @envelopes == old @envelopes
+  claim every other, batch in old @batches { other == at or @batches[other] == batch }
+
+  district = @batches[at].district
+  if has_held_back(@batches, district) { fail Refusal.out_of_order }
+  @batches[at] = @batches[at].less_held_back()
+  @batches.push(Batch(district, :held_back, ballots_held_back))
+}
+
+// The place of a district's tray, from when its ballots are held back until it goes to check-in.
+pub fn Ledger.tray_for(self, district: District) -> Size? {
+  @batches.find_where(batch => batch.is_tray() and batch.district == district)
+}
+
 // An accepted envelope goes in its district's tray, and has to pass every table like any other
 // ballot.
 pub fn Ledger.rule(edit self, at: Size, ruling: Ruling) {
   require at < @envelopes.size
   claim narrows(old self, self)
-  claim fails == ((old @envelopes)[at].ruling is not none)
+
+  spec ruled_on = (old @envelopes)[at]
+  spec has_tray = any batch in old @batches { is_tray_for(batch, ruled_on.district) }
+  claim fails == (ruled_on.ruling is not none or (ruling is :accept and not has_tray))
   claim if fails { identical(self, old self) } else { @envelopes[at].ruling == ruling }
   claim every candidate: Candidate { total(self, candidate) == total(old self, candidate) }
   claim if ruling is :accept {
@@ -168,34 +231,25 @@ pub fn Ledger.rule(edit self, at: Size, ruling: Ruling) {
   }
 
   // A ruling decides one envelope. No batch changes but a tray, and then only to take it in.
-  spec ruled_on = (old @envelopes)[at]
   claim if succeeds { @envelopes[at] == Envelope { ..ruled_on, ruling } }
   claim @cast == old @cast and @envelopes.size == old @envelopes.size
   claim every other, envelope in old @envelopes { other == at or @envelopes[other] == envelope }
   claim if ruling is :reject { @batches == old @batches }
-  claim @batches.size >= old @batches.size
+  claim @batches.size == old @batches.size
   claim every place, batch in @batches {
-    if place < old @batches.size {
-      was = (old @batches)[place]
-      batch == was or (is_tray_for(was, ruled_on) and is_tray_for(batch, ruled_on))
-    } else {
-      is_tray_for(batch, ruled_on)
-    }
+    was = (old @batches)[place]
+    batch == was or (is_tray_for(was, ruled_on.district) and is_tray_for(batch, ruled_on.district))
   }
 
   if @envelopes[at].ruling is not none { fail Refusal.already_ruled }
-  if ruling is :accept { add_to_tray(edit @batches, @envelopes[at].district) }
+  if ruling is :accept {
+    tray = @tray_for(@envelopes[at].district) else fail Refusal.no_tray
+    @batches[tray] = @batches[tray].plus_one()
+  }
+
   @envelopes[at].ruling = ruling
 }
 
-spec fn is_tray_for(batch: Batch, envelope: Envelope) -> Bool {
-  batch.kind is :accepted and batch.stage is :expected and batch.district == envelope.district
-}
-
-fn add_to_tray(edit batches: List<Batch>, district: District) {
-  if batches.find_where(batch => batch.is_tray() and batch.district == district) is some(at) {
-    batches[at] = batches[at].plus_one()
-  } else {
-    batches.push(Batch(district, :accepted, 1))
-  }
+spec fn is_tray_for(batch: Batch, district: District) -> Bool {
+  batch.kind is :held_back and batch.stage is :expected and batch.district == district
 }

@@ -21,27 +21,46 @@ test "challenged envelopes stay outstanding after their batch is counted" {
   expect ledger.challenge(0) fails Refusal.out_of_order
 }
 
-test "accepted envelopes make a batch, which counts only after its own two tallies" {
-  var ledger = two_batches()
-  review(edit ledger, 0, challenges: 3)
+// Of 20 River ballots, 3 are challenged, 10 are held back in batch 1, and 7 go on.
+fn after_review() -> Ledger {
+  var ledger = Ledger([Intake { district: :river, kind: :absentee, ballots: 20 }])
+  review(edit ledger, 0, challenges: 3, holds_back: true)
+  ledger
+}
+
+test "an absentee batch reconciles only without the ballots that were held back" {
+  var ledger = after_review()
+  frost = each(5, 15)
+  tally_twice(edit ledger, 0, frost, 2)
+  expect ledger.batches[0].is_counted() == (frost == 5)
+  expect ledger.uncounted(:river) == if frost == 5 { 10 } else { 17 }
+}
+
+test "accepted envelopes join the tray, which counts only after its own two tallies" {
+  var ledger = after_review()
   tally_twice(edit ledger, 0, 5, 2)
   ledger.rule(0, :accept)
   ledger.rule(1, :reject)
   ledger.rule(2, :accept)
   expect ledger.rule(1, :accept) fails Refusal.already_ruled
-  expect (ledger.votes(:garneau), ledger.uncounted(:river), ledger.challenged(:river)) == (2, 2, 0)
-  review(edit ledger, 2)
-  tally_twice(edit ledger, 2, 0, 2)
-  expect (ledger.votes(:garneau), ledger.outstanding(:river)) == (4, 0)
+  expect (ledger.votes(:garneau), ledger.uncounted(:river), ledger.challenged(:river)) == (2, 12, 0)
+  review(edit ledger, 1)
+  tally_twice(edit ledger, 1, 0, 12)
+  expect (ledger.votes(:garneau), ledger.outstanding(:river)) == (14, 0)
 }
 
-test "an envelope isn't added to a tray that has already left" {
-  var ledger = two_batches()
-  review(edit ledger, 0, challenges: 2)
+test "an envelope isn't added to a tray that has already left, or given a batch of its own" {
+  var ledger = after_review()
   ledger.rule(0, :accept)
-  ledger.record(2, :arrive)
-  ledger.rule(1, :accept)
-  expect ledger.batches.map(batch => batch.intake) == [10, 4, 1, 1]
+  ledger.record(1, :arrive)
+  expect ledger.rule(1, :accept) fails Refusal.no_tray
+  expect ledger.batches.map(batch => batch.intake) == [20, 11]
+}
+
+test "a batch that can't spare ten ballots makes no tray, so its envelope can't be accepted" {
+  var ledger = two_batches()
+  expect review(edit ledger, 0, challenges: 1, holds_back: true) fails Refusal.out_of_order
+  expect ledger.rule(0, :accept) fails Refusal.no_tray
 }
 
 test "the ledger refuses any step but the next, and doesn't take another in its place" {
@@ -71,10 +90,9 @@ test "an envelope names the batch that it came from, which can't give up more th
 }
 
 test "an envelope that has been accepted can't be challenged again" {
-  var ledger = two_batches()
-  review(edit ledger, 0, challenges: 1)
+  var ledger = after_review()
   ledger.rule(0, :accept)
-  ledger.record(2, :arrive)
-  ledger.record(2, :check_in)
-  expect ledger.challenge(2) fails Refusal.already_ruled
+  ledger.record(1, :arrive)
+  ledger.record(1, :check_in)
+  expect ledger.challenge(1) fails Refusal.already_ruled
 }

@@ -20,7 +20,10 @@ test "a lead that could only be tied isn't settled, and one more vote settles it
 }
 
 test "rejecting an envelope can settle a seat, but accepting one can't" {
-  var ledger = river(7, 5, challenged: 2)
+  // Frost leads by 12, with 10 ballots held back and 2 challenged.
+  var ledger = Ledger([Intake { district: :river, kind: :absentee, ballots: 34 }])
+  review(edit ledger, 0, challenges: 2, holds_back: true)
+  tally_twice(edit ledger, 0, 17, 5)
   ledger.rule(0, :accept)
   expect standing(ledger, :river) == :open
   ledger.rule(1, :reject)

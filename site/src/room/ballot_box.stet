@@ -1,5 +1,5 @@
 // The paper that's in a batch's box. The ledger knows only what the teams report about it.
-import ../count/election { Team }
+import ../count/election { Candidate, Team }
 import ../count/sheet { Ballot, Sheet }
 import ./crew { Station }
 import ./scenario { Challenge }
@@ -19,7 +19,9 @@ pub data Planted { miscount: Miscount, station: Station }
 pub data BallotBox {
   code: Text,
   place: Text,
+  // The ballots that nobody challenged, and then those from envelopes that the clerk accepted.
   ballots: List<Ballot>,
+  accepted: List<Ballot> = [],
   challenges: List<Challenge> = [],
   arrives: Int? = none,
   // When it joined the line that it's in.
@@ -31,7 +33,8 @@ pub data BallotBox {
   barred: List<Team> = [],
 }
 
-// The sheet that a team at this table comes up with.
+// The sheet that a team at this table comes up with. A miscount never falls on an accepted
+// envelope, whose vote would be the difference between the sheets before and after a recount.
 pub fn BallotBox.tallied_at(self, station: Station) -> Sheet {
   var stack = @ballots
   if @planted is some(planted) and (planted.station == station or not planted.miscount.is_slip) {
@@ -43,5 +46,14 @@ pub fn BallotBox.tallied_at(self, station: Station) -> Sheet {
     }
   }
 
-  Sheet(stack)
+  Sheet(stack + @accepted)
+}
+
+// Whatever a miscount does to a sheet, it would do the same if there were no envelopes in the box.
+pub proof fn a_miscount_spares_the_envelopes(box: BallotBox, station: Station, name: Candidate) {
+  spec without = BallotBox { ..box, accepted: [] }
+  spec sealed_votes = box.accepted.count(it => it.chair == name or it.councilor == name)
+  claim if box.tallied_at(station) returns sheet and without.tallied_at(station) returns rest {
+    sheet.votes(name) == rest.votes(name) + sealed_votes
+  }
 }

@@ -1,4 +1,5 @@
-// Challenged envelopes, from the clerk's ruling to the batch that's made of the accepted ones.
+// Challenged envelopes, and the tray in which the accepted ones join the ballots that are held
+// back.
 part of evening
 
 pub fn Evening.envelope_ids(self) -> List<Size> { List.filled_by(@challenges.size, at => at) }
@@ -19,23 +20,28 @@ pub fn Evening.departures(self) -> List<Size> {
   })
 }
 
+// The ballots come off the top of the stack, unread.
+fn Evening.hold_back(edit self, team: Team, at: Size) {
+  @ledger.hold_back(at) catch refusal { panic("the ledger refused a tray: {refusal.name}") }
+  ballots = @boxes[at].ballots[..ballots_held_back].list()
+  @boxes[at].ballots.remove_range(0, ballots_held_back)
+  tray = @boxes.size
+  @boxes.push(BallotBox { code: code_for(@ledger, tray), place: "Held back", ballots })
+  @note(:custody(at, :held_back(team, tray)))
+  @note(:custody(tray, :filled(team, at)))
+}
+
 fn Evening.rule(edit self, at: Size, ruling: Ruling) {
   @ledger.rule(at, ruling) catch refusal { panic("the ledger refused a ruling: {refusal.name}") }
   @note(:ruled(at, ruling))
   if ruling is :reject { return }
 
-  district = @ledger.envelopes[at].district
-  tray = @ledger.batches.find_where(it => it.is_tray() and it.district == district)
-    else panic("an accepted envelope has no tray")
-  if tray == @boxes.size {
-    @boxes.push(BallotBox { code: code_for(@ledger, tray), place: "Accepted", ballots: [] })
-  }
-
-  @boxes[tray].ballots.push(@challenges[at].ballot)
+  tray =
+    @ledger.tray_for(@ledger.envelopes[at].district) else panic("an accepted envelope has no tray")
+  @boxes[tray].accepted.push(@challenges[at].ballot)
 }
 
-// A district's accepted envelopes are opened together, which makes it harder to tell whose ballot
-// is whose.
+// A tray goes to check-in at its district's last ruling, even if no envelope was accepted.
 fn Evening.seal_trays(edit self) {
   for at in @batch_ids().filter(at => @ledger.batches[at].is_tray()) {
     if not @may_accept_more(@ledger.batches[at].district) { @receive(at) }

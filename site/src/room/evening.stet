@@ -1,6 +1,6 @@
 // The counting room, a minute at a time. It can change the ledger only by the ledger's own methods,
 // so a mistake here can't get a batch into the totals without its two tallies.
-import ../count/batch { Step, Tally, took_step }
+import ../count/batch { Step, Tally, ballots_held_back, took_step }
 import ../count/election { District, Seat, Team }
 import ../count/ledger { Ledger, Ruling, narrows }
 import ../count/race { Race, is_rightly_called }

@@ -12,10 +12,13 @@ fn Evening.run(edit self, minutes: Int = 1000) {
 
 fn Evening.totals(self) -> List<Int> { Candidate.all.map(it => @ledger.votes(it)) }
 
-test "left alone, the room counts every batch and then waits for the clerk" {
+// The first evening's votes, without the envelopes or the thirty ballots that are held back.
+const before_any_ruling: List<Int> = [274, 189, 98, 76, 149, 93, 94, 39, 82, 28]
+
+test "left alone, the room counts all but the trays, and then waits for the clerk" {
   var room = opening()
   room.run()
-  expect room.totals() == [291, 196, 104, 78, 157, 99, 98, 41, 86, 30]
+  expect room.totals() == before_any_ruling
   expect room.is_idle() and not room.is_over() and room.minute < 200
   expect Seat.all.map(seat => room.called_at(seat) is not none) == [true, true, false, true]
 }
@@ -53,7 +56,7 @@ test "every miscount halts its batch, whichever table it has reached" {
   room.run(minutes: each(0, 2, 6, 24, 25, 41))
   room.obey(:inject(0, Miscount.all[each(0..4)]))
   room.run()
-  expect room.halted() == [0] and room.ledger.uncounted(:chair) == 84
+  expect room.halted() == [0] and room.ledger.uncounted(:chair) == 84 + 30
 }
 
 test "a recount mends a slip, and only a search mends the stack" {
@@ -67,7 +70,7 @@ test "a recount mends a slip, and only a search mends the stack" {
   room.obey(:search(0))
   expect not room.allows(:recount(0)) and not room.allows(:search(0))
   room.run()
-  expect room.totals() == [291, 196, 104, 78, 157, 99, 98, 41, 86, 30]
+  expect room.totals() == before_any_ruling
 }
 
 test "a batch takes one miscount at a time, and is rushed after a recount or a search" {
@@ -151,8 +154,39 @@ test "a tray waits for its district's last ruling, and for no other" {
   room.obey(:rule(1, :accept))
   expect room.is_idle() and room.departures() == [1]
   room.obey(:rule(2, :reject))
-  expect (room.boxes[10].code, room.ledger.batches[10].intake) == ("L5", 2)
+  expect (room.boxes[10].code, room.ledger.batches[10].intake) == ("L5", 12)
   expect room.holder_of(10)?.team == :alder and room.departures() == [1, 2]
+}
+
+test "a tray passes every table with its ten ballots, even if no envelope is accepted" {
+  var room = opening()
+  room.run()
+  for at in 0..10 { room.obey(:rule(at, :reject)) }
+  room.run()
+  expect room.is_over() and room.minute == 172
+  expect room.totals() == [291, 196, 104, 78, 157, 99, 98, 41, 86, 30]
+  for tray in 10..13 {
+    handlings = room.entries.filter_map(it => {
+      if it.event is :custody(at, handling) and at == tray { some(handling) } else { none }
+    })
+
+    expect handlings.filter_map(it => if it is :taken(_, station) { some(station) } else { none })
+      == Station.all
+    expect handlings.has(:checked_in(:alder, 10)) and handlings.last() == :counted(10)
+  }
+}
+
+test "the ballots that are held back are the top ten, however they're marked" (
+  scenario: Scenario,
+  seed: Int,
+) {
+  deliveries = scenario.deliveries(seed)
+  var room = Evening(Ordinance {}, deliveries)
+  room.run(minutes: 60)
+  for (source, tray) in [(2, 10), (4, 11), (6, 12)] {
+    expect room.boxes[tray].ballots == deliveries[source].ballots[..10]
+    expect room.boxes[source].ballots == deliveries[source].ballots[10..]
+  }
 }
 
 type Place = u8 where it < 14
@@ -257,16 +291,27 @@ fn Evening.audit_custody(self, at: Size, rules: Ordinance) {
         expect tallied_by.size == 2 and not is_spoiled
         times_counted += 1
       }
-      :arrived | :search_begun | :searched(_) => expect holder is none
+      :arrived | :held_back(_, _) | :filled(_, _) | :search_begun | :searched(_) =>
+        expect holder is none
     }
   }
 
   expect times_counted == 1
 }
 
+// Each box has just the paper that the ledger says it has.
+fn Evening.audit_paper(self) {
+  expect @boxes.map(box => box.ballots.size + box.accepted.size + box.challenges.size)
+    == @ledger.batches.map(batch => Int(batch.due()))
+}
+
 fn rehearse(rules: Ordinance, deliveries: [Delivery], moves: [Move]) -> Evening {
   var room = Evening(rules, deliveries)
-  for move in moves { room.play(move) }
+  for move in moves {
+    room.play(move)
+    room.audit_paper()
+  }
+
   room.wind_up()
   expect room.is_over()
 

@@ -20,6 +20,8 @@ pub type Handling =
   | put_back(team: Team)
   | checked_in(team: Team, intake: Size)
   | reviewed(team: Team, set_aside: Size)
+  | held_back(team: Team, tray: Size)
+  | filled(team: Team, source: Size)
   | tallied(team: Team)
   | halted(first: Tally, second: Tally, due: Size)
   | planted(miscount: Miscount)

@@ -70,13 +70,16 @@ fn Evening.check_in(edit self, team: Team, at: Size) {
 }
 
 fn Evening.review(edit self, team: Team, at: Size) {
+  claim if @ledger.batches[at].kind is :absentee { @ledger.batches[at].held_back == 10 }
+
   for challenge in replace(edit @boxes[at].challenges, []) {
     @ledger.challenge(at) catch refusal { panic("the ledger refused a challenge: {refusal.name}") }
     @challenges.push(challenge)
   }
 
-  @record(at, :review)
   @note(:custody(at, :reviewed(team, @ledger.batches[at].set_aside)))
+  if @ledger.batches[at].kind is :absentee { @hold_back(team, at) }
+  @record(at, :review)
 }
 
 fn Evening.tally(edit self, team: Team, at: Size, station: Station) {

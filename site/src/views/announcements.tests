@@ -1,12 +1,12 @@
 import test_tabs { BrowserTab, css, wait }
 import ../count/election { Seat }
-import ../helpers { opened_at, opened_with, rule_on }
+import ../helpers { opened_at, opened_with, rule_on, run_for }
 import ../room/script { Decision, Script }
 
 with test_tabs
 
 test "a settled seat is announced once, and not again after a reload" {
-  tab = opened_at(109)
+  tab = opened_at(106)
   tab.click("Next event")
   expect tab.has_text(css(".toast"), "Lakeshore seat: settled for Nadine Ellery")
   wait(6s)
@@ -17,23 +17,25 @@ test "a settled seat is announced once, and not again after a reload" {
 }
 
 test "a seat that Rewind reopens is no longer announced as settled" {
-  tab = opened_at(153)
+  tab = opened_at(149)
   tab.reload()
   rule_on(tab, [4, 5, 6, 7], "Reject")
+  run_for(tab, 15)
   expect tab.has_text(css(".toast"), "River seat: settled for Lena Frost")
   tab.click("Rewind")
   expect tab.texts(css("#seat-river .badge")) == ["Open"]
   expect tab.texts(css(".toast")) == []
 }
 
-// Three seats are settled, River by the last of these rulings, and U3 is halted.
+// Three seats are settled, River once the last of these rulings has let its tray be counted, and U3
+// is halted.
 fn eventful_evening() -> Script {
   var decisions: List<Decision> = [Decision { minute: 100, order: :inject(9, :stray) }]
-  for at in 3..7 {
+  for at in 0..7 {
     decisions.push(Decision { minute: 100 + at * 8, order: :rule(at, :reject) })
   }
 
-  Script { decisions, minute: 153 }
+  Script { decisions, minute: 175 }
 }
 
 // How a toast could truthfully begin, going by the seats' cards and the clerk's desk.

@@ -45,6 +45,7 @@ view BatchRecord(at: Size) {
       <dl class="figures">
         <div><dt>"Intake count"</dt><dd>"{@held.intake}"</dd></div>
         <div><dt>"Set aside"</dt><dd>"{@held.set_aside}"</dd></div>
+        if @held.kind is :absentee { <div><dt>"Held back"</dt><dd>"{@held.held_back}"</dd></div> }
         <div><dt>"To be tallied"</dt><dd>"{@held.due()}"</dd></div>
       </dl>
       if @held.stage is :halted(first, second) | :counted(first, second) {

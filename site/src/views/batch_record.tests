@@ -1,18 +1,18 @@
 import test_tabs { css }
-import ../helpers { opened_at }
+import ../helpers { opened_at, rule_on }
 
 with test_tabs
 
 test "a record has the batch's counts and custody, and its sheets once both are in" {
-  tab = opened_at(67)
+  tab = opened_at(66)
   tab.click(css("#batch-2"))
-  expect tab.texts(css("dialog dd")) == ["49", "3", "46"] and tab.count(css("dialog td")) == 0
+  expect tab.texts(css("dialog dd")) == ["49", "3", "10", "36"] and tab.count(css("dialog td")) == 0
   tab.press("escape")
   tab.click("Next event")
   tab.click(css("#batch-2"))
-  expect tab.texts(css("dialog td:nth-child(2)")) == ["46", "22", "12", "12", "10", "35"]
+  expect tab.texts(css("dialog td:nth-child(2)")) == ["36", "16", "11", "9", "8", "27"]
   expect tab.texts(css(".chain time"))
-    == ["8:08", "8:08", "8:11", "8:12", "8:20", "8:41", "8:51", "8:58", "9:08", "9:08"].map(
+    == ["8:08", "8:08", "8:11", "8:12", "8:20", "8:20", "8:41", "8:50", "8:58", "9:07", "9:07"].map(
       it => "{it} pm"
     )
   expect tab.texts(css(".chain p")) == [
@@ -21,11 +21,25 @@ test "a record has the batch's counts and custody, and its sheets once both are 
     "Alder logged an intake count of 49.",
     "Birch signed for it at review.",
     "Birch set aside 3 challenged envelopes.",
+    "Birch held back 10 ballots in L5, to go with any accepted envelopes.",
     "Cedar signed for it at the first tally.",
     "Cedar handed in a tally sheet.",
     "Maple signed for it at the second tally.",
     "Maple handed in a tally sheet.",
-    "It reconciled, and its 46 ballots joined the totals.",
+    "It reconciled, and its 36 ballots joined the totals.",
+  ]
+}
+
+test "a tray's record says where its ballots came from, and what it was sealed with" {
+  tab = opened_at(20)
+  rule_on(tab, [1], "Accept")
+  rule_on(tab, [2, 3], "Reject")
+  tab.click(css("#batch-10"))
+  expect tab.texts(css("dialog dd")) == ["11", "0", "11"]
+  expect tab.texts(css(".chain p")) == [
+    "Birch put 10 ballots from L2 in the clerk's tray.",
+    "The clerk sealed the tray, with 10 held-back ballots and 1 accepted envelope.",
+    "Alder signed for it at check-in.",
   ]
 }
 

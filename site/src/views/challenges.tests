@@ -12,21 +12,21 @@ test "an envelope shows its facts and its rule, and a double click decides only 
   ]
   tab.double_click("Reject")
   expect tab.is_visible("That goes against the rule.") and tab.is_visible("9 left")
-  expect tab.is_visible("1 rejected") and tab.is_visible("275 of 610 ballots outstanding")
+  expect tab.is_visible("1 rejected") and tab.is_visible("295 of 610 ballots outstanding")
   tab.click("Next envelope")
   tab.click("Reject")
   expect tab.is_visible("That follows the rule.") and tab.is_focused("Next envelope")
 }
 
-test "one accepted envelope keeps a lead of one open until it's been tallied" {
-  tab = opened_at(153)
+test "an accepted envelope joins its tray, which keeps a close seat open until it's been tallied" {
+  tab = opened_at(149)
   rule_on(tab, [4], "Accept")
-  expect tab.texts(css("#to-come .batch *")) == ["R4", "Accepted", "1", "In the clerk's tray"]
+  expect tab.texts(css("#to-come #batch-11 *")) == ["R4", "Held back", "11", "In the clerk's tray"]
   rule_on(tab, [5, 6, 7], "Reject")
   expect tab.texts(css("#seat-river .verdict"))
-    == ["Lena Frost leads by 1, but 1 uncounted ballot could tie it."]
+    == ["Wes Garneau leads by 1, but 11 uncounted ballots could change that."]
   expect tab.texts(css("#seat-river .beaten")) == []
-  run_for(tab, 13)
+  run_for(tab, 15)
   expect tab.texts(css("#seat-river .verdict")) == ["Lena Frost wins by 2 votes."]
 }
 
@@ -37,7 +37,7 @@ test "Rewind takes back the last decision, and the clock goes back with it" {
   tab.click("Accept")
   run_for(tab, 25)
   tab.click("Envelope 7, undecided")
-  tab.type("Batch to miscount", "L5 Accepted")
+  tab.type("Batch to miscount", "R4 Held back")
   tab.click("Resume")
   tab.click("Rewind")
   expect tab.texts(css(".clock *")) == ["8:20 pm", "Paused"]

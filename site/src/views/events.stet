@@ -1,4 +1,5 @@
 // The log's events, in words.
+import ../count/batch { ballots_held_back }
 import ../count/race { Race }
 import ../room/evening { Evening }
 import ../room/log { Event, Handling }
@@ -7,9 +8,11 @@ import ./wording { ballots, why_halted }
 
 pub fn describe(room: Evening, event: Event) -> Text {
   match event {
-    :custody(at, :arrived) if room.ledger.batches[at].kind is :accepted =>
-      "The clerk sealed the accepted envelopes into a batch."
-    :custody(_, handling) => describe_handling(handling)
+    :custody(at, :arrived) if room.ledger.batches[at].kind is :held_back => {
+      accepted = room.boxes[at].accepted.size.with_noun("accepted envelope", "accepted envelopes")
+      "The clerk sealed the tray, with {ballots_held_back} held-back ballots and {accepted}."
+    }
+    :custody(_, handling) => describe_handling(room, handling)
     :assigned(team, some(station)) => "{team.label} went to {station.phrase}."
     :assigned(team, none) => "{team.label} went on a break."
     :ruled(at, ruling) => "The clerk {ruling_word(ruling)} envelope {at + 1}."
@@ -31,7 +34,7 @@ fn describe_call(contest: Race) -> Text {
   }
 }
 
-fn describe_handling(handling: Handling) -> Text {
+fn describe_handling(room: Evening, handling: Handling) -> Text {
   match handling {
     :arrived => "It arrived under seal."
     :taken(team, station) => "{team.label} signed for it at {station.phrase}."
@@ -40,6 +43,8 @@ fn describe_handling(handling: Handling) -> Text {
     :reviewed(team, 0) => "{team.label} reviewed it, and nothing was challenged."
     :reviewed(team, count) =>
       "{team.label} set aside {count.with_noun("challenged envelope", "challenged envelopes")}."
+    :held_back(team, tray) => "{team.label} held back {ballots(ballots_held_back)} in {room.boxes[tray].code}, to go with any accepted envelopes."
+    :filled(team, source) => "{team.label} put {ballots(ballots_held_back)} from {room.boxes[source].code} in the clerk's tray."
     :tallied(team) => "{team.label} handed in a tally sheet."
     :halted(first, second, due) => "Halted. {why_halted(first, second, due)}"
     :planted(miscount) => "The clerk injected a {miscount.label.lower_ascii()}."

@@ -5,16 +5,17 @@ with test_tabs
 
 test "each batch is drawn once, where it is, with whoever has it" {
   tab = opened_at(45)
-  expect tab.texts(css("#to-come .tag")) == ["R3", "L4", "U3"]
-  expect tab.texts(css("#to-come .custody")) == ["Due 8:55 pm", "Due 9:06 pm", "Due 9:20 pm"]
+  expect tab.texts(css("#to-come .tag")) == ["R3", "L4", "U3", "L5", "R4"]
+  expect tab.texts(css("#to-come .custody"))
+    == ["Due 8:55 pm", "Due 9:06 pm", "Due 9:20 pm", "In the clerk's tray", "In the clerk's tray"]
   expect tab.texts(css("#table-check_in .batch :not(i)")) == ["U2", "Absentee", "43", "With Alder"]
   expect tab.texts(css("#table-review .tag")) == []
   expect tab.texts(css("#table-first_tally .tag")) == ["L2", "U1", "R2", "L3"]
-  expect tab.texts(css("#table-first_tally .ballots")) == ["46", "66", "60", "72"]
+  expect tab.texts(css("#table-first_tally .ballots")) == ["36", "66", "50", "72"]
   expect tab.texts(css("#table-first_tally .custody"))
     == ["With Cedar", "In line", "In line", "In line"]
   expect tab.texts(css("#table-second_tally .tag")) == ["R1"]
-  expect tab.attribute(css("#batch-2 .progress"), "style") == "width: 40%;"
+  expect tab.attribute(css("#batch-2 .progress"), "style") == "width: 44%;"
   expect tab.texts(css("#totals .batch *")) == ["L1", "Community Hall", "84", "Sealed 8:42 pm"]
 }
 

@@ -1,5 +1,5 @@
 import test_tabs { css }
-import ../helpers { opened_at, run_for }
+import ../helpers { opened_at, rule_on, run_for }
 
 with test_tabs
 
@@ -15,7 +15,7 @@ test "a misread vote halts its batch, and a recount adds it once" {
   tab.double_click("Recount L1")
   run_for(tab, 45)
   expect tab.texts(css("#totals .tag")) == ["L1", "R1", "L2"]
-  expect tab.texts(css("#seat-chair .votes")) == ["95", "67", "42"]
+  expect tab.texts(css("#seat-chair .votes")) == ["89", "66", "39"]
 }
 
 test "a mislaid ballot halts tallies that agree, and a search finds it" {
@@ -51,4 +51,29 @@ test "a chosen batch that's counted meanwhile isn't swapped for another" {
   run_for(tab, 14)
   expect tab.texts(css(".halt p"))
     == ["Cedar counted 66 ballots and Maple counted 67. By the intake count there should be 66."]
+}
+
+test "a ballot that's mislaid from a tray is a held-back one, and a search finds it" {
+  set_time_limit(120s)
+  tab = opened_at(149)
+  tab.type("Batch to miscount", "U4 Held back")
+  tab.click("Mislaid ballot")
+  tab.click("Inject")
+  rule_on(tab, [1, 3, 5, 7], "Accept")
+  rule_on(tab, [2, 4, 6, 8, 10], "Reject")
+  rule_on(tab, [9], "Accept")
+  run_for(tab, 30)
+  expect tab.texts(css(".clock time")) == ["10:55 pm"]
+  expect tab.texts(css(".halt p"))
+    == ["Both tallies found 10 ballots, but by the intake count there should be 11."]
+
+  // Envelope 9 is for Belcourt and Jourdain, who each have two of the ten that were held back.
+  tab.click(css("#batch-12"))
+  expect tab.texts(css("dialog tr", showing: "Belcourt")) == ["Tom Belcourt 3 3"]
+  expect tab.texts(css("dialog tr", showing: "Jourdain")) == ["Sam Jourdain 3 3"]
+  tab.click("Close")
+  tab.click("Search U4")
+  run_for(tab, 20)
+  expect tab.texts(css(".clock *")) == ["11:13 pm", "Count complete"]
+  expect tab.texts(css(".votes")).join(" ") == "292 199 105 79 158 99 100 41 86 31"
 }

@@ -4,9 +4,9 @@ import ../helpers { opened_at, rule_on, run_for }
 with test_tabs
 
 test "the log has the newest event first" {
-  tab = opened_at(110)
+  tab = opened_at(107)
   expect tab.texts(css("#records tbody tr:first-child td"))
-    == ["9:50 pm", "", "Lakeshore seat: settled for Nadine Ellery, with 41 ballots outstanding."]
+    == ["9:47 pm", "", "Lakeshore seat: settled for Nadine Ellery, with 51 ballots outstanding."]
 }
 
 test "a seat's returns have just its counted batches, and add up" {
@@ -14,7 +14,7 @@ test "a seat's returns have just its counted batches, and add up" {
   tab.click(role(:tab, "River seat"))
   expect tab.texts(css("#records th")) == ["Batch", "Lena Frost", "Wes Garneau", "Blank", "Ballots"]
   expect tab.texts(css("#records td")).join(" ")
-    == "R1 Fish Hatchery 32 45 1 78 R2 Absentee 33 27 0 60 Total 65 72 1 138"
+    == "R1 Fish Hatchery 32 45 1 78 R2 Absentee 27 23 0 50 Total 59 68 1 128"
 }
 
 test "the record says so when it's empty" {
@@ -26,7 +26,7 @@ test "the record says so when it's empty" {
 
 test "the returns don't show the vote of the one Uplands envelope that's accepted" {
   set_time_limit(120s)
-  tab = opened_at(153)
+  tab = opened_at(149)
   rule_on(tab, [9], "Accept")
   rule_on(tab, [8, 10], "Reject")
   run_for(tab, 20)

@@ -37,8 +37,9 @@ test "a count is abandoned only if the clerk agrees, and a canceled form changes
 
 test "a finished count isn't erased unless the clerk agrees" {
   set_time_limit(120s)
-  tab = opened_at(153)
+  tab = opened_at(149)
   rule_on(tab, [1, 2, 3, 4, 5, 6, 7, 8, 9, 10], "Reject")
+  run_for(tab, 23)
   tab.click("Rehearse another evening")
   tab.click("Begin a new count")
   expect tab.count(css("dialog.confirm")) == 1

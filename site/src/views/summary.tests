@@ -5,32 +5,34 @@ with test_tabs
 
 test "ruling by the book turns the River seat, and the summary has the results" {
   set_time_limit(120s)
-  tab = opened_at(153)
+  tab = opened_at(149)
   rule_on(tab, [1, 3, 5, 7, 9], "Accept")
   rule_on(tab, [2, 4, 6, 8, 10], "Reject")
-  run_for(tab, 25)
-  expect tab.texts(css(".clock *")) == ["10:54 pm", "Count complete"]
+  expect tab.texts(css("#table-check_in .tag")) == ["L5", "R4", "U4"]
+  expect tab.texts(css("#table-check_in .ballots")) == ["12", "12", "11"]
+  run_for(tab, 30)
+  expect tab.texts(css(".clock *")) == ["10:55 pm", "Count complete"]
   expect tab.texts(css(".votes")).join(" ") == "292 199 105 79 158 99 100 41 86 31"
   expect tab.is_visible("605 counted") and tab.is_visible("5 rejected")
   expect tab.texts(css(".results b"))
     == ["Marlene Arden", "Nadine Ellery", "Wes Garneau", "Dolores Ives"]
-  expect tab.is_visible("Lakeshore seat, settled at 9:50 pm")
+  expect tab.is_visible("Lakeshore seat, settled at 9:47 pm")
   expect tab.texts(css("#summary dd")) == ["0", "0", "10 of 10"]
 }
 
 test "one wrong ruling ties the seat, and the summary and the report say so" {
   set_time_limit(120s)
-  tab = opened_at(153)
+  tab = opened_at(149)
   rule_on(tab, [1, 3, 4, 5, 7, 9], "Accept")
   rule_on(tab, [2, 6, 8, 10], "Reject")
   tab.click("Stray ballot")
   tab.click("Inject")
-  run_for(tab, 25)
+  run_for(tab, 30)
   tab.click("Recount L5")
-  run_for(tab, 6)
-  expect tab.is_visible("L5 Accepted didn't reconcile. It's on your desk.")
+  run_for(tab, 10)
+  expect tab.is_visible("L5 Held back didn't reconcile. It's on your desk.")
   tab.click("Search L5")
-  run_for(tab, 16)
+  run_for(tab, 20)
   expect tab.texts(css(".seat .badge")) == ["Settled", "Settled", "Tied", "Settled"]
   expect tab.is_visible("River seat, which goes to a runoff election")
   expect tab.texts(css("#summary dd")) == ["1", "2", "9 of 10"]
@@ -41,14 +43,16 @@ test "one wrong ruling ties the seat, and the summary and the report say so" {
     "River seat: Tied at 100. The board's rules call for a runoff election.\n  Lena Frost: 100"
   )
   expect text.contains("Envelope 4 was accepted against the rule")
-  expect text.contains("11:10 pm  L5: The search found the stray ballot.")
+  expect text.contains("11:15 pm  L5: The search found the stray ballot.")
 }
 
 test "Rewind reopens a finished count, and takes its summary away" {
   set_time_limit(120s)
-  tab = opened_at(153)
+  tab = opened_at(149)
   rule_on(tab, [1, 2, 3, 8, 9, 10, 4, 5, 6, 7], "Reject")
-  expect tab.is_visible("River seat, settled at 10:33 pm")
+  run_for(tab, 30)
+  expect tab.is_visible("The count closed at 10:52 pm") and tab.is_visible("600 counted")
+  expect tab.is_visible("River seat, settled at 10:48 pm")
   tab.click("Rewind")
   expect tab.count(css("#summary")) == 0 and tab.texts(css("#seat-river .badge")) == ["Open"]
 }
