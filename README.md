@@ -36,7 +36,8 @@ Each seat has one winner. Every ballot has the chair on it, and its own district
 - When an absentee batch's review ends, the top ten of its unchallenged ballots are held back, unread,
   in its district's tray. That's a batch called "Held back". The absentee batch goes on without them.
 - The tray goes to check-in at the district's last ruling, even if no envelope was accepted. Its
-  intake count is ten plus those that were. Until then, its ballots are "to come".
+  intake count is ten plus those that were. Until then, its ballots are "to come", and the desk
+  says how many are waiting.
 - A miscount in that batch never falls on an accepted envelope, since the sheets before and after a
   recount would then show its vote. A mislaid ballot is one of the ten, so until the search, the
   halted sheets have just the other nine with the envelopes.

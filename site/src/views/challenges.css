@@ -22,3 +22,5 @@ section { outline: 0; --ruling: var(--challenged) }
 .outcome { display: flex; align-items: center; gap: 0.7rem; min-height: 2.25rem }
 .stamp { padding: 0.1rem 0.4rem; border: 2px solid; border-radius: 0.25rem; color: var(--ruling); font-weight: 700; text-transform: uppercase; rotate: -4deg }
 .next { justify-self: end }
+.waiting { font-size: 0.78rem }
+.waiting + .waiting { margin-top: -0.4rem }

@@ -1,5 +1,6 @@
 // The challenged envelopes, one at a time, each beside the rule that applies to it.
 import icons { Icon }
+import ../count/election { District }
 import ../count/ledger { Ruling }
 import ../rehearsal
 import ./grounds { facts, rule_for, ruling_word }
@@ -17,7 +18,16 @@ pub view Challenges() {
     } else {
       <EnvelopePile/>
     }
+    for note in District.all.filter_map(waiting_in) { <p class="muted waiting">{note}</p> }
   </section>
+}
+
+// Says what's in a district's tray, until its last ruling.
+fn waiting_in(district: District) -> Text? {
+  tray = rehearsal.room.boxes[try rehearsal.room.ledger.tray_for(district)]
+  var contents = "{tray.ballots.size} held-back ballots"
+  if not tray.accepted.is_empty() { contents.add(" and {tray.accepted.size} accepted") }
+  "{contents} wait on the {district.label} rulings."
 }
 
 view EnvelopePile() {

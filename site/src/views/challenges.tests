@@ -46,3 +46,16 @@ test "Rewind takes back the last decision, and the clock goes back with it" {
   run_for(tab, 15)
   expect tab.is_visible("7 left") and tab.is_visible("No. 1 · Lakeshore · from L2")
 }
+
+test "the desk says how many ballots wait on each district's rulings, until its last one" {
+  expect opened_at(19).texts(css(".waiting")) == []
+  tab = opened_at(149)
+  expect tab.texts(css(".waiting"))
+    == ["Lakeshore", "River", "Uplands"].map(it => "10 held-back ballots wait on the {it} rulings.")
+  rule_on(tab, [1, 2, 3, 8], "Reject")
+  rule_on(tab, [5], "Accept")
+  expect tab.texts(css(".waiting")) == [
+    "10 held-back ballots and 1 accepted wait on the River rulings.",
+    "10 held-back ballots wait on the Uplands rulings.",
+  ]
+}
