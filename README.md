@@ -28,6 +28,8 @@ been tried only in Chromium.
 - A toast announces each halt and each seat that's called, and goes as soon as that's no longer so.
 - The evening is saved in your browser, and its tabs share it. If a tab has missed another's changes,
   the first press there only brings it up to date.
+- A count that was saved before ballots were held back is played again with them. Each decision is
+  made as near to its old time as it can be, and is left out if it no longer can be made at all.
 
 Each seat has one winner. Every ballot has the chair on it, and its own district's seat.
 
@@ -111,7 +113,7 @@ These are **only tested**:
 - That under any of the board's rules, and whatever the clerk does, the count can finish, its totals
   equal a plain count of the paper, and each batch is in just one team's hands at a time.
 - What the board's rules say about each envelope, and which teams may do a recount.
-- All that's drawn and worded, along with the clock, saving, sharing between tabs and Rewind.
+- All that's drawn and worded, along with the clock, saving, old saves, sharing between tabs and Rewind.
 
 ## Rules and limits that the owner has settled
 

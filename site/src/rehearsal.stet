@@ -1,6 +1,7 @@
 // The page's state: the saved script, the evening that it plays out to, and the clock that runs it.
 import storage
 import ./room/evening { Order }
+import ./room/old_saves { read_save }
 import ./room/ordinance { Ordinance }
 import ./room/scenario { Scenario }
 import ./room/script { Decision, Script, Setup }
@@ -15,7 +16,8 @@ pub var is_playing = false
 pub var speed = Speed.brisk
 
 // Tabs share the evening. So this one pauses when another changes it, or starts its clock.
-live saved = storage.slot("rehearsal", Script {}, on.outside_change: @is_playing = false)
+live saved =
+  storage.slot("rehearsal", Script {}, from_text: read_save, on.outside_change: @is_playing = false)
 
 live clock_starts =
   storage.slot("clock-starts", 0, shows_notice: false, on.outside_change: @is_playing = false)

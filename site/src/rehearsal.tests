@@ -1,6 +1,6 @@
 import json
 import test_tabs { css, wait }
-import ./helpers { opened_at, opened_with, rule_on }
+import ./helpers { opened_at, opened_with, rule_on, run_for }
 import ./views/wording { clock_time }
 
 with test_tabs
@@ -58,4 +58,18 @@ test "the clock starts, whatever count of its starts is saved" {
   tab.store(:local, "clock-starts", "{Int.max_value()}")
   tab.click("Start")
   expect tab.is_visible("Counting")
+}
+
+test "a count that closed before any ballots were held back opens, and ends with the same totals" {
+  rulings = List.filled_by(10, at => {
+    ruling = if at % 2 == 0 { "accept" } else { "reject" }
+    "\{\"minute\": 153, \"order\": \{\"rule\": [{at}, \"{ruling}\"]}}"
+  })
+
+  tab = opened_at(0)
+  tab.store(:local, "rehearsal", "\{\"minute\": 174, \"decisions\": [{rulings.join(", ")}]}")
+  tab.reload()
+  run_for(tab, 5)
+  expect tab.is_visible("Count complete")
+  expect tab.texts(css(".votes")).join(" ") == "292 199 105 79 158 99 100 41 86 31"
 }

@@ -34,11 +34,13 @@ fn Evening.hold_back(edit self, team: Team, at: Size) {
 fn Evening.rule(edit self, at: Size, ruling: Ruling) {
   @ledger.rule(at, ruling) catch refusal { panic("the ledger refused a ruling: {refusal.name}") }
   @note(:ruled(at, ruling))
-  if ruling is :reject { return }
+  if ruling is :accept {
+    @boxes[@tray_for_envelope(at)].accepted.push(@challenges[at].ballot)
+  }
+}
 
-  tray =
-    @ledger.tray_for(@ledger.envelopes[at].district) else panic("an accepted envelope has no tray")
-  @boxes[tray].accepted.push(@challenges[at].ballot)
+pub fn Evening.tray_for_envelope(self, at: Size) -> Size {
+  @ledger.tray_for(@ledger.envelopes[at].district) else panic("an envelope has no tray")
 }
 
 // A tray goes to check-in at its district's last ruling, even if no envelope was accepted.

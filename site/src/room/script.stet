@@ -7,7 +7,15 @@ import ./scenario { Scenario }
 
 pub data Setup { scenario: Scenario = :close, seed: Int = 1, rules: Ordinance = Ordinance {} }
 pub data Decision { minute: Int, order: Order }
-pub data Script { setup: Setup = Setup {}, decisions: List<Decision> = [], minute: Int = 0 }
+
+// `edition` tells it from a script that was saved before any ballots were held back.
+pub data Script {
+  setup: Setup = Setup {},
+  decisions: List<Decision> = [],
+  minute: Int = 0,
+  edition: Int = 2,
+}
+
 pub Script is Json
 
 pub fn Script.replay(self) -> Evening {
@@ -21,7 +29,7 @@ pub fn Script.replay(self) -> Evening {
   room
 }
 
-fn run_until(edit room: Evening, minute: Int) {
+pub fn run_until(edit room: Evening, minute: Int) {
   while room.minute < minute and not room.is_idle() { room.tick() }
 }
 
