@@ -1,5 +1,5 @@
 import json
-import test_tabs { css, wait }
+import test_tabs { BrowserTab, css, wait }
 import ./helpers { opened_at, opened_with, rule_on, run_for }
 import ./views/wording { clock_time }
 
@@ -72,4 +72,61 @@ test "a count that closed before any ballots were held back opens, and ends with
   run_for(tab, 5)
   expect tab.is_visible("Count complete")
   expect tab.texts(css(".votes")).join(" ") == "292 199 105 79 158 99 100 41 86 31"
+}
+
+type Deed = rewind | undo | step | start_clock | rule | begin | other_tab | other_tab_unheard
+type Deeds = List<Deed> where it.size <= 6
+
+fn saved_in(tab: BrowserTab) -> Script {
+  json.decode<Script>(tab.stored(:local, "rehearsal") else panic("nothing is saved"))
+}
+
+// `undoable` has each evening that a Rewind left, for as long as nothing else has changed it.
+fn check_undo_after(deeds: [Deed]) {
+  decisions = [
+    (10, Order.rush(3, true)), (20, Order.inject(3, :stray)), (25, Order.rule(0, :accept)),
+  ].map(((minute, order)) => Decision { minute, order })
+  tab = opened_with(Script { decisions, minute: 30 })
+  var undoable = List<Script>()
+  for deed in deeds {
+    before = saved_in(tab)
+    later = json.encode(Script { ..before, minute: before.minute + 1 })
+    match deed {
+      :rewind => if tab.is_enabled("Rewind") {
+        tab.click("Rewind")
+        undoable.push(before)
+      }
+      :undo => if undoable.pop() is some(expected) {
+        tab.click("Undo rewind")
+        expect saved_in(tab) == expected
+        expect tab.texts(css(".clock *")) == [clock_time(expected.minute), "Paused"]
+      }
+      :step => tab.click("Next event")
+      :start_clock => tab.click(css(".play"))
+      :rule => if tab.is_visible("Reject") { tab.click("Reject") }
+      :begin => {
+        for button in ["Set up", "Begin a new count"] { tab.click(button) }
+        if tab.is_visible("Abandon it") { tab.click("Abandon it") }
+      }
+      :other_tab => tab.store(:local, "rehearsal", later)
+      :other_tab_unheard => if not undoable.is_empty() {
+        tab.store(:local, "rehearsal", later, is_heard: false)
+        tab.click("Undo rewind")
+        expect tab.stored(:local, "rehearsal") == later
+      }
+    }
+
+    if deed is not :rewind | :undo and saved_in(tab) != before { undoable.clear() }
+    expect tab.is_visible("Undo rewind") == not undoable.is_empty()
+  }
+}
+
+test "Rewinds can be undone exactly, until the evening changes in any other way" (deeds: Deeds) {
+  set_time_limit(120s)
+  check_undo_after([Deed.rewind] + deeds + [Deed.undo])
+}
+
+test "each kind of deed keeps or ends the offer to undo two Rewinds" {
+  set_time_limit(120s)
+  check_undo_after([:rewind, :rewind, Deed.all[each(0..Deed.all.size)], :undo, :undo])
 }

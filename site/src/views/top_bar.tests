@@ -1,5 +1,8 @@
 import test_tabs { BrowserTab, css }
-import ../helpers { opened_at, rule_on, run_for }
+import ../helpers { opened_at, opened_with, rule_on, run_for }
+import ../room/crew { Station }
+import ../room/evening { Order }
+import ../room/script { Decision, Script }
 
 with test_tabs
 
@@ -27,4 +30,28 @@ test "Rewinds are named, and are undone one by one until the evening changes" {
   expect tab.is_visible("Undo rewind")
   rule_on(tab, [2], "Accept")
   expect not tab.is_visible("Undo rewind")
+}
+
+const named_orders: List<(Order, Text)> = [
+  (:assign(:willow, Station.first_tally), "Willow's move to the first tally"),
+  (:assign(:alder, none), "Alder's break"),
+  (:rush(1, true), "the rush on R1"),
+  (:rush(1, false), "taking the rush off R1"),
+  (:inject(10, :mislaid), "the mislaid ballot in L5"),
+  (:recount(0), "the recount of L1"),
+  (:search(0), "the search of L1"),
+  (:rule(0, :accept), "the acceptance of envelope 1"),
+  (:rule(1, :reject), "the rejection of envelope 2"),
+  // Only a save that was written by hand can have this.
+  (:search(99), "the search of a batch that isn't here"),
+]
+
+test "Rewind's tip names each kind of decision in its turn" {
+  set_time_limit(120s)
+  decisions = named_orders.map(((order, _)) => Decision { minute: 30, order })
+  tab = opened_with(Script { decisions, minute: 30 })
+  for (_, name) in reverse named_orders {
+    expect tab.attribute("Rewind", "data-tip") == "Go back to just before {name}"
+    tab.click("Rewind")
+  }
 }
