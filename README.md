@@ -24,7 +24,10 @@ been tried only in Chromium.
 - **Set up** picks one of four evenings, and sets the board's rules on deadlines, witnesses, missing
   signatures, recounts and ties. In the first evening, those rules decide who wins the River seat.
   It asks before it replaces a count, even a finished one.
-- **Rewind** goes back to just before your last decision.
+- **Rewind** goes back to just before your last decision, which its tip names.
+- **Undo rewind** puts the evening back as it was before the latest Rewind, clock included, and
+  paused. Several are undone one by one. It's offered in the tab that rewound, until that's reloaded
+  or the evening changes in any other way, in any tab.
 - A toast announces each halt and each seat that's called, and goes as soon as that's no longer so.
 - The evening is saved in your browser, and its tabs share it. If a tab has missed another's changes,
   the first press there only brings it up to date.
@@ -113,7 +116,8 @@ These are **only tested**:
 - That under any of the board's rules, and whatever the clerk does, the count can finish, its totals
   equal a plain count of the paper, and each batch is in just one team's hands at a time.
 - What the board's rules say about each envelope, and which teams may do a recount.
-- All that's drawn and worded, along with the clock, saving, old saves, sharing between tabs and Rewind.
+- All that's drawn and worded, along with the clock, saving, old saves, sharing between tabs, Rewind
+  and its undoing.
 
 ## Rules and limits that the owner has settled
 
@@ -133,5 +137,6 @@ In site/src, count/ has the rules, room/ simulates the evening, and views/ draws
 saves only the setup, the time and the clerk's decisions, and replays them to get everything else.
 
 The page uses Stet's look, icons, sortable board, data tables, dialogs, tabs, toasts and tooltips.
-It leaves out extra/undo, since dropping the last saved decision does the job and outlasts a reload.
+It leaves out extra/undo: Rewind drops the last saved decision, which outlasts a reload, and Undo
+rewind is a plain list of scripts, with no redo and no limit.
 It has no use for widgets/menus, since its choices fit plain selects, or for widgets/shortcuts.

@@ -15,16 +15,25 @@ pub table Speed | label: Str | minute_takes: Duration {
 pub var is_playing = false
 pub var speed = Speed.brisk
 
+// The evening as it was before each Rewind that can still be undone, with the latest last.
+var rewound: List<Script> = []
+
 // Tabs share the evening. So this one pauses when another changes it, or starts its clock.
 live saved =
-  storage.slot("rehearsal", Script {}, from_text: read_save, on.outside_change: @is_playing = false)
+  storage.slot("rehearsal", Script {}, from_text: read_save, on.outside_change: catch_up())
 
 live clock_starts =
   storage.slot("clock-starts", 0, shows_notice: false, on.outside_change: @is_playing = false)
 
 pub live setup = @saved.value.setup
 pub live room = @saved.value.replay()
-pub live can_rewind = not @saved.value.decisions.is_empty()
+pub live last_order = @saved.value.decisions.last()?.order
+pub live can_undo_rewind = not @rewound.is_empty()
+
+fn catch_up() {
+  @is_playing = false
+  @rewound = []
+}
 
 task run_clock {
   run while @is_playing and not @room.is_idle()
@@ -38,13 +47,17 @@ task run_clock {
 
 // Every change is worked out from the evening that's shown, and a tab that slept may be showing an
 // old one. In that case this saves nothing and returns false, and the tab catches up.
-fn save(next: Script) -> ignorable Bool {
+// After any change, only the Rewinds in `undoable` can be undone.
+fn save(next: Script, undoable: List<Script> = []) -> ignorable Bool {
   shown = copy @saved.value
-  @saved.change(newest => {
+  is_saved = @saved.change(newest => {
     if newest != shown { return false }
     newest = copy next
     true
   })
+
+  if is_saved { @rewound = undoable }
+  is_saved
 }
 
 fn go_to(minute: Int) { save(Script { ..@saved.value, minute }) }
@@ -76,7 +89,14 @@ pub fn rewind() {
   @is_playing = false
   var next = copy @saved.value
   next.rewind()
-  save(next)
+  save(next, undoable: @rewound + [@saved.value])
+}
+
+pub fn undo_rewind() {
+  @is_playing = false
+  var undoable = copy @rewound
+  before = undoable.pop() else return
+  save(before, undoable: undoable)
 }
 
 // Whether there's nothing to the evening yet but its setup.

@@ -75,18 +75,17 @@ test "a count that closed before any ballots were held back opens, and ends with
 }
 
 type Deed = rewind | undo | step | start_clock | rule | begin | other_tab | other_tab_unheard
-type Deeds = List<Deed> where it.size <= 6
 
 fn saved_in(tab: BrowserTab) -> Script {
   json.decode<Script>(tab.stored(:local, "rehearsal") else panic("nothing is saved"))
 }
 
 // `undoable` has each evening that a Rewind left, for as long as nothing else has changed it.
-fn check_undo_after(deeds: [Deed]) {
+fn check_undo(tab: BrowserTab, deeds: [Deed]) {
   decisions = [
     (10, Order.rush(3, true)), (20, Order.inject(3, :stray)), (25, Order.rule(0, :accept)),
   ].map(((minute, order)) => Decision { minute, order })
-  tab = opened_with(Script { decisions, minute: 30 })
+  tab.store(:local, "rehearsal", json.encode(Script { decisions, minute: 30 }))
   var undoable = List<Script>()
   for deed in deeds {
     before = saved_in(tab)
@@ -121,12 +120,11 @@ fn check_undo_after(deeds: [Deed]) {
   }
 }
 
-test "Rewinds can be undone exactly, until the evening changes in any other way" (deeds: Deeds) {
+test "Rewinds can be undone exactly, until the evening changes in any other way" {
   set_time_limit(120s)
-  check_undo_after([Deed.rewind] + deeds + [Deed.undo])
-}
-
-test "each kind of deed keeps or ends the offer to undo two Rewinds" {
-  set_time_limit(120s)
-  check_undo_after([:rewind, :rewind, Deed.all[each(0..Deed.all.size)], :undo, :undo])
+  first = Deed.all[each(0..Deed.all.size)]
+  tab = opened_at(0)
+  for second in Deed.all {
+    check_undo(tab, [:rewind, :rewind, first, second, :undo, :undo])
+  }
 }

@@ -1,7 +1,7 @@
-// The log's events, in words.
+// The log's events and the clerk's orders, in words.
 import ../count/batch { ballots_held_back }
 import ../count/race { Race }
-import ../room/evening { Evening }
+import ../room/evening { Evening, Order }
 import ../room/log { Event, Handling }
 import ./grounds { ruling_word }
 import ./wording { ballots, why_halted }
@@ -55,3 +55,20 @@ fn describe_handling(room: Evening, handling: Handling) -> Text {
     :counted(count) => "It reconciled, and its {ballots(count)} joined the totals."
   }
 }
+
+pub fn name_of(room: Evening, order: Order) -> Text {
+  match order {
+    :assign(team, some(station)) => "{team.label}'s move to {station.phrase}"
+    :assign(team, none) => "{team.label}'s break"
+    :rush(at, true) => "the rush on {code_of(room, at)}"
+    :rush(at, false) => "taking the rush off {code_of(room, at)}"
+    :inject(at, miscount) => "the {miscount.label.lower_ascii()} in {code_of(room, at)}"
+    :recount(at) => "the recount of {code_of(room, at)}"
+    :search(at) => "the search of {code_of(room, at)}"
+    :rule(at, :accept) => "the acceptance of envelope {at + 1}"
+    :rule(at, :reject) => "the rejection of envelope {at + 1}"
+  }
+}
+
+// An order from saved text can name any batch at all.
+fn code_of(room: Evening, at: Size) -> Text { room.boxes.get(at)?.code else "a batch that isn't here" }

@@ -20,8 +20,16 @@ hgroup p { margin: 0; font-size: 0.8rem; color: #b3cdc8 }
 .clock { display: grid; width: 6.6rem; line-height: 1.15 }
 .clock time { font-size: 1.3rem; font-weight: 700; font-variant-numeric: tabular-nums; white-space: nowrap }
 .clock small { color: #b3cdc8 }
+
+/* It keeps its place, so that the second click of a double click lands where the first did. */
+.unoffered { visibility: hidden }
+
 .play { min-width: 6.4rem; background: var(--gold); color: #241a02 }
 .play:hover:enabled { filter: brightness(1.08) }
+
+@media (width < 75rem) {
+  .commands { margin-inline-start: auto }
+}
 
 @media (width >= 40rem) {
   header { position: sticky; top: 0; z-index: 10 }

@@ -1,6 +1,7 @@
 // The page's name, the evening's clock, and the controls that run it.
 import icons { Icon }
 import ../rehearsal { Speed }
+import ./events { name_of }
 import ./setup { open_setup }
 import ./wording { clock_time }
 
@@ -14,11 +15,20 @@ pub view TopBar() {
       </hgroup>
     </div>
     <ClockControls/>
-    <div class="controls">
+    <div class="controls commands">
       <button
         class="ghost"
-        data-tip="Go back to just before your last decision"
-        disabled={not rehearsal.can_rewind}
+        class.unoffered={not rehearsal.can_undo_rewind}
+        data-tip="Put the evening back as it was before your last Rewind"
+        on.click={rehearsal.undo_rewind()}
+      >
+        <Icon name={icons.redo_2}/>
+        "Undo rewind"
+      </button>
+      <button
+        class="ghost"
+        data-tip={rewind_tip()}
+        disabled={rehearsal.last_order is none}
         on.click={rehearsal.rewind()}
       >
         <Icon name={icons.undo_2}/>
@@ -27,6 +37,11 @@ pub view TopBar() {
       <button on.click={open_setup()}><Icon name={icons.scroll_text}/>"Set up"</button>
     </div>
   </header>
+}
+
+fn rewind_tip() -> Text {
+  order = rehearsal.last_order else return "Go back to just before your last decision"
+  "Go back to just before {name_of(rehearsal.room, order)}"
 }
 
 fn clock_status() -> Str {
