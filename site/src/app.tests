@@ -54,6 +54,20 @@ test "saved text that can't be read gives a fresh evening" {
   expect tab.texts(css(".clock time")) == ["8:02 pm"]
 }
 
+test "the desk says that a save was cut short, until it's replaced" {
+  notice = "The saved count couldn't be read. Going on will replace it."
+  tab = open_tab("/")
+  expect not tab.is_visible(notice)
+  tab.store(:local, "rehearsal", `{"minute": 100, "decisions": [{"minute": 3`)
+  for _ in 0..2 {
+    tab.reload()
+    expect tab.texts(css(".clock time")) == ["8:00 pm"] and tab.is_visible(notice)
+  }
+
+  tab.click("Next event")
+  expect tab.texts(css(".clock time")) == ["8:01 pm"] and not tab.is_visible(notice)
+}
+
 test "the page fits a phone, a tablet and a small laptop" {
   tab = opened_at(110)
   for width in [360, 768, 1024, 1280] {
