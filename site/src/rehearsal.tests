@@ -128,3 +128,52 @@ test "Rewinds can be undone exactly, until the evening changes in any other way"
     check_undo(tab, [:rewind, :rewind, first, second, :undo, :undo])
   }
 }
+
+const damaged_saves: List<Text> = [
+  "",
+  `{"minute": 100, "decisions": [{"minute": 3`,
+  `{"minute": 100, "decisions": [{"minute": 3, "order": {"shred": 0}}]}`,
+  "null",
+]
+
+fn has_notice(tab: BrowserTab) -> Bool { tab.count(css("aside #unreadable")) == 1 }
+
+test "whatever is pressed, a damaged save is replaced only after the notice has shown" {
+  set_time_limit(120s)
+  damaged = damaged_saves[each(0..damaged_saves.size)]
+  (minute, is_heard) = each((0, true), (0, false), (30, false))
+  tab = opened_at(0)
+  presses: List<List<Text>> = [
+    ["Next event"],
+    ["Inject"],
+    ["Set up", "Begin a new count", "Abandon it"],
+  ]
+  for buttons in presses {
+    tab.store(:local, "rehearsal", json.encode(Script { minute }))
+    expect not has_notice(tab)
+    tab.store(:local, "rehearsal", damaged, is_heard: is_heard)
+    expect has_notice(tab) == is_heard
+    for _ in 0..2 {
+      was_warned = has_notice(tab) or tab.stored(:local, "rehearsal") != damaged
+      for button in buttons {
+        if tab.is_visible(button) and tab.is_enabled(button) { tab.click(button) }
+      }
+
+      is_kept = tab.stored(:local, "rehearsal") == damaged
+      expect is_kept == not was_warned and has_notice(tab) == is_kept
+    }
+  }
+}
+
+test "the notice of a damaged save stays while nothing has replaced it" {
+  tab = opened_at(0)
+  tab.store(:local, "rehearsal", "not a script")
+  for button in ["1×", "Start", "Pause", "Set up", "Cancel"] { tab.click(button) }
+  expect has_notice(tab)
+  tab.set_storage_full(true)
+  tab.click("Next event")
+  expect tab.stored(:local, "rehearsal") == "not a script" and has_notice(tab)
+  tab.set_storage_full(false)
+  tab.click("Next event")
+  expect tab.texts(css(".clock time")) == ["8:04 pm"] and not has_notice(tab)
+}
