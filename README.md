@@ -31,6 +31,7 @@ been tried only in Chromium.
 - A toast announces each halt and each seat that's called, and goes as soon as that's no longer so.
 - The evening is saved in your browser, and its tabs share it. If a tab has missed another's changes,
   the first press there only brings it up to date.
+- If the saved count can't be read, you get a fresh evening, and the desk says so until it's replaced.
 - A count that was saved before ballots were held back is played again with them. Each decision is
   made as near to its old time as it can be, and is left out if it no longer can be made at all.
 

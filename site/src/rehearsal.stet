@@ -27,6 +27,7 @@ live clock_starts =
 
 pub live setup = @saved.value.setup
 pub live room = @saved.value.replay()
+pub live is_save_unreadable = @saved.is_unreadable
 pub live last_order = @saved.value.decisions.last()?.order
 pub live can_undo_rewind = not @rewound.is_empty()
 
@@ -50,6 +51,12 @@ task run_clock {
 // After any change, only the Rewinds in `undoable` can be undone.
 fn save(next: Script, undoable: List<Script> = []) -> ignorable Bool {
   shown = copy @saved.value
+
+  // A damaged save reads as a fresh evening, so the comparison below could miss it.
+  has_warned = @saved.is_unreadable
+  @saved.read_again()
+  if @saved.is_unreadable and not has_warned { return false }
+
   is_saved = @saved.change(newest => {
     if newest != shown { return false }
     newest = copy next

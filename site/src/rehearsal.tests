@@ -146,7 +146,7 @@ test "whatever is pressed, a damaged save is replaced only after the notice has 
   presses: List<List<Text>> = [
     ["Next event"],
     ["Inject"],
-    ["Set up", "Begin a new count", "Abandon it"],
+    ["Set up", "Begin a new count", "Abandon it", "Cancel"],
   ]
   for buttons in presses {
     tab.store(:local, "rehearsal", json.encode(Script { minute }))

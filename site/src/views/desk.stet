@@ -10,6 +10,12 @@ import ./summary { Summary }
 pub view Desk() {
   <aside aria-label="The clerk's desk" tabindex="-1">
     <header class="section-head"><h2>"The clerk's desk"</h2></header>
+    if rehearsal.is_save_unreadable {
+      <p class="unreadable panel" id="unreadable" role="alert">
+        <Icon name={icons.triangle_alert}/>
+        "The saved count couldn't be read. Going on will replace it."
+      </p>
+    }
     if rehearsal.room.minute == 0 { <Welcome/> }
     if rehearsal.room.is_over() { <Summary/> }
     <HaltedBatches/>
