@@ -1,4 +1,4 @@
-import test_tabs { css }
+import test_tabs { css, wait }
 import ../helpers { opened_at, rule_on, run_for }
 
 with test_tabs
@@ -55,4 +55,30 @@ test "Rewind reopens a finished count, and takes its summary away" {
   expect tab.is_visible("River seat, settled at 10:48 pm")
   tab.click("Rewind")
   expect tab.count(css("#summary")) == 0 and tab.texts(css("#seat-river .badge")) == ["Open"]
+}
+
+test "a rush, and taking it off, are in the log, the batch's chain of custody and the report" {
+  set_time_limit(120s)
+  tab = opened_at(10)
+  for minutes in [1, 138] {
+    for target in [css("#batch-1"), "Rush it to the front of each line", "Close"] {
+      tab.click(target)
+    }
+
+    run_for(tab, minutes)
+  }
+
+  rushed = "The clerk rushed it to the front of each line."
+  unrushed = "The clerk took the rush off."
+  tab.type("Search", "rush")
+  wait(1s)
+  expect tab.texts(css("#records tbody tr")) == ["8:11 pm R1 {unrushed}", "8:10 pm R1 {rushed}"]
+  tab.click(css("#batch-1"))
+  expect tab.texts(css(".chain li", showing: "rush")) == ["8:10 pm {rushed}", "8:11 pm {unrushed}"]
+  tab.click("Close")
+  rule_on(tab, [1, 2, 3, 4, 5, 6, 7, 8, 9, 10], "Reject")
+  run_for(tab, 23)
+  tab.click("Download the report")
+  expect tab.downloads()[0].text().lines().filter(it => it.contains("rush"))
+    == ["  8:10 pm  R1: {rushed}", "  8:11 pm  R1: {unrushed}"]
 }
