@@ -49,6 +49,9 @@ pub fn Evening.obey(edit self, order: Order) {
     (order is :rule(named, _) and named == at) or ruling_on(self, at) == ruling_on(old self, at)
   }
 
+  // Every order that's carried out leaves a line in the log.
+  claim if old @allows(order) { @entries.size > old @entries.size }
+
   if not @allows(order) { return }
   match order {
     :assign(team, station) => @assign(team, station)
