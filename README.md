@@ -20,7 +20,8 @@ been tried only in Chromium.
   A mislaid or stray ballot takes a search. Either way, the batch is rushed through two new tallies.
 - **Rule on each challenged envelope.** You can go against the board's rule, and the report will say
   so. Those that you accept join the ballots that are held back in their district's tray.
-- **Open a batch** to see its tally sheets and its chain of custody, or to rush it.
+- **Open a batch** to see its tally sheets and its chain of custody, or to rush it. Your rushing
+  it, or taking the rush off, goes in the log, that chain and the report. A recount's own doesn't.
 - **Set up** picks one of four evenings, and sets the board's rules on deadlines, witnesses, missing
   signatures, recounts and ties. In the first evening, those rules decide who wins the River seat.
   It asks before it replaces a count, even a finished one.
@@ -88,6 +89,7 @@ These are **proved**, of the room in site/src/room:
 - No minute that passes, and no order of the clerk's, can unsettle a seat or change the board's rules.
 - The ruling that the clerk gives an undecided envelope is the one that's recorded. No other order,
   and no minute that passes, decides an envelope.
+- Every order that's carried out adds to the log. What its line says is only tested.
 - An absentee batch's review always ends with ten of its ballots held back.
 - Whatever the miscount, a sheet has every vote from the accepted envelopes in its box, just once.
 - When a seat is noted in the log as settled or tied, the ledger bears that out.

@@ -51,6 +51,16 @@ test "a rushed batch goes to the front of the line" {
   expect room.line_at(:check_in) == [2, 0, 1]
 }
 
+test "the log has each change that the clerk makes to a rush, and not a recount's own" {
+  var room = opening()
+  for is_rushed in [false, true, true, false] { room.obey(:rush(0, is_rushed)) }
+  room.obey(:inject(0, :misread))
+  room.run()
+  room.obey(:recount(0))
+  expect room.entries.map(it => it.event).filter(it => it is :custody(_, :rushed(_)))
+    == [:custody(0, :rushed(true)), :custody(0, :rushed(false))]
+}
+
 test "every miscount halts its batch, whichever table it has reached" {
   var room = opening()
   room.run(minutes: each(0, 2, 6, 24, 25, 41))
@@ -280,6 +290,7 @@ fn Evening.audit_custody(self, at: Size, rules: Ordinance) {
         holder = none
         if handling is :tallied(_) { tallied_by.push(team) }
       }
+      :rushed(_) => {}
       :planted(_) => is_spoiled = true
       :halted(first, second, _) => expect tallied_by == [first.team, second.team]
       :sent_back => {

@@ -24,6 +24,7 @@ pub type Handling =
   | filled(team: Team, source: Size)
   | tallied(team: Team)
   | halted(first: Tally, second: Tally, due: Size)
+  | rushed(is_rushed: Bool)
   | planted(miscount: Miscount)
   | search_begun
   | searched(found: Miscount?)

@@ -15,7 +15,9 @@ pub type Order =
 pub fn Evening.allows(self, order: Order) -> Bool {
   match order {
     :assign(team, station) => @crews[Int(team)].station != station and not @is_over()
-    :rush(at, _) => at < @boxes.size and not @ledger.batches[at].is_counted()
+    :rush(at, is_rushed) => at < @boxes.size
+      and not @ledger.batches[at].is_counted()
+      and @boxes[at].is_rushed != is_rushed
     :inject(at, _) => @open_to_miscount().has(at)
     :recount(at) | :search(at) => @halted().has(at) and @boxes[at].search_ends is none
     :rule(at, _) => @undecided().has(at)
@@ -55,7 +57,7 @@ pub fn Evening.obey(edit self, order: Order) {
   if not @allows(order) { return }
   match order {
     :assign(team, station) => @assign(team, station)
-    :rush(at, is_rushed) => @boxes[at].is_rushed = is_rushed
+    :rush(at, is_rushed) => @rush(at, is_rushed)
     :inject(at, miscount) => @inject(at, miscount)
     :recount(at) => @send_back(at)
     :search(at) => @begin_search(at)
@@ -70,6 +72,11 @@ fn Evening.assign(edit self, team: Team, station: Station?) {
   before = replace(edit @crews[Int(team)], Crew { team, station })
   if before.job is some(job) { @note(:custody(job.batch, :put_back(team))) }
   @note(:assigned(team, station))
+}
+
+fn Evening.rush(edit self, at: Size, is_rushed: Bool) {
+  @boxes[at].is_rushed = is_rushed
+  @note(:custody(at, :rushed(is_rushed)))
 }
 
 fn Evening.inject(edit self, at: Size, miscount: Miscount) {

@@ -47,6 +47,8 @@ fn describe_handling(room: Evening, handling: Handling) -> Text {
     :filled(team, source) => "{team.label} put {ballots(ballots_held_back)} from {room.boxes[source].code} in the clerk's tray."
     :tallied(team) => "{team.label} handed in a tally sheet."
     :halted(first, second, due) => "Halted. {why_halted(first, second, due)}"
+    :rushed(true) => "The clerk rushed it to the front of each line."
+    :rushed(false) => "The clerk took the rush off."
     :planted(miscount) => "The clerk injected a {miscount.label.lower_ascii()}."
     :search_begun => "The clerk began a search."
     :searched(some(found)) => "The search found the {found.label.lower_ascii()}."
@@ -71,4 +73,6 @@ pub fn name_of(room: Evening, order: Order) -> Text {
 }
 
 // An order from saved text can name any batch at all.
-fn code_of(room: Evening, at: Size) -> Text { room.boxes.get(at)?.code else "a batch that isn't here" }
+fn code_of(room: Evening, at: Size) -> Text {
+  room.boxes.get(at)?.code else "a batch that isn't here"
+}

@@ -48,7 +48,7 @@ test "a finished count isn't erased unless the clerk agrees" {
   expect tab.is_visible("Download the report")
 }
 
-test "a decision that isn't in the log isn't erased unless the clerk agrees" {
+test "a decision that's made before Start isn't erased unless the clerk agrees" {
   tab = opened_at(0)
   tab.click(css("#batch-5"))
   tab.click("Rush it to the front of each line")
