@@ -82,3 +82,17 @@ test "a toast's button brings its seat or its halted batch into view" {
   wait(1s)
   expect 0.0 <= tab.bounding_box(css(place)).y < 600.0
 }
+
+fn covers_a_dialog(tab: BrowserTab) -> Bool {
+  if not tab.is_visible(css(".toast")) { return false }
+  dialogs = tab.bounding_boxes(css("dialog"))
+  tab.bounding_boxes(css(".toast")).any(toast => dialogs.any(it => it.overlaps(toast)))
+}
+
+test "three toasts leave Set up clear on a small laptop" {
+  tab = opened_at(149)
+  tab.resize(1366, 800)
+  expect tab.count(css(".toast")) == 3
+  tab.click("Set up")
+  expect not covers_a_dialog(tab)
+}
