@@ -96,3 +96,29 @@ test "three toasts leave Set up clear on a small laptop" {
   tab.click("Set up")
   expect not covers_a_dialog(tab)
 }
+
+test "no toast covers any dialog, at any size, and its news is told once that has closed" {
+  set_time_limit(120s)
+  (width, height) = each((1366, 800), (1024, 600), (390, 700))
+  visits: List<(List<Text>, List<Text>)> = [
+    (["Set up"], ["Cancel"]),
+    (["Set up", "Begin a new count"], ["Keep it", "Cancel"]),
+    ([css("#batch-2")], ["Close"]),
+  ]
+  (to_open, to_close) = visits[each(0..3)]
+
+  // One seat is announced before the dialog opens, and two more while it's open.
+  tab = opened_at(148)
+  tab.resize(width, height)
+  expect tab.count(css(".toast")) == 1
+  for target in to_open { tab.press_in(target, "enter") }
+  expect not covers_a_dialog(tab)
+  tab.store(:local, "rehearsal", `{"minute": 149}`)
+  expect not covers_a_dialog(tab)
+  wait(10s)
+  for target in to_close { tab.click(target) }
+  expect tab.count(css(".toast")) == 3
+  wait(6s)
+  for target in to_open + to_close { tab.click(target) }
+  expect tab.count(css(".toast")) == 0
+}
