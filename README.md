@@ -30,6 +30,7 @@ been tried only in Chromium.
   paused. Several are undone one by one. It's offered in the tab that rewound, until that's reloaded
   or the evening changes in any other way, in any tab.
 - A toast announces each halt and each seat that's called, and goes as soon as that's no longer so.
+  While a dialog is open, the toasts wait for it to close.
 - The evening is saved in your browser, and its tabs share it. If a tab has missed another's changes,
   the first press there only brings it up to date.
 - If the saved count can't be read, you get a fresh evening, and the desk says so until it's replaced.

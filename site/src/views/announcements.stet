@@ -2,11 +2,16 @@
 import widgets/toasts
 import ../count/election { Seat }
 import ../rehearsal
+import ./batch_record
 import ./events { describe }
+import ./setup
 import ./wording { batch_name }
 
 // `place` is the id of the part of the page that it's about.
 data News { text: Text, kind: toasts.Kind, place: Text }
+
+// Toasts are drawn above any dialog, so the news waits until there's none.
+live is_dialog_open = setup.is_open or batch_record.opened is not none
 
 pub view Announcements() {
   for seat in Seat.all { <Announcer news={news_of_seat(seat)}/> }
@@ -20,14 +25,15 @@ view Announcer(news: News?) {
   var heard = news
 
   task announce {
+    run while not @is_dialog_open
     restart on news
 
     if news == @heard { return }
-    @heard = news
+    @heard = none
     News { text, kind, place } = news else return
-    if await toasts.show_with_button(text, "Show", kind: kind, duration: 5s) {
-      Window.scroll_into_view(place)
-    }
+    is_pressed = await toasts.show_with_button(text, "Show", kind: kind, duration: 5s)
+    @heard = news
+    if is_pressed { Window.scroll_into_view(place) }
   }
 }
 

@@ -118,6 +118,9 @@ test "no toast covers any dialog, at any size, and its news is told once that ha
   wait(10s)
   for target in to_close { tab.click(target) }
   expect tab.count(css(".toast")) == 3
+
+  // A toast stays for as long as the pointer is on it, and Cancel was where one now is.
+  tab.hover(css("h1"))
   wait(6s)
   for target in to_open + to_close { tab.click(target) }
   expect tab.count(css(".toast")) == 0

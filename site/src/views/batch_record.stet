@@ -9,7 +9,7 @@ import ../rehearsal
 import ./events { describe }
 import ./wording { batch_name, clock_time, custody }
 
-var opened: Size? = none
+pub var opened: Size? = none
 
 pub fn open_record(at: Size) { @opened = at }
 

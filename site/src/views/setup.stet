@@ -4,7 +4,7 @@ import ../rehearsal
 import ../room/ordinance { Deadline, Ordinance, Tiebreak }
 import ../room/scenario { Scenario }
 
-var is_open = false
+pub var is_open = false
 
 pub fn open_setup() {
   rehearsal.pause()
