@@ -12,6 +12,7 @@ test "ruling by the book turns the River seat, and the summary has the results" 
   expect tab.texts(css("#table-check_in .ballots")) == ["12", "12", "11"]
   run_for(tab, 30)
   expect tab.texts(css(".clock *")) == ["10:55 pm", "Count complete"]
+  expect not tab.is_visible("Resume")
   expect tab.texts(css(".votes")).join(" ") == "292 199 105 79 158 99 100 41 86 31"
   expect tab.is_visible("605 counted") and tab.is_visible("5 rejected")
   expect tab.texts(css(".results b"))
@@ -55,6 +56,7 @@ test "Rewind reopens a finished count, and takes its summary away" {
   expect tab.is_visible("River seat, settled at 10:48 pm")
   tab.click("Rewind")
   expect tab.count(css("#summary")) == 0 and tab.texts(css("#seat-river .badge")) == ["Open"]
+  expect tab.is_enabled("Resume")
 }
 
 test "a rush, and taking it off, are in the log, the batch's chain of custody and the report" {
