@@ -12,7 +12,7 @@ test "ruling by the book turns the River seat, and the summary has the results" 
   expect tab.texts(css("#table-check_in .ballots")) == ["12", "12", "11"]
   run_for(tab, 30)
   expect tab.texts(css(".clock *")) == ["10:55 pm", "Count complete"]
-  expect not tab.is_visible("Resume")
+  expect not tab.is_visible("Resume") and not tab.is_visible("Pause")
   expect tab.texts(css(".votes")).join(" ") == "292 199 105 79 158 99 100 41 86 31"
   expect tab.is_visible("605 counted") and tab.is_visible("5 rejected")
   expect tab.texts(css(".results b"))

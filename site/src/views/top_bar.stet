@@ -59,10 +59,10 @@ view ClockControls() {
     </p>
     <button
       class="primary play"
-      disabled={rehearsal.room.is_over()}
+      class.unoffered={rehearsal.room.is_over()}
       on.click={rehearsal.play_or_pause()}
     >
-      if rehearsal.is_playing and not rehearsal.room.is_over() {
+      if rehearsal.is_playing {
         <Icon name={icons.pause}/>
         "Pause"
       } else {
