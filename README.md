@@ -36,6 +36,8 @@ been tried only in Chromium.
 - If the saved count can't be read, you get a fresh evening, and the desk says so until it's replaced.
 - A count that was saved before ballots were held back is played again with them. Each decision is
   made as near to its old time as it can be, and is left out if it no longer can be made at all.
+  A ruling goes by its envelope's number, which would be another's if the new times reordered two
+  absentee batches at review. That takes a long line there, and hasn't been seen.
 
 Each seat has one winner. Every ballot has the chair on it, and its own district's seat.
 
@@ -79,7 +81,7 @@ These are **proved**, of the ledger in site/src/count:
   challenged ballot that has the seat on it. Halted batches, trays and batches still to come are
   uncounted. It's tied exactly when nothing is outstanding and the leaders are level.
 - A seat's card is given each of its candidates' totals, and an "at most" that adds every uncounted
-  and challenged ballot. No later step, challenge or ruling can pass that figure, or unsettle a seat.
+  and challenged ballot. No later change to the ledger can pass that figure, or unsettle a seat.
 - A challenged envelope names the batch that it came from, and has that batch's district. It's ruled
   on only once, and if it's accepted it goes in that district's tray, and can't be challenged again.
 - The ballots in the batches, with those that are challenged or rejected, add up to the number that
@@ -139,6 +141,7 @@ These are **only tested**:
 
 In site/src, count/ has the rules, room/ simulates the evening, and views/ draws it. rehearsal.stet
 saves only the setup, the time and the clerk's decisions, and replays them to get everything else.
+room/old_saves.stet carries over the saves from before ballots were held back.
 
 The page uses Stet's look, icons, sortable board, data tables, dialogs, tabs, toasts and tooltips.
 It leaves out extra/undo: Rewind drops the last saved decision, which outlasts a reload, and Undo

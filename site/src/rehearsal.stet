@@ -47,8 +47,8 @@ task run_clock {
 }
 
 // Every change is worked out from the evening that's shown, and a tab that slept may be showing an
-// old one. In that case this saves nothing and returns false, and the tab catches up.
-// After any change, only the Rewinds in `undoable` can be undone.
+// old one. In that case this saves nothing and returns false, and the tab catches up. After a
+// change, only the Rewinds in `undoable` can be undone.
 fn save(next: Script, undoable: List<Script> = []) -> ignorable Bool {
   shown = copy @saved.value
 
