@@ -2,7 +2,8 @@
 
 A practice count for the election board of the Tamarack Narrows Nation, which is fictional, as are
 its people and its rules. You're the clerk. There are four council seats, and 610 local and absentee
-ballots to get through check-in, review and two independent tallies.
+ballots to get through check-in, review and two independent tallies. A board can also enter its own
+election, and rehearse that.
 
 It's a web page with no server, written in Stet. Stet's pages are experimental, and this one has
 been tried only in Chromium.
@@ -22,14 +23,14 @@ been tried only in Chromium.
   so. Those that you accept join the ballots that are held back in their district's tray.
 - **Open a batch** to see its tally sheets and its chain of custody, or to rush it. Your rushing
   it, or taking the rush off, goes in the log, that chain and the report. A recount's own doesn't.
-- **Set up** picks one of four evenings, and sets the board's rules on deadlines, witnesses, missing
+- **Set up** picks one of five evenings, and sets the board's rules on deadlines, witnesses, missing
   signatures, recounts and ties. In the first evening, those rules decide who wins the River seat.
   It asks before it replaces a count, even a finished one.
 - **Rewind** goes back to just before your last decision, which its tip names.
 - **Undo rewind** puts the evening back as it was before the latest Rewind, clock included, and
   paused. Several are undone one by one. It's offered in the tab that rewound, until that's reloaded
   or the evening changes in any other way, in any tab.
-- A toast announces each halt and each seat that's called, and goes as soon as that's no longer so.
+- A toast announces each halt, winner and tie, and goes as soon as that's no longer so.
   While a dialog is open, the toasts wait for it to close.
 - The evening is saved in your browser, and its tabs share it. If a tab has missed another's changes,
   the first press there only brings it up to date.
@@ -39,15 +40,52 @@ been tried only in Chromium.
   A ruling goes by its envelope's number, which would be another's if the new times reordered two
   absentee batches at review. That takes a long line there, and hasn't been seen.
 
-Each seat has one winner. Every ballot has the chair on it, and its own district's seat.
+## Our own election
+
+The fifth evening in Set up is a form. It first has Tamarack Narrows' districts, races and boxes, and
+afterwards the last own election that was begun, even after a reload or another evening.
+
+- A title, which heads the page and the report.
+- 1 to 6 districts, each with a name and a capital letter for its batch codes. Each needs a box and a
+  race to vote in, and has at most one absentee box.
+- 1 to 8 races, each for the whole nation or one district. A race fills 1 to 5 seats, and has more
+  candidates than seats, and at most 12.
+- 1 to 20 boxes, each with a place, a district and an arrival from 8:01 to 11:59 pm. A local box has
+  10 to 300 ballots. An absentee box has 20 to 300 unchallenged ballots, and 0 to 20 challenged
+  envelopes besides.
+- For each race, every candidate's votes on the unchallenged ballots, or nobody's, and then they're
+  drawn. Nobody has more votes than the race has such ballots, and together they have at most that
+  many for each seat.
+- Names have 1 to 40 characters. No two districts, letters, races or candidates in one race are
+  alike, ignoring case and outer spaces.
+
+A form that breaks a rule begins nothing. It says what's wrong beside the entry, and keeps what was
+typed.
+
+The evening runs by the same rules and times as the others. A district's boxes are numbered as they're
+listed, and then its tray. The votes are dealt among the boxes at random, and each envelope's ground
+and marks are drawn. Rewind, reloads and other tabs get the same ballots.
+
+## Calling a race
+
+In a race for N seats, a ballot marks up to N different candidates. The race's outstanding ballots
+are its uncounted and challenged ones, and a candidate's "at most" adds them all.
+
+- A candidate is **Elected** when fewer than N rivals could pass or tie them, each given every
+  outstanding ballot, and **Out** when N or more already exceed their "at most".
+- The race is settled once N are elected. Until then its card says how many seats are filled.
+- With nothing outstanding, those who are level across the last seat are tied. The card names them,
+  the seats that are left and the board's tiebreak. Those above them stay elected.
+- Each winner is logged and announced once, when elected. The summary and the report give every
+  winner with that time, and every tie.
 
 ## Keeping an envelope's vote secret
 
 - When an absentee batch's review ends, the top ten of its unchallenged ballots are held back, unread,
   in its district's tray. That's a batch called "Held back". The absentee batch goes on without them.
-- The tray goes to check-in at the district's last ruling, even if no envelope was accepted. Its
-  intake count is ten plus those that were. Until then, its ballots are "to come", and the desk
-  says how many are waiting.
+- The tray goes to check-in at the district's last ruling, even if no envelope was accepted, or at
+  once if none was challenged. Its intake count is ten plus those that were accepted. Until then, its
+  ballots are "to come", and the desk says how many are waiting.
 - A miscount in that batch never falls on an accepted envelope, since the sheets before and after a
   recount would then show its vote. A mislaid ballot is one of the ten, so until the search, the
   halted sheets have just the other nine with the envelopes.
@@ -134,6 +172,8 @@ These are **only tested**:
 - A batch takes one miscount at a time, so here every miscount is caught. Two matching errors would
   get past a real board's two tallies: the same misread by both teams, or a mislaid ballot with a
   stray one in its place.
+- A mislaid ballot may leave nine held-back ballots on a tray's halted sheets.
+- The limits on carrying over an old save, which are given above, stand.
 - If two tabs save within a few milliseconds of each other, one change may be lost, since a browser
   has no lock on its storage. That's an accepted limit.
 
