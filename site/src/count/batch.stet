@@ -1,5 +1,5 @@
 // One batch's way from the door to the totals.
-import ./election { Candidate, District, Seat, Team }
+import ./election { Candidate, District, Electorate, Team }
 import ./sheet { Sheet, is_possible }
 
 // How many of an absentee batch's ballots wait to be tallied with its accepted envelopes, so that
@@ -61,9 +61,9 @@ pub fn Batch.votes(self, candidate: Candidate) -> Size {
   if @stage is :counted(_, second) { second.sheet.votes(candidate) } else { 0 }
 }
 
-// How many of its ballots have this seat on them, and aren't in the totals yet.
-pub fn Batch.uncounted(self, seat: Seat) -> Size {
-  if @district.votes_for(seat) and not @is_counted() { @due() } else { 0 }
+// How many of its ballots are from these voters, and aren't in the totals yet.
+pub fn Batch.uncounted(self, voters: Electorate) -> Size {
+  if voters.has(@district) and not @is_counted() { @due() } else { 0 }
 }
 
 // Takes out one envelope, which has been challenged.
@@ -132,7 +132,8 @@ pub fn Batch.after(self, step: Step) -> Batch {
 
   claim if succeeds {
     every candidate: Candidate {
-      result.votes(candidate) + result.uncounted(candidate.seat) <= @uncounted(candidate.seat)
+      result.votes(candidate) + result.uncounted(candidate.seat.electorate)
+        <= @uncounted(candidate.seat.electorate)
     }
   }
 

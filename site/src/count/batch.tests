@@ -7,16 +7,16 @@ fn reviewed(district: District = :river) -> Batch {
 
 test "two tallies that agree with each other and with intake are counted, once" {
   half_done = reviewed().after(tally(:alder, 3, 2))
-  expect half_done.votes(:frost) == 0 and half_done.uncounted(:river) == 5
+  expect half_done.votes(:frost) == 0 and half_done.uncounted(:district(:river)) == 5
   batch = half_done.after(tally(:birch, 3, 2))
-  expect batch.votes(:frost) == 3 and batch.uncounted(:river) == 0
+  expect batch.votes(:frost) == 3 and batch.uncounted(:district(:river)) == 0
   expect batch.after(tally(:cedar, 3, 2)) fails Refusal.out_of_order
   expect batch.after(:recount) fails Refusal.out_of_order
 }
 
 test "tallies that differ halt the batch until two new ones agree" {
   batch = reviewed().after(tally(:alder, 3, 2)).after(tally(:birch, 2, 3))
-  expect batch.is_halted() and batch.votes(:frost) == 0 and batch.uncounted(:chair) == 5
+  expect batch.is_halted() and batch.votes(:frost) == 0 and batch.uncounted(:nation) == 5
   expect batch.after(tally(:cedar, 3, 2)) fails Refusal.out_of_order
   expect batch.after(:recount).after(tally(:alder, 3, 2)).after(tally(:birch, 3, 2)).is_counted()
 }

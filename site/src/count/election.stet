@@ -6,12 +6,14 @@ pub table District | label: Str  | letter: Str {
   uplands          | "Uplands"   | "U"
 }
 
-// A seat that has no district is elected by the whole nation.
-pub table Seat | label: Str       | district: District? {
-  chair        | "Council Chair"  | none
-  lakeshore    | "Lakeshore seat" | District.lakeshore
-  river        | "River seat"     | District.river
-  uplands      | "Uplands seat"   | District.uplands
+// Those who vote in a race.
+pub type Electorate = nation | district(District)
+
+pub table Seat | label: Str       | electorate: Electorate {
+  chair        | "Council Chair"  | :nation
+  lakeshore    | "Lakeshore seat" | :district(:lakeshore)
+  river        | "River seat"     | :district(:river)
+  uplands      | "Uplands seat"   | :district(:uplands)
 }
 
 pub table Candidate | label: Str      | seat: Seat {
@@ -35,16 +37,11 @@ pub table Team | label: Str {
   willow       | "Willow"
 }
 
-pub fn District.votes_for(self, seat: Seat) -> Bool {
-  seat.district is none or seat.district == self
-}
+pub fn Electorate.has(self, district: District) -> Bool {
+  // Everyone votes in the nation's races and in their own district's, and in no other.
+  claim if self is :district(only) { result == (district == only) } else { result }
 
-// Everyone votes for the chair and for their own district's seat, and for no other.
-claim every district: District {
-  district.votes_for(:chair)
-    and district.votes_for(:lakeshore) == (district == :lakeshore)
-    and district.votes_for(:river) == (district == :river)
-    and district.votes_for(:uplands) == (district == :uplands)
+  self is :nation or self == :district(district)
 }
 
 pub fn Seat.candidates(self) -> List<Candidate> {

@@ -3,7 +3,7 @@
 import ./batch {
   Batch, Kind, Refusal, Step, ballots_held_back, gave_up_one, gave_up_ten, is_ready_for, took_step,
 }
-import ./election { Candidate, District, Seat }
+import ./election { Candidate, District, Electorate }
 
 pub type Ruling = accept | reject
 
@@ -68,9 +68,9 @@ pub fn Ledger.new(manifest: [Intake]) -> Ledger {
     (batch.district, batch.kind, batch.intake) == (listed.district, listed.kind, listed.ballots)
   }
 
-  claim every seat: Seat {
-    still_out(result, seat)
-      == manifest.sum(it => if it.district.votes_for(seat) { it.ballots } else { 0 })
+  claim every voters: Electorate {
+    still_out(result, voters)
+      == manifest.sum(it => if voters.has(it.district) { it.ballots } else { 0 })
   }
 
   var batches = List<Batch>(), cast = 0
@@ -88,16 +88,18 @@ pub fn Ledger.votes(self, candidate: Candidate) -> Int {
   @batches.sum(batch => batch.votes(candidate))
 }
 
-pub fn Ledger.uncounted(self, seat: Seat) -> Int { @batches.sum(batch => batch.uncounted(seat)) }
-
-pub fn Ledger.challenged(self, seat: Seat) -> Int {
-  @envelopes.count(envelope => envelope.ruling is none and envelope.district.votes_for(seat))
+pub fn Ledger.uncounted(self, voters: Electorate) -> Int {
+  @batches.sum(batch => batch.uncounted(voters))
 }
 
-pub fn Ledger.outstanding(self, seat: Seat) -> Int {
-  claim result == still_out(self, seat)
+pub fn Ledger.challenged(self, voters: Electorate) -> Int {
+  @envelopes.count(envelope => envelope.ruling is none and voters.has(envelope.district))
+}
 
-  @uncounted(seat) + @challenged(seat)
+pub fn Ledger.outstanding(self, voters: Electorate) -> Int {
+  claim result == still_out(self, voters)
+
+  @uncounted(voters) + @challenged(voters)
 }
 
 // The claims go by these two definitions, and not by the code above.
@@ -109,15 +111,15 @@ pub spec fn total(ledger: Ledger, candidate: Candidate) -> Int {
   })
 }
 
-pub spec fn still_out(ledger: Ledger, seat: Seat) -> Int {
+pub spec fn still_out(ledger: Ledger, voters: Electorate) -> Int {
   claim result >= 0
 
   in_batches = ledger.batches.sum(it => {
-    is_out = it.stage is not :counted(_, _) and it.district.votes_for(seat)
+    is_out = it.stage is not :counted(_, _) and voters.has(it.district)
     if is_out { it.intake - it.set_aside - it.held_back } else { 0 }
   })
 
-  in_batches + ledger.envelopes.count(it => it.ruling is none and it.district.votes_for(seat))
+  in_batches + ledger.envelopes.count(it => it.ruling is none and voters.has(it.district))
 }
 
 // Every change to a ledger claims this: nobody's total falls, and the most that they could end with
@@ -125,7 +127,9 @@ pub spec fn still_out(ledger: Ledger, seat: Seat) -> Int {
 pub spec fn narrows(earlier: Ledger, later: Ledger) -> Bool {
   every candidate: Candidate {
     gained = total(later, candidate) - total(earlier, candidate)
-    0 <= gained <= still_out(earlier, candidate.seat) - still_out(later, candidate.seat)
+    0
+      <= gained
+      <= still_out(earlier, candidate.seat.electorate) - still_out(later, candidate.seat.electorate)
   }
 }
 
@@ -159,7 +163,7 @@ pub fn Ledger.challenge(edit self, at: Size) {
   require at < @batches.size
   claim narrows(old self, self)
   claim every candidate: Candidate { total(self, candidate) == total(old self, candidate) }
-  claim every seat: Seat { still_out(self, seat) == still_out(old self, seat) }
+  claim every voters: Electorate { still_out(self, voters) == still_out(old self, voters) }
 
   spec source = (old @batches)[at]
   claim succeeds
@@ -185,7 +189,7 @@ pub fn Ledger.hold_back(edit self, at: Size) {
   require at < @batches.size
   claim narrows(old self, self)
   claim every candidate: Candidate { total(self, candidate) == total(old self, candidate) }
-  claim every seat: Seat { still_out(self, seat) == still_out(old self, seat) }
+  claim every voters: Electorate { still_out(self, voters) == still_out(old self, voters) }
 
   spec source = (old @batches)[at]
   claim succeeds
@@ -227,7 +231,7 @@ pub fn Ledger.rule(edit self, at: Size, ruling: Ruling) {
   claim if fails { identical(self, old self) } else { @envelopes[at].ruling == ruling }
   claim every candidate: Candidate { total(self, candidate) == total(old self, candidate) }
   claim if ruling is :accept {
-    every seat: Seat { still_out(self, seat) == still_out(old self, seat) }
+    every voters: Electorate { still_out(self, voters) == still_out(old self, voters) }
   }
 
   // A ruling decides one envelope. No batch changes but a tray, and then only to take it in.

@@ -1,3 +1,4 @@
+import ./election { Seat }
 import ./helpers { review, tally, tally_twice }
 
 fn two_batches() -> Ledger {
@@ -9,14 +10,18 @@ fn two_batches() -> Ledger {
 
 test "a ballot is outstanding only for the seats that are on it" {
   ledger = two_batches()
-  expect Seat.all.map(seat => ledger.outstanding(seat)) == [14, 0, 10, 4]
+  expect Seat.all.map(seat => ledger.outstanding(seat.electorate)) == [14, 0, 10, 4]
 }
 
 test "challenged envelopes stay outstanding after their batch is counted" {
   var ledger = two_batches()
   review(edit ledger, 0, challenges: 3)
   tally_twice(edit ledger, 0, 5, 2)
-  expect (ledger.votes(:frost), ledger.uncounted(:river), ledger.challenged(:river)) == (5, 0, 3)
+  expect (
+    ledger.votes(:frost),
+    ledger.uncounted(:district(:river)),
+    ledger.challenged(:district(:river)),
+  ) == (5, 0, 3)
   expect ledger.record(0, tally(:cedar, 5, 2)) fails Refusal.out_of_order
   expect ledger.challenge(0) fails Refusal.out_of_order
 }
@@ -33,7 +38,7 @@ test "an absentee batch reconciles only without the ballots that were held back"
   frost = each(5, 15)
   tally_twice(edit ledger, 0, frost, 2)
   expect ledger.batches[0].is_counted() == (frost == 5)
-  expect ledger.uncounted(:river) == if frost == 5 { 10 } else { 17 }
+  expect ledger.uncounted(:district(:river)) == if frost == 5 { 10 } else { 17 }
 }
 
 test "accepted envelopes join the tray, which counts only after its own two tallies" {
@@ -43,10 +48,14 @@ test "accepted envelopes join the tray, which counts only after its own two tall
   ledger.rule(1, :reject)
   ledger.rule(2, :accept)
   expect ledger.rule(1, :accept) fails Refusal.already_ruled
-  expect (ledger.votes(:garneau), ledger.uncounted(:river), ledger.challenged(:river)) == (2, 12, 0)
+  expect (
+    ledger.votes(:garneau),
+    ledger.uncounted(:district(:river)),
+    ledger.challenged(:district(:river)),
+  ) == (2, 12, 0)
   review(edit ledger, 1)
   tally_twice(edit ledger, 1, 0, 12)
-  expect (ledger.votes(:garneau), ledger.outstanding(:river)) == (14, 0)
+  expect (ledger.votes(:garneau), ledger.outstanding(:district(:river))) == (14, 0)
 }
 
 test "an envelope isn't added to a tray that has already left, or given a batch of its own" {
@@ -86,7 +95,7 @@ test "an envelope names the batch that it came from, which can't give up more th
   for _ in 0..4 { ledger.challenge(1) }
   expect ledger.challenge(1) fails Refusal.out_of_order
   expect ledger.envelopes == List.filled(4, Envelope { batch: 1, district: :uplands })
-  expect Seat.all.map(seat => ledger.challenged(seat)) == [4, 0, 0, 4]
+  expect Seat.all.map(seat => ledger.challenged(seat.electorate)) == [4, 0, 0, 4]
 }
 
 test "an envelope that has been accepted can't be challenged again" {

@@ -45,8 +45,8 @@ pub spec fn held(ledger: Ledger, pile: Pile) -> Int {
 
 // The bar has every ballot once, and agrees with the count of outstanding ballots above it.
 pub proof fn the_piles_add_up(ledger: Ledger) {
-  claim held(ledger, :counted) + held(ledger, :rejected) + still_out(ledger, :chair) == ledger.cast
-  claim still_out(ledger, :chair)
+  claim held(ledger, :counted) + held(ledger, :rejected) + still_out(ledger, :nation) == ledger.cast
+  claim still_out(ledger, :nation)
     == held(ledger, :at_tables)
       + held(ledger, :halted)
       + held(ledger, :challenged)

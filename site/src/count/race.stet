@@ -11,9 +11,9 @@ pub fn standing(ledger: Ledger, seat: Seat) -> Standing {
       == (candidate.seat == seat and is_beyond_reach(ledger, candidate))
   }
 
-  claim (result is :open) == (result is not :settled(_) and still_out(ledger, seat) > 0)
+  claim (result is :open) == (result is not :settled(_) and still_out(ledger, seat.electorate) > 0)
 
-  outstanding = ledger.outstanding(seat)
+  outstanding = ledger.outstanding(seat.electorate)
   winner =
     Candidate.all.first_where(it => it.seat == seat and leads_by_more_than(ledger, it, outstanding))
   if winner is some(candidate) { return :settled(candidate) }
@@ -32,7 +32,7 @@ fn leads_by_more_than(ledger: Ledger, leader: Candidate, margin: Int) -> Bool {
 pub spec fn is_beyond_reach(ledger: Ledger, leader: Candidate) -> Bool {
   every rival: Candidate {
     if rival != leader and rival.seat == leader.seat {
-      total(ledger, rival) + still_out(ledger, rival.seat) < total(ledger, leader)
+      total(ledger, rival) + still_out(ledger, rival.seat.electorate) < total(ledger, leader)
     }
   }
 }
@@ -92,33 +92,34 @@ pub fn Race.new(ledger: Ledger, seat: Seat) -> Race {
     }
   }
 
-  claim (result.standing is :tied) == (still_out(ledger, seat) == 0 and is_level(ledger, seat))
+  claim (result.standing is :tied)
+    == (still_out(ledger, seat.electorate) == 0 and is_level(ledger, seat))
 
   // Each figure is the ledger's, and a ceiling has the challenged ballots in it too.
   claim result.seat == seat
-  claim result.uncounted + result.challenged == still_out(ledger, seat)
-  claim result.outstanding() == still_out(ledger, seat)
+  claim result.uncounted + result.challenged == still_out(ledger, seat.electorate)
+  claim result.outstanding() == still_out(ledger, seat.electorate)
   claim result.challenged
-    == ledger.envelopes.count(it => it.ruling is none and it.district.votes_for(seat))
+    == ledger.envelopes.count(it => it.ruling is none and seat.electorate.has(it.district))
   claim every runner in result.runners { is_true_to(ledger, runner) }
 
   runners = seat.candidates().map(candidate => {
     votes = ledger.votes(candidate)
-    Runner { candidate, votes, ceiling: votes + ledger.outstanding(seat) }
+    Runner { candidate, votes, ceiling: votes + ledger.outstanding(seat.electorate) }
   })
 
   Race {
     seat,
     standing: standing(ledger, seat),
     runners,
-    uncounted: ledger.uncounted(seat),
-    challenged: ledger.challenged(seat),
+    uncounted: ledger.uncounted(seat.electorate),
+    challenged: ledger.challenged(seat.electorate),
   }
 }
 
 pub spec fn is_true_to(ledger: Ledger, runner: Runner) -> Bool {
   runner.votes == total(ledger, runner.candidate)
-    and runner.ceiling == runner.votes + still_out(ledger, runner.candidate.seat)
+    and runner.ceiling == runner.votes + still_out(ledger, runner.candidate.seat.electorate)
 }
 
 // Nobody who has been told "at most 138" ever has more, or loses a vote that they were shown.
@@ -132,7 +133,7 @@ pub spec fn is_rightly_called(ledger: Ledger, contest: Race) -> Bool {
   match contest.standing {
     :open => false
     :settled(winner) => winner.seat == contest.seat and is_beyond_reach(ledger, winner)
-    :tied => still_out(ledger, contest.seat) == 0 and is_level(ledger, contest.seat)
+    :tied => still_out(ledger, contest.seat.electorate) == 0 and is_level(ledger, contest.seat)
   }
 }
 

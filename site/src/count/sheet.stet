@@ -31,19 +31,19 @@ pub fn Sheet.is_possible_in(self, district: District) -> Bool {
   claim result == is_possible(self, district)
   claim if result {
     every candidate: Candidate {
-      @votes(candidate) <= if district.votes_for(candidate.seat) { @ballots } else { 0 }
+      @votes(candidate) <= if candidate.seat.electorate.has(district) { @ballots } else { 0 }
     }
   }
 
   Seat.all.all(seat => {
     marks = seat.candidates().sum(candidate => @votes(candidate))
-    marks <= if district.votes_for(seat) { @ballots } else { 0 }
+    marks <= if seat.electorate.has(district) { @ballots } else { 0 }
   })
 }
 
 pub spec fn is_possible(sheet: Sheet, district: District) -> Bool {
   every seat: Seat {
-    votes_for_seat(sheet, seat) <= if district.votes_for(seat) { sheet.ballots } else { 0 }
+    votes_for_seat(sheet, seat) <= if seat.electorate.has(district) { sheet.ballots } else { 0 }
   }
 }
 

@@ -85,8 +85,7 @@ pub fn Evening.batch_in(self, event: Event) -> Size? {
   }
 }
 
-// The chair is on every ballot, so its outstanding ballots are all that there are.
-pub fn Evening.is_over(self) -> Bool { @ledger.outstanding(:chair) == 0 }
+pub fn Evening.is_over(self) -> Bool { @ledger.outstanding(:nation) == 0 }
 
 // When the room is idle, nothing more can happen until the clerk does something.
 pub fn Evening.is_idle(self) -> Bool {

@@ -66,7 +66,7 @@ test "every miscount halts its batch, whichever table it has reached" {
   room.run(minutes: each(0, 2, 6, 24, 25, 41))
   room.obey(:inject(0, Miscount.all[each(0..4)]))
   room.run()
-  expect room.halted() == [0] and room.ledger.uncounted(:chair) == 84 + 30
+  expect room.halted() == [0] and room.ledger.uncounted(:nation) == 84 + 30
 }
 
 test "a recount mends a slip, and only a search mends the stack" {

@@ -100,13 +100,13 @@ pub fn Scenario.deliveries(self, seed: Int) -> List<Delivery> {
 
 // `marks` has a pile for each seat.
 fn deal(edit marks: List<List<Candidate?>>, district: District) -> Ballot {
-  own_seat =
-    Seat.all.first_where(seat => seat.district == district) else panic("a district has no seat")
+  own_seat = Seat.all.first_where(seat => seat.electorate == :district(district))
+    else panic("a district has no seat")
   Ballot { chair: marks[Int(Seat.chair)].remove(0), councilor: marks[Int(own_seat)].remove(0) }
 }
 
 fn shuffled_marks(scenario: Scenario, seat: Seat, edit rng: random.Rng) -> List<Candidate?> {
-  voters = Source.all.filter(it => it.district.votes_for(seat)).sum(it => it.ballots)
+  voters = Source.all.filter(it => seat.electorate.has(it.district)).sum(it => it.ballots)
   votes = scripted_votes(scenario, seat) else drawn_votes(seat, voters, edit rng)
   var marks = List<Candidate?>()
   for at, candidate in seat.candidates() { marks.grow_by(votes[at], candidate) }

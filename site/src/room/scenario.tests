@@ -25,7 +25,9 @@ test "every ballot, even a sealed one, has at most one vote for each of its own 
   for delivery in scenario.deliveries(seed) {
     for ballot in delivery.ballots + delivery.challenges.map(it => it.ballot) {
       if ballot.chair is some(name) { expect name.seat == :chair }
-      if ballot.councilor is some(name) { expect name.seat.district == delivery.intake.district }
+      if ballot.councilor is some(name) {
+        expect name.seat.electorate == :district(delivery.intake.district)
+      }
     }
   }
 }

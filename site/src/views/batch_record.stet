@@ -78,7 +78,7 @@ fn sheet_lines(held: Batch, first: Tally, second: Tally) -> List<SheetLine> {
   var lines: List<SheetLine> = [
     SheetLine { name: "Ballots", first: one.ballots, second: other.ballots, is_wrong },
   ]
-  for candidate in Candidate.all.filter(it => held.district.votes_for(it.seat)) {
+  for candidate in Candidate.all.filter(it => it.seat.electorate.has(held.district)) {
     (votes, check) = (one.votes(candidate), other.votes(candidate))
     lines.push(SheetLine {
       name: candidate.label,

@@ -7,7 +7,7 @@ pub view Outstanding() {
 
   <section aria-label="Outstanding ballots" id="outstanding">
     <header class="section-head">
-      <h2>"{@ledger.outstanding(:chair)} of {@ledger.cast} ballots outstanding"</h2>
+      <h2>"{@ledger.outstanding(:nation)} of {@ledger.cast} ballots outstanding"</h2>
       <ul class="key">
         for pile in Pile.all {
           <li><i class="pile-{pile.name}"></i>"{pile.size_in(@ledger)} {pile.label}"</li>

@@ -96,7 +96,7 @@ fn return_rows(seat: Seat) -> List<ReturnRow> {
   ledger = rehearsal.room.ledger
   var rows = List<ReturnRow>()
   for at, batch in ledger.batches {
-    if not batch.is_counted() or not batch.district.votes_for(seat) { continue }
+    if not batch.is_counted() or not seat.electorate.has(batch.district) { continue }
     votes = seat.candidates().map(it => Int(batch.votes(it)))
     rows.push(return_row(batch_name(rehearsal.room, at), votes, batch.due()))
   }

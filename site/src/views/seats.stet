@@ -46,7 +46,7 @@ view SeatCard(contest: Race) {
 // A full bar is every ballot that was cast with this seat on it, so the scale never shifts.
 fn bar_percent(votes: Int, seat: Seat) -> F64 {
   cast = rehearsal.room.ledger.batches
-    .filter(it => it.kind is not :held_back and it.district.votes_for(seat))
+    .filter(it => it.kind is not :held_back and seat.electorate.has(it.district))
     .sum(it => it.intake)
   F64(votes * 1000 / cast) / 10.0
 }
