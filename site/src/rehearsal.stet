@@ -27,6 +27,7 @@ live clock_starts =
 
 pub live setup = @saved.value.setup
 pub live room = @saved.value.replay()
+pub live election = @room.election
 pub live is_save_unreadable = @saved.is_unreadable
 pub live last_order = @saved.value.decisions.last()?.order
 pub live can_undo_rewind = not @rewound.is_empty()

@@ -132,8 +132,8 @@ pub fn Batch.after(self, step: Step) -> Batch {
 
   claim if succeeds {
     every candidate: Candidate {
-      result.votes(candidate) + result.uncounted(candidate.seat.electorate)
-        <= @uncounted(candidate.seat.electorate)
+      result.votes(candidate) + result.uncounted(candidate.office.electorate)
+        <= @uncounted(candidate.office.electorate)
     }
   }
 

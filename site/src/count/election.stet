@@ -1,33 +1,19 @@
-// Who is running, for what, and who does the counting. The nation and its people are invented.
+// What's voted on, and who does the counting. The rules need no names, which room/plan.stet has.
 
-pub table District | label: Str  | letter: Str {
-  lakeshore        | "Lakeshore" | "L"
-  river            | "River"     | "R"
-  uplands          | "Uplands"   | "U"
-}
+// A district's place in the election's list.
+pub type District = Size
 
 // Those who vote in a race.
 pub type Electorate = nation | district(District)
 
-pub table Seat | label: Str       | electorate: Electorate {
-  chair        | "Council Chair"  | :nation
-  lakeshore    | "Lakeshore seat" | :district(:lakeshore)
-  river        | "River seat"     | :district(:river)
-  uplands      | "Uplands seat"   | :district(:uplands)
-}
+pub type SeatCount = Int where 1 <= it <= 5
+pub type RunnerCount = Int where 2 <= it <= 12
 
-pub table Candidate | label: Str      | seat: Seat {
-  arden             | "Marlene Arden" | :chair
-  belcourt          | "Tom Belcourt"  | :chair
-  corbin            | "Joy Corbin"    | :chair
-  dumont            | "Ray Dumont"    | :lakeshore
-  ellery            | "Nadine Ellery" | :lakeshore
-  frost             | "Lena Frost"    | :river
-  garneau           | "Wes Garneau"   | :river
-  hale              | "Curtis Hale"   | :uplands
-  ives              | "Dolores Ives"  | :uplands
-  jourdain          | "Sam Jourdain"  | :uplands
-}
+// What a race is for. `number` is its place on the ballot, and `runners` is how many are running.
+pub data Office { number: Size, electorate: Electorate, seats: SeatCount, runners: RunnerCount }
+  where seats < runners
+
+pub data Candidate { office: Office, place: Size } where place < office.runners
 
 pub table Team | label: Str {
   alder        | "Alder"
@@ -44,13 +30,16 @@ pub fn Electorate.has(self, district: District) -> Bool {
   self is :nation or self == :district(district)
 }
 
-pub fn Seat.candidates(self) -> List<Candidate> {
-  claim match self {
-    :chair => result == [:arden, :belcourt, :corbin]
-    :lakeshore => result == [:dumont, :ellery]
-    :river => result == [:frost, :garneau]
-    :uplands => result == [:hale, :ives, :jourdain]
-  }
+pub fn Office.candidates(self) -> List<Candidate> {
+  claim result == running_for(self)
 
-  Candidate.all.filter(candidate => candidate.seat == self)
+  List.filled_by(@runners, place => Candidate { office: self, place })
+}
+
+// The claims go by this definition, and not by the code above.
+pub spec fn running_for(office: Office) -> List<Candidate> {
+  claim result.size == office.runners
+  claim every place, candidate in result { candidate.office == office and candidate.place == place }
+
+  List.filled_by(office.runners, place => Candidate { office, place })
 }

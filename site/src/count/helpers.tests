@@ -1,13 +1,35 @@
+import ./ballot { Ballot, Choice }
 import ./batch { Step, Tally }
-import ./election { Team }
+import ./election { Candidate, District, Office, Team }
 import ./ledger { Ledger }
-import ./sheet { Ballot, Sheet }
+import ./sheet { Sheet }
 
-// A tally of River ballots, which all leave the chair blank.
-pub fn tally(team: Team, frost: Size, garneau: Size) -> Step {
-  stack = List.filled(frost, Ballot { chair: none, councilor: :frost })
-    + List.filled(garneau, Ballot { chair: none, councilor: :garneau })
-  :tally(Tally { team, sheet: Sheet(stack) })
+pub const river: District = 1
+pub const uplands: District = 2
+
+pub const chair = Office { number: 0, electorate: :nation, seats: 1, runners: 3 }
+pub const river_seat = Office { number: 1, electorate: :district(river), seats: 1, runners: 2 }
+pub const council = Office { number: 2, electorate: :nation, seats: 2, runners: 4 }
+pub const offices: List<Office> = [chair, river_seat, council]
+
+pub const arden = Candidate { office: chair, place: 0 }
+pub const belcourt = Candidate { office: chair, place: 1 }
+pub const frost = Candidate { office: river_seat, place: 0 }
+pub const garneau = Candidate { office: river_seat, place: 1 }
+
+pub fn river_ballot(marks: [Candidate]) -> Ballot {
+  choices = offices.map(office => {
+    Choice(office, marks.filter(it => it.office == office).map(it => it.place))
+  })
+
+  Ballot { district: river, choices }
+}
+
+// A tally of River ballots, which all leave the other races blank.
+pub fn tally(team: Team, for_frost: Size, for_garneau: Size) -> Step {
+  stack = List.filled(for_frost, river_ballot([frost]))
+    + List.filled(for_garneau, river_ballot([garneau]))
+  :tally(Tally { team, sheet: Sheet(offices, stack) })
 }
 
 pub fn review(edit ledger: Ledger, at: Size, challenges: Size = 0, holds_back: Bool = false) {
@@ -18,7 +40,7 @@ pub fn review(edit ledger: Ledger, at: Size, challenges: Size = 0, holds_back: B
   ledger.record(at, :review)
 }
 
-pub fn tally_twice(edit ledger: Ledger, at: Size, frost: Size, garneau: Size) {
-  ledger.record(at, tally(:alder, frost, garneau))
-  ledger.record(at, tally(:birch, frost, garneau))
+pub fn tally_twice(edit ledger: Ledger, at: Size, for_frost: Size, for_garneau: Size) {
+  ledger.record(at, tally(:alder, for_frost, for_garneau))
+  ledger.record(at, tally(:birch, for_frost, for_garneau))
 }

@@ -129,7 +129,8 @@ pub spec fn narrows(earlier: Ledger, later: Ledger) -> Bool {
     gained = total(later, candidate) - total(earlier, candidate)
     0
       <= gained
-      <= still_out(earlier, candidate.seat.electorate) - still_out(later, candidate.seat.electorate)
+      <= still_out(earlier, candidate.office.electorate)
+        - still_out(later, candidate.office.electorate)
   }
 }
 

@@ -1,16 +1,17 @@
-import ./election { Seat }
-import ./helpers { review, tally, tally_twice }
+import ./helpers { frost, garneau, review, river, tally, tally_twice, uplands }
+
+const electorates: List<Electorate> = [:nation, :district(0), :district(river), :district(uplands)]
 
 fn two_batches() -> Ledger {
   Ledger([
-    Intake { district: :river, kind: :absentee, ballots: 10 },
-    Intake { district: :uplands, kind: :local, ballots: 4 },
+    Intake { district: river, kind: :absentee, ballots: 10 },
+    Intake { district: uplands, kind: :local, ballots: 4 },
   ])
 }
 
 test "a ballot is outstanding only for the seats that are on it" {
   ledger = two_batches()
-  expect Seat.all.map(seat => ledger.outstanding(seat.electorate)) == [14, 0, 10, 4]
+  expect electorates.map(it => ledger.outstanding(it)) == [14, 0, 10, 4]
 }
 
 test "challenged envelopes stay outstanding after their batch is counted" {
@@ -18,9 +19,9 @@ test "challenged envelopes stay outstanding after their batch is counted" {
   review(edit ledger, 0, challenges: 3)
   tally_twice(edit ledger, 0, 5, 2)
   expect (
-    ledger.votes(:frost),
-    ledger.uncounted(:district(:river)),
-    ledger.challenged(:district(:river)),
+    ledger.votes(frost),
+    ledger.uncounted(:district(river)),
+    ledger.challenged(:district(river)),
   ) == (5, 0, 3)
   expect ledger.record(0, tally(:cedar, 5, 2)) fails Refusal.out_of_order
   expect ledger.challenge(0) fails Refusal.out_of_order
@@ -28,17 +29,17 @@ test "challenged envelopes stay outstanding after their batch is counted" {
 
 // Of 20 River ballots, 3 are challenged, 10 are held back in batch 1, and 7 go on.
 fn after_review() -> Ledger {
-  var ledger = Ledger([Intake { district: :river, kind: :absentee, ballots: 20 }])
+  var ledger = Ledger([Intake { district: river, kind: :absentee, ballots: 20 }])
   review(edit ledger, 0, challenges: 3, holds_back: true)
   ledger
 }
 
 test "an absentee batch reconciles only without the ballots that were held back" {
   var ledger = after_review()
-  frost = each(5, 15)
-  tally_twice(edit ledger, 0, frost, 2)
-  expect ledger.batches[0].is_counted() == (frost == 5)
-  expect ledger.uncounted(:district(:river)) == if frost == 5 { 10 } else { 17 }
+  for_frost = each(5, 15)
+  tally_twice(edit ledger, 0, for_frost, 2)
+  expect ledger.batches[0].is_counted() == (for_frost == 5)
+  expect ledger.uncounted(:district(river)) == if for_frost == 5 { 10 } else { 17 }
 }
 
 test "accepted envelopes join the tray, which counts only after its own two tallies" {
@@ -49,13 +50,13 @@ test "accepted envelopes join the tray, which counts only after its own two tall
   ledger.rule(2, :accept)
   expect ledger.rule(1, :accept) fails Refusal.already_ruled
   expect (
-    ledger.votes(:garneau),
-    ledger.uncounted(:district(:river)),
-    ledger.challenged(:district(:river)),
+    ledger.votes(garneau),
+    ledger.uncounted(:district(river)),
+    ledger.challenged(:district(river)),
   ) == (2, 12, 0)
   review(edit ledger, 1)
   tally_twice(edit ledger, 1, 0, 12)
-  expect (ledger.votes(:garneau), ledger.outstanding(:district(:river))) == (14, 0)
+  expect (ledger.votes(garneau), ledger.outstanding(:district(river))) == (14, 0)
 }
 
 test "an envelope isn't added to a tray that has already left, or given a batch of its own" {
@@ -94,8 +95,8 @@ test "an envelope names the batch that it came from, which can't give up more th
   ledger.record(1, :check_in)
   for _ in 0..4 { ledger.challenge(1) }
   expect ledger.challenge(1) fails Refusal.out_of_order
-  expect ledger.envelopes == List.filled(4, Envelope { batch: 1, district: :uplands })
-  expect Seat.all.map(seat => ledger.challenged(seat.electorate)) == [4, 0, 0, 4]
+  expect ledger.envelopes == List.filled(4, Envelope { batch: 1, district: uplands })
+  expect electorates.map(it => ledger.challenged(it)) == [4, 0, 0, 4]
 }
 
 test "an envelope that has been accepted can't be challenged again" {

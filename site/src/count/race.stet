@@ -1,54 +1,52 @@
 // How the race for a seat stands, and whether it's beyond reach.
-import ./election { Candidate, Seat }
+import ./election { Candidate, Office }
 import ./ledger { Ledger, narrows, still_out, total }
 
 // A seat is `tied` only when nothing is left that could break the tie.
 pub type Standing = open | settled(Candidate) | tied
 
-pub fn standing(ledger: Ledger, seat: Seat) -> Standing {
+pub fn standing(ledger: Ledger, office: Office) -> Standing {
   claim every candidate: Candidate {
     (result == :settled(candidate))
-      == (candidate.seat == seat and is_beyond_reach(ledger, candidate))
+      == (candidate.office == office and is_beyond_reach(ledger, candidate))
   }
 
-  claim (result is :open) == (result is not :settled(_) and still_out(ledger, seat.electorate) > 0)
+  claim (result is :open)
+    == (result is not :settled(_) and still_out(ledger, office.electorate) > 0)
 
-  outstanding = ledger.outstanding(seat.electorate)
-  winner =
-    Candidate.all.first_where(it => it.seat == seat and leads_by_more_than(ledger, it, outstanding))
+  outstanding = ledger.outstanding(office.electorate)
+  winner = office.candidates().first_where(it => leads_by_more_than(ledger, it, outstanding))
   if winner is some(candidate) { return :settled(candidate) }
   if outstanding == 0 { :tied } else { :open }
 }
 
 fn leads_by_more_than(ledger: Ledger, leader: Candidate, margin: Int) -> Bool {
-  Candidate.all.all(rival => {
-    rival == leader
-      or rival.seat != leader.seat
-      or ledger.votes(leader) - ledger.votes(rival) > margin
+  leader.office.candidates().all(rival => {
+    rival == leader or ledger.votes(leader) - ledger.votes(rival) > margin
   })
 }
 
 // No rival could pass or tie them, even with every uncounted and every challenged ballot.
 pub spec fn is_beyond_reach(ledger: Ledger, leader: Candidate) -> Bool {
   every rival: Candidate {
-    if rival != leader and rival.seat == leader.seat {
-      total(ledger, rival) + still_out(ledger, rival.seat.electorate) < total(ledger, leader)
+    if rival != leader and rival.office == leader.office {
+      total(ledger, rival) + still_out(ledger, rival.office.electorate) < total(ledger, leader)
     }
   }
 }
 
 // Two candidates have the same total, and nobody is ahead of them.
-spec fn is_level(ledger: Ledger, seat: Seat) -> Bool {
+spec fn is_level(ledger: Ledger, office: Office) -> Bool {
   any one: Candidate {
     any other: Candidate {
-      one != other and is_at_the_top(ledger, seat, one) and is_at_the_top(ledger, seat, other)
+      one != other and is_at_the_top(ledger, office, one) and is_at_the_top(ledger, office, other)
     }
   }
 }
 
-spec fn is_at_the_top(ledger: Ledger, seat: Seat, leader: Candidate) -> Bool {
-  leader.seat == seat and every rival: Candidate {
-    if rival.seat == seat { total(ledger, rival) <= total(ledger, leader) }
+spec fn is_at_the_top(ledger: Ledger, office: Office, leader: Candidate) -> Bool {
+  leader.office == office and every rival: Candidate {
+    if rival.office == office { total(ledger, rival) <= total(ledger, leader) }
   }
 }
 
@@ -58,7 +56,9 @@ pub proof fn a_call_is_never_taken_back(earlier: Ledger, later: Ledger, winner: 
   require narrows(earlier, later) and is_beyond_reach(earlier, winner)
   claim is_beyond_reach(later, winner)
   claim every rival: Candidate {
-    if rival != winner and rival.seat == winner.seat { total(later, rival) < total(later, winner) }
+    if rival != winner and rival.office == winner.office {
+      total(later, rival) < total(later, winner)
+    }
   }
 }
 
@@ -73,53 +73,53 @@ pub data Runner { candidate: Candidate, votes: Int, ceiling: Int }
 // All that the page shows about a seat. The runners are in the order that they have on the ballot.
 // Its fields are read-only, so that a view can draw only what `Race.new` has made.
 pub type Race {
-  pub readonly seat: Seat,
+  pub readonly office: Office,
   pub readonly standing: Standing,
   pub readonly runners: List<Runner>,
   pub readonly uncounted: Int,
   pub readonly challenged: Int,
 }
-  claim @runners.map(runner => runner.candidate) == @seat.candidates()
+  claim @runners.map(runner => runner.candidate) == @office.candidates()
 
-pub fn Race.new(ledger: Ledger, seat: Seat) -> Race {
+pub fn Race.new(ledger: Ledger, office: Office) -> Race {
   claim if result.standing is :settled(winner) {
-    winner.seat == seat and is_beyond_reach(ledger, winner)
+    winner.office == office and is_beyond_reach(ledger, winner)
   }
 
   claim every leader: Candidate {
-    if leader.seat == seat and is_beyond_reach(ledger, leader) {
+    if leader.office == office and is_beyond_reach(ledger, leader) {
       result.standing == :settled(leader)
     }
   }
 
   claim (result.standing is :tied)
-    == (still_out(ledger, seat.electorate) == 0 and is_level(ledger, seat))
+    == (still_out(ledger, office.electorate) == 0 and is_level(ledger, office))
 
   // Each figure is the ledger's, and a ceiling has the challenged ballots in it too.
-  claim result.seat == seat
-  claim result.uncounted + result.challenged == still_out(ledger, seat.electorate)
-  claim result.outstanding() == still_out(ledger, seat.electorate)
+  claim result.office == office
+  claim result.uncounted + result.challenged == still_out(ledger, office.electorate)
+  claim result.outstanding() == still_out(ledger, office.electorate)
   claim result.challenged
-    == ledger.envelopes.count(it => it.ruling is none and seat.electorate.has(it.district))
+    == ledger.envelopes.count(it => it.ruling is none and office.electorate.has(it.district))
   claim every runner in result.runners { is_true_to(ledger, runner) }
 
-  runners = seat.candidates().map(candidate => {
+  runners = office.candidates().map(candidate => {
     votes = ledger.votes(candidate)
-    Runner { candidate, votes, ceiling: votes + ledger.outstanding(seat.electorate) }
+    Runner { candidate, votes, ceiling: votes + ledger.outstanding(office.electorate) }
   })
 
   Race {
-    seat,
-    standing: standing(ledger, seat),
+    office,
+    standing: standing(ledger, office),
     runners,
-    uncounted: ledger.uncounted(seat.electorate),
-    challenged: ledger.challenged(seat.electorate),
+    uncounted: ledger.uncounted(office.electorate),
+    challenged: ledger.challenged(office.electorate),
   }
 }
 
 pub spec fn is_true_to(ledger: Ledger, runner: Runner) -> Bool {
   runner.votes == total(ledger, runner.candidate)
-    and runner.ceiling == runner.votes + still_out(ledger, runner.candidate.seat.electorate)
+    and runner.ceiling == runner.votes + still_out(ledger, runner.candidate.office.electorate)
 }
 
 // Nobody who has been told "at most 138" ever has more, or loses a vote that they were shown.
@@ -132,8 +132,8 @@ pub proof fn a_ceiling_is_never_passed(earlier: Ledger, later: Ledger, runner: R
 pub spec fn is_rightly_called(ledger: Ledger, contest: Race) -> Bool {
   match contest.standing {
     :open => false
-    :settled(winner) => winner.seat == contest.seat and is_beyond_reach(ledger, winner)
-    :tied => still_out(ledger, contest.seat.electorate) == 0 and is_level(ledger, contest.seat)
+    :settled(winner) => winner.office == contest.office and is_beyond_reach(ledger, winner)
+    :tied => still_out(ledger, contest.office.electorate) == 0 and is_level(ledger, contest.office)
   }
 }
 

@@ -1,74 +1,67 @@
-// Ballots, and the sheet that a team fills in when it tallies a stack of them.
-import ./election { Candidate, District, Seat }
+// The sheet that a team fills in when it tallies a stack of ballots.
+import ./ballot { Ballot }
+import ./election { Candidate, District, Office, running_for }
 
-pub type ForChair = Candidate where it.seat == :chair
-pub type ForCouncilor = Candidate where it.seat != :chair
+data Column { office: Office, lines: List<Size> } where lines.size == office.runners
 
-// A voter may leave either seat blank.
-pub data Ballot { chair: ForChair?, councilor: ForCouncilor? }
+pub type Sheet { pub readonly ballots: Size, columns: List<Column> }
 
-pub type Sheet { pub readonly ballots: Size, lines: List<Size> }
-  where lines.size == Candidate.all.size
-
-pub fn Sheet.new(stack: [Ballot]) -> Sheet {
+// `offices` has the races that are printed on the sheet.
+pub fn Sheet.new(offices: [Office], stack: [Ballot]) -> Sheet {
   claim result.ballots == stack.size
   claim every candidate: Candidate {
-    result.votes(candidate) == stack.count(it => it.chair == candidate or it.councilor == candidate)
+    result.votes(candidate)
+      == if offices.has(candidate.office) { stack.count(it => it.marks(candidate)) } else { 0 }
   }
 
-  lines = Candidate.all.map(candidate => marks_for(candidate, stack))
-  Sheet { ballots: stack.size, lines }
+  Sheet { ballots: stack.size, columns: offices.map(office => column_for(office, stack)) }
+}
+
+fn column_for(office: Office, stack: [Ballot]) -> Column {
+  Column { office, lines: office.candidates().map(candidate => marks_for(candidate, stack)) }
 }
 
 fn marks_for(candidate: Candidate, stack: [Ballot]) -> Size {
-  stack.count(ballot => ballot.chair == candidate or ballot.councilor == candidate)
+  stack.count(ballot => ballot.marks(candidate))
 }
 
-pub fn Sheet.votes(self, candidate: Candidate) -> Size { @lines[Int(candidate)] }
+pub fn Sheet.votes(self, candidate: Candidate) -> Size {
+  column = @columns.first_where(it => it.office == candidate.office) else return 0
+  column.lines[candidate.place]
+}
 
-// A seat's candidates can't have more votes between them than there were ballots with it on them.
+// Each ballot that has a race on it can give a candidate one vote, and the race one for each seat.
 pub fn Sheet.is_possible_in(self, district: District) -> Bool {
   claim result == is_possible(self, district)
-  claim if result {
-    every candidate: Candidate {
-      @votes(candidate) <= if candidate.seat.electorate.has(district) { @ballots } else { 0 }
-    }
-  }
 
-  Seat.all.all(seat => {
-    marks = seat.candidates().sum(candidate => @votes(candidate))
-    marks <= if seat.electorate.has(district) { @ballots } else { 0 }
+  @columns.all(column => {
+    voters = if column.office.electorate.has(district) { @ballots } else { 0 }
+    field = column.office.candidates()
+    field.all(it => @votes(it) <= voters)
+      and field.sum(it => @votes(it)) <= column.office.seats * voters
   })
 }
 
 pub spec fn is_possible(sheet: Sheet, district: District) -> Bool {
-  every seat: Seat {
-    votes_for_seat(sheet, seat) <= if seat.electorate.has(district) { sheet.ballots } else { 0 }
-  }
+  (every candidate: Candidate {
+    sheet.votes(candidate) <= voting(sheet, district, candidate.office)
+  })
+    and every office: Office {
+      votes_in_race(sheet, office) <= office.seats * voting(sheet, district, office)
+    }
 }
 
-// The names are spelled out, so that the claims don't lean on the code that lists a seat's runners.
-pub spec fn votes_for_seat(sheet: Sheet, seat: Seat) -> Int {
-  match seat {
-    :chair => sheet.votes(:arden) + sheet.votes(:belcourt) + sheet.votes(:corbin)
-    :lakeshore => sheet.votes(:dumont) + sheet.votes(:ellery)
-    :river => sheet.votes(:frost) + sheet.votes(:garneau)
-    :uplands => sheet.votes(:hale) + sheet.votes(:ives) + sheet.votes(:jourdain)
-  }
+// How many of the sheet's ballots have this race on them.
+spec fn voting(sheet: Sheet, district: District, office: Office) -> Int {
+  if office.electorate.has(district) { sheet.ballots } else { 0 }
 }
 
-// Nobody votes twice for a seat, whatever the other ballots in the stack have on them.
-pub proof fn one_ballot_one_vote(ballot: Ballot, seat: Seat) {
-  claim votes_for_seat(Sheet([ballot]), seat) <= 1
+pub spec fn votes_in_race(sheet: Sheet, office: Office) -> Int {
+  running_for(office).sum(candidate => sheet.votes(candidate))
 }
 
-test "a sheet counts each mark, and counts a blank ballot as a ballot" {
-  sheet = Sheet([
-    Ballot { chair: :arden, councilor: :frost },
-    Ballot { chair: :arden, councilor: none },
-    Ballot { chair: none, councilor: none },
-  ])
-  expect (sheet.ballots, sheet.votes(:arden), sheet.votes(:frost), sheet.votes(:corbin))
-    == (3, 2, 1, 0)
-  expect sheet.is_possible_in(:river) and not sheet.is_possible_in(:uplands)
+// Nobody gives a candidate two votes, or a race more votes than it has seats, or votes in another
+// district's race, whatever the other ballots in the stack have on them.
+pub proof fn one_ballot_one_vote(offices: [Office], ballot: Ballot) {
+  claim is_possible(Sheet(offices, [ballot]), ballot.district)
 }

@@ -1,8 +1,9 @@
 // The paper that's in a batch's box. The ledger knows only what the teams report about it.
-import ../count/election { Candidate, Team }
-import ../count/sheet { Ballot, Sheet }
+import ../count/ballot { Ballot, Choice }
+import ../count/election { Candidate, Office, Team }
+import ../count/sheet { Sheet }
 import ./crew { Station }
-import ./scenario { Challenge }
+import ./dealing { Challenge }
 
 // A slip spoils one tally, so a recount mends it. The others change what's in the box, so they
 // spoil every tally until there's a search.
@@ -35,25 +36,50 @@ pub data BallotBox {
 
 // The sheet that a team at this table comes up with. A miscount never falls on an accepted
 // envelope, whose vote would be the difference between the sheets before and after a recount.
-pub fn BallotBox.tallied_at(self, station: Station) -> Sheet {
+pub fn BallotBox.tallied_at(self, station: Station, offices: [Office]) -> Sheet {
   var stack = @ballots
   if @planted is some(planted) and (planted.station == station or not planted.miscount.is_slip) {
     match planted.miscount {
-      :misread => stack[0].chair = if stack[0].chair == :arden { :belcourt } else { :arden }
+      :misread => stack[0] = misread(stack[0])
       :doubled => stack.push(stack[0])
       :mislaid => _ = stack.pop()
-      :stray => stack.push(Ballot { chair: :corbin, councilor: none })
+      :stray => stack.push(test_ballot(stack[0]))
     }
   }
 
-  Sheet(stack + @accepted)
+  Sheet(offices, stack + @accepted)
+}
+
+// In the first race, the first mark is read as being in the first empty oval. There's always one,
+// so even a blank ballot is misread.
+fn misread(ballot: Ballot) -> Ballot {
+  office = ballot.choices[0].office
+  var ovals = ballot.choices[0].ovals
+  empty = ovals.find(false) else panic("a ballot marks every candidate")
+  if ovals.find(true) is some(marked) { ovals[marked] = false }
+  ovals[empty] = true
+  Ballot { ..ballot, choices: [Choice { office, ovals }] + ballot.choices[1..] }
+}
+
+// It's printed like the others, and marks only the first race's last candidate.
+fn test_ballot(like: Ballot) -> Ballot {
+  office = like.choices[0].office
+  Ballot { ..like, choices: [Choice(office, [office.runners - 1])] }
 }
 
 // Whatever a miscount does to a sheet, it would do the same if there were no envelopes in the box.
-pub proof fn a_miscount_spares_the_envelopes(box: BallotBox, station: Station, name: Candidate) {
+pub proof fn a_miscount_spares_the_envelopes(
+  box: BallotBox,
+  station: Station,
+  offices: [Office],
+  name: Candidate,
+) {
+  require offices.has(name.office)
+
   spec without = BallotBox { ..box, accepted: [] }
-  spec sealed_votes = box.accepted.count(it => it.chair == name or it.councilor == name)
-  claim if box.tallied_at(station) returns sheet and without.tallied_at(station) returns rest {
+  spec sealed_votes = box.accepted.count(it => it.marks(name))
+  claim if box.tallied_at(station, offices) returns sheet
+      and without.tallied_at(station, offices) returns rest {
     sheet.votes(name) == rest.votes(name) + sealed_votes
   }
 }

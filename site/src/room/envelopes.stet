@@ -26,7 +26,7 @@ fn Evening.hold_back(edit self, team: Team, at: Size) {
   ballots = @boxes[at].ballots[..ballots_held_back].list()
   @boxes[at].ballots.remove_range(0, ballots_held_back)
   tray = @boxes.size
-  @boxes.push(BallotBox { code: code_for(@ledger, tray), place: "Held back", ballots })
+  @boxes.push(BallotBox { code: code_for(@election, @ledger, tray), place: "Held back", ballots })
   @note(:custody(at, :held_back(team, tray)))
   @note(:custody(tray, :filled(team, at)))
 }

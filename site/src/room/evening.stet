@@ -1,14 +1,15 @@
 // The counting room, a minute at a time. It can change the ledger only by the ledger's own methods,
 // so a mistake here can't get a batch into the totals without its two tallies.
 import ../count/batch { Step, Tally, ballots_held_back, took_step }
-import ../count/election { District, Seat, Team }
+import ../count/election { District, Office, Team }
 import ../count/ledger { Ledger, Ruling, narrows }
 import ../count/race { Race, is_rightly_called }
 import ./ballot_box { BallotBox, Miscount, Planted }
 import ./crew { Crew, Job, Station, opening_crews, station_of }
+import ./dealing { Challenge, Delivery }
 import ./log { Entry, Event, Handling }
 import ./ordinance { Ordinance }
-import ./scenario { Challenge, Delivery }
+import ./plan { Plan }
 
 part work
 part orders
@@ -16,6 +17,7 @@ part envelopes
 
 pub type Evening {
   pub readonly rules: Ordinance,
+  pub readonly election: Plan,
   pub readonly ledger: Ledger,
   // There's a box for each of the ledger's batches, and a challenge for each of its envelopes.
   pub readonly boxes: List<BallotBox>,
@@ -25,15 +27,21 @@ pub type Evening {
   pub readonly entries: List<Entry> = [],
 }
 
-pub fn Evening.new(rules: Ordinance, deliveries: [Delivery]) -> Evening {
+pub fn Evening.new(rules: Ordinance, election: Plan, deliveries: [Delivery]) -> Evening {
   ledger = Ledger(deliveries.map(delivery => delivery.intake))
   var boxes = List<BallotBox>()
   for at, delivery in deliveries {
     Delivery { place, ballots, challenges, arrives, .. } = delivery
-    boxes.push(BallotBox { code: code_for(ledger, at), place, ballots, challenges, arrives })
+    boxes.push(BallotBox {
+      code: code_for(election, ledger, at),
+      place,
+      ballots,
+      challenges,
+      arrives,
+    })
   }
 
-  Evening { rules, ledger, boxes, crews: opening_crews() }
+  Evening { rules, election, ledger, boxes, crews: opening_crews() }
 }
 
 // Every minute and every order claims this, so neither can unsettle a seat or change the board's
@@ -50,9 +58,10 @@ pub spec fn ruling_on(room: Evening, envelope: Size) -> Ruling? {
 }
 
 // Each district's batches are numbered from 1, as in "R2".
-fn code_for(ledger: Ledger, at: Size) -> Text {
+fn code_for(election: Plan, ledger: Ledger, at: Size) -> Text {
   district = ledger.batches[at].district
-  "{district.letter}{ledger.batches[..=at].count(batch => batch.district == district)}"
+  letter = election.districts[district].letter
+  "{letter}{ledger.batches[..=at].count(batch => batch.district == district)}"
 }
 
 pub fn Evening.batch_ids(self) -> List<Size> { List.filled_by(@boxes.size, at => at) }
@@ -72,8 +81,8 @@ pub fn Evening.may_take(self, team: Team, at: Size) -> Bool {
 }
 
 // The minute at which a seat was settled, or found to be tied.
-pub fn Evening.called_at(self, seat: Seat) -> Int? {
-  @entries.first_where(entry => entry.event is :called(it) and it.seat == seat)?.minute
+pub fn Evening.called_at(self, office: Office) -> Int? {
+  @entries.first_where(entry => entry.event is :called(it) and it.office == office)?.minute
 }
 
 // The batch that an event is about.

@@ -1,16 +1,25 @@
+import ../count/ballot { Ballot, Choice }
 import ../count/election { Candidate }
-import ../count/sheet { Ballot, Sheet }
+import ../count/sheet { Sheet }
 import ./scenario { Scenario }
 
+const tamarack = Scenario.close.plan()
+const chair = tamarack.offices()[0]
+const river = tamarack.offices()[2]
+
 fn opening(rules: Ordinance = Ordinance {}) -> Evening {
-  Evening(rules, Scenario.close.deliveries(1))
+  Evening(rules, tamarack, Scenario.close.deliveries(1))
 }
 
 fn Evening.run(edit self, minutes: Int = 1000) {
   for _ in 0..minutes { @tick() }
 }
 
-fn Evening.totals(self) -> List<Int> { Candidate.all.map(it => @ledger.votes(it)) }
+fn Evening.candidates(self) -> List<Candidate> {
+  @election.offices().flat_map(it => it.candidates())
+}
+
+fn Evening.totals(self) -> List<Int> { @candidates().map(it => @ledger.votes(it)) }
 
 // The first evening's votes, without the envelopes or the thirty ballots that are held back.
 const before_any_ruling: List<Int> = [274, 189, 98, 76, 149, 93, 94, 39, 82, 28]
@@ -20,7 +29,7 @@ test "left alone, the room counts all but the trays, and then waits for the cler
   room.run()
   expect room.totals() == before_any_ruling
   expect room.is_idle() and not room.is_over() and room.minute < 200
-  expect Seat.all.map(seat => room.called_at(seat) is not none) == [true, true, false, true]
+  expect tamarack.offices().map(it => room.called_at(it) is not none) == [true, true, false, true]
 }
 
 test "a team that's moved puts its batch back, and the next team starts over" {
@@ -142,7 +151,7 @@ fn Evening.rule_by_the_book(edit self) {
 }
 
 fn finished(rules: Ordinance, scenario: Scenario = :close) -> Evening {
-  var room = Evening(rules, scenario.deliveries(1))
+  var room = Evening(rules, scenario.plan(), scenario.deliveries(1))
   room.run()
   room.rule_by_the_book()
   room.run()
@@ -150,11 +159,11 @@ fn finished(rules: Ordinance, scenario: Scenario = :close) -> Evening {
 }
 
 test "the board's rules decide the close race, and the dead heat is a tie" {
-  expect Race(finished(Ordinance {}).ledger, :river).standing == :settled(:garneau)
-  expect Race(finished(Ordinance { deadline: :eight }).ledger, :river).standing == :tied
+  expect Race(finished(Ordinance {}).ledger, river).standing == :settled(river.candidates()[1])
+  expect Race(finished(Ordinance { deadline: :eight }).ledger, river).standing == :tied
   lenient = Ordinance { deadline: :eight, needs_witness: false }
-  expect Race(finished(lenient).ledger, :river).standing == :settled(:frost)
-  expect Race(finished(Ordinance {}, scenario: :dead_heat).ledger, :chair).standing == :tied
+  expect Race(finished(lenient).ledger, river).standing == :settled(river.candidates()[0])
+  expect Race(finished(Ordinance {}, scenario: :dead_heat).ledger, chair).standing == :tied
 }
 
 test "a tray waits for its district's last ruling, and for no other" {
@@ -191,7 +200,7 @@ test "the ballots that are held back are the top ten, however they're marked" (
   seed: Int,
 ) {
   deliveries = scenario.deliveries(seed)
-  var room = Evening(Ordinance {}, deliveries)
+  var room = Evening(Ordinance {}, scenario.plan(), deliveries)
   room.run(minutes: 60)
   for (source, tray) in [(2, 10), (4, 11), (6, 12)] {
     expect room.boxes[tray].ballots == deliveries[source].ballots[..10]
@@ -316,8 +325,8 @@ fn Evening.audit_paper(self) {
     == @ledger.batches.map(batch => Int(batch.due()))
 }
 
-fn rehearse(rules: Ordinance, deliveries: [Delivery], moves: [Move]) -> Evening {
-  var room = Evening(rules, deliveries)
+fn rehearse(rules: Ordinance, election: Plan, deliveries: [Delivery], moves: [Move]) -> Evening {
+  var room = Evening(rules, election, deliveries)
   for move in moves {
     room.play(move)
     room.audit_paper()
@@ -327,17 +336,16 @@ fn rehearse(rules: Ordinance, deliveries: [Delivery], moves: [Move]) -> Evening 
   expect room.is_over()
 
   paper = room.valid_paper(deliveries)
-  expect room.totals()
-    == Candidate.all.map(name => Int(paper.count(it => it.chair == name or it.councilor == name)))
+  expect room.totals() == room.candidates().map(name => Int(paper.count(it => it.marks(name))))
   for at in room.batch_ids() { room.audit_custody(at, rules) }
   for entry in room.entries {
     if entry.event is :called(then) {
-      expect Race(room.ledger, then.seat).standing == then.standing
+      expect Race(room.ledger, then.office).standing == then.standing
     }
   }
 
-  for seat in Seat.all {
-    expect room.entries.count(it => it.event is :called(then) and then.seat == seat) == 1
+  for office in election.offices() {
+    expect room.entries.count(it => it.event is :called(then) and then.office == office) == 1
   }
 
   room
@@ -349,13 +357,14 @@ test "whatever the clerk does, the count can finish, is true, and bears out each
   seed: u8,
   moves: List<Move>,
 ) {
-  _ = rehearse(rules, scenario.deliveries(seed), moves)
+  _ = rehearse(rules, scenario.plan(), scenario.deliveries(seed), moves)
 }
 
 test "the count can finish when every batch halts again and again, and needs fresh teams" {
   var moves = List.filled_by(10, at => Move.inject(Place(at), :mislaid))
   moves.grow_by(3, :recount_all)
-  room = rehearse(Ordinance { needs_fresh_teams: true }, Scenario.close.deliveries(1), moves)
+  room =
+    rehearse(Ordinance { needs_fresh_teams: true }, tamarack, Scenario.close.deliveries(1), moves)
   for at in 0..10 {
     expect room.entries.count(it => it.event is :custody(about, :halted(_, _, _)) and about == at)
       > 2
@@ -366,10 +375,13 @@ test "the count can finish when every batch halts again and again, and needs fre
 fn with_only_envelopes_marked(deliveries: [Delivery]) -> List<Delivery> {
   deliveries.map(delivery => Delivery {
     ..delivery,
-    ballots: delivery.ballots.map(_ => Ballot { chair: none, councilor: none }),
+    ballots: delivery.ballots.map(it => Ballot {
+      ..it,
+      choices: it.choices.map(choice => Choice(choice.office, [])),
+    }),
     challenges: delivery.challenges.map(it => Challenge {
       ..it,
-      ballot: Ballot { ..it.ballot, chair: :belcourt },
+      ballot: Ballot { ..it.ballot, choices: [Choice(chair, [1]), it.ballot.choices[1]] },
     }),
   })
 }
@@ -378,10 +390,11 @@ fn with_only_envelopes_marked(deliveries: [Delivery]) -> List<Delivery> {
 // other ballots. If one of those has been mislaid, the batch still has it.
 fn Evening.audit_secrecy(self, at: Size, sheet: Sheet) {
   batch = @ledger.batches[at]
-  opened = Candidate.all.filter(it => it.seat != :chair).sum(it => sheet.votes(it))
+  opened = @candidates().filter(it => it.office != chair).sum(it => sheet.votes(it))
   accepted = @ledger.envelopes.count(it => it.ruling == :accept and it.district == batch.district)
   is_of_envelopes = batch.kind is not :local | :absentee
-  expect opened == (if is_of_envelopes { accepted } else { 0 }) and sheet.votes(:belcourt) == opened
+  expect opened == (if is_of_envelopes { accepted } else { 0 })
+    and sheet.votes(chair.candidates()[1]) == opened
   expect batch.due() - opened >= 10 and sheet.ballots - opened >= 9
 }
 
@@ -394,7 +407,7 @@ test "no sheet singles out an envelope's vote, whatever is ruled or miscounted" 
   var moves = before + [Move.wait(13)] + accepted.map(at => Move.rule(at, :accept))
   for at, miscount in miscounts { moves.push(:inject(Place(10 + at % 3), miscount)) }
   deliveries = with_only_envelopes_marked(Scenario.close.deliveries(1))
-  room = rehearse(Ordinance {}, deliveries, moves + after)
+  room = rehearse(Ordinance {}, tamarack, deliveries, moves + after)
   for entry in room.entries {
     :custody(at, :halted(first, second, _)) = entry.event else continue
     for tally in [first, second] { room.audit_secrecy(at, tally.sheet) }

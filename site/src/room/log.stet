@@ -1,6 +1,6 @@
 // What's written in the evening's log. A batch or an envelope is known by its place in the ledger.
 import ../count/batch { Tally }
-import ../count/election { Seat, Team }
+import ../count/election { Team }
 import ../count/ledger { Ruling }
 import ../count/race { Race }
 import ./ballot_box { Miscount }

@@ -16,7 +16,7 @@ pub fn read_save(text: Str) -> Script? {
 
 // Gives each order again, to the batch that it meant, as near to its time as the room allows.
 fn carried_over(saved: Script) -> Script {
-  var room = Evening(saved.setup.rules, saved.setup.scenario.deliveries(saved.setup.seed))
+  var room = saved.setup.opening()
   var decisions = List<Decision>()
 
   // Where each batch is now, by the place that it had.

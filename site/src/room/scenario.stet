@@ -1,16 +1,26 @@
-// The practice ballots: how they're marked, and which boxes they come in.
-import random
-import ../count/election { Candidate, District, Seat }
-import ../count/ledger { Intake }
-import ../count/batch { Kind }
-import ../count/sheet { Ballot, ForChair, ForCouncilor }
+// The evenings that the board can choose from. Tamarack Narrows and its people are invented.
+import ../count/ballot { Ballot, Choice }
+import ../count/election { District, Electorate }
+import ./dealing { Challenge, Delivery, deal }
 import ./ordinance { Ground }
+import ./plan { BoxKind, BoxPlan, DistrictPlan, Plan, RacePlan }
 
 pub table Scenario | label: Str              | summary: Str {
   close            | "Down to the envelopes" | "One seat turns on how the challenges are decided."
   clear            | "A clear night"         | "Wide leads. See how early each seat can be settled."
   dead_heat        | "A dead heat"           | "The race for chair could hardly be closer."
   unseen           | "Sight unseen"          | "The votes are drawn at random, so nobody knows the result."
+}
+
+const lakeshore = 0
+const river = 1
+const uplands = 2
+
+table Seat  | label: Str       | electorate: Electorate | candidates: List<Text> {
+  chair     | "Council Chair"  | :nation                | ["Marlene Arden", "Tom Belcourt", "Joy Corbin"]
+  lakeshore | "Lakeshore seat" | :district(lakeshore)   | ["Ray Dumont", "Nadine Ellery"]
+  river     | "River seat"     | :district(river)       | ["Lena Frost", "Wes Garneau"]
+  uplands   | "Uplands seat"   | :district(uplands)     | ["Curtis Hale", "Dolores Ives", "Sam Jourdain"]
 }
 
 // The votes on the ballots that nobody challenges. Any ballots that are left over are blank.
@@ -25,97 +35,71 @@ table scripted_votes(scenario: Scenario, seat: Seat) -> List<Size>? {
   _          | :uplands   => [41, 86, 30]
 }
 
-// `ballots` leaves out those that will be challenged, and `arrives` is in minutes after the polls
-// close.
-table Source | place: Str        | district: District | kind: Kind | ballots: Size | arrives: Int {
-  l1         | "Community Hall"  | :lakeshore         | :local     | 84            | 1
-  r1         | "Fish Hatchery"   | :river             | :local     | 78            | 4
-  l2         | "Absentee"        | :lakeshore         | :absentee  | 46            | 8
-  u1         | "Fire Hall"       | :uplands           | :local     | 66            | 16
-  r2         | "Absentee"        | :river             | :absentee  | 60            | 24
-  l3         | "Day School"      | :lakeshore         | :local     | 72            | 34
-  u2         | "Absentee"        | :uplands           | :absentee  | 40            | 44
-  r3         | "Health Clinic"   | :river             | :local     | 62            | 55
-  l4         | "Elders' Center"  | :lakeshore         | :local     | 38            | 66
-  u3         | "Forestry Office" | :uplands           | :local     | 54            | 80
+table Source | place: Str        | district: District | kind: BoxKind | ballots: Size | arrives: Int {
+  l1         | "Community Hall"  | lakeshore          | :local        | 84            | 1
+  r1         | "Fish Hatchery"   | river              | :local        | 78            | 4
+  l2         | "Absentee"        | lakeshore          | :absentee(3)  | 46            | 8
+  u1         | "Fire Hall"       | uplands            | :local        | 66            | 16
+  r2         | "Absentee"        | river              | :absentee(4)  | 60            | 24
+  l3         | "Day School"      | lakeshore          | :local        | 72            | 34
+  u2         | "Absentee"        | uplands            | :absentee(3)  | 40            | 44
+  r3         | "Health Clinic"   | river              | :local        | 62            | 55
+  l4         | "Elders' Center"  | lakeshore          | :local        | 38            | 66
+  u3         | "Forestry Office" | uplands            | :local        | 54            | 80
 }
 
-// An envelope that will be challenged, and the ballot that's sealed in it.
-pub data Challenge { ground: Ground, ballot: Ballot }
+// Each envelope's ground, and the places on the ballot of its choices for chair and for councilor.
+const envelopes: List<(District, Ground, Size, Size)> = [
+  (lakeshore, :late(15 * 60 + 40), 1, 0),
+  (lakeshore, :voted_in_person, 2, 0),
+  (lakeshore, :unsigned(is_cured: true), 0, 1),
+  (river, :late(18 * 60 + 15), 0, 0),
+  (river, :off_roll(is_enrolled: true), 1, 1),
+  (river, :unwitnessed, 2, 0),
+  (river, :unsigned(is_cured: true), 2, 1),
+  (uplands, :off_roll(is_enrolled: false), 0, 0),
+  (uplands, :late(17 * 60), 1, 2),
+  (uplands, :unsigned(is_cured: false), 1, 1),
+]
 
-fn sealed(ground: Ground, chair: ForChair, councilor: ForCouncilor) -> Challenge {
-  Challenge { ground, ballot: Ballot { chair, councilor } }
-}
-
-fn challenges_in(district: District) -> List<Challenge> {
-  match district {
-    :lakeshore => [
-      sealed(:late(15 * 60 + 40), :belcourt, :dumont),
-      sealed(:voted_in_person, :corbin, :dumont),
-      sealed(:unsigned(is_cured: true), :arden, :ellery),
-    ]
-    :river => [
-      sealed(:late(18 * 60 + 15), :arden, :frost),
-      sealed(:off_roll(is_enrolled: true), :belcourt, :garneau),
-      sealed(:unwitnessed, :corbin, :frost),
-      sealed(:unsigned(is_cured: true), :corbin, :garneau),
-    ]
-    :uplands => [
-      sealed(:off_roll(is_enrolled: false), :arden, :hale),
-      sealed(:late(17 * 60), :belcourt, :jourdain),
-      sealed(:unsigned(is_cured: false), :belcourt, :ives),
-    ]
+pub fn Scenario.plan(self) -> Plan {
+  Plan {
+    title: "Tamarack Narrows Nation",
+    districts: [
+      DistrictPlan { name: "Lakeshore", letter: "L" },
+      DistrictPlan { name: "River", letter: "R" },
+      DistrictPlan { name: "Uplands", letter: "U" },
+    ],
+    races: Seat.all.map(seat => RacePlan {
+      name: seat.label,
+      electorate: seat.electorate,
+      seats: 1,
+      candidates: seat.candidates,
+      votes: scripted_votes(self, seat),
+    }),
+    boxes: Source.all.map(it => BoxPlan {
+      place: it.place,
+      district: it.district,
+      kind: it.kind,
+      ballots: it.ballots,
+      arrives: it.arrives,
+    }),
   }
 }
 
-pub data Delivery {
-  place: Text,
-  arrives: Int,
-  intake: Intake,
-  ballots: List<Ballot>,
-  challenges: List<Challenge>,
-}
-
-// The seed decides which of a district's boxes each ballot is in.
 pub fn Scenario.deliveries(self, seed: Int) -> List<Delivery> {
-  var rng = random.new(seed)
-  var marks = Seat.all.map(seat => shuffled_marks(self, seat, edit rng))
-  Source.all.map(source => {
-    ballots = List.filled_by(source.ballots, _ => deal(edit marks, source.district))
-    challenges: List<Challenge> = if source.kind is :absentee {
-      challenges_in(source.district)
-    } else {
-      []
-    }
-
-    intake = Intake {
-      district: source.district,
-      kind: source.kind,
-      ballots: ballots.size + challenges.size,
-    }
-
-    Delivery { place: source.place, arrives: source.arrives, intake, ballots, challenges }
+  election = @plan()
+  deal(election, seed, box => if box.kind is :local {
+    []
+  } else {
+    sealed_in(election, box.district)
   })
 }
 
-// `marks` has a pile for each seat.
-fn deal(edit marks: List<List<Candidate?>>, district: District) -> Ballot {
-  own_seat = Seat.all.first_where(seat => seat.electorate == :district(district))
-    else panic("a district has no seat")
-  Ballot { chair: marks[Int(Seat.chair)].remove(0), councilor: marks[Int(own_seat)].remove(0) }
-}
-
-fn shuffled_marks(scenario: Scenario, seat: Seat, edit rng: random.Rng) -> List<Candidate?> {
-  voters = Source.all.filter(it => seat.electorate.has(it.district)).sum(it => it.ballots)
-  votes = scripted_votes(scenario, seat) else drawn_votes(seat, voters, edit rng)
-  var marks = List<Candidate?>()
-  for at, candidate in seat.candidates() { marks.grow_by(votes[at], candidate) }
-  marks.grow_by(voters - marks.size, none)
-  rng.shuffle(edit marks)
-  marks
-}
-
-fn drawn_votes(seat: Seat, voters: Int, edit rng: random.Rng) -> List<Size> {
-  support = seat.candidates().map(_ => rng.between(50, 100))
-  support.map(share => voters * share / support.sum())
+fn sealed_in(election: Plan, district: District) -> List<Challenge> {
+  offices = election.offices_in(district)
+  envelopes.filter(it => it.0 == district).map(((_, ground, chair, councilor)) => {
+    choices: List<Choice> = [Choice(offices[0], [chair]), Choice(offices[1], [councilor])]
+    Challenge { ground, ballot: Ballot { district, choices } }
+  })
 }

@@ -8,13 +8,16 @@ test "every box holds what intake says, marked for its own district" (
   expect deliveries.sum(it => it.intake.ballots) == 610
   for delivery in deliveries {
     expect delivery.ballots.size + delivery.challenges.size == delivery.intake.ballots
-    expect Sheet(delivery.ballots).is_possible_in(delivery.intake.district)
+    expect Sheet(scenario.plan().offices(), delivery.ballots)
+      .is_possible_in(delivery.intake.district)
   }
 }
 
 test "a scripted evening has the same votes however they're shuffled" (seed: Int) {
-  sheet = Sheet(Scenario.close.deliveries(seed).flat_map(it => it.ballots))
-  expect Candidate.all.map(it => sheet.votes(it)) == [291, 196, 104, 78, 157, 99, 98, 41, 86, 30]
+  offices = Scenario.close.plan().offices()
+  sheet = Sheet(offices, Scenario.close.deliveries(seed).flat_map(it => it.ballots))
+  expect offices.flat_map(it => it.candidates()).map(it => sheet.votes(it))
+    == [291, 196, 104, 78, 157, 99, 98, 41, 86, 30]
 }
 
 // A sheet can't show this of a ballot if there's a blank one to make up for it.
@@ -24,10 +27,20 @@ test "every ballot, even a sealed one, has at most one vote for each of its own 
 ) {
   for delivery in scenario.deliveries(seed) {
     for ballot in delivery.ballots + delivery.challenges.map(it => it.ballot) {
-      if ballot.chair is some(name) { expect name.seat == :chair }
-      if ballot.councilor is some(name) {
-        expect name.seat.electorate == :district(delivery.intake.district)
-      }
+      district = delivery.intake.district
+      expect ballot.choices.map(it => it.office.electorate) == [:nation, :district(district)]
+      expect ballot.choices.all(choice => choice.ovals.count(it => it) <= 1)
     }
   }
+}
+
+// A saved count has only its seed. These returns are from before races had several seats.
+test "a seed deals the ballots that it always has" {
+  offices = Scenario.unseen.plan().offices()
+  sheets = Scenario.unseen.deliveries(7).map(it => Sheet(offices, it.ballots))
+  returns = [0, 1, 9].map(
+    at => offices.flat_map(it => it.candidates()).map(it => "{sheets[at].votes(it)}").join(" ")
+  )
+  expect returns
+    == ["24 22 38 51 32 0 0 0 0 0", "24 25 29 0 0 47 30 0 0 0", "17 11 26 0 0 0 0 13 20 20"]
 }

@@ -18,8 +18,13 @@ pub data Script {
 
 pub Script is Json
 
+// The evening as it is when the polls close.
+pub fn Setup.opening(self) -> Evening {
+  Evening(@rules, @scenario.plan(), @scenario.deliveries(@seed))
+}
+
 pub fn Script.replay(self) -> Evening {
-  var room = Evening(@setup.rules, @setup.scenario.deliveries(@setup.seed))
+  var room = @setup.opening()
   for decision in @decisions {
     run_until(edit room, decision.minute)
     room.obey(decision.order)

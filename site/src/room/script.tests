@@ -6,7 +6,7 @@ test "a script replays to the evening as it was played, and rewinds to each mome
   setup: Setup,
   turns: Turns,
 ) {
-  var room = Evening(setup.rules, setup.scenario.deliveries(setup.seed))
+  var room = setup.opening()
   var script = Script { setup }, moments = List<Evening>()
   for turn in turns {
     if room.allows(turn.order) {

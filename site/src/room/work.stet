@@ -33,8 +33,8 @@ fn Evening.follow_up(edit self) {
 
   @seal_trays()
   for team in Team.all { @take_next(team) }
-  for seat in Seat.all.filter(seat => @called_at(seat) is none) {
-    latest = Race(@ledger, seat)
+  for office in @election.offices().filter(office => @called_at(office) is none) {
+    latest = Race(@ledger, office)
     if latest.standing is not :open { @note(:called(latest)) }
   }
 }
@@ -83,7 +83,8 @@ fn Evening.review(edit self, team: Team, at: Size) {
 }
 
 fn Evening.tally(edit self, team: Team, at: Size, station: Station) {
-  @record(at, :tally(Tally { team, sheet: @boxes[at].tallied_at(station) }))
+  sheet = @boxes[at].tallied_at(station, @election.offices())
+  @record(at, :tally(Tally { team, sheet }))
   @note(:custody(at, :tallied(team)))
   due = @ledger.batches[at].due()
   if @ledger.batches[at].is_counted() { @note(:custody(at, :counted(due))) }

@@ -1,6 +1,6 @@
 // Calls out each halt and each settled seat, since either may happen out of sight.
 import widgets/toasts
-import ../count/election { Seat }
+import ../count/election { Office }
 import ../rehearsal
 import ./batch_record
 import ./events { describe }
@@ -14,7 +14,9 @@ data News { text: Text, kind: toasts.Kind, place: Text }
 live is_dialog_open = setup.is_open or batch_record.opened is not none
 
 pub view Announcements() {
-  for seat in Seat.all { <Announcer news={news_of_seat(seat)}/> }
+  for office in rehearsal.election.offices() key office.number {
+    <Announcer news={news_of_race(office)}/>
+  }
   for at in rehearsal.room.batch_ids() { <Announcer news={news_of_batch(at)}/> }
   <toasts.ToastList/>
 }
@@ -37,13 +39,13 @@ view Announcer(news: News?) {
   }
 }
 
-fn news_of_seat(seat: Seat) -> News? {
+fn news_of_race(office: Office) -> News? {
   for entry in rehearsal.room.entries {
-    if entry.event is :called(contest) and contest.seat == seat {
+    if entry.event is :called(contest) and contest.office == office {
       return News {
         text: describe(rehearsal.room, entry.event),
         kind: if contest.standing is :tied { :warning } else { :success },
-        place: "seat-{seat.name}",
+        place: "race-{office.number}",
       }
     }
   }

@@ -1,5 +1,4 @@
 import test_tabs { BrowserTab, css, wait }
-import ../count/election { Seat }
 import ../helpers { opened_at, opened_with, rule_on, run_for }
 import ../room/script { Decision, Script }
 
@@ -23,7 +22,7 @@ test "a seat that Rewind reopens is no longer announced as settled" {
   run_for(tab, 15)
   expect tab.has_text(css(".toast"), "River seat: settled for Lena Frost")
   tab.click("Rewind")
-  expect tab.texts(css("#seat-river .badge")) == ["Open"]
+  expect tab.texts(css("#race-2 .badge")) == ["Open"]
   expect tab.texts(css(".toast")) == []
 }
 
@@ -41,12 +40,10 @@ fn eventful_evening() -> Script {
 // How a toast could truthfully begin, going by the seats' cards and the clerk's desk.
 fn true_news(tab: BrowserTab) -> List<Text> {
   var news = tab.texts(css(".halt h3")).map(it => it.replace("is halted", "didn't reconcile"))
-  for seat in Seat.all {
-    card = "#seat-{seat.name}"
-    if tab.texts(css("{card} .badge")) == ["Tied"] { news.push("{seat.label}: tied") }
-    for name in tab.texts(css("{card} .winner .name")) {
-      news.push("{seat.label}: settled for {name}")
-    }
+  for number, title in tab.texts(css(".seat h3")) {
+    card = "#race-{number}"
+    if tab.texts(css("{card} .badge")) == ["Tied"] { news.push("{title}: tied") }
+    for name in tab.texts(css("{card} .winner .name")) { news.push("{title}: settled for {name}") }
   }
 
   news
@@ -72,7 +69,7 @@ test "whatever is pressed, every toast agrees with the seats' cards and the desk
 }
 
 test "a toast's button brings its seat or its halted batch into view" {
-  (news, place) = each(("River seat", "#seat-river"), ("U3", ".halt"))
+  (news, place) = each(("River seat", "#race-2"), ("U3", ".halt"))
   tab = opened_with(eventful_evening())
   tab.resize(390, 600)
   tab.focus("Search")

@@ -24,9 +24,9 @@
 .progress { position: absolute; inset: auto auto 0 0; height: 3px; background: var(--counted); transition: width 0.3s linear }
 
 .tag { padding: 0.05rem 0.3rem; border-radius: 0.2rem; font: 700 0.72rem var(--font-sans) }
-.district-lakeshore { background: light-dark(#d9e9fb, #1d3a5a); color: light-dark(#17477d, #bcd9fa) }
-.district-river { background: light-dark(#fbe0d3, #572d1a); color: light-dark(#86340e, #fac9b2) }
-.district-uplands { background: light-dark(#e2eec8, #33431a); color: light-dark(#3f560e, #d3e8a8) }
+.district-0 { background: light-dark(#d9e9fb, #1d3a5a); color: light-dark(#17477d, #bcd9fa) }
+.district-1 { background: light-dark(#fbe0d3, #572d1a); color: light-dark(#86340e, #fac9b2) }
+.district-2 { background: light-dark(#e2eec8, #33431a); color: light-dark(#3f560e, #d3e8a8) }
 
 @keyframes slide-in {
   from { opacity: 0; transform: translateX(-60%) }

@@ -27,7 +27,7 @@ pub view BatchCard(at: Size) {
 }
 
 pub view BatchTag(at: Size) {
-  <span class="tag district-{rehearsal.room.ledger.batches[at].district.name}">
+  <span class="tag district-{rehearsal.room.ledger.batches[at].district}">
     {rehearsal.room.boxes[at].code}
   </span>
 }

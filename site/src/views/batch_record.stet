@@ -4,7 +4,6 @@ import icons { Icon }
 import extra/data_table
 import widgets/dialog
 import ../count/batch { Batch, Tally }
-import ../count/election { Candidate }
 import ../rehearsal
 import ./events { describe }
 import ./wording { batch_name, clock_time, custody }
@@ -34,7 +33,9 @@ view BatchRecord(at: Size) {
   <header class="dialog-head">
     <hgroup>
       <h2>{batch_name(rehearsal.room, at)}</h2>
-      <p>"{@held.district.label} district · {custody(rehearsal.room, at)}"</p>
+      <p>
+        "{rehearsal.election.districts[@held.district].name} district · {custody(rehearsal.room, at)}"
+      </p>
     </hgroup>
     <button class="icon ghost" aria-label="Close" on.click={@opened = none}>
       <Icon name={icons.x}/>
@@ -78,10 +79,10 @@ fn sheet_lines(held: Batch, first: Tally, second: Tally) -> List<SheetLine> {
   var lines: List<SheetLine> = [
     SheetLine { name: "Ballots", first: one.ballots, second: other.ballots, is_wrong },
   ]
-  for candidate in Candidate.all.filter(it => it.seat.electorate.has(held.district)) {
+  for candidate in rehearsal.election.offices_in(held.district).flat_map(it => it.candidates()) {
     (votes, check) = (one.votes(candidate), other.votes(candidate))
     lines.push(SheetLine {
-      name: candidate.label,
+      name: rehearsal.election.name_of(candidate),
       first: votes,
       second: check,
       is_wrong: votes != check,

@@ -18,16 +18,22 @@ pub view Challenges() {
     } else {
       <EnvelopePile/>
     }
-    for note in District.all.filter_map(waiting_in) { <p class="muted waiting">{note}</p> }
+    for note in List
+        .filled_by(rehearsal.election.districts.size, at => Size(at))
+        .filter_map(waiting_in) {
+      <p class="muted waiting">{note}</p>
+    }
   </section>
 }
+
+fn district_name(district: District) -> Text { rehearsal.election.districts[district].name }
 
 // Says what's in a district's tray, until its last ruling.
 fn waiting_in(district: District) -> Text? {
   tray = rehearsal.room.boxes[try rehearsal.room.ledger.tray_for(district)]
   var contents = "{tray.ballots.size} held-back ballots"
   if not tray.accepted.is_empty() { contents.add(" and {tray.accepted.size} accepted") }
-  "{contents} wait on the {district.label} rulings."
+  "{contents} wait on the {district_name(district)} rulings."
 }
 
 view EnvelopePile() {
@@ -76,7 +82,7 @@ view EnvelopeFace(at: Size) {
 
   <div class="envelope">
     <small>
-      "No. {at + 1} · {@envelope.district.label} · from {rehearsal.room.boxes[@envelope.batch].code}"
+      "No. {at + 1} · {district_name(@envelope.district)} · from {rehearsal.room.boxes[@envelope.batch].code}"
     </small>
     <p>{facts(@ground)}</p>
   </div>

@@ -23,11 +23,11 @@ test "an accepted envelope joins its tray, which keeps a close seat open until i
   rule_on(tab, [4], "Accept")
   expect tab.texts(css("#to-come #batch-11 *")) == ["R4", "Held back", "11", "In the clerk's tray"]
   rule_on(tab, [5, 6, 7], "Reject")
-  expect tab.texts(css("#seat-river .verdict"))
+  expect tab.texts(css("#race-2 .verdict"))
     == ["Wes Garneau leads by 1, but 11 uncounted ballots could change that."]
-  expect tab.texts(css("#seat-river .beaten")) == []
+  expect tab.texts(css("#race-2 .beaten")) == []
   run_for(tab, 15)
-  expect tab.texts(css("#seat-river .verdict")) == ["Lena Frost wins by 2 votes."]
+  expect tab.texts(css("#race-2 .verdict")) == ["Lena Frost wins by 2 votes."]
 }
 
 test "Rewind takes back the last decision, and the clock goes back with it" {

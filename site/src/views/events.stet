@@ -3,6 +3,7 @@ import ../count/batch { ballots_held_back }
 import ../count/race { Race }
 import ../room/evening { Evening, Order }
 import ../room/log { Event, Handling }
+import ../room/plan { Plan }
 import ./grounds { ruling_word }
 import ./wording { ballots, why_halted }
 
@@ -16,7 +17,7 @@ pub fn describe(room: Evening, event: Event) -> Text {
     :assigned(team, some(station)) => "{team.label} went to {station.phrase}."
     :assigned(team, none) => "{team.label} went on a break."
     :ruled(at, ruling) => "The clerk {ruling_word(ruling)} envelope {at + 1}."
-    :called(contest) => describe_call(contest)
+    :called(contest) => describe_call(room.election, contest)
   }
 }
 
@@ -26,10 +27,11 @@ pub fn headline(room: Evening, event: Event) -> Text {
   "{room.boxes[at].code}: {describe(room, event)}"
 }
 
-fn describe_call(contest: Race) -> Text {
+fn describe_call(election: Plan, contest: Race) -> Text {
+  name = election.race_name(contest.office)
   match contest.standing {
-    :settled(winner) => "{contest.seat.label}: settled for {winner.label}, with {ballots(contest.outstanding())} outstanding."
-    :tied => "{contest.seat.label}: tied."
+    :settled(winner) => "{name}: settled for {election.name_of(winner)}, with {ballots(contest.outstanding())} outstanding."
+    :tied => "{name}: tied."
     :open => panic("an open seat was called")
   }
 }
@@ -46,7 +48,7 @@ fn describe_handling(room: Evening, handling: Handling) -> Text {
     :held_back(team, tray) => "{team.label} held back {ballots(ballots_held_back)} in {room.boxes[tray].code}, to go with any accepted envelopes."
     :filled(team, source) => "{team.label} put {ballots(ballots_held_back)} from {room.boxes[source].code} in the clerk's tray."
     :tallied(team) => "{team.label} handed in a tally sheet."
-    :halted(first, second, due) => "Halted. {why_halted(first, second, due)}"
+    :halted(first, second, due) => "Halted. {why_halted(room.election, first, second, due)}"
     :rushed(true) => "The clerk rushed it to the front of each line."
     :rushed(false) => "The clerk took the rush off."
     :planted(miscount) => "The clerk injected a {miscount.label.lower_ascii()}."

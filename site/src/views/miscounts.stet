@@ -72,7 +72,7 @@ view HaltedBatch(at: Size) {
   <section class="panel halt" id="halt-{at}">
     <h3><Icon name={icons.octagon_alert}/>"{batch_name(rehearsal.room, at)} is halted"</h3>
     if @batch.stage is :halted(first, second) {
-      <p role="alert">{why_halted(first, second, @batch.due())}</p>
+      <p role="alert">{why_halted(rehearsal.election, first, second, @batch.due())}</p>
     }
     if @box.search_ends is some(end) {
       <p class="muted">"You're searching until {clock_time(end)}. Then it will be recounted."</p>

@@ -15,7 +15,7 @@ test "a misread vote halts its batch, and a recount adds it once" {
   tab.double_click("Recount L1")
   run_for(tab, 45)
   expect tab.texts(css("#totals .tag")) == ["L1", "R1", "L2"]
-  expect tab.texts(css("#seat-chair .votes")) == ["89", "66", "39"]
+  expect tab.texts(css("#race-0 .votes")) == ["89", "66", "39"]
 }
 
 test "a mislaid ballot halts tallies that agree, and a search finds it" {

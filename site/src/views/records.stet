@@ -2,16 +2,17 @@
 import fields
 import extra/data_table
 import widgets/tabs
-import ../count/election { Seat }
+import ../count/election { Candidate, Office }
 import ../rehearsal
 import ./events { describe }
 import ./wording { batch_name, clock_time }
 
-type Paper = log | returns(Seat)
+type Paper = log | returns(Office)
 
 pub view Records() {
   var shown = Paper.log
-  live papers: List<Paper> = [Paper.log] + Seat.all.map(seat => Paper.returns(seat))
+  live papers: List<Paper> =
+    [Paper.log] + rehearsal.election.offices().map(office => Paper.returns(office))
 
   <section aria-label="The record" id="records">
     <header class="section-head">
@@ -27,13 +28,13 @@ pub view Records() {
         on.select={@shown = value}
       >
         view label(paper) {
-          if paper is :returns(seat) { {seat.label} } else { "Log" }
+          if paper is :returns(office) { {rehearsal.election.race_name(office)} } else { "Log" }
         }
       </tabs.Tabs>
       <tabs.Panel id="papers">
         match @shown {
           :log => <LogTable/>
-          :returns(seat) => <Returns seat={seat} key={seat}/>
+          :returns(office) => <Returns office={office} key={office}/>
         }
       </tabs.Panel>
     </div>
@@ -92,30 +93,42 @@ fn return_row(batch: Str, votes: List<Int>, ballots: Int) -> ReturnRow {
   ReturnRow { batch, votes, blank: ballots - votes.sum(), ballots }
 }
 
-fn return_rows(seat: Seat) -> List<ReturnRow> {
+fn return_rows(office: Office) -> List<ReturnRow> {
   ledger = rehearsal.room.ledger
   var rows = List<ReturnRow>()
   for at, batch in ledger.batches {
-    if not batch.is_counted() or not seat.electorate.has(batch.district) { continue }
-    votes = seat.candidates().map(it => Int(batch.votes(it)))
+    if not batch.is_counted() or not office.electorate.has(batch.district) { continue }
+    votes = office.candidates().map(it => Int(batch.votes(it)))
     rows.push(return_row(batch_name(rehearsal.room, at), votes, batch.due()))
   }
 
   if rows.is_empty() { return rows }
   rows + [
-    return_row("Total", seat.candidates().map(it => ledger.votes(it)), rows.sum(it => it.ballots)),
+    return_row(
+      "Total",
+      office.candidates().map(it => ledger.votes(it)),
+      rows.sum(it => it.ballots),
+    ),
   ]
 }
 
-view Returns(seat: Seat) {
+fn field_for(candidate: Candidate) -> Text { "candidate-{candidate.place}" }
+
+view Returns(office: Office) {
   live columns = [data_table.column("batch", "Batch", sortable: false)]
-    + seat.candidates()
-      .map(it => data_table.column(it.name, it.label, numeric: true, has_data: false))
+    + office.candidates().map(
+      it => data_table.column(
+        field_for(it),
+        rehearsal.election.name_of(it),
+        numeric: true,
+        has_data: false,
+      )
+    )
     + [
       data_table.column("blank", "Blank", sortable: false),
       data_table.column("ballots", "Ballots", sortable: false),
     ]
-  live by_batch = data_table.table(return_rows(seat), row => row.batch, @columns)
+  live by_batch = data_table.table(return_rows(office), row => row.batch, @columns)
 
   <data_table.Table
     class="returns"
@@ -125,7 +138,7 @@ view Returns(seat: Seat) {
     empty="No batch with this seat on it is in the totals yet."
   >
     view cell(row, field) {
-      if seat.candidates().find_where(it => it.name == field) is some(at) {
+      if office.candidates().find_where(it => field_for(it) == field) is some(at) {
         "{row.votes[at]}"
       } else {
         {@by_batch.cell_text(row, field)}

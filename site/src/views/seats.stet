@@ -1,6 +1,6 @@
 // A card for each seat, which shows who leads and how far each rival could still get.
 import icons { Icon }
-import ../count/election { Seat }
+import ../count/election { Office }
 import ../count/race { Race, Runner }
 import ../rehearsal
 
@@ -15,7 +15,9 @@ pub view Seats() {
       </ul>
     </header>
     <div class="seats">
-      for seat in Seat.all { <SeatCard contest={Race(rehearsal.room.ledger, seat)}/> }
+      for office in rehearsal.election.offices() key office.number {
+        <SeatCard contest={Race(rehearsal.room.ledger, office)}/>
+      }
     </div>
   </section>
 }
@@ -24,10 +26,10 @@ view SeatCard(contest: Race) {
   <article
     class="seat panel"
     class.settled={contest.standing is :settled(_)}
-    id="seat-{contest.seat.name}"
+    id="race-{contest.office.number}"
   >
     <header>
-      <h3>{contest.seat.label}</h3>
+      <h3>{rehearsal.election.race_name(contest.office)}</h3>
       match contest.standing {
         :open => <span class="badge">"Open"</span>
         :tied => <span class="badge warning">"Tied"</span>
@@ -44,9 +46,9 @@ view SeatCard(contest: Race) {
 }
 
 // A full bar is every ballot that was cast with this seat on it, so the scale never shifts.
-fn bar_percent(votes: Int, seat: Seat) -> F64 {
+fn bar_percent(votes: Int, office: Office) -> F64 {
   cast = rehearsal.room.ledger.batches
-    .filter(it => it.kind is not :held_back and seat.electorate.has(it.district))
+    .filter(it => it.kind is not :held_back and office.electorate.has(it.district))
     .sum(it => it.intake)
   F64(votes * 1000 / cast) / 10.0
 }
@@ -58,12 +60,12 @@ view RunnerRow(runner: Runner, contest: Race) {
     class.beaten={runner.ceiling < @to_catch}
     class.winner={contest.standing == :settled(runner.candidate)}
   >
-    <span class="name">{runner.candidate.label}</span>
+    <span class="name">{rehearsal.election.name_of(runner.candidate)}</span>
     <b class="votes">"{runner.votes}"</b>
     <div class="bar" aria-hidden="true">
-      <i class="reach" style.width="{bar_percent(runner.ceiling, contest.seat)}%"></i>
-      <i class="won" style.width="{bar_percent(runner.votes, contest.seat)}%"></i>
-      <i class="goal" style.left="{bar_percent(@to_catch, contest.seat)}%"></i>
+      <i class="reach" style.width="{bar_percent(runner.ceiling, contest.office)}%"></i>
+      <i class="won" style.width="{bar_percent(runner.votes, contest.office)}%"></i>
+      <i class="goal" style.left="{bar_percent(@to_catch, contest.office)}%"></i>
     </div>
     <small class="ceiling">
       if contest.outstanding() > 0 { "at most {runner.ceiling}" } else { "final" }
@@ -73,7 +75,7 @@ view RunnerRow(runner: Runner, contest: Race) {
 
 pub fn verdict(contest: Race) -> Text {
   (leader, rival) = contest.top_two()
-  (name, lead) = (leader.candidate.label, leader.votes - rival.votes)
+  (name, lead) = (rehearsal.election.name_of(leader.candidate), leader.votes - rival.votes)
   rest = still_to_count(contest)
   match contest.standing {
     :tied =>

@@ -18,7 +18,7 @@ test "the figures are those of the five batches that have been counted" {
   expect tab.texts(css(".votes")).join(" ") == "151 104 53 37 80 59 68 17 38 10"
   expect tab.texts(css(".ceiling"))
     == [447, 400, 349, 160, 203, 135, 144, 114, 135, 107].map(n => "at most {n}")
-  expect tab.texts(css("#seat-river .verdict"))
+  expect tab.texts(css("#race-2 .verdict"))
     == ["Wes Garneau leads by 9, but 72 uncounted and 4 challenged ballots could change that."]
 }
 
@@ -27,7 +27,7 @@ test "the bars are drawn to scale" {
   expect tab.attribute(css(".piles .pile-counted"), "style") == "flex-grow: 314;"
 
   // Of 204 River ballots, Frost has 59 and could reach 135, and the leader has 68.
-  frost = "#seat-river li:first-child"
+  frost = "#race-2 li:first-child"
   expect tab.attribute(css("{frost} .won"), "style") == "width: 28.9%;"
   expect tab.attribute(css("{frost} .reach"), "style") == "width: 66.1%;"
   expect tab.attribute(css("{frost} .goal"), "style") == "left: 33.3%;"
@@ -38,7 +38,7 @@ test "a seat is settled in the minute that its lead passes what's outstanding" {
   expect tab.texts(css(".seat .badge")) == ["Open", "Open", "Open", "Open"]
   tab.click("Next event")
   expect tab.texts(css(".seat .badge")) == ["Open", "Settled", "Open", "Open"]
-  expect tab.texts(css("#seat-lakeshore .verdict")) == [
+  expect tab.texts(css("#race-1 .verdict")) == [
     "Nadine Ellery leads by 70, and 48 uncounted and 3 challenged ballots can't change or tie that.",
   ]
   expect tab.texts(css(".winner .name")) == ["Nadine Ellery"]
@@ -57,6 +57,6 @@ test "held-back ballots and challenged envelopes alone keep a close seat open" {
   expect tab.texts(css("#outstanding li")).join(", ")
     == "570 counted, 0 rejected, 0 at the tables, 0 halted, 10 challenged, 30 to come"
   expect tab.texts(css(".seat .badge")) == ["Settled", "Settled", "Open", "Settled"]
-  expect tab.texts(css("#seat-river .verdict"))
+  expect tab.texts(css("#race-2 .verdict"))
     == ["Wes Garneau leads by 1, but 10 uncounted and 4 challenged ballots could change that."]
 }

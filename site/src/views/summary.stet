@@ -1,7 +1,7 @@
 // How the evening went, once it's over.
 import browser
 import icons { Icon }
-import ../count/election { Seat }
+import ../count/election { Office }
 import ../count/race { Race }
 import ../rehearsal
 import ../room/evening { Evening }
@@ -17,7 +17,7 @@ pub view Summary() {
   <section class="panel" id="summary">
     <h3><Icon name={icons.stamp}/>"The count closed at {clock_time(@room.minute)}"</h3>
     <ul class="results">
-      for seat in Seat.all { <SeatResult seat={seat}/> }
+      for office in rehearsal.election.offices() key office.number { <SeatResult office={office}/> }
     </ul>
     <dl class="figures">
       <div>
@@ -42,16 +42,18 @@ pub view Summary() {
   </section>
 }
 
-view SeatResult(seat: Seat) {
-  minute = rehearsal.room.called_at(seat) else panic("the count closed with a seat open")
+view SeatResult(office: Office) {
+  minute = rehearsal.room.called_at(office) else panic("the count closed with a seat open")
 
   <li>
-    if Race(rehearsal.room.ledger, seat).standing is :settled(winner) {
-      <b>{winner.label}</b>
-      <small>"{seat.label}, settled at {clock_time(minute)}"</small>
+    if Race(rehearsal.room.ledger, office).standing is :settled(winner) {
+      <b>{rehearsal.election.name_of(winner)}</b>
+      <small>"{rehearsal.election.race_name(office)}, settled at {clock_time(minute)}"</small>
     } else {
       <b>"A tie"</b>
-      <small>"{seat.label}, which goes to {rehearsal.room.rules.tiebreak.label}"</small>
+      <small>
+        "{rehearsal.election.race_name(office)}, which goes to {rehearsal.room.rules.tiebreak.label}"
+      </small>
     }
   </li>
 }
@@ -62,11 +64,13 @@ fn departure(room: Evening, at: Size) -> Text {
 }
 
 fn report(room: Evening) -> Text {
-  var text = "Tamarack Narrows Nation: a practice count, and not a real result\n"
-  for seat in Seat.all {
-    contest = Race(room.ledger, seat)
-    text.add("\n{seat.label}: {verdict(contest)}\n")
-    for runner in contest.runners { text.add("  {runner.candidate.label}: {runner.votes}\n") }
+  var text = "{room.election.title}: a practice count, and not a real result\n"
+  for office in rehearsal.election.offices() {
+    contest = Race(room.ledger, office)
+    text.add("\n{rehearsal.election.race_name(office)}: {verdict(contest)}\n")
+    for runner in contest.runners {
+      text.add("  {rehearsal.election.name_of(runner.candidate)}: {runner.votes}\n")
+    }
   }
 
   for at in room.departures() { text.add("\n{departure(room, at)}\n") }

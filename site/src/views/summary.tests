@@ -55,7 +55,7 @@ test "Rewind reopens a finished count, and takes its summary away" {
   expect tab.is_visible("The count closed at 10:52 pm") and tab.is_visible("600 counted")
   expect tab.is_visible("River seat, settled at 10:48 pm")
   tab.click("Rewind")
-  expect tab.count(css("#summary")) == 0 and tab.texts(css("#seat-river .badge")) == ["Open"]
+  expect tab.count(css("#summary")) == 0 and tab.texts(css("#race-2 .badge")) == ["Open"]
   expect tab.is_enabled("Resume")
 }
 

@@ -1,7 +1,7 @@
 // How the page puts times and events into words.
 import ../count/batch { Tally }
-import ../count/election { Candidate }
 import ../room/evening { Evening }
+import ../room/plan { Plan }
 
 const polls_close = 20 * 60
 
@@ -41,7 +41,7 @@ pub fn batch_name(room: Evening, at: Size) -> Text {
 
 pub fn ballots(count: Int) -> Text { count.with_noun("ballot", "ballots") }
 
-pub fn why_halted(first: Tally, second: Tally, due: Size) -> Text {
+pub fn why_halted(election: Plan, first: Tally, second: Tally, due: Size) -> Text {
   (one, other) = (first.sheet, second.sheet)
   if one.ballots != other.ballots {
     counts = "{first.team.label} counted {ballots(one.ballots)} and {second.team.label} counted {other.ballots}"
@@ -52,8 +52,9 @@ pub fn why_halted(first: Tally, second: Tally, due: Size) -> Text {
     return "Both tallies found {ballots(one.ballots)}, but by the intake count there should be {due}."
   }
 
-  differences = Candidate.all
+  differences = election.offices()
+    .flat_map(office => office.candidates())
     .filter(it => one.votes(it) != other.votes(it))
-    .map(it => "{it.label} ({one.votes(it)} and {other.votes(it)})")
+    .map(it => "{election.name_of(it)} ({one.votes(it)} and {other.votes(it)})")
   "{first.team.label} and {second.team.label} disagree on {differences.join(", ")}."
 }
