@@ -1,76 +1,15 @@
-// How the race for a seat stands, and whether it's beyond reach.
-import ./election { Candidate, Office }
+// How a race stands, and who is beyond reach in it.
+import ./election { Candidate, Office, running_for }
 import ./ledger { Ledger, narrows, still_out, total }
 
-// A seat is `tied` only when nothing is left that could break the tie.
-pub type Standing = open | settled(Candidate) | tied
-
-pub fn standing(ledger: Ledger, office: Office) -> Standing {
-  claim every candidate: Candidate {
-    (result == :settled(candidate))
-      == (candidate.office == office and is_beyond_reach(ledger, candidate))
-  }
-
-  claim (result is :open)
-    == (result is not :settled(_) and still_out(ledger, office.electorate) > 0)
-
-  outstanding = ledger.outstanding(office.electorate)
-  winner = office.candidates().first_where(it => leads_by_more_than(ledger, it, outstanding))
-  if winner is some(candidate) { return :settled(candidate) }
-  if outstanding == 0 { :tied } else { :open }
-}
-
-fn leads_by_more_than(ledger: Ledger, leader: Candidate, margin: Int) -> Bool {
-  leader.office.candidates().all(rival => {
-    rival == leader or ledger.votes(leader) - ledger.votes(rival) > margin
-  })
-}
-
-// No rival could pass or tie them, even with every uncounted and every challenged ballot.
-pub spec fn is_beyond_reach(ledger: Ledger, leader: Candidate) -> Bool {
-  every rival: Candidate {
-    if rival != leader and rival.office == leader.office {
-      total(ledger, rival) + still_out(ledger, rival.office.electorate) < total(ledger, leader)
-    }
-  }
-}
-
-// Two candidates have the same total, and nobody is ahead of them.
-spec fn is_level(ledger: Ledger, office: Office) -> Bool {
-  any one: Candidate {
-    any other: Candidate {
-      one != other and is_at_the_top(ledger, office, one) and is_at_the_top(ledger, office, other)
-    }
-  }
-}
-
-spec fn is_at_the_top(ledger: Ledger, office: Office, leader: Candidate) -> Bool {
-  leader.office == office and every rival: Candidate {
-    if rival.office == office { total(ledger, rival) <= total(ledger, leader) }
-  }
-}
-
-// The harm to rule out is telling someone that they've won, and then taking it back. Each change to
-// a ledger narrows it, and by the next lemma so does any series of changes.
-pub proof fn a_call_is_never_taken_back(earlier: Ledger, later: Ledger, winner: Candidate) {
-  require narrows(earlier, later) and is_beyond_reach(earlier, winner)
-  claim is_beyond_reach(later, winner)
-  claim every rival: Candidate {
-    if rival != winner and rival.office == winner.office {
-      total(later, rival) < total(later, winner)
-    }
-  }
-}
-
-pub proof fn changes_add_up(first: Ledger, second: Ledger, third: Ledger) {
-  require narrows(first, second) and narrows(second, third)
-  claim narrows(first, third)
-}
+// A race, or a candidate, is `tied` only when nothing is left that could break the tie.
+pub type Standing = open | settled | tied
+pub type Fate = open | elected | out | tied
 
 // `ceiling` is what they'd have if every outstanding ballot went their way.
-pub data Runner { candidate: Candidate, votes: Int, ceiling: Int }
+pub data Runner { candidate: Candidate, votes: Int, ceiling: Int, fate: Fate }
 
-// All that the page shows about a seat. The runners are in the order that they have on the ballot.
+// All that the page shows about a race. The runners are in the order that they have on the ballot.
 // Its fields are read-only, so that a view can draw only what `Race.new` has made.
 pub type Race {
   pub readonly office: Office,
@@ -79,47 +18,120 @@ pub type Race {
   pub readonly uncounted: Int,
   pub readonly challenged: Int,
 }
-  claim @runners.map(runner => runner.candidate) == @office.candidates()
+  claim @runners.map(runner => runner.candidate) == running_for(@office)
 
 pub fn Race.new(ledger: Ledger, office: Office) -> Race {
-  claim if result.standing is :settled(winner) {
-    winner.office == office and is_beyond_reach(ledger, winner)
-  }
-
-  claim every leader: Candidate {
-    if leader.office == office and is_beyond_reach(ledger, leader) {
-      result.standing == :settled(leader)
-    }
-  }
-
-  claim (result.standing is :tied)
-    == (still_out(ledger, office.electorate) == 0 and is_level(ledger, office))
+  claim result.office == office
+  claim is_rightly_called(ledger, result)
 
   // Each figure is the ledger's, and a ceiling has the challenged ballots in it too.
-  claim result.office == office
   claim result.uncounted + result.challenged == still_out(ledger, office.electorate)
   claim result.outstanding() == still_out(ledger, office.electorate)
   claim result.challenged
     == ledger.envelopes.count(it => it.ruling is none and office.electorate.has(it.district))
-  claim every runner in result.runners { is_true_to(ledger, runner) }
 
+  outstanding = ledger.outstanding(office.electorate)
+  totals = office.candidates().map(candidate => ledger.votes(candidate))
   runners = office.candidates().map(candidate => {
-    votes = ledger.votes(candidate)
-    Runner { candidate, votes, ceiling: votes + ledger.outstanding(office.electorate) }
+    votes = totals[candidate.place]
+    fate = fate_of(votes, totals, outstanding, office.seats)
+    Runner { candidate, votes, ceiling: votes + outstanding, fate }
   })
 
+  is_full = runners.count(runner => runner.fate is :elected) == office.seats
   Race {
     office,
-    standing: standing(ledger, office),
+    standing: if is_full { :settled } else if outstanding == 0 { :tied } else { :open },
     runners,
     uncounted: ledger.uncounted(office.electorate),
     challenged: ledger.challenged(office.electorate),
   }
 }
 
+// `totals` has the candidate's own votes too, which are always within reach of themselves.
+fn fate_of(votes: Int, totals: [Int], outstanding: Int, seats: Int) -> Fate {
+  if totals.count(other => votes - other <= outstanding) <= seats { return :elected }
+  if totals.count(other => other - votes > outstanding) >= seats { return :out }
+  if outstanding == 0 { :tied } else { :open }
+}
+
+// Fewer rivals than there are seats could pass or tie them, each with every uncounted and every
+// challenged ballot.
+pub spec fn is_beyond_reach(ledger: Ledger, winner: Candidate) -> Bool {
+  outstanding = still_out(ledger, winner.office.electorate)
+  running_for(winner.office).count(rival => {
+    rival != winner and total(ledger, rival) + outstanding >= total(ledger, winner)
+  }) < winner.office.seats
+}
+
+// There's a rival for each seat who already has more than they could end with.
+pub spec fn is_out(ledger: Ledger, loser: Candidate) -> Bool {
+  at_most = total(ledger, loser) + still_out(ledger, loser.office.electorate)
+  running_for(loser.office).count(rival => total(ledger, rival) > at_most) >= loser.office.seats
+}
+
+// Nothing is outstanding. Those above them don't fill the seats, and those who are level with them
+// are too many for the rest.
+pub spec fn is_level(ledger: Ledger, one: Candidate) -> Bool {
+  still_out(ledger, one.office.electorate) == 0
+    and running_for(one.office).count(it => total(ledger, it) > total(ledger, one))
+      < one.office.seats
+    and running_for(one.office).count(it => total(ledger, it) >= total(ledger, one))
+      > one.office.seats
+}
+
 pub spec fn is_true_to(ledger: Ledger, runner: Runner) -> Bool {
   runner.votes == total(ledger, runner.candidate)
     and runner.ceiling == runner.votes + still_out(ledger, runner.candidate.office.electorate)
+    and (runner.fate is :elected) == is_beyond_reach(ledger, runner.candidate)
+    and (runner.fate is :out) == is_out(ledger, runner.candidate)
+    and (runner.fate is :tied) == is_level(ledger, runner.candidate)
+}
+
+pub spec fn seats_filled(ledger: Ledger, office: Office) -> Int {
+  running_for(office).count(it => is_beyond_reach(ledger, it))
+}
+
+// The ledger bears out all that's said of the race, and of each candidate in it.
+pub spec fn is_rightly_called(ledger: Ledger, contest: Race) -> Bool {
+  office = contest.office
+  (every runner in contest.runners { is_true_to(ledger, runner) })
+    and (contest.standing is :settled) == (seats_filled(ledger, office) == office.seats)
+    and (contest.standing is :tied) == (any it in running_for(office) { is_level(ledger, it) })
+    and (contest.standing is :open)
+      == (contest.standing is not :settled and still_out(ledger, office.electorate) > 0)
+}
+
+// The harm to rule out is telling someone that they've won or lost, and then taking it back. Each
+// change to a ledger narrows it, and by `changes_add_up` so does any series of changes.
+pub proof fn a_call_is_never_taken_back(earlier: Ledger, later: Ledger, name: Candidate) {
+  require narrows(earlier, later)
+  claim if is_beyond_reach(earlier, name) { is_beyond_reach(later, name) }
+  claim if is_out(earlier, name) { is_out(later, name) }
+
+  // However the count ends, a winner has a seat outright, and someone who is out doesn't even tie.
+  spec (field, seats) = (running_for(name.office), name.office.seats)
+  claim if is_beyond_reach(earlier, name) {
+    field.count(rival => rival != name and total(later, rival) >= total(later, name)) < seats
+  }
+
+  claim if is_out(earlier, name) {
+    field.count(rival => total(later, rival) > total(later, name)) >= seats
+  }
+}
+
+pub proof fn a_settled_race_stays_settled(earlier: Ledger, later: Ledger, office: Office) {
+  require narrows(earlier, later) and seats_filled(earlier, office) == office.seats
+  claim seats_filled(later, office) == office.seats
+}
+
+pub proof fn no_more_winners_than_seats(ledger: Ledger, office: Office) {
+  claim seats_filled(ledger, office) <= office.seats
+}
+
+pub proof fn changes_add_up(first: Ledger, second: Ledger, third: Ledger) {
+  require narrows(first, second) and narrows(second, third)
+  claim narrows(first, third)
 }
 
 // Nobody who has been told "at most 138" ever has more, or loses a vote that they were shown.
@@ -128,16 +140,20 @@ pub proof fn a_ceiling_is_never_passed(earlier: Ledger, later: Ledger, runner: R
   claim runner.votes <= total(later, runner.candidate) <= runner.ceiling
 }
 
-// The seat was called, for a winner or as a tie, and the ledger bears that out.
-pub spec fn is_rightly_called(ledger: Ledger, contest: Race) -> Bool {
-  match contest.standing {
-    :open => false
-    :settled(winner) => winner.office == contest.office and is_beyond_reach(ledger, winner)
-    :tied => still_out(ledger, contest.office.electorate) == 0 and is_level(ledger, contest.office)
+pub fn Race.outstanding(self) -> Int { @uncounted + @challenged }
+
+pub fn Race.who_is(self, fate: Fate) -> List<Candidate> {
+  claim every name: Candidate {
+    result.has(name) == any runner in @runners { runner.candidate == name and runner.fate == fate }
   }
+
+  @runners.filter(runner => runner.fate == fate).map(runner => runner.candidate)
 }
 
-pub fn Race.outstanding(self) -> Int { @uncounted + @challenged }
+// The votes of whoever would take the last seat if the count stopped here.
+pub fn Race.last_seat_votes(self) -> Int {
+  @runners.sorted_by(runner => -runner.votes)[@office.seats - 1].votes
+}
 
 // The leader, and then the nearest rival.
 pub fn Race.top_two(self) -> (Runner, Runner) {

@@ -1,5 +1,10 @@
-import ./helpers { chair, frost, garneau, review, river, river_seat, tally, tally_twice, uplands }
+import ./batch { Tally }
+import ./election { SeatCount }
+import ./helpers {
+  chair, council, frost, garneau, review, river, river_seat, tally, tally_twice, uplands,
+}
 import ./ledger { Intake }
+import ./sheet { written }
 
 // One batch has been counted, and a second is still on the road.
 fn one_counted(
@@ -18,10 +23,17 @@ fn one_counted(
   ledger
 }
 
+fn standing(ledger: Ledger, office: Office) -> Standing { Race(ledger, office).standing }
+
+fn settled_for(ledger: Ledger) -> List<Candidate> {
+  expect standing(ledger, river_seat) == :settled
+  Race(ledger, river_seat).who_is(:elected)
+}
+
 test "a lead that could only be tied isn't settled, and one more vote settles it" {
   expect standing(one_counted(10, 5, uncounted: 3, challenged: 2), river_seat) == :open
-  expect standing(one_counted(11, 5, uncounted: 3, challenged: 2), river_seat) == :settled(frost)
-  expect standing(one_counted(5, 11, uncounted: 3, challenged: 2), river_seat) == :settled(garneau)
+  expect settled_for(one_counted(11, 5, uncounted: 3, challenged: 2)) == [frost]
+  expect settled_for(one_counted(5, 11, uncounted: 3, challenged: 2)) == [garneau]
 }
 
 test "rejecting an envelope can settle a seat, but accepting one can't" {
@@ -32,7 +44,7 @@ test "rejecting an envelope can settle a seat, but accepting one can't" {
   ledger.rule(0, :accept)
   expect standing(ledger, river_seat) == :open
   ledger.rule(1, :reject)
-  expect standing(ledger, river_seat) == :settled(frost)
+  expect settled_for(ledger) == [frost]
 }
 
 test "a halted batch is outstanding at its intake count, whatever its tallies found" {
@@ -52,8 +64,8 @@ test "level candidates are tied only once nothing is outstanding" {
 test "a race has each runner's votes and ceiling" {
   expect Race(one_counted(5, 8, uncounted: 3, challenged: 1), river_seat).top_two()
     == (
-      Runner { candidate: garneau, votes: 8, ceiling: 12 },
-      Runner { candidate: frost, votes: 5, ceiling: 9 },
+      Runner { candidate: garneau, votes: 8, ceiling: 12, fate: :open },
+      Runner { candidate: frost, votes: 5, ceiling: 9, fate: :open },
     )
 }
 
@@ -61,4 +73,59 @@ test "a level race stays open while an envelope is challenged, which either runn
   contest = Race(one_counted(5, 5, challenged: 1), river_seat)
   expect (contest.standing, contest.uncounted, contest.challenged) == (Standing.open, 0, 1)
   expect contest.runners.map(runner => runner.ceiling) == [6, 6]
+}
+
+fn race_with(office: Office, votes: List<Size>, uncounted: Size) -> Race {
+  var ledger =
+    Ledger([1000, uncounted].map(ballots => Intake { district: river, kind: :local, ballots }))
+  review(edit ledger, 0)
+  sheet = written(1000, office, votes)
+  ledger.record(0, :tally(Tally { team: :alder, sheet }))
+  ledger.record(0, :tally(Tally { team: :birch, sheet }))
+  Race(ledger, office)
+}
+
+fn for_two_seats(votes: List<Size>, uncounted: Size) -> Text {
+  contest = race_with(council, votes, uncounted)
+  "{contest.standing.name}: {contest.runners.map(it => it.fate.name).join(" ")}"
+}
+
+test for_two_seats {
+  [80, 50, 30, 0], 20 => "open: elected open open out"
+  [80, 51, 30, 0], 20 => "settled: elected elected out out"
+  [30, 30, 0, 0], 30  => "open: open open open open"
+  [0, 31, 0, 31], 30  => "settled: out elected out elected"
+  [100, 50, 50, 0], 0 => "tied: elected tied tied out"
+  [7, 7, 7, 6], 0     => "tied: tied tied tied out"
+  [7, 7, 6, 6], 0     => "settled: elected elected out out"
+  [0, 0, 0, 0], 0     => "tied: tied tied tied tied"
+}
+
+type Few = u8 where it <= 6
+type Field = List<Few> where 2 <= it.size <= 7
+
+// Sorting the totals shows who has a seat outright, and who doesn't even tie for one.
+fn outcome(totals: [Int], seats: Int, place: Size) -> Fate {
+  ranked = totals.sorted().reversed()
+  if totals[place] > ranked[seats] { return :elected }
+  if totals[place] < ranked[seats - 1] { :out } else { :tied }
+}
+
+test "a candidate is called just when their best and their worst finish agree" (
+  votes: Field,
+  seats: SeatCount,
+  uncounted: Few,
+) {
+  if seats >= votes.size { return }
+  office = Office { number: 0, electorate: :nation, seats, runners: votes.size }
+  contest = race_with(office, votes.map(it => Size(it)), uncounted)
+  for place, runner in contest.runners {
+    worst =
+      List.filled_by(votes.size, at => Int(votes[at]) + if at == place { 0 } else { uncounted })
+    best =
+      List.filled_by(votes.size, at => Int(votes[at]) + if at == place { uncounted } else { 0 })
+    expect (runner.fate is :elected) == (outcome(worst, seats, place) is :elected)
+    expect (runner.fate is :out) == (outcome(best, seats, place) is :out)
+    expect (runner.fate is :tied) == (uncounted == 0 and outcome(best, seats, place) is :tied)
+  }
 }

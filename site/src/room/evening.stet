@@ -1,9 +1,9 @@
 // The counting room, a minute at a time. It can change the ledger only by the ledger's own methods,
 // so a mistake here can't get a batch into the totals without its two tallies.
 import ../count/batch { Step, Tally, ballots_held_back, took_step }
-import ../count/election { District, Office, Team }
+import ../count/election { Candidate, District, Office, Team }
 import ../count/ledger { Ledger, Ruling, narrows }
-import ../count/race { Race, is_rightly_called }
+import ../count/race { Race, is_beyond_reach, is_rightly_called }
 import ./ballot_box { BallotBox, Miscount, Planted }
 import ./crew { Crew, Job, Station, opening_crews, station_of }
 import ./dealing { Challenge, Delivery }
@@ -80,9 +80,17 @@ pub fn Evening.may_take(self, team: Team, at: Size) -> Bool {
   not tallied_it_first and not @boxes[at].barred.has(team)
 }
 
-// The minute at which a seat was settled, or found to be tied.
+pub fn Evening.elected_at(self, candidate: Candidate) -> Int? {
+  @entries.first_where(
+    entry => entry.event is :called(_, winners) and winners.has(candidate)
+  )?.minute
+}
+
+// The minute at which a race was settled, or found to be tied.
 pub fn Evening.called_at(self, office: Office) -> Int? {
-  @entries.first_where(entry => entry.event is :called(it) and it.office == office)?.minute
+  @entries.first_where(entry => {
+    entry.event is :called(it, _) and it.office == office and it.standing is not :open
+  })?.minute
 }
 
 // The batch that an event is about.
@@ -90,7 +98,7 @@ pub fn Evening.batch_in(self, event: Event) -> Size? {
   match event {
     :custody(at, _) => at
     :ruled(at, _) => @ledger.envelopes[at].batch
-    :assigned(_, _) | :called(_) => none
+    :assigned(_, _) | :called(_, _) => none
   }
 }
 
@@ -105,7 +113,10 @@ pub fn Evening.is_idle(self) -> Bool {
 
 fn Evening.note(edit self, event: Event) {
   // The toasts and the report repeat the log, so it's held to the same rule as a seat's card.
-  proved require if event is :called(contest) { is_rightly_called(@ledger, contest) }
+  proved require if event is :called(contest, winners) {
+    is_rightly_called(@ledger, contest)
+      and every winner in winners { is_beyond_reach(@ledger, winner) }
+  }
 
   @entries.push(Entry { minute: @minute, event })
 }

@@ -1,5 +1,6 @@
 import ../count/ballot { Ballot, Choice }
 import ../count/election { Candidate }
+import ../count/race { Standing }
 import ../count/sheet { Sheet }
 import ./scenario { Scenario }
 
@@ -159,10 +160,10 @@ fn finished(rules: Ordinance, scenario: Scenario = :close) -> Evening {
 }
 
 test "the board's rules decide the close race, and the dead heat is a tie" {
-  expect Race(finished(Ordinance {}).ledger, river).standing == :settled(river.candidates()[1])
+  expect Race(finished(Ordinance {}).ledger, river).who_is(:elected) == [river.candidates()[1]]
   expect Race(finished(Ordinance { deadline: :eight }).ledger, river).standing == :tied
   lenient = Ordinance { deadline: :eight, needs_witness: false }
-  expect Race(finished(lenient).ledger, river).standing == :settled(river.candidates()[0])
+  expect Race(finished(lenient).ledger, river).who_is(:elected) == [river.candidates()[0]]
   expect Race(finished(Ordinance {}, scenario: :dead_heat).ledger, chair).standing == :tied
 }
 
@@ -325,6 +326,25 @@ fn Evening.audit_paper(self) {
     == @ledger.batches.map(batch => Int(batch.due()))
 }
 
+// Nothing that the log said of a race was taken back, and it has each winner and the end just once.
+fn Evening.audit_calls(self, office: Office) {
+  last = Race(@ledger, office)
+  var named = List<Candidate>(), endings = List<Standing>()
+  for entry in @entries {
+    :called(then, winners) = entry.event else continue
+    if then.office != office { continue }
+    for place, runner in then.runners {
+      expect runner.fate is :open or runner.fate == last.runners[place].fate
+    }
+
+    named.extend(winners)
+    expect named.sorted_by(it => it.place) == then.who_is(:elected)
+    if then.standing is not :open { endings.push(then.standing) }
+  }
+
+  expect endings == [last.standing] and named.size == last.who_is(:elected).size
+}
+
 fn rehearse(rules: Ordinance, election: Plan, deliveries: [Delivery], moves: [Move]) -> Evening {
   var room = Evening(rules, election, deliveries)
   for move in moves {
@@ -338,15 +358,7 @@ fn rehearse(rules: Ordinance, election: Plan, deliveries: [Delivery], moves: [Mo
   paper = room.valid_paper(deliveries)
   expect room.totals() == room.candidates().map(name => Int(paper.count(it => it.marks(name))))
   for at in room.batch_ids() { room.audit_custody(at, rules) }
-  for entry in room.entries {
-    if entry.event is :called(then) {
-      expect Race(room.ledger, then.office).standing == then.standing
-    }
-  }
-
-  for office in election.offices() {
-    expect room.entries.count(it => it.event is :called(then) and then.office == office) == 1
-  }
+  for office in election.offices() { room.audit_calls(office) }
 
   room
 }

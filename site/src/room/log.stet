@@ -1,6 +1,6 @@
 // What's written in the evening's log. A batch or an envelope is known by its place in the ledger.
 import ../count/batch { Tally }
-import ../count/election { Team }
+import ../count/election { Candidate, Team }
 import ../count/ledger { Ruling }
 import ../count/race { Race }
 import ./ballot_box { Miscount }
@@ -12,7 +12,8 @@ pub type Event =
   | custody(batch: Size, handling: Handling)
   | assigned(team: Team, station: Station?)
   | ruled(envelope: Size, ruling: Ruling)
-  | called(race: Race)
+  // `winners` has just those who weren't elected before.
+  | called(race: Race, winners: List<Candidate>)
 
 pub type Handling =
   | arrived

@@ -33,10 +33,14 @@ fn Evening.follow_up(edit self) {
 
   @seal_trays()
   for team in Team.all { @take_next(team) }
-  for office in @election.offices().filter(office => @called_at(office) is none) {
-    latest = Race(@ledger, office)
-    if latest.standing is not :open { @note(:called(latest)) }
-  }
+  for office in @election.offices().filter(office => @called_at(office) is none) { @call(office) }
+}
+
+// Logs a race's new winners, or its tie.
+fn Evening.call(edit self, office: Office) {
+  latest = Race(@ledger, office)
+  winners = latest.who_is(:elected).filter(winner => @elected_at(winner) is none)
+  if not winners.is_empty() or latest.standing is :tied { @note(:called(latest, winners)) }
 }
 
 fn Evening.receive(edit self, at: Size) {

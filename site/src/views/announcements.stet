@@ -41,7 +41,7 @@ view Announcer(news: News?) {
 
 fn news_of_race(office: Office) -> News? {
   for entry in rehearsal.room.entries {
-    if entry.event is :called(contest) and contest.office == office {
+    if entry.event is :called(contest, _) and contest.office == office {
       return News {
         text: describe(rehearsal.room, entry.event),
         kind: if contest.standing is :tied { :warning } else { :success },

@@ -17,7 +17,7 @@ pub fn describe(room: Evening, event: Event) -> Text {
     :assigned(team, some(station)) => "{team.label} went to {station.phrase}."
     :assigned(team, none) => "{team.label} went on a break."
     :ruled(at, ruling) => "The clerk {ruling_word(ruling)} envelope {at + 1}."
-    :called(contest) => describe_call(room.election, contest)
+    :called(contest, _) => describe_call(room.election, contest)
   }
 }
 
@@ -30,7 +30,7 @@ pub fn headline(room: Evening, event: Event) -> Text {
 fn describe_call(election: Plan, contest: Race) -> Text {
   name = election.race_name(contest.office)
   match contest.standing {
-    :settled(winner) => "{name}: settled for {election.name_of(winner)}, with {ballots(contest.outstanding())} outstanding."
+    :settled => "{name}: settled for {election.name_of(contest.top_two().0.candidate)}, with {ballots(contest.outstanding())} outstanding."
     :tied => "{name}: tied."
     :open => panic("an open seat was called")
   }

@@ -25,7 +25,7 @@ pub view Seats() {
 view SeatCard(contest: Race) {
   <article
     class="seat panel"
-    class.settled={contest.standing is :settled(_)}
+    class.settled={contest.standing is :settled}
     id="race-{contest.office.number}"
   >
     <header>
@@ -33,7 +33,7 @@ view SeatCard(contest: Race) {
       match contest.standing {
         :open => <span class="badge">"Open"</span>
         :tied => <span class="badge warning">"Tied"</span>
-        :settled(_) => <span class="badge success"><Icon name={icons.lock}/>"Settled"</span>
+        :settled => <span class="badge success"><Icon name={icons.lock}/>"Settled"</span>
       }
     </header>
     <ul class="runners">
@@ -54,12 +54,9 @@ fn bar_percent(votes: Int, office: Office) -> F64 {
 }
 
 view RunnerRow(runner: Runner, contest: Race) {
-  live to_catch = contest.top_two().0.votes
+  live to_catch = contest.last_seat_votes()
 
-  <li
-    class.beaten={runner.ceiling < @to_catch}
-    class.winner={contest.standing == :settled(runner.candidate)}
-  >
+  <li class.beaten={runner.fate is :out} class.winner={runner.fate is :elected}>
     <span class="name">{rehearsal.election.name_of(runner.candidate)}</span>
     <b class="votes">"{runner.votes}"</b>
     <div class="bar" aria-hidden="true">
@@ -80,8 +77,8 @@ pub fn verdict(contest: Race) -> Text {
   match contest.standing {
     :tied =>
       "Tied at {leader.votes}. The board's rules call for {rehearsal.room.rules.tiebreak.label}."
-    :settled(_) if contest.outstanding() == 0 => "{name} wins by {lead.with_noun("vote", "votes")}."
-    :settled(_) => "{name} leads by {lead}, and {rest} can't change or tie that."
+    :settled if contest.outstanding() == 0 => "{name} wins by {lead.with_noun("vote", "votes")}."
+    :settled => "{name} leads by {lead}, and {rest} can't change or tie that."
     :open if lead == 0 => "Nobody leads, with {rest}."
     :open if lead == contest.outstanding() => "{name} leads by {lead}, but {rest} could tie it."
     :open => "{name} leads by {lead}, but {rest} could change that."

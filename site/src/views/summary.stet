@@ -46,7 +46,7 @@ view SeatResult(office: Office) {
   minute = rehearsal.room.called_at(office) else panic("the count closed with a seat open")
 
   <li>
-    if Race(rehearsal.room.ledger, office).standing is :settled(winner) {
+    if Race(rehearsal.room.ledger, office).who_is(:elected) is [winner] {
       <b>{rehearsal.election.name_of(winner)}</b>
       <small>"{rehearsal.election.race_name(office)}, settled at {clock_time(minute)}"</small>
     } else {
