@@ -112,5 +112,5 @@ pub fn is_untouched() -> Bool { @saved.value == Script { setup: @setup } }
 
 // Returns false if the count that it would replace isn't the one that was shown.
 pub fn begin(choice: Scenario, rules: Ordinance) -> Bool {
-  save(Script { setup: Setup { scenario: choice, seed: Random.below(1_000_000), rules } })
+  save(Script { setup: Setup { ..@setup, scenario: choice, seed: Random.below(1_000_000), rules } })
 }

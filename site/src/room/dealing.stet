@@ -1,10 +1,10 @@
 // The practice ballots: how they're marked, and which boxes they come in.
 import random
 import ../count/ballot { Ballot, Choice }
-import ../count/election { Office }
+import ../count/election { District, Office }
 import ../count/ledger { Intake }
 import ./ordinance { Ground }
-import ./plan { BoxPlan, Plan }
+import ./plan { Plan, places, unchallenged }
 
 // An envelope that will be challenged, and the ballot that's sealed in it.
 pub data Challenge { ground: Ground, ballot: Ballot }
@@ -17,12 +17,8 @@ pub data Delivery {
   challenges: List<Challenge>,
 }
 
-// The seed decides which box each vote is in.
-pub fn deal(
-  election: Plan,
-  seed: Int,
-  sealed_in: fn(BoxPlan) -> List<Challenge>,
-) -> List<Delivery> {
+// The seed decides which box each vote is in, and what's in each envelope.
+pub fn deal(election: Plan, seed: Int) -> List<Delivery> {
   var rng = random.new(seed)
   var piles = election.offices().map(office => shuffled_pile(election, office, edit rng))
   election.boxes.map(box => {
@@ -32,7 +28,8 @@ pub fn deal(
       choices: offices.map(office => piles[office.number].pop() else panic("a pile ran out")),
     })
 
-    challenges = sealed_in(box)
+    challenged = if box.kind is :absentee(count) { count } else { 0 }
+    challenges = List.filled_by(challenged, _ => drawn_envelope(box.district, offices, edit rng))
     intake = Intake {
       district: box.district,
       kind: if box.kind is :local { :local } else { :absentee },
@@ -45,7 +42,7 @@ pub fn deal(
 
 // What each of a race's voters chose, with the first to be dealt last.
 fn shuffled_pile(election: Plan, office: Office, edit rng: random.Rng) -> List<Choice> {
-  voters = election.boxes.filter(it => office.electorate.has(it.district)).sum(it => it.ballots)
+  voters = unchallenged(office.electorate, election.boxes)
   votes = election.races[office.number].votes else drawn_votes(office, voters, edit rng)
 
   // The votes go round the voters in turn. Nobody has enough to reach a voter twice, and together
@@ -56,12 +53,30 @@ fn shuffled_pile(election: Plan, office: Office, edit rng: random.Rng) -> List<C
     given += count
   }
 
-  var pile = marked.map(places => Choice(office, places))
+  var pile = marked.map(chosen => Choice(office, chosen))
   rng.shuffle(edit pile)
   pile.reversed()
 }
 
+// With several seats, a favorite's share could be more than a vote from every voter.
 fn drawn_votes(office: Office, voters: Int, edit rng: random.Rng) -> List<Size> {
   support = office.candidates().map(_ => rng.between(50, 100))
-  support.map(share => voters * share / support.sum())
+  support.map(share => min(voters, voters * office.seats * share / support.sum()))
+}
+
+fn drawn_envelope(district: District, offices: [Office], edit rng: random.Rng) -> Challenge {
+  grounds: List<Ground> = [
+    :late(rng.between(9 * 60, 20 * 60)),
+    :unsigned(is_cured: rng.chance(0.5)),
+    :unwitnessed,
+    :off_roll(is_enrolled: rng.chance(0.5)),
+    :voted_in_person,
+  ]
+  choices = offices.map(office => {
+    marks = rng.between(1, office.seats)
+    Choice(office, rng.sample(places(office.runners), marks))
+  })
+
+  // allow(slow-guard): a ballot has at most eight races.
+  Challenge { ground: grounds[rng.below(grounds.size)], ballot: Ballot { district, choices } }
 }

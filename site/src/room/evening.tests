@@ -1,15 +1,19 @@
 import ../count/ballot { Ballot, Choice }
 import ../count/election { Candidate }
+import ../count/piles { Pile }
 import ../count/race { Standing }
 import ../count/sheet { Sheet }
+import ./dealing { deal }
+import ./helpers { any_election, largest, spring, spring_with_south }
 import ./scenario { Scenario }
 
-const tamarack = Scenario.close.plan()
-const chair = tamarack.offices()[0]
-const river = tamarack.offices()[2]
+fn tamarack() -> Plan { Scenario.close.plan() }
+
+const chair = Office { number: 0, electorate: :nation, seats: 1, runners: 3 }
+const river = Office { number: 2, electorate: :district(1), seats: 1, runners: 2 }
 
 fn opening(rules: Ordinance = Ordinance {}) -> Evening {
-  Evening(rules, tamarack, Scenario.close.deliveries(1))
+  Evening(rules, tamarack(), Scenario.close.deliveries(1))
 }
 
 fn Evening.run(edit self, minutes: Int = 1000) {
@@ -30,7 +34,7 @@ test "left alone, the room counts all but the trays, and then waits for the cler
   room.run()
   expect room.totals() == before_any_ruling
   expect room.is_idle() and not room.is_over() and room.minute < 200
-  expect tamarack.offices().map(it => room.called_at(it) is not none) == [true, true, false, true]
+  expect tamarack().offices().map(it => room.called_at(it) is not none) == [true, true, false, true]
 }
 
 test "a team that's moved puts its batch back, and the next team starts over" {
@@ -376,7 +380,7 @@ test "the count can finish when every batch halts again and again, and needs fre
   var moves = List.filled_by(10, at => Move.inject(Place(at), :mislaid))
   moves.grow_by(3, :recount_all)
   room =
-    rehearse(Ordinance { needs_fresh_teams: true }, tamarack, Scenario.close.deliveries(1), moves)
+    rehearse(Ordinance { needs_fresh_teams: true }, tamarack(), Scenario.close.deliveries(1), moves)
   for at in 0..10 {
     expect room.entries.count(it => it.event is :custody(about, :halted(_, _, _)) and about == at)
       > 2
@@ -419,7 +423,7 @@ test "no sheet singles out an envelope's vote, whatever is ruled or miscounted" 
   var moves = before + [Move.wait(13)] + accepted.map(at => Move.rule(at, :accept))
   for at, miscount in miscounts { moves.push(:inject(Place(10 + at % 3), miscount)) }
   deliveries = with_only_envelopes_marked(Scenario.close.deliveries(1))
-  room = rehearse(Ordinance {}, tamarack, deliveries, moves + after)
+  room = rehearse(Ordinance {}, tamarack(), deliveries, moves + after)
   for entry in room.entries {
     :custody(at, :halted(first, second, _)) = entry.event else continue
     for tally in [first, second] { room.audit_secrecy(at, tally.sheet) }
@@ -428,4 +432,139 @@ test "no sheet singles out an envelope's vote, whatever is ruled or miscounted" 
   for at, batch in room.ledger.batches {
     if batch.stage is :counted(tally, _) { room.audit_secrecy(at, tally.sheet) }
   }
+}
+
+test "any election that Set up accepts can be counted to its end, whatever the clerk does" (
+  rules: Ordinance,
+  seed: Int,
+  moves: List<Move>,
+) {
+  election = any_election(seed)
+  _ = rehearse(rules, election, deal(election, seed), moves)
+}
+
+test "in any election, each miscount halts each batch, and spares the envelopes" (
+  seed: Int,
+  miscount: Miscount,
+) {
+  election = any_election(seed)
+  var room = Evening(Ordinance {}, election, deal(election, seed))
+  while not room.is_idle() {
+    room.tick()
+    for at in room.open_to_miscount() { room.obey(:inject(at, miscount)) }
+    for at in room.undecided() { room.obey(:rule(at, :accept)) }
+  }
+
+  expect room.halted() == room.batch_ids()
+  expect room.boxes.size == election.boxes.size + election.boxes.count(it => it.kind is not :local)
+  for at, batch in room.ledger.batches {
+    :halted(first, second) = batch.stage else continue
+    sealed = Sheet(election.offices(), room.boxes[at].accepted)
+    for sheet in [first.sheet, second.sheet] {
+      expect sheet.ballots - sealed.ballots >= 9
+      expect room.candidates().all(it => sheet.votes(it) >= sealed.votes(it))
+    }
+  }
+}
+
+fn own(election: Plan, seed: Int) -> Evening {
+  Evening(Ordinance {}, election, deal(election, seed))
+}
+
+fn Evening.run_to(edit self, minute: Int) { @run(minutes: minute - @minute) }
+
+// A race's standing, and then each candidate's fate.
+fn Evening.fates(self, number: Size = 0) -> Text {
+  contest = Race(@ledger, @election.offices()[number])
+  "{contest.standing.name}: {contest.runners.map(it => it.fate.name).join(" ")}"
+}
+
+fn Evening.times_elected(self) -> List<Int?> { @candidates().map(it => @elected_at(it)) }
+
+test "in Spring, one candidate is elected early, and two tie for the other seat" (seed: Int) {
+  var room = own(spring(), seed)
+  room.run_to(39)
+  expect room.fates() == "open: open open open open"
+  room.run_to(40)
+  expect room.fates() == "open: elected open open out" and room.totals()[0] == 80
+  room.run()
+  expect room.is_over() and room.minute == 49 and room.totals() == [100, 50, 50, 0]
+  expect room.fates() == "tied: elected tied tied out"
+  expect room.times_elected() == [40, none, none, none]
+
+  var closer = own(spring(votes: [100, 51, 49, 0]), seed)
+  closer.run()
+  expect closer.fates() == "settled: elected elected out out"
+}
+
+test "two seats stay open while a rival could tie, and one more ballot settles both" (seed: Int) {
+  var level = own(spring(votes: [60, 60, 0], hall: 30, school: 30), seed)
+  var ahead = own(spring(votes: [61, 61, 0], hall: 31, school: 30), seed)
+  level.run_to(24)
+  ahead.run_to(24)
+  expect level.totals() == [30, 30, 0] and level.ledger.outstanding(:nation) == 30
+  expect level.fates() == "open: open open open"
+  expect ahead.fates() == "settled: elected elected out" and ahead.ledger.uncounted(:nation) == 30
+  level.run()
+  ahead.run()
+  expect (level.minute, ahead.minute) == (53, 53) and level.is_over() and ahead.is_over()
+  expect ahead.times_elected() == [24, 24, none]
+}
+
+test "with no race for the whole nation, a rejected envelope elects a candidate at once" (
+  seed: Int,
+) {
+  var room = own(spring_with_south(5), seed)
+  room.run()
+  expect room.minute == 81 and not room.is_over() and room.totals() == [100, 50, 50, 0, 15, 0]
+  expect room.fates() == "tied: elected tied tied out"
+    and room.elected_at(room.candidates()[0]) == 40
+  expect (room.ledger.uncounted(:district(1)), room.ledger.challenged(:district(1))) == (10, 5)
+  room.obey(:rule(0, :accept))
+  expect room.fates(number: 1) == "open: open open"
+  room.obey(:rule(1, :reject))
+  expect room.fates(number: 1) == "settled: elected out"
+    and room.elected_at(room.candidates()[4]) == 81
+  for at in 2..5 { room.obey(:rule(at, :reject)) }
+  expect (room.boxes[3].code, room.ledger.batches[3].intake) == ("S2", 11)
+  room.run()
+  expect room.is_over() and room.minute == 96
+  expect [Pile.counted, :rejected].map(it => it.size_in(room.ledger)) == [126, 4]
+}
+
+test "a tray with no envelope to wait for goes straight to check-in" (seed: Int) {
+  var room = own(spring_with_south(0), seed)
+  room.run_to(71)
+  expect (room.boxes[3].code, room.ledger.batches[3].intake) == ("S2", 10)
+  expect room.holder_of(3)?.job == Job { batch: 3, station: :check_in, began: 71, ends: 74 }
+  room.run()
+  expect room.is_over() and room.minute == 86 and room.totals()[4] == 25
+}
+
+test "each miscount halts Spring's first batch, even if every ballot is blank" (
+  seed: Int,
+  miscount: Miscount,
+  is_blank: Bool,
+) {
+  votes: List<Size> = if is_blank { [0, 0, 0, 0] } else { [100, 50, 50, 0] }
+  var room = own(spring(votes: votes), seed)
+  room.obey(:inject(0, miscount))
+  room.run_to(39)
+  expect room.halted() == []
+  room.run_to(40)
+  expect room.halted() == [0] and room.fates() == "open: open open open open"
+  room.obey(:search(0))
+  room.run()
+  expect room.is_over() and room.minute == 82 and room.totals() == votes.map(it => Int(it))
+}
+
+test "the largest election can be counted" {
+  var room = own(largest(), 1)
+  expect room.ledger.outstanding(:nation) == 6120
+  room.run(minutes: 2000)
+  for at in room.undecided() { room.obey(:rule(at, :reject)) }
+  room.run()
+  expect room.is_over()
+  expect [Pile.counted, :rejected].map(it => it.size_in(room.ledger)) == [6000, 120]
+  for office in room.election.offices() { room.audit_calls(office) }
 }

@@ -1,5 +1,7 @@
 import ../count/election { Team }
 import ./crew { Station }
+import ./helpers { any_election }
+import ./script { Setup }
 
 fn opened(text: Str) -> Evening { (read_save(text) else panic("it can't be read")).replay() }
 
@@ -51,5 +53,10 @@ test "any old save opens and can be finished" (saved: Script) {
 }
 
 test "a new save is read just as it was written" (saved: Script) {
+  expect read_save(json.encode(saved)) == saved
+}
+
+test "an own election is read just as it was written" (seed: Int) {
+  saved = Script { setup: Setup { scenario: :own, seed, own: any_election(seed) } }
   expect read_save(json.encode(saved)) == saved
 }

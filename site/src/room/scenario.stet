@@ -3,20 +3,21 @@ import ../count/ballot { Ballot, Choice }
 import ../count/election { District, Electorate }
 import ./dealing { Challenge, Delivery, deal }
 import ./ordinance { Ground }
-import ./plan { BoxKind, BoxPlan, DistrictPlan, Plan, RacePlan }
+import ./plan { BoxKind, BoxPlan, DistrictPlan, Name, Plan, RacePlan }
 
 pub table Scenario | label: Str              | summary: Str {
   close            | "Down to the envelopes" | "One seat turns on how the challenges are decided."
   clear            | "A clear night"         | "Wide leads. See how early each seat can be settled."
   dead_heat        | "A dead heat"           | "The race for chair could hardly be closer."
   unseen           | "Sight unseen"          | "The votes are drawn at random, so nobody knows the result."
+  own              | "Our own election"      | "Enter your board's districts, races and boxes."
 }
 
 const lakeshore = 0
 const river = 1
 const uplands = 2
 
-table Seat  | label: Str       | electorate: Electorate | candidates: List<Text> {
+table Seat  | label: Str       | electorate: Electorate | candidates: List<Name> {
   chair     | "Council Chair"  | :nation                | ["Marlene Arden", "Tom Belcourt", "Joy Corbin"]
   lakeshore | "Lakeshore seat" | :district(lakeshore)   | ["Ray Dumont", "Nadine Ellery"]
   river     | "River seat"     | :district(river)       | ["Lena Frost", "Wes Garneau"]
@@ -25,14 +26,14 @@ table Seat  | label: Str       | electorate: Electorate | candidates: List<Text>
 
 // The votes on the ballots that nobody challenges. Any ballots that are left over are blank.
 table scripted_votes(scenario: Scenario, seat: Seat) -> List<Size>? {
-  :close     | :chair     => [291, 196, 104]
-  :clear     | :chair     => [372, 141, 80]
-  :dead_heat | :chair     => [247, 245, 101]
-  :close     | :river     => [99, 98]
-  :unseen    | _          => none
-  _          | :river     => [131, 64]
-  _          | :lakeshore => [78, 157]
-  _          | :uplands   => [41, 86, 30]
+  :close          | :chair     => [291, 196, 104]
+  :clear          | :chair     => [372, 141, 80]
+  :dead_heat      | :chair     => [247, 245, 101]
+  :close          | :river     => [99, 98]
+  :unseen or :own | _          => none
+  _               | :river     => [131, 64]
+  _               | :lakeshore => [78, 157]
+  _               | :uplands   => [41, 86, 30]
 }
 
 table Source | place: Str        | district: District | kind: BoxKind | ballots: Size | arrives: Int {
@@ -62,6 +63,7 @@ const envelopes: List<(District, Ground, Size, Size)> = [
   (uplands, :unsigned(is_cured: false), 1, 1),
 ]
 
+// The board's own election begins as Tamarack Narrows' too.
 pub fn Scenario.plan(self) -> Plan {
   Plan {
     title: "Tamarack Narrows Nation",
@@ -89,10 +91,9 @@ pub fn Scenario.plan(self) -> Plan {
 
 pub fn Scenario.deliveries(self, seed: Int) -> List<Delivery> {
   election = @plan()
-  deal(election, seed, box => if box.kind is :local {
-    []
-  } else {
-    sealed_in(election, box.district)
+  deal(election, seed).map(delivery => {
+    if delivery.challenges.is_empty() { return delivery }
+    Delivery { ..delivery, challenges: sealed_in(election, delivery.intake.district) }
   })
 }
 

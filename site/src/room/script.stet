@@ -1,11 +1,20 @@
 // All that's needed to play an evening again. The page saves this and never a total, so whatever is
 // saved has to pass the ledger's rules each time it's loaded.
 import json { Json }
+import ./dealing { deal }
 import ./evening { Evening, Order }
 import ./ordinance { Ordinance }
+import ./plan { Plan }
 import ./scenario { Scenario }
 
-pub data Setup { scenario: Scenario = :close, seed: Int = 1, rules: Ordinance = Ordinance {} }
+// `own` is the last own election that was begun, which is kept through the other evenings.
+pub data Setup {
+  scenario: Scenario = :close,
+  seed: Int = 1,
+  rules: Ordinance = Ordinance {},
+  own: Plan? = none,
+}
+
 pub data Decision { minute: Int, order: Order }
 
 // `edition` tells it from a script that was saved before any ballots were held back.
@@ -18,9 +27,16 @@ pub data Script {
 
 pub Script is Json
 
+pub fn Setup.own_election(self) -> Plan { @own else Scenario.own.plan() }
+
 // The evening as it is when the polls close.
 pub fn Setup.opening(self) -> Evening {
-  Evening(@rules, @scenario.plan(), @scenario.deliveries(@seed))
+  if @scenario is not :own {
+    return Evening(@rules, @scenario.plan(), @scenario.deliveries(@seed))
+  }
+
+  election = @own_election()
+  Evening(@rules, election, deal(election, @seed))
 }
 
 pub fn Script.replay(self) -> Evening {
@@ -51,5 +67,7 @@ test "rewinding takes back a decision and all that followed it" {
 }
 
 test "any script can be played, even one that was written by hand" (script: Script) {
-  expect script.replay().ledger.cast == 610
+  boxes = if script.setup.scenario is :own { script.setup.own?.boxes } else { none }
+  listed = boxes?.sum(it => it.ballots + if it.kind is :absentee(count) { count } else { 0 })
+  expect script.replay().ledger.cast == (listed else 610)
 }

@@ -1,11 +1,14 @@
+import ./helpers { any_election }
+
 type Pause = u8 where it <= 60
 data Turn { pause: Pause, order: Order }
 type Turns = List<Turn> where it.size <= 12
 
 test "a script replays to the evening as it was played, and rewinds to each moment before" (
-  setup: Setup,
+  drawn: Setup,
   turns: Turns,
 ) {
+  setup = Setup { ..drawn, own: any_election(drawn.seed) }
   var room = setup.opening()
   var script = Script { setup }, moments = List<Evening>()
   for turn in turns {

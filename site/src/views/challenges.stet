@@ -3,6 +3,7 @@ import icons { Icon }
 import ../count/election { District }
 import ../count/ledger { Ruling }
 import ../rehearsal
+import ../room/plan { places }
 import ./grounds { facts, rule_for, ruling_word }
 
 pub view Challenges() {
@@ -18,9 +19,7 @@ pub view Challenges() {
     } else {
       <EnvelopePile/>
     }
-    for note in List
-        .filled_by(rehearsal.election.districts.size, at => Size(at))
-        .filter_map(waiting_in) {
+    for note in places(rehearsal.election.districts.size).filter_map(waiting_in) {
       <p class="muted waiting">{note}</p>
     }
   </section>
