@@ -1,6 +1,7 @@
 import json
 import test_tabs { BrowserTab, open_tab, wait }
-import ./room/script { Script }
+import ./room/plan { Plan }
+import ./room/script { Script, Setup }
 
 // Runs the evening's clock, and leaves it paused.
 pub fn run_for(tab: BrowserTab, minutes: Int) {
@@ -22,6 +23,10 @@ pub fn opened_with(script: Script) -> BrowserTab {
   tab = open_tab("/")
   tab.store(:local, "rehearsal", json.encode(script))
   tab
+}
+
+pub fn own_at(election: Plan, minute: Int) -> Script {
+  Script { setup: Setup { scenario: :own, own: election }, minute }
 }
 
 pub fn rule_on(tab: BrowserTab, envelopes: [Int], button: Str) {

@@ -1,4 +1,4 @@
-// Calls out each halt and each settled seat, since either may happen out of sight.
+// Calls out each halt, winner and tie, since any of them may happen out of sight.
 import widgets/toasts
 import ../count/election { Office }
 import ../rehearsal
@@ -13,9 +13,13 @@ data News { text: Text, kind: toasts.Kind, place: Text }
 // Toasts are drawn above any dialog, so the news waits until there's none.
 live is_dialog_open = setup.is_open or batch_record.opened is not none
 
+live calls = rehearsal.room.entries.filter(it => it.event is :called(_, _)).map(it => it.event)
+
 pub view Announcements() {
   for office in rehearsal.election.offices() key office.number {
-    <Announcer news={news_of_race(office)}/>
+    // Each call fills a seat or ties for those that are left, so there are no more calls than
+    // seats.
+    for nth in 0..office.seats { <Announcer news={news_of_call(office, nth)}/> }
   }
   for at in rehearsal.room.batch_ids() { <Announcer news={news_of_batch(at)}/> }
   <toasts.ToastList/>
@@ -39,18 +43,17 @@ view Announcer(news: News?) {
   }
 }
 
-fn news_of_race(office: Office) -> News? {
-  for entry in rehearsal.room.entries {
-    if entry.event is :called(contest, _) and contest.office == office {
-      return News {
-        text: describe(rehearsal.room, entry.event),
-        kind: if contest.standing is :tied { :warning } else { :success },
-        place: "race-{office.number}",
-      }
-    }
+fn news_of_call(office: Office, nth: Size) -> News? {
+  event = try @calls.filter(it => it is :called(contest, _) and contest.office == office).get(nth)
+  News {
+    text: describe(rehearsal.room, event),
+    kind: if event is :called(contest, _) and contest.standing is :tied {
+      :warning
+    } else {
+      :success
+    },
+    place: "race-{office.number}",
   }
-
-  none
 }
 
 fn news_of_batch(at: Size) -> News? {

@@ -1,5 +1,6 @@
 import test_tabs { BrowserTab, css, wait }
-import ../helpers { opened_at, opened_with, rule_on, run_for }
+import ../helpers { opened_at, opened_with, own_at, rule_on, run_for }
+import ../room/helpers as elections { spring }
 import ../room/script { Decision, Script }
 
 with test_tabs
@@ -121,4 +122,18 @@ test "no toast covers any dialog, at any size, and its news is told once that ha
   wait(6s)
   for target in to_open + to_close { tab.click(target) }
   expect tab.count(css(".toast")) == 0
+}
+
+test "each winner of a race for two seats is announced once, when elected" {
+  tab = opened_with(own_at(spring(votes: [100, 51, 49, 0]), 39))
+  tab.click("Next event")
+  expect tab.count(css(".toast")) == 1
+  expect tab.has_text(css(".toast"), "Council: A is elected, with 20 ballots outstanding.")
+  wait(6s)
+  run_for(tab, 9)
+  expect tab.count(css(".toast")) == 1
+  expect tab.has_text(
+    css(".toast"),
+    "Council: B is elected, with 0 ballots outstanding. That settles it.",
+  )
 }

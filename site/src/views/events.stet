@@ -1,10 +1,9 @@
 // The log's events and the clerk's orders, in words.
 import ../count/batch { ballots_held_back }
-import ../count/race { Race }
 import ../room/evening { Evening, Order }
 import ../room/log { Event, Handling }
-import ../room/plan { Plan }
 import ./grounds { ruling_word }
+import ./verdicts { describe_call }
 import ./wording { ballots, why_halted }
 
 pub fn describe(room: Evening, event: Event) -> Text {
@@ -17,7 +16,7 @@ pub fn describe(room: Evening, event: Event) -> Text {
     :assigned(team, some(station)) => "{team.label} went to {station.phrase}."
     :assigned(team, none) => "{team.label} went on a break."
     :ruled(at, ruling) => "The clerk {ruling_word(ruling)} envelope {at + 1}."
-    :called(contest, _) => describe_call(room.election, contest)
+    :called(contest, winners) => describe_call(room, contest, winners)
   }
 }
 
@@ -25,15 +24,6 @@ pub fn describe(room: Evening, event: Event) -> Text {
 pub fn headline(room: Evening, event: Event) -> Text {
   at = room.batch_in(event) else return describe(room, event)
   "{room.boxes[at].code}: {describe(room, event)}"
-}
-
-fn describe_call(election: Plan, contest: Race) -> Text {
-  name = election.race_name(contest.office)
-  match contest.standing {
-    :settled => "{name}: settled for {election.name_of(contest.top_two().0.candidate)}, with {ballots(contest.outstanding())} outstanding."
-    :tied => "{name}: tied."
-    :open => panic("an open seat was called")
-  }
 }
 
 fn describe_handling(room: Evening, handling: Handling) -> Text {

@@ -1,8 +1,10 @@
-// A card for each seat, which shows who leads and how far each rival could still get.
+// A card for each race, which shows who leads, who is elected or out, and how far each rival could
+// still get.
 import icons { Icon }
 import ../count/election { Office }
-import ../count/race { Race, Runner }
+import ../count/race { Fate, Race, Runner }
 import ../rehearsal
+import ./verdicts { verdict }
 
 pub view Seats() {
   <section aria-label="Council seats">
@@ -11,7 +13,14 @@ pub view Seats() {
       <ul class="key" aria-hidden="true">
         <li><i class="won"></i>"Counted votes"</li>
         <li><i class="reach"></i>"If every outstanding ballot were theirs"</li>
-        <li><i class="goal"></i>"Leader's total"</li>
+        <li>
+          <i class="goal"></i>
+          if rehearsal.election.races.all(it => it.seats == 1) {
+            "Leader's total"
+          } else {
+            "Total that holds the last seat"
+          }
+        </li>
       </ul>
     </header>
     <div class="seats">
@@ -36,16 +45,19 @@ view SeatCard(contest: Race) {
         :settled => <span class="badge success"><Icon name={icons.lock}/>"Settled"</span>
       }
     </header>
+    <p class="filled">
+      "{contest.who_is(:elected).size} of {contest.office.seats.with_noun("seat", "seats")} filled"
+    </p>
     <ul class="runners">
       for runner in contest.runners key runner.candidate {
         <RunnerRow runner={runner} contest={contest}/>
       }
     </ul>
-    <p class="verdict">{verdict(contest)}</p>
+    <p class="verdict">{verdict(rehearsal.room, contest)}</p>
   </article>
 }
 
-// A full bar is every ballot that was cast with this seat on it, so the scale never shifts.
+// A full bar is every ballot that was cast with this race on it, so the scale never shifts.
 fn bar_percent(votes: Int, office: Office) -> F64 {
   cast = rehearsal.room.ledger.batches
     .filter(it => it.kind is not :held_back and office.electorate.has(it.district))
@@ -53,11 +65,19 @@ fn bar_percent(votes: Int, office: Office) -> F64 {
   F64(votes * 1000 / cast) / 10.0
 }
 
+table fate_label(fate: Fate) -> Str {
+  :open    => ""
+  :elected => "Elected"
+  :out     => "Out"
+  :tied    => "Tied"
+}
+
 view RunnerRow(runner: Runner, contest: Race) {
   live to_catch = contest.last_seat_votes()
 
   <li class.beaten={runner.fate is :out} class.winner={runner.fate is :elected}>
     <span class="name">{rehearsal.election.name_of(runner.candidate)}</span>
+    <small class="fate">{fate_label(runner.fate)}</small>
     <b class="votes">"{runner.votes}"</b>
     <div class="bar" aria-hidden="true">
       <i class="reach" style.width="{bar_percent(runner.ceiling, contest.office)}%"></i>
@@ -68,27 +88,4 @@ view RunnerRow(runner: Runner, contest: Race) {
       if contest.outstanding() > 0 { "at most {runner.ceiling}" } else { "final" }
     </small>
   </li>
-}
-
-pub fn verdict(contest: Race) -> Text {
-  (leader, rival) = contest.top_two()
-  (name, lead) = (rehearsal.election.name_of(leader.candidate), leader.votes - rival.votes)
-  rest = still_to_count(contest)
-  match contest.standing {
-    :tied =>
-      "Tied at {leader.votes}. The board's rules call for {rehearsal.room.rules.tiebreak.label}."
-    :settled if contest.outstanding() == 0 => "{name} wins by {lead.with_noun("vote", "votes")}."
-    :settled => "{name} leads by {lead}, and {rest} can't change or tie that."
-    :open if lead == 0 => "Nobody leads, with {rest}."
-    :open if lead == contest.outstanding() => "{name} leads by {lead}, but {rest} could tie it."
-    :open => "{name} leads by {lead}, but {rest} could change that."
-  }
-}
-
-fn still_to_count(contest: Race) -> Text {
-  match (contest.uncounted, contest.challenged) {
-    (uncounted, 0) => uncounted.with_noun("uncounted ballot", "uncounted ballots")
-    (0, challenged) => challenged.with_noun("challenged ballot", "challenged ballots")
-    (uncounted, challenged) => "{uncounted} uncounted and {challenged} challenged ballots"
-  }
 }

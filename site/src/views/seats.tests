@@ -1,5 +1,6 @@
-import test_tabs { css }
-import ../helpers { opened_at }
+import test_tabs { BrowserTab, css }
+import ../helpers { opened_at, opened_with, own_at, rule_on }
+import ../room/helpers as elections { spring, spring_with_south }
 
 with test_tabs
 
@@ -59,4 +60,59 @@ test "held-back ballots and challenged envelopes alone keep a close seat open" {
   expect tab.texts(css(".seat .badge")) == ["Settled", "Settled", "Open", "Settled"]
   expect tab.texts(css("#race-2 .verdict"))
     == ["Wes Garneau leads by 1, but 10 uncounted and 4 challenged ballots could change that."]
+}
+
+// The first race's badge, its seats, each candidate's fate and its verdict.
+fn first_card(tab: BrowserTab) -> List<Text> {
+  fates = tab.texts(css("#race-0 .runners li")).map(it => it.replace("\n", " "))
+  tab.texts(css("#race-0 .badge, #race-0 .filled")) + fates + tab.texts(css("#race-0 .verdict"))
+}
+
+test "a card says who is elected or out, how many seats are filled, and then who is tied" {
+  tab = opened_with(own_at(spring(), 39))
+  expect first_card(tab)
+    == ["Open", "0 of 2 seats filled"]
+      + ["A", "B", "C", "D"].map(it => "{it} 0 at most 100")
+      + ["Nobody is elected yet, with 100 uncounted ballots."]
+  tab.click("Next event")
+  expect tab.texts(css(".seat .badge, .filled")) == ["Open", "1 of 2 seats filled"]
+  expect tab.texts(css(".winner, .beaten")) == ["A Elected 80 at most 100", "D Out 0 at most 20"]
+  expect tab.is_visible("A is elected, and one seat is still open, with 20 uncounted ballots.")
+  expect first_card(opened_with(own_at(spring(), 49))) == [
+    "Tied",
+    "1 of 2 seats filled",
+    "A Elected 100 final",
+    "B Tied 50 final",
+    "C Tied 50 final",
+    "D Out 0 final",
+    "A is elected. B and C are tied at 50 for one seat, which goes to a runoff election.",
+  ]
+}
+
+test "a race for two seats is settled with ballots still uncounted" {
+  tab = opened_with(own_at(spring(votes: [61, 61, 0], hall: 31, school: 30), 24))
+  expect first_card(tab) == [
+    "Settled",
+    "2 of 2 seats filled",
+    "A Elected 31 at most 61",
+    "B Elected 31 at most 61",
+    "C Out 0 at most 30",
+    "A and B are elected, and 30 uncounted ballots can't change or tie that.",
+  ]
+}
+
+test "a tie may be for every seat" {
+  tab = opened_with(own_at(spring(votes: [7, 7, 6, 7]), 49))
+  expect tab.texts(css(".verdict"))
+    == ["A, B and D are tied at 7 for 2 seats, which go to a runoff election."]
+}
+
+test "a ruling elects a candidate at once" {
+  tab = opened_with(own_at(spring_with_south(5), 81))
+  expect tab.is_visible("Waiting for you") and tab.is_visible("15 of 130 ballots outstanding")
+  expect tab.is_visible("E leads by 15, but 10 uncounted and 5 challenged ballots could tie it.")
+  rule_on(tab, [1], "Accept")
+  expect tab.texts(css("#race-1 .badge, #race-1 .filled")) == ["Open", "0 of 1 seat filled"]
+  rule_on(tab, [2], "Reject")
+  expect tab.texts(css("#race-1 .badge, #race-1 .fate")) == ["Settled", "Elected", "Out"]
 }

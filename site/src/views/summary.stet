@@ -1,14 +1,14 @@
 // How the evening went, once it's over.
 import browser
 import icons { Icon }
-import ../count/election { Office }
+import ../count/election { Candidate, Office }
 import ../count/race { Race }
 import ../rehearsal
 import ../room/evening { Evening }
 import ./events { headline }
 import ./grounds { rule_for, ruling_word }
-import ./seats { verdict }
 import ./setup { open_setup }
+import ./verdicts { tie_in, verdict }
 import ./wording { clock_time }
 
 pub view Summary() {
@@ -17,7 +17,7 @@ pub view Summary() {
   <section class="panel" id="summary">
     <h3><Icon name={icons.stamp}/>"The count closed at {clock_time(@room.minute)}"</h3>
     <ul class="results">
-      for office in rehearsal.election.offices() key office.number { <SeatResult office={office}/> }
+      for office in rehearsal.election.offices() key office.number { <RaceResult office={office}/> }
     </ul>
     <dl class="figures">
       <div>
@@ -42,20 +42,26 @@ pub view Summary() {
   </section>
 }
 
-view SeatResult(office: Office) {
-  minute = rehearsal.room.called_at(office) else panic("the count closed with a seat open")
+view RaceResult(office: Office) {
+  live room = rehearsal.room
+  live contest = Race(@room.ledger, office)
+  live title = @room.election.race_name(office)
 
-  <li>
-    if Race(rehearsal.room.ledger, office).who_is(:elected) is [winner] {
-      <b>{rehearsal.election.name_of(winner)}</b>
-      <small>"{rehearsal.election.race_name(office)}, settled at {clock_time(minute)}"</small>
-    } else {
-      <b>"A tie"</b>
+  for winner in @contest.who_is(:elected) key winner.place {
+    <li>
+      <b>{@room.election.name_of(winner)}</b>
       <small>
-        "{rehearsal.election.race_name(office)}, which goes to {rehearsal.room.rules.tiebreak.label}"
+        "{@title}, {if office.seats == 1 { "settled" } else { "elected" }} at {time_elected(@room, winner)}"
       </small>
-    }
-  </li>
+    </li>
+  }
+  if @contest.standing is :tied {
+    <li><b>"A tie"</b><small>"{@title}: {tie_in(@room, @contest)}"</small></li>
+  }
+}
+
+fn time_elected(room: Evening, winner: Candidate) -> Text {
+  clock_time(room.elected_at(winner) else panic("a winner isn't in the log"))
 }
 
 fn departure(room: Evening, at: Size) -> Text {
@@ -65,11 +71,16 @@ fn departure(room: Evening, at: Size) -> Text {
 
 fn report(room: Evening) -> Text {
   var text = "{room.election.title}: a practice count, and not a real result\n"
-  for office in rehearsal.election.offices() {
+  for office in room.election.offices() {
     contest = Race(room.ledger, office)
-    text.add("\n{rehearsal.election.race_name(office)}: {verdict(contest)}\n")
+    text.add("\n{room.election.race_name(office)}: {verdict(room, contest)}\n")
     for runner in contest.runners {
-      text.add("  {rehearsal.election.name_of(runner.candidate)}: {runner.votes}\n")
+      text.add("  {room.election.name_of(runner.candidate)}: {runner.votes}")
+      if runner.fate is :elected {
+        text.add(", elected at {time_elected(room, runner.candidate)}")
+      }
+
+      text.add("\n")
     }
   }
 

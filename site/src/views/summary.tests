@@ -1,5 +1,6 @@
 import test_tabs { css, wait }
-import ../helpers { opened_at, rule_on, run_for }
+import ../helpers { opened_at, opened_with, own_at, rule_on, run_for }
+import ../room/helpers as elections { spring }
 
 with test_tabs
 
@@ -34,15 +35,14 @@ test "one wrong ruling ties the seat, and the summary and the report say so" {
   expect tab.is_visible("L5 Held back didn't reconcile. It's on your desk.")
   tab.click("Search L5")
   run_for(tab, 20)
+  tie = "Lena Frost and Wes Garneau are tied at 100 for one seat, which goes to a runoff election."
   expect tab.texts(css(".seat .badge")) == ["Settled", "Settled", "Tied", "Settled"]
-  expect tab.is_visible("River seat, which goes to a runoff election")
+  expect tab.is_visible("River seat: {tie}")
   expect tab.texts(css("#summary dd")) == ["1", "2", "9 of 10"]
 
   tab.click("Download the report")
   text = tab.downloads()[0].text()
-  expect text.contains(
-    "River seat: Tied at 100. The board's rules call for a runoff election.\n  Lena Frost: 100"
-  )
+  expect text.contains("River seat: {tie}\n  Lena Frost: 100\n")
   expect text.contains("Envelope 4 was accepted against the rule")
   expect text.contains("11:15 pm  L5: The search found the stray ballot.")
 }
@@ -83,4 +83,27 @@ test "a rush, and taking it off, are in the log, the batch's chain of custody an
   tab.click("Download the report")
   expect tab.downloads()[0].text().lines().filter(it => it.contains("rush"))
     == ["  8:10 pm  R1: {rushed}", "  8:11 pm  R1: {unrushed}"]
+}
+
+test "the summary and the report give each winner with their own time, and each tie" {
+  tab = opened_with(own_at(spring(), 49))
+  tie = "B and C are tied at 50 for one seat, which goes to a runoff election."
+  expect tab.is_visible("The count closed at 8:49 pm")
+  expect tab.texts(css(".results li *"))
+    == ["A", "Council, elected at 8:40 pm", "A tie", "Council: {tie}"]
+  tab.click("Download the report")
+  lines = tab.downloads()[0].text().lines()
+  expect lines[..7] == [
+    "Spring: a practice count, and not a real result",
+    "",
+    "Council: A is elected. {tie}",
+    "  A: 100, elected at 8:40 pm",
+    "  B: 50",
+    "  C: 50",
+    "  D: 0",
+  ]
+  expect lines[7..].filter(it => it.contains("Council")) == [
+    "  8:40 pm  Council: A is elected, with 20 ballots outstanding.",
+    "  8:49 pm  Council: {tie}",
+  ]
 }
