@@ -4,7 +4,7 @@ import ./room/evening { Order }
 import ./room/old_saves { read_save }
 import ./room/ordinance { Ordinance }
 import ./room/scenario { Scenario }
-import ./room/script { Decision, Script, Setup }
+import ./room/script { Bookmark, Decision, Script, Setup }
 
 pub table Speed | label: Str | minute_takes: Duration {
   slow          | "1×"       | 1s
@@ -25,8 +25,10 @@ live saved =
 live clock_starts =
   storage.slot("clock-starts", 0, shows_notice: false, on.outside_change: @is_playing = false)
 
+var bookmark = Bookmark { script: @saved.value, room: @saved.value.replay() }
+
 pub live setup = @saved.value.setup
-pub live room = @saved.value.replay()
+pub live room = @saved.value.replay_from(@bookmark)
 pub live election = @room.election
 pub live is_save_unreadable = @saved.is_unreadable
 pub live last_order = @saved.value.decisions.last()?.order
@@ -35,6 +37,12 @@ pub live can_undo_rewind = not @rewound.is_empty()
 fn catch_up() {
   @is_playing = false
   @rewound = []
+}
+
+task move_bookmark {
+  restart on @saved.value
+
+  @bookmark = Bookmark { script: @saved.value, room: @room }
 }
 
 task run_clock {

@@ -20,8 +20,9 @@ pub data Planted { miscount: Miscount, station: Station }
 pub data BallotBox {
   code: Text,
   place: Text,
-  // The ballots that nobody challenged, and then those from envelopes that the clerk accepted.
-  ballots: List<Ballot>,
+  // The ballots that nobody challenged, and then those from envelopes that the clerk accepted. The
+  // first are frozen, so that each minute's evening can share thousands of them with the last.
+  ballots: Frozen<List<Ballot>>,
   accepted: List<Ballot> = [],
   challenges: List<Challenge> = [],
   arrives: Int? = none,
@@ -37,7 +38,7 @@ pub data BallotBox {
 // The sheet that a team at this table comes up with. A miscount never falls on an accepted
 // envelope, whose vote would be the difference between the sheets before and after a recount.
 pub fn BallotBox.tallied_at(self, station: Station, offices: [Office]) -> Sheet {
-  var stack = @ballots
+  var stack = @ballots.value
   if @planted is some(planted) and (planted.station == station or not planted.miscount.is_slip) {
     match planted.miscount {
       :misread => stack[0] = misread(stack[0])

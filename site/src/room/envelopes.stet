@@ -23,8 +23,8 @@ pub fn Evening.departures(self) -> List<Size> {
 // The ballots come off the top of the stack, unread.
 fn Evening.hold_back(edit self, team: Team, at: Size) {
   @ledger.hold_back(at) catch refusal { panic("the ledger refused a tray: {refusal.name}") }
-  ballots = @boxes[at].ballots[..ballots_held_back].list()
-  @boxes[at].ballots.remove_range(0, ballots_held_back)
+  ballots = Frozen.of(@boxes[at].ballots.value[..ballots_held_back].list())
+  @boxes[at].ballots = Frozen.of(@boxes[at].ballots.value[ballots_held_back..].list())
   tray = @boxes.size
   @boxes.push(BallotBox { code: code_for(@election, @ledger, tray), place: "Held back", ballots })
   @note(:custody(at, :held_back(team, tray)))

@@ -35,7 +35,7 @@ pub fn Evening.new(rules: Ordinance, election: Plan, deliveries: [Delivery]) -> 
     boxes.push(BallotBox {
       code: code_for(election, ledger, at),
       place,
-      ballots,
+      ballots: Frozen.of(ballots),
       challenges,
       arrives,
     })

@@ -208,8 +208,8 @@ test "the ballots that are held back are the top ten, however they're marked" (
   var room = Evening(Ordinance {}, scenario.plan(), deliveries)
   room.run(minutes: 60)
   for (source, tray) in [(2, 10), (4, 11), (6, 12)] {
-    expect room.boxes[tray].ballots == deliveries[source].ballots[..10]
-    expect room.boxes[source].ballots == deliveries[source].ballots[10..]
+    expect room.boxes[tray].ballots.value == deliveries[source].ballots[..10]
+    expect room.boxes[source].ballots.value == deliveries[source].ballots[10..]
   }
 }
 

@@ -55,6 +55,7 @@ pub fn Evening.obey(edit self, order: Order) {
   claim if old @allows(order) { @entries.size > old @entries.size }
 
   if not @allows(order) { return }
+  outstanding = @ledger.outstanding(:nation)
   match order {
     :assign(team, station) => @assign(team, station)
     :rush(at, is_rushed) => @rush(at, is_rushed)
@@ -64,7 +65,7 @@ pub fn Evening.obey(edit self, order: Order) {
     :rule(at, ruling) => @rule(at, ruling)
   }
 
-  @follow_up()
+  @follow_up(outstanding)
 }
 
 // A team that's moved leaves its batch at the table, and the next team starts it again.

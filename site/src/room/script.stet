@@ -39,9 +39,25 @@ pub fn Setup.opening(self) -> Evening {
   Evening(@rules, election, deal(election, @seed))
 }
 
-pub fn Script.replay(self) -> Evening {
-  var room = @setup.opening()
-  for decision in @decisions {
+pub fn Script.replay(self) -> Evening { @played_on(@setup.opening(), @decisions) }
+
+// A script that has been replayed, and the evening that it gave.
+pub data Bookmark { script: Script, room: Evening }
+
+// Gives what `replay` does. If this script only adds to the bookmark's, it goes on from there,
+// since a large election takes longer to replay than a minute does at 3×.
+pub fn Script.replay_from(self, bookmark: Bookmark) -> Evening {
+  done = bookmark.script.decisions.size
+  only_adds = @setup == bookmark.script.setup
+    and done <= @decisions.size
+    and @decisions[..done] == bookmark.script.decisions
+    and (@decisions.get(done)?.minute else @minute) >= bookmark.script.minute
+  if only_adds { @played_on(bookmark.room, @decisions[done..]) } else { @replay() }
+}
+
+fn Script.played_on(self, take start: Evening, decisions: [Decision]) -> Evening {
+  var room = start
+  for decision in decisions {
     run_until(edit room, decision.minute)
     room.obey(decision.order)
   }

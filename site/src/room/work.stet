@@ -9,6 +9,7 @@ pub fn Evening.tick(edit self) {
   claim every at: Size { ruling_on(self, at) == ruling_on(old self, at) }
 
   if @is_idle() { return }
+  outstanding = @ledger.outstanding(:nation)
   @minute += 1
   for at in @batch_ids().filter(at => @boxes[at].arrives == @minute) { @receive(at) }
 
@@ -23,16 +24,19 @@ pub fn Evening.tick(edit self) {
     if job.ends == @minute { @finish(team, job) }
   }
 
-  @follow_up()
+  @follow_up(outstanding)
 }
 
 // Does whatever the latest change has made possible.
-fn Evening.follow_up(edit self) {
+fn Evening.follow_up(edit self, were_outstanding: Int) {
   claim goes_forward(old self, self)
   claim @ledger.envelopes == (old @ledger).envelopes
 
   @seal_trays()
   for team in Team.all { @take_next(team) }
+
+  // A race moves only when ballots are counted or rejected.
+  if @ledger.outstanding(:nation) == were_outstanding { return }
   for office in @election.offices().filter(office => @called_at(office) is none) { @call(office) }
 }
 
