@@ -16,6 +16,8 @@
 html { scroll-padding-block: 5rem }
 html, body { background: var(--paper) }
 h1, h2, h3, p { margin: 0 }
+/* A board's own names may be long, with nowhere to break. */
+h1, h2, h3, p, li, small, td.wrap, .toast { overflow-wrap: anywhere }
 h2 { font-family: var(--font-heading) }
 :where(main) :is(ul, ol) { margin: 0; padding: 0; list-style: none }
 
@@ -42,13 +44,16 @@ h2 { font-family: var(--font-heading) }
 }
 
 dialog.roomy { width: min(52rem, 100vw - 1.5rem); max-width: none }
-.dialog-head { display: flex; align-items: start; justify-content: space-between }
+.dialog-head { display: flex; flex-wrap: nowrap; align-items: start; justify-content: space-between }
 .dialog-head h2 { font-size: 1.5rem }
 .halves { display: grid; grid-template-columns: repeat(auto-fit, minmax(min(19rem, 100%), 1fr)); align-items: start; gap: 1.5rem 2rem }
 
 .figures { display: flex; flex-wrap: wrap; gap: 0.5rem 1.6rem; margin: 0 }
 .figures dt { font-size: 0.78rem; color: var(--muted-foreground) }
 .figures dd { margin: 0; font-size: 1.4rem; font-weight: 700; line-height: 1.2 }
+
+/* Eight races may be called at once. */
+.toasts { max-height: 50dvh !important; overflow-y: auto }
 
 @media (width < 40rem) {
   .toasts { --toasts-inset: auto 0.75rem 4.5rem auto }

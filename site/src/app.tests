@@ -1,5 +1,8 @@
-import test_tabs { css, open_tab, wait }
-import ./helpers { opened_at, run_for }
+import json
+import test_tabs { css, open_tab, role, wait }
+import ./helpers { opened_at, opened_with, own_at, run_for }
+import ./room/helpers as elections { largest }
+import ./room/script { Decision, Script }
 
 with test_tabs
 
@@ -79,4 +82,28 @@ test "the page fits a phone, a tablet and a small laptop" {
 test "random clicks in mid-count break nothing" {
   set_time_limit(120s)
   opened_at(each(40, 140)).run_random_steps(50)
+}
+
+test "the largest election is counted in full, and fits a phone" {
+  set_time_limit(120s)
+  tab = opened_with(own_at(largest(), 0))
+  tab.resize(390, 800)
+  expect tab.texts(css("h1")) == [largest().title]
+    and tab.is_visible("6120 of 6120 ballots outstanding")
+  expect not tab.overflows_horizontally(css("html"))
+
+  decisions = List.filled_by(120, at => Decision { minute: 200, order: :rule(at, :reject) })
+  tab.store(:local, "rehearsal", json.encode(Script { ..own_at(largest(), 2000), decisions }))
+  expect tab.is_visible("Count complete")
+    and tab.is_visible("6000 counted")
+    and tab.is_visible("120 rejected")
+  expect not tab.overflows_horizontally(css("html"))
+
+  // There are 20 boxes, 6 trays and the total, and then the ballots and 96 candidates.
+  tab.press_in(role(:tab, largest().races[7].name), "enter")
+  expect tab.count(css("#records tbody tr")) == 27
+  expect not tab.overflows_horizontally(css("html"))
+  tab.press_in(css("#batch-0"), "enter")
+  expect tab.count(css("dialog tbody tr")) == 97 and not tab.overflows_horizontally(css("dialog"))
+  expect tab.bounding_box(css("dialog table")).width < 390.0
 }

@@ -27,6 +27,9 @@
 .district-0 { background: light-dark(#d9e9fb, #1d3a5a); color: light-dark(#17477d, #bcd9fa) }
 .district-1 { background: light-dark(#fbe0d3, #572d1a); color: light-dark(#86340e, #fac9b2) }
 .district-2 { background: light-dark(#e2eec8, #33431a); color: light-dark(#3f560e, #d3e8a8) }
+.district-3 { background: light-dark(#ebdffa, #40285e); color: light-dark(#55298c, #dcc6f8) }
+.district-4 { background: light-dark(#fbeebc, #4d3d0c); color: light-dark(#654d00, #f4df97) }
+.district-5 { background: light-dark(#fadbe9, #591f3a); color: light-dark(#8a1c50, #f8c1db) }
 
 @keyframes slide-in {
   from { opacity: 0; transform: translateX(-60%) }

@@ -1,3 +1,4 @@
+.heading { display: block; font-weight: 700; color: var(--muted-foreground) }
 .mismatch { color: var(--destructive); font-weight: 700 }
 
 .chain { margin: 0; padding: 0; font-size: 0.85rem; line-height: 1.35 }

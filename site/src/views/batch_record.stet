@@ -70,18 +70,32 @@ view BatchRecord(at: Size) {
   </div>
 }
 
-data SheetLine { name: Text, first: Int, second: Int, is_wrong: Bool }
+// Two races may have candidates of the same name, so each race's first line has a `heading`.
+data SheetLine { number: Int, heading: Text, name: Text, first: Int, second: Int, is_wrong: Bool }
 SheetLine is fields.Fields
 
 fn sheet_lines(held: Batch, first: Tally, second: Tally) -> List<SheetLine> {
   (one, other) = (first.sheet, second.sheet)
   is_wrong = one.ballots != held.due() or other.ballots != held.due()
   var lines: List<SheetLine> = [
-    SheetLine { name: "Ballots", first: one.ballots, second: other.ballots, is_wrong },
+    SheetLine {
+      number: 0,
+      heading: "",
+      name: "Ballots",
+      first: one.ballots,
+      second: other.ballots,
+      is_wrong,
+    },
   ]
   for candidate in rehearsal.election.offices_in(held.district).flat_map(it => it.candidates()) {
     (votes, check) = (one.votes(candidate), other.votes(candidate))
     lines.push(SheetLine {
+      number: lines.size,
+      heading: if candidate.place == 0 {
+        rehearsal.election.race_name(candidate.office)
+      } else {
+        ""
+      },
       name: rehearsal.election.name_of(candidate),
       first: votes,
       second: check,
@@ -94,14 +108,19 @@ fn sheet_lines(held: Batch, first: Tally, second: Tally) -> List<SheetLine> {
 
 view TallySheets(held: Batch, first: Tally, second: Tally) {
   live columns = [
-    data_table.column("name", "Tallied by", sortable: false),
+    data_table.column("name", "Tallied by", sortable: false, cell_class: "wrap"),
     data_table.column("first", first.team.label, sortable: false),
     data_table.column("second", second.team.label, sortable: false),
   ]
-  live sheets = data_table.table(sheet_lines(held, first, second), line => line.name, @columns)
+  live lines = sheet_lines(held, first, second)
+  live one_page = data_table.Query { page_size: @lines.size }
+  live sheets = data_table.table(@lines, line => "{line.number}", @columns, @one_page)
 
   <data_table.Table table={@sheets} label="Tally sheets" cards={false}>
     view cell(line, field) {
+      if field == "name" and not line.heading.is_empty() {
+        <small class="heading">{line.heading}</small>
+      }
       <span class.mismatch={line.is_wrong}>{@sheets.cell_text(line, field)}</span>
     }
   </data_table.Table>

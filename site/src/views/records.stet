@@ -10,9 +10,12 @@ import ./wording { batch_name, clock_time }
 type Paper = log | returns(Office)
 
 pub view Records() {
-  var shown = Paper.log
+  var chosen = Paper.log
   live papers: List<Paper> =
     [Paper.log] + rehearsal.election.offices().map(office => Paper.returns(office))
+
+  // A new count may not have the race that was chosen.
+  live shown = if @papers.has(@chosen) { @chosen } else { Paper.log }
 
   <section aria-label="The record" id="records">
     <header class="section-head">
@@ -25,7 +28,7 @@ pub view Records() {
         aria-label="Papers"
         items={@papers}
         selected={@shown}
-        on.select={@shown = value}
+        on.select={@chosen = value}
       >
         view label(paper) {
           if paper is :returns(office) { {rehearsal.election.race_name(office)} } else { "Log" }
@@ -85,12 +88,13 @@ view LogTable() {
   </div>
 }
 
-// `votes` has a number for each of the seat's candidates.
+// `votes` has a number for each of the race's candidates, and `blank` is the votes that weren't
+// used.
 data ReturnRow { batch: Text, votes: List<Int>, blank: Int, ballots: Int }
 ReturnRow is fields.Fields
 
-fn return_row(batch: Str, votes: List<Int>, ballots: Int) -> ReturnRow {
-  ReturnRow { batch, votes, blank: ballots - votes.sum(), ballots }
+fn return_row(office: Office, batch: Str, votes: List<Int>, ballots: Int) -> ReturnRow {
+  ReturnRow { batch, votes, blank: ballots * office.seats - votes.sum(), ballots }
 }
 
 fn return_rows(office: Office) -> List<ReturnRow> {
@@ -99,12 +103,13 @@ fn return_rows(office: Office) -> List<ReturnRow> {
   for at, batch in ledger.batches {
     if not batch.is_counted() or not office.electorate.has(batch.district) { continue }
     votes = office.candidates().map(it => Int(batch.votes(it)))
-    rows.push(return_row(batch_name(rehearsal.room, at), votes, batch.due()))
+    rows.push(return_row(office, batch_name(rehearsal.room, at), votes, batch.due()))
   }
 
   if rows.is_empty() { return rows }
   rows + [
     return_row(
+      office,
       "Total",
       office.candidates().map(it => ledger.votes(it)),
       rows.sum(it => it.ballots),
@@ -125,10 +130,16 @@ view Returns(office: Office) {
       )
     )
     + [
-      data_table.column("blank", "Blank", sortable: false),
+      data_table.column(
+        "blank",
+        if office.seats == 1 { "Blank" } else { "Unused votes" },
+        sortable: false,
+      ),
       data_table.column("ballots", "Ballots", sortable: false),
     ]
-  live by_batch = data_table.table(return_rows(office), row => row.batch, @columns)
+  live rows = return_rows(office)
+  live one_page = data_table.Query { page_size: @rows.size + 1 }
+  live by_batch = data_table.table(@rows, row => row.batch, @columns, @one_page)
 
   <data_table.Table
     class="returns"

@@ -1,5 +1,6 @@
 import test_tabs { css, role }
-import ../helpers { opened_at, rule_on, run_for }
+import ../helpers { opened_at, opened_with, own_at, rule_on, run_for }
+import ../room/helpers as elections { spring }
 
 with test_tabs
 
@@ -32,4 +33,14 @@ test "the returns don't show the vote of the one Uplands envelope that's accepte
   run_for(tab, 20)
   tab.click(role(:tab, "Uplands seat"))
   expect tab.texts(css("#records td:last-child")) == ["66", "30", "54", "11", "161"]
+}
+
+test "the returns of a race for two seats have its unused votes, and go when the race does" {
+  tab = opened_with(own_at(spring(votes: [90, 50, 30]), 49))
+  tab.click(role(:tab, "Council"))
+  expect tab.texts(css("#records th")) == ["Batch", "A", "B", "C", "Unused votes", "Ballots"]
+  expect tab.texts(css("#records tbody tr:last-child td"))
+    == ["Total", "90", "50", "30", "30", "100"]
+  tab.store(:local, "rehearsal", "\{}")
+  expect tab.is_visible("Nothing has happened yet.")
 }

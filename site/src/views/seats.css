@@ -6,18 +6,18 @@
 .settled .badge { animation: stamp 0.45s ease-out }
 
 .runners { display: grid; gap: 0.35rem }
-.runners li { display: grid; grid-template-columns: minmax(0, 1fr) auto 4.6rem; align-items: center; line-height: 1.3 }
+.runners li { display: grid; grid-template-columns: minmax(0, 1fr) 2.6rem 2.3rem; align-items: center; line-height: 1.3 }
 .filled { margin-top: -0.5rem; font-size: 0.78rem; color: var(--muted-foreground) }
-.fate { padding-inline-start: 0.3rem; font-size: 0.7rem; font-weight: 700; color: var(--warning) }
+.fate { text-align: end; white-space: nowrap; font-size: 0.7rem; font-weight: 700; color: var(--warning) }
 .winner .fate { color: var(--success) }
 .beaten .fate { color: inherit }
-.votes, .ceiling { text-align: end; font-variant-numeric: tabular-nums }
-.ceiling { font-size: 0.7rem; color: var(--muted-foreground) }
+.votes, .ceiling { text-align: end; white-space: nowrap; font-variant-numeric: tabular-nums }
+.ceiling { grid-column: span 2; font-size: 0.7rem; color: var(--muted-foreground) }
 .winner { font-weight: 700 }
 .winner .ceiling { font-weight: 400 }
 .beaten { --counted: var(--input); color: var(--muted-foreground) }
 
-.bar { position: relative; grid-column: span 2; height: 0.65rem; background: var(--secondary) }
+.bar { position: relative; height: 0.65rem; background: var(--secondary) }
 .bar i { position: absolute; inset-block: 0; transition: width 0.5s, left 0.5s }
 .bar .goal { inset-block: -3px }
 .won { background: var(--counted) }

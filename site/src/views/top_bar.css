@@ -13,7 +13,7 @@ header {
 
 .title, .controls { display: flex; align-items: center; gap: 0.5rem }
 .controls { flex-wrap: wrap }
-.title :global(svg) { width: 2.1rem; height: 2.1rem; color: var(--gold) }
+.title :global(svg) { flex: none; width: 2.1rem; height: 2.1rem; color: var(--gold) }
 h1 { font-size: 1.3rem; line-height: 1.15 }
 hgroup p { margin: 0; font-size: 0.8rem; color: #b3cdc8 }
 

@@ -10,8 +10,13 @@ pub view TopBar() {
     <div class="title">
       <Icon name={icons.vote}/>
       <hgroup>
-        <h1>"Ballot Count Rehearsal"</h1>
-        <p>"Tamarack Narrows Nation Election Board · {rehearsal.setup.scenario.label}"</p>
+        if rehearsal.setup.scenario is :own {
+          <h1>{rehearsal.election.title}</h1>
+          <p>"Ballot Count Rehearsal · {rehearsal.setup.scenario.label}"</p>
+        } else {
+          <h1>"Ballot Count Rehearsal"</h1>
+          <p>"Tamarack Narrows Nation Election Board · {rehearsal.setup.scenario.label}"</p>
+        }
       </hgroup>
     </div>
     <ClockControls/>
