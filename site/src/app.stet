@@ -14,7 +14,7 @@ import ./views/setup { SetupDialog }
 import ./views/top_bar { TopBar }
 
 // A new count can't be undone, so it never replaces the clerk's work unless they've agreed.
-claim before rehearsal.begin(_, _) {
+claim before rehearsal.begin(_, _, _) {
   dialog.confirm returned true or rehearsal.is_untouched returned true
 }
 

@@ -3,6 +3,7 @@ import storage
 import ./room/evening { Order }
 import ./room/old_saves { read_save }
 import ./room/ordinance { Ordinance }
+import ./room/plan { Plan }
 import ./room/scenario { Scenario }
 import ./room/script { Bookmark, Decision, Script, Setup }
 
@@ -118,7 +119,9 @@ pub fn undo_rewind() {
 // Whether there's nothing to the evening yet but its setup.
 pub fn is_untouched() -> Bool { @saved.value == Script { setup: @setup } }
 
-// Returns false if the count that it would replace isn't the one that was shown.
-pub fn begin(choice: Scenario, rules: Ordinance) -> Bool {
-  save(Script { setup: Setup { ..@setup, scenario: choice, seed: Random.below(1_000_000), rules } })
+// Returns false if the count that it would replace isn't the one that was shown. With no new
+// election of the board's own, the last is kept.
+pub fn begin(choice: Scenario, rules: Ordinance, entered: Plan?) -> Bool {
+  own = entered else @setup.own
+  save(Script { setup: Setup { scenario: choice, seed: Random.below(1_000_000), rules, own } })
 }

@@ -1,8 +1,10 @@
 // The board picks an evening to rehearse, and sets its rules. Neither can change in mid-count.
 import widgets/dialog
 import ../rehearsal
+import ../room/form { Form, Problems }
 import ../room/ordinance { Deadline, Ordinance, Tiebreak }
 import ../room/scenario { Scenario }
+import ./election_form { ElectionFields, id_of }
 
 pub var is_open = false
 
@@ -13,9 +15,7 @@ pub fn open_setup() {
 
 pub view SetupDialog() {
   if @is_open {
-    <dialog.Dialog class="roomy" aria-label="Set up a rehearsal" on.close={@is_open = false}>
-      <SetupForm/>
-    </dialog.Dialog>
+    <SetupForm/>
   }
 }
 
@@ -33,39 +33,66 @@ fn may_start_over() -> Bool {
 view SetupForm() {
   var choice = rehearsal.setup.scenario
   var rules = rehearsal.setup.rules
+  var typed = Form(rehearsal.setup.own_election())
+
+  // An entry isn't marked while it's being typed for the first time.
+  var was_refused = false
+  live problems = if @was_refused and @choice is :own { @typed.problems() } else { Problems() }
 
   action begin() {
     skip if running
 
+    entered = if @choice is :own { @typed.election() } else { none }
+    if @choice is :own and entered is none {
+      @was_refused = true
+      return Window.focus(id_of(@problems.keys()[0]))
+    }
+
     if not await may_start_over() { return }
-    if rehearsal.begin(@choice, @rules) { @is_open = false }
+    if rehearsal.begin(@choice, @rules, entered) { @is_open = false }
   }
 
-  <form on.submit={begin()}>
-    <header class="dialog-head"><h2>"Set up a rehearsal"</h2></header>
-    <div class="halves">
-      <fieldset>
-        <legend>"The evening"</legend>
-        for option in Scenario.all {
-          <label class="scenario">
-            <input
-              type="radio"
-              name="scenario"
-              aria-label={option.label}
-              checked={option == @choice}
-              on.change={@choice = option}
-            />
-            <span><b>{option.label}</b><small>{option.summary}</small></span>
-          </label>
-        }
-      </fieldset>
-      <RuleFields rules={edit @rules}/>
-    </div>
-    <footer>
-      <button type="button" on.click={@is_open = false}>"Cancel"</button>
-      <button class="primary">"Begin a new count"</button>
-    </footer>
-  </form>
+  // A stray click outside mustn't throw away an election that has been typed in. Escape cancels.
+  <dialog.Dialog
+    class="roomy"
+    aria-label="Set up a rehearsal"
+    on.cancel={@is_open = false}
+    on.close={if @choice is not :own { @is_open = false }}
+  >
+    <form on.submit={begin()}>
+      <header class="dialog-head"><h2>"Set up a rehearsal"</h2></header>
+      <div class="halves">
+        <fieldset>
+          <legend>"The evening"</legend>
+          for option in Scenario.all {
+            <label class="scenario">
+              <input
+                type="radio"
+                name="scenario"
+                aria-label={option.label}
+                checked={option == @choice}
+                on.change={@choice = option}
+              />
+              <span><b>{option.label}</b><small>{option.summary}</small></span>
+            </label>
+          }
+        </fieldset>
+        <RuleFields rules={edit @rules}/>
+      </div>
+      if @choice is :own {
+        <ElectionFields typed={edit @typed} problems={@problems}/>
+      }
+      if not @problems.is_empty() {
+        <p class="danger" role="alert">
+          "Nothing has begun. Mend the {@problems.size.with_noun("problem", "problems")} marked above."
+        </p>
+      }
+      <footer>
+        <button type="button" on.click={@is_open = false}>"Cancel"</button>
+        <button class="primary">"Begin a new count"</button>
+      </footer>
+    </form>
+  </dialog.Dialog>
 }
 
 view RuleFields(edit rules: Ordinance) {
