@@ -2,6 +2,8 @@
 import ./election { Candidate, Office, running_for }
 import ./ledger { Ledger, narrows, still_out, total }
 
+part ranking
+
 // A race, or a candidate, is `tied` only when nothing is left that could break the tie.
 pub type Standing = open | settled | tied
 pub type Fate = open | elected | out | tied
@@ -31,13 +33,9 @@ pub fn Race.new(ledger: Ledger, office: Office) -> Race {
     == ledger.envelopes.count(it => it.ruling is none and office.electorate.has(it.district))
 
   outstanding = ledger.outstanding(office.electorate)
-  totals = office.candidates().map(candidate => ledger.votes(candidate))
-  runners = office.candidates().map(candidate => {
-    votes = totals[candidate.place]
-    fate = fate_of(votes, totals, outstanding, office.seats)
-    Runner { candidate, votes, ceiling: votes + outstanding, fate }
-  })
-
+  runners = runners_in(ledger, office)
+  prove runners.count(runner => runner.fate is :elected) == seats_filled(ledger, office)
+  proof if outstanding == 0 { full_or_level(ledger, office) }
   is_full = runners.count(runner => runner.fate is :elected) == office.seats
   Race {
     office,
@@ -48,10 +46,40 @@ pub fn Race.new(ledger: Ledger, office: Office) -> Race {
   }
 }
 
+fn runners_in(ledger: Ledger, office: Office) -> List<Runner> {
+  claim result.map(runner => runner.candidate) == running_for(office)
+  claim every runner in result { is_true_to(ledger, runner) }
+
+  outstanding = ledger.outstanding(office.electorate)
+  totals = office.candidates().map(candidate => ledger.votes(candidate))
+  runners = office.candidates().map(candidate => {
+    votes = totals[candidate.place]
+    Runner {
+      candidate,
+      votes,
+      ceiling: votes + outstanding,
+      fate: fate_of(votes, totals, outstanding, office.seats),
+    }
+  })
+
+  prove every runner in runners { is_true_to(ledger, runner) } by {
+    fates_are_right(ledger, runner.candidate, totals, outstanding, runner.votes)
+  }
+
+  runners
+}
+
 // `totals` has the candidate's own votes too, which are always within reach of themselves.
 fn fate_of(votes: Int, totals: [Int], outstanding: Int, seats: Int) -> Fate {
-  if totals.count(other => votes - other <= outstanding) <= seats { return :elected }
-  if totals.count(other => other - votes > outstanding) >= seats { return :out }
+  claim (result is :elected) == (totals.count(other => other + outstanding >= votes) <= seats)
+  claim if result is not :elected {
+    (result is :out) == (totals.count(other => other > votes + outstanding) >= seats)
+  }
+
+  claim if result is not :elected | :out { (result is :tied) == (outstanding == 0) }
+
+  if totals.count(other => other + outstanding >= votes) <= seats { return :elected }
+  if totals.count(other => other > votes + outstanding) >= seats { return :out }
   if outstanding == 0 { :tied } else { :open }
 }
 
@@ -123,10 +151,16 @@ pub proof fn a_call_is_never_taken_back(earlier: Ledger, later: Ledger, name: Ca
 pub proof fn a_settled_race_stays_settled(earlier: Ledger, later: Ledger, office: Office) {
   require narrows(earlier, later) and seats_filled(earlier, office) == office.seats
   claim seats_filled(later, office) == office.seats
-}
 
-pub proof fn no_more_winners_than_seats(ledger: Ledger, office: Office) {
-  claim seats_filled(ledger, office) <= office.seats
+  prove every it in running_for(office) {
+    if is_beyond_reach(earlier, it) { is_beyond_reach(later, it) }
+  } by {
+    a_call_is_never_taken_back(earlier, later, it)
+  }
+
+  prove seats_filled(earlier, office) <= seats_filled(later, office)
+
+  no_more_winners_than_seats(later, office)
 }
 
 pub proof fn changes_add_up(first: Ledger, second: Ledger, third: Ledger) {

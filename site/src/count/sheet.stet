@@ -33,22 +33,32 @@ pub fn Sheet.votes(self, candidate: Candidate) -> Size {
 // Each ballot that has a race on it can give a candidate one vote, and the race one for each seat.
 pub fn Sheet.is_possible_in(self, district: District) -> Bool {
   claim result == is_possible(self, district)
+  claim if result {
+    every candidate: Candidate {
+      @votes(candidate) <= voting(self, district, candidate.office)
+    }
+  }
 
-  @columns.all(column => {
-    voters = if column.office.electorate.has(district) { @ballots } else { 0 }
-    field = column.office.candidates()
-    field.all(it => @votes(it) <= voters)
-      and field.sum(it => @votes(it)) <= column.office.seats * voters
-  })
+  prove every candidate: Candidate { running_for(candidate.office)[candidate.place] == candidate }
+  @columns.all(column => @is_possible_for(column.office, district))
+}
+
+fn Sheet.is_possible_for(self, office: Office, district: District) -> Bool {
+  claim result == race_is_possible(self, district, office)
+
+  voters = if office.electorate.has(district) { @ballots } else { 0 }
+  field = office.candidates()
+  field.all(it => @votes(it) <= voters) and field.sum(it => @votes(it)) <= office.seats * voters
 }
 
 pub spec fn is_possible(sheet: Sheet, district: District) -> Bool {
-  (every candidate: Candidate {
-    sheet.votes(candidate) <= voting(sheet, district, candidate.office)
-  })
-    and every office: Office {
-      votes_in_race(sheet, office) <= office.seats * voting(sheet, district, office)
-    }
+  every office: Office { race_is_possible(sheet, district, office) }
+}
+
+spec fn race_is_possible(sheet: Sheet, district: District, office: Office) -> Bool {
+  voters = voting(sheet, district, office)
+  (every candidate in running_for(office) { sheet.votes(candidate) <= voters })
+    and votes_in_race(sheet, office) <= office.seats * voters
 }
 
 // How many of the sheet's ballots have this race on them.
