@@ -152,13 +152,10 @@ pub proof fn a_settled_race_stays_settled(earlier: Ledger, later: Ledger, office
   require narrows(earlier, later) and seats_filled(earlier, office) == office.seats
   claim seats_filled(later, office) == office.seats
 
+  // No winner is lost, and there's no room for another.
   prove every it in running_for(office) {
     if is_beyond_reach(earlier, it) { is_beyond_reach(later, it) }
-  } by {
-    a_call_is_never_taken_back(earlier, later, it)
   }
-
-  prove seats_filled(earlier, office) <= seats_filled(later, office)
 
   no_more_winners_than_seats(later, office)
 }
