@@ -89,13 +89,13 @@ test "the largest election is counted in full, and fits a phone" {
   tab = opened_with(own_at(largest(), 0))
   tab.resize(390, 800)
   expect tab.texts(css("h1")) == [largest().title]
-    and tab.is_visible("6120 of 6120 ballots outstanding")
+    and tab.is_visible("6,120 of 6,120 ballots outstanding")
   expect not tab.overflows_horizontally(css("html"))
 
   decisions = List.filled_by(120, at => Decision { minute: 200, order: :rule(at, :reject) })
   tab.store(:local, "rehearsal", json.encode(Script { ..own_at(largest(), 2000), decisions }))
   expect tab.is_visible("Count complete")
-    and tab.is_visible("6000 counted")
+    and tab.is_visible("6,000 counted")
     and tab.is_visible("120 rejected")
   expect not tab.overflows_horizontally(css("html"))
 

@@ -14,7 +14,9 @@ pub view Challenges() {
       waiting = rehearsal.room.undecided().size
       if waiting > 0 { <span class="badge end">"{waiting} left"</span> }
     </h3>
-    if rehearsal.room.challenges.is_empty() {
+    if not rehearsal.election.boxes.any(it => it.kind is :absentee(count) and count > 0) {
+      <p class="muted">"This election has none."</p>
+    } else if rehearsal.room.challenges.is_empty() {
       <p class="muted">"None yet. They come to you when an absentee batch has been reviewed."</p>
     } else {
       <EnvelopePile/>

@@ -1,5 +1,6 @@
 import test_tabs { css }
-import ../helpers { opened_at, rule_on, run_for }
+import ../helpers { opened_at, opened_with, own_at, rule_on, run_for }
+import ../room/helpers as elections { spring_with_south }
 
 with test_tabs
 
@@ -58,4 +59,10 @@ test "the desk says how many ballots wait on each district's rulings, until its 
     "10 held-back ballots and 1 accepted wait on the River rulings.",
     "10 held-back ballots wait on the Uplands rulings.",
   ]
+}
+
+test "an election with no challenged envelopes doesn't promise any, or wait for the clerk" {
+  tab = opened_with(own_at(spring_with_south(0), 71))
+  expect tab.texts(css("#challenges p")) == ["This election has none."]
+  expect tab.texts(css("#table-check_in .batch :not(i)")) == ["S2", "Held back", "10", "With Alder"]
 }

@@ -150,7 +150,7 @@ view Returns(office: Office) {
   >
     view cell(row, field) {
       if office.candidates().find_where(it => field_for(it) == field) is some(at) {
-        "{row.votes[at]}"
+        {row.votes[at].with_commas()}
       } else {
         {@by_batch.cell_text(row, field)}
       }

@@ -6,7 +6,7 @@
 .settled .badge { animation: stamp 0.45s ease-out }
 
 .runners { display: grid; gap: 0.35rem }
-.runners li { display: grid; grid-template-columns: minmax(0, 1fr) 2.6rem 2.3rem; align-items: center; line-height: 1.3 }
+.runners li { display: grid; grid-template-columns: minmax(0, 1fr) 2.6rem minmax(2.3rem, auto); align-items: center; line-height: 1.3 }
 .filled { margin-top: -0.5rem; font-size: 0.78rem; color: var(--muted-foreground) }
 .fate { text-align: end; white-space: nowrap; font-size: 0.7rem; font-weight: 700; color: var(--warning) }
 .winner .fate { color: var(--success) }

@@ -78,14 +78,14 @@ view RunnerRow(runner: Runner, contest: Race) {
   <li class.beaten={runner.fate is :out} class.winner={runner.fate is :elected}>
     <span class="name">{rehearsal.election.name_of(runner.candidate)}</span>
     <small class="fate">{fate_label(runner.fate)}</small>
-    <b class="votes">"{runner.votes}"</b>
+    <b class="votes">{runner.votes.with_commas()}</b>
     <div class="bar" aria-hidden="true">
       <i class="reach" style.width="{bar_percent(runner.ceiling, contest.office)}%"></i>
       <i class="won" style.width="{bar_percent(runner.votes, contest.office)}%"></i>
       <i class="goal" style.left="{bar_percent(@to_catch, contest.office)}%"></i>
     </div>
     <small class="ceiling">
-      if contest.outstanding() > 0 { "at most {runner.ceiling}" } else { "final" }
+      if contest.outstanding() > 0 { "at most {runner.ceiling.with_commas()}" } else { "final" }
     </small>
   </li>
 }

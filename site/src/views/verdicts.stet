@@ -35,7 +35,7 @@ pub fn describe_call(room: Evening, contest: Race, winners: [Candidate]) -> Text
 pub fn tie_in(room: Evening, contest: Race) -> Text {
   left = contest.office.seats - contest.who_is(:elected).size
   prize = if left == 1 { "one seat, which goes" } else { "{left} seats, which go" }
-  "{names(room, contest.who_is(:tied))} are tied at {contest.last_seat_votes()} for {prize} to {room.rules.tiebreak.label}."
+  "{names(room, contest.who_is(:tied))} are tied at {contest.last_seat_votes().with_commas()} for {prize} to {room.rules.tiebreak.label}."
 }
 
 // For a race with one seat.
@@ -45,18 +45,18 @@ fn lead_in(room: Evening, contest: Race) -> Text {
   rest = still_to_count(contest)
   if contest.outstanding() == 0 { return "{name} wins by {lead.with_noun("vote", "votes")}." }
   if contest.standing is :settled {
-    return "{name} leads by {lead}, and {rest} can't change or tie that."
+    return "{name} leads by {lead.with_commas()}, and {rest} can't change or tie that."
   }
 
   if lead == 0 { return "Nobody leads, with {rest}." }
-  "{name} leads by {lead}, but {rest} could {if lead == contest.outstanding() { "tie it" } else { "change that" }}."
+  "{name} leads by {lead.with_commas()}, but {rest} could {if lead == contest.outstanding() { "tie it" } else { "change that" }}."
 }
 
 fn still_to_count(contest: Race) -> Text {
   match (contest.uncounted, contest.challenged) {
     (uncounted, 0) => uncounted.with_noun("uncounted ballot", "uncounted ballots")
     (0, challenged) => challenged.with_noun("challenged ballot", "challenged ballots")
-    (uncounted, challenged) => "{uncounted} uncounted and {challenged} challenged ballots"
+    (uncounted, challenged) => "{uncounted.with_commas()} uncounted and {challenged} challenged ballots"
   }
 }
 
