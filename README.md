@@ -60,7 +60,13 @@ afterwards the last own election that was begun, even after a reload or another 
   alike, ignoring case and outer spaces.
 
 A form that breaks a rule begins nothing. It says what's wrong beside the entry, and keeps what was
-typed.
+typed. Cancel and Escape drop what was typed, but a click outside the form doesn't close it.
+
+- The title and a box's place are names too, though two places may be alike. A letter with its
+  accents is one character, and a district's capital may be from any alphabet.
+- An arrival is typed as "8:30 pm", "8:30" or "20:30".
+- Removing a district leaves its races and boxes to be given another.
+- The last own election is saved with the count, so it's lost if that can't be read.
 
 The evening runs by the same rules and times as the others. A district's boxes are numbered as they're
 listed, and then its tray. The votes are dealt among the boxes at random, and each envelope's ground
@@ -77,7 +83,9 @@ are its uncounted and challenged ones, and a candidate's "at most" adds them all
 - With nothing outstanding, those who are level across the last seat are tied. The card names them,
   the seats that are left and the board's tiebreak. Those above them stay elected.
 - Each winner is logged and announced once, when elected. The summary and the report give every
-  winner with that time, and every tie.
+  winner with that time, and every tie. A race's winners who are elected together share a line.
+- With several seats, the returns give the votes that weren't used, in place of blank ballots.
+- A misread moves a mark in the batch's first race, or adds one if that was left blank.
 
 ## Keeping an envelope's vote secret
 
@@ -90,16 +98,18 @@ are its uncounted and challenged ones, and a candidate's "at most" adds them all
   recount would then show its vote. A mislaid ballot is one of the ten, so until the search, the
   halted sheets have just the other nine with the envelopes.
 
-The secrecy has two limits:
+The secrecy has three limits:
 
 - **If a batch's voters all chose alike,** its returns show how each of them voted. They likewise show
   that nobody in it chose a candidate who got no votes there.
 - **Comparing two runs of an evening** shows an envelope's vote, if it's accepted in one and rejected
   in the other. Rewind makes that easy here. A real count is run only once.
+- **Whoever gave an own election's votes** can take them from the final totals, which leaves the
+  accepted envelopes' votes. If only one was accepted, that's its vote. Drawn votes are never shown.
 
 ## The rules that it keeps
 
-These are **proved**, of the ledger in site/src/count:
+These are **proved**, of the ledger in site/src/count, for any districts, races and boxes:
 
 - It starts with just the batches that it's given, each with its district, kind and intake count.
   Those never change. The only batches that are added are trays, which grow until they go to check-in.
@@ -110,16 +120,20 @@ These are **proved**, of the ledger in site/src/count:
   then. No table can be skipped, and a halted batch needs two new tallies.
 - A batch is counted only if two different teams' sheets are the same, and their ballots, with the
   envelopes that were set aside and the ballots that were held back, come to the intake count. It's
-  counted whenever that's so, unless a sheet is impossible: one with more votes for a seat than it
-  has ballots with that seat on them. A tray is held to the same rule.
-- No ballot gives a seat more than one vote.
+  counted whenever that's so, unless a sheet is impossible: one on which a candidate has more votes
+  than it has ballots with their race on them, or a race has more than that many for each seat. A
+  tray is held to the same rule.
+- No ballot gives a candidate more than one vote, a race more votes than it has seats, or any vote to
+  a race that its own district doesn't vote in.
 - A batch joins the totals once. They grow by just its sheet, at the step that counts it, and it
   takes no step after that. No challenge, ruling or holding back changes a total.
-- A seat is settled exactly when no rival could pass or tie the leader, even with every uncounted and
-  challenged ballot that has the seat on it. Halted batches, trays and batches still to come are
-  uncounted. It's tied exactly when nothing is outstanding and the leaders are level.
-- A seat's card is given each of its candidates' totals, and an "at most" that adds every uncounted
-  and challenged ballot. No later change to the ledger can pass that figure, or unsettle a seat.
+- A candidate is elected, out or tied, and a race is settled or tied, exactly as "Calling a race"
+  says. Halted batches, trays and batches still to come are uncounted. A race never has more winners
+  than seats, and is never left open with nothing outstanding.
+- However the count goes on, someone who is elected keeps a seat outright, and someone who is out
+  never even ties for one. Neither is taken back, and a settled race stays settled.
+- A race's card is given each of its candidates' totals, and an "at most" that adds every uncounted
+  and challenged ballot. No later change to the ledger can pass that figure.
 - A challenged envelope names the batch that it came from, and has that batch's district. It's ruled
   on only once, and if it's accepted it goes in that district's tray, and can't be challenged again.
 - The ballots in the batches, with those that are challenged or rejected, add up to the number that
@@ -127,41 +141,48 @@ These are **proved**, of the ledger in site/src/count:
 
 These are **proved**, of the room in site/src/room:
 
-- No minute that passes, and no order of the clerk's, can unsettle a seat or change the board's rules.
+- No minute that passes, and no order of the clerk's, can take back who is elected or out, unsettle
+  a race or change the board's rules.
 - The ruling that the clerk gives an undecided envelope is the one that's recorded. No other order,
   and no minute that passes, decides an envelope.
 - Every order that's carried out adds to the log. What its line says is only tested.
 - An absentee batch's review always ends with ten of its ballots held back.
 - Whatever the miscount, a sheet has every vote from the accepted envelopes in its box, just once.
-- When a seat is noted in the log as settled or tied, the ledger bears that out.
+- When the log notes a winner, or a race as settled or tied, the ledger bears that out. That each
+  winner is noted once, and at once, is only tested.
 
 This is **proved** of the page, if Stet's experimental model of pages is right:
 
 - A new count is begun only if the clerk has said yes, or the evening was found to be untouched.
   Finding that is only tested.
 
-**Where the proofs stop.** They take the list of batches and the teams' sheets as given, and end at
-the figures that the views are handed. They cover one run of an evening: Rewind and Set up start
-another, so they can reopen a seat. They say nothing of a call that panics.
+**Where the proofs stop.** They take the races, the list of batches and the teams' sheets as given,
+and end at the figures that the views are handed. They cover one run of an evening: Rewind and Set up
+start another, so they can reopen a seat. They say nothing of a call that panics.
 
 These are **checked at run time**, with a panic if they fail, and are tested too:
 
 - That the room never asks the ledger for a step, a challenge, a tray or a ruling that it refuses, or
   names a batch or an envelope that isn't there.
-- That each practice ballot is dealt a candidate for the chair, and one for a district's seat, or a
-  blank in their place.
+- That no practice ballot is dealt more marks than a race has seats, or another district's race.
+- That an election from the form keeps Set up's rules. A saved one that doesn't can't be read.
 
 These are **only tested**:
 
-- That the simulated room gives the ledger the right batches and sheets, and that each miscount
-  halts its batch.
+- That the form accepts every election that keeps the rules, and that the given votes are dealt.
+- That the simulated room gives the ledger the right races, batches and sheets, and that each
+  miscount halts its batch.
 - That the paper follows the ledger: the ten that are held back are the top ten, each accepted
   envelope goes in its tray's box, and the tray leaves at its district's last ruling.
-- That under any of the board's rules, and whatever the clerk does, the count can finish, its totals
-  equal a plain count of the paper, and each batch is in just one team's hands at a time.
+- That in any election, under any of the board's rules, and whatever the clerk does, the count can
+  finish, its totals equal a plain count of the paper, and each batch is in just one team's hands at
+  a time. The elections that are drawn for this are small, and the largest is counted one way.
 - What the board's rules say about each envelope, and which teams may do a recount.
 - All that's drawn and worded, along with the clock, saving, old saves, sharing between tabs, Rewind
   and its undoing.
+
+The clock's pace was **measured by hand,** in Chromium on a desktop's processor. At the largest size
+and 3×, 89 minutes passed in 30 seconds. A reload took half a second, and a Rewind a quarter.
 
 ## Rules and limits that the owner has settled
 
@@ -181,9 +202,13 @@ These are **only tested**:
 
 In site/src, count/ has the rules, room/ simulates the evening, and views/ draws it. rehearsal.stet
 saves only the setup, the time and the clerk's decisions, and replays them to get everything else.
+While the evening only goes forward, it plays on from the last minute. room/plan.stet has an election
+and Set up's rules for it, room/form.stet reads one as it's typed, and room/dealing.stet deals it.
 room/old_saves.stet carries over the saves from before ballots were held back.
 
 The page uses Stet's look, icons, sortable board, data tables, dialogs, tabs, toasts and tooltips.
 It leaves out extra/undo: Rewind drops the last saved decision, which outlasts a reload, and Undo
 rewind is a plain list of scripts, with no redo and no limit.
 It has no use for widgets/menus, since its choices fit plain selects, or for widgets/shortcuts.
+The own election's form isn't an `editing.Draft`, which follows a saved value as others change it and
+reads each entry by its type. Here most problems lie between rows, and each is told beside one entry.
