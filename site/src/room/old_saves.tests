@@ -1,6 +1,7 @@
 import ../count/election { Team }
 import ./crew { Station }
-import ./helpers { any_election }
+import ./helpers { any_election, spring }
+import ./plan { Plan }
 import ./script { Setup }
 
 fn opened(text: Str) -> Evening { (read_save(text) else panic("it can't be read")).replay() }
@@ -35,7 +36,7 @@ test "an old miscount is injected sooner, if its batch would now be in the total
 
 test "any old save opens and can be finished" (saved: Script) {
   text = json.encode(Script { ..saved, edition: 2 }).replace(`,"edition":2`, "")
-  expect not text.contains("edition")
+  expect not text.contains(`"edition":`)
   var room = opened(text)
 
   // Any five shifts in a row give every team a turn at every table.
@@ -58,5 +59,11 @@ test "a new save is read just as it was written" (saved: Script) {
 
 test "an own election is read just as it was written" (seed: Int) {
   saved = Script { setup: Setup { scenario: :own, seed, own: any_election(seed) } }
+  expect read_save(json.encode(saved)) == saved
+}
+
+test "an election's title is never taken for the save's edition" {
+  own = Plan { ..spring(), title: each("edition", `","edition":null`) }
+  saved = Script { setup: Setup { scenario: :own, own }, minute: 5 }
   expect read_save(json.encode(saved)) == saved
 }
