@@ -29,7 +29,7 @@ pub fn river_ballot(marks: [Candidate]) -> Ballot {
 pub fn tally(team: Team, for_frost: Size, for_garneau: Size) -> Step {
   stack = List.filled(for_frost, river_ballot([frost]))
     + List.filled(for_garneau, river_ballot([garneau]))
-  :tally(Tally { team, sheet: Sheet(offices, stack) })
+  :tally(Tally { team, sheet: Sheet(stack) })
 }
 
 pub fn review(edit ledger: Ledger, at: Size, challenges: Size = 0, holds_back: Bool = false) {

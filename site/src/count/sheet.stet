@@ -6,15 +6,28 @@ data Column { office: Office, lines: List<Size> } where lines.size == office.run
 
 pub type Sheet { pub readonly ballots: Size, columns: List<Column> }
 
-// `offices` has the races that are printed on the sheet.
-pub fn Sheet.new(offices: [Office], stack: [Ballot]) -> Sheet {
+pub fn Sheet.new(stack: [Ballot]) -> Sheet {
   claim result.ballots == stack.size
   claim every candidate: Candidate {
-    result.votes(candidate)
-      == if offices.has(candidate.office) { stack.count(it => it.marks(candidate)) } else { 0 }
+    result.votes(candidate) == stack.count(it => it.marks(candidate))
   }
 
-  Sheet { ballots: stack.size, columns: offices.map(office => column_for(office, stack)) }
+  Sheet { ballots: stack.size, columns: offices_on(stack).map(office => column_for(office, stack)) }
+}
+
+fn offices_on(stack: [Ballot]) -> List<Office> {
+  claim every ballot in stack {
+    every choice in ballot.choices { result.has(choice.office) }
+  }
+
+  var offices = List<Office>()
+  for ballot in stack {
+    for choice in ballot.choices {
+      if not offices.has(choice.office) { offices.push(choice.office) }
+    }
+  }
+
+  offices
 }
 
 fn column_for(office: Office, stack: [Ballot]) -> Column {
@@ -72,6 +85,6 @@ pub spec fn votes_in_race(sheet: Sheet, office: Office) -> Int {
 
 // Nobody gives a candidate two votes, or a race more votes than it has seats, or votes in another
 // district's race, whatever the other ballots in the stack have on them.
-pub proof fn one_ballot_one_vote(offices: [Office], ballot: Ballot) {
-  claim is_possible(Sheet(offices, [ballot]), ballot.district)
+pub proof fn one_ballot_one_vote(ballot: Ballot) {
+  claim is_possible(Sheet([ballot]), ballot.district)
 }

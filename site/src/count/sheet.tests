@@ -9,7 +9,7 @@ pub fn written(ballots: Size, office: Office, lines: List<Size>) -> Sheet {
 }
 
 test "a sheet counts each mark, and counts a blank ballot as a ballot" {
-  sheet = Sheet(offices, [river_ballot([arden, frost]), river_ballot([arden]), river_ballot([])])
+  sheet = Sheet([river_ballot([arden, frost]), river_ballot([arden]), river_ballot([])])
   expect (sheet.ballots, sheet.votes(arden), sheet.votes(frost), sheet.votes(belcourt))
     == (3, 2, 1, 0)
   expect sheet.is_possible_in(river) and not sheet.is_possible_in(uplands)
@@ -27,13 +27,13 @@ test "in a race for two seats, a ballot has two votes, but not for the same cand
 }
 
 test "a sheet may have a vote for both seats from every ballot, or no ballots at all" {
-  full = Sheet(offices, [river_ballot([arden, frost]), river_ballot([belcourt, garneau])])
-  expect full.is_possible_in(river) and Sheet(offices, []).is_possible_in(river)
+  full = Sheet([river_ballot([arden, frost]), river_ballot([belcourt, garneau])])
+  expect full.is_possible_in(river) and Sheet([]).is_possible_in(river)
 }
 
 test "a ballot with too many votes in a race can't hide behind a blank one" (ballot: Ballot) {
   races = ballot.choices.map(choice => choice.office)
-  sheet = Sheet(races, [ballot, Ballot { ..ballot, choices: [] }])
+  sheet = Sheet([ballot, Ballot { ..ballot, choices: [] }])
   for office in races {
     expect office.candidates().sum(it => sheet.votes(it)) <= office.seats
   }

@@ -1,6 +1,6 @@
 // The paper that's in a batch's box. The ledger knows only what the teams report about it.
 import ../count/ballot { Ballot, Choice }
-import ../count/election { Candidate, Office, Team }
+import ../count/election { Candidate, Team }
 import ../count/sheet { Sheet }
 import ./crew { Station }
 import ./dealing { Challenge }
@@ -37,7 +37,7 @@ pub data BallotBox {
 
 // The sheet that a team at this table comes up with. A miscount never falls on an accepted
 // envelope, whose vote would be the difference between the sheets before and after a recount.
-pub fn BallotBox.tallied_at(self, station: Station, offices: [Office]) -> Sheet {
+pub fn BallotBox.tallied_at(self, station: Station) -> Sheet {
   var stack = @ballots.value
   if @planted is some(planted) and (planted.station == station or not planted.miscount.is_slip) {
     match planted.miscount {
@@ -48,7 +48,7 @@ pub fn BallotBox.tallied_at(self, station: Station, offices: [Office]) -> Sheet 
     }
   }
 
-  Sheet(offices, stack + @accepted)
+  Sheet(stack + @accepted)
 }
 
 // In the first race, the first mark is read as being in the first empty oval. There's always one,
@@ -69,18 +69,10 @@ fn test_ballot(like: Ballot) -> Ballot {
 }
 
 // Whatever a miscount does to a sheet, it would do the same if there were no envelopes in the box.
-pub proof fn a_miscount_spares_the_envelopes(
-  box: BallotBox,
-  station: Station,
-  offices: [Office],
-  name: Candidate,
-) {
-  require offices.has(name.office)
-
+pub proof fn a_miscount_spares_the_envelopes(box: BallotBox, station: Station, name: Candidate) {
   spec without = BallotBox { ..box, accepted: [] }
   spec sealed_votes = box.accepted.count(it => it.marks(name))
-  claim if box.tallied_at(station, offices) returns sheet
-      and without.tallied_at(station, offices) returns rest {
+  claim if box.tallied_at(station) returns sheet and without.tallied_at(station) returns rest {
     sheet.votes(name) == rest.votes(name) + sealed_votes
   }
 }

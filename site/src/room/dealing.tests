@@ -6,7 +6,7 @@ test "the votes that were given are dealt, and every ballot has just its distric
 ) {
   election = any_election(seed)
   deliveries = deal(election, seed)
-  sheet = Sheet(election.offices(), deliveries.flat_map(it => it.ballots))
+  sheet = Sheet(deliveries.flat_map(it => it.ballots))
   for office in election.offices() {
     dealt = office.candidates().map(it => sheet.votes(it))
     if election.races[office.number].votes is some(given) {

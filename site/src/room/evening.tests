@@ -459,7 +459,7 @@ test "in any election, each miscount halts each batch, and spares the envelopes"
   expect room.boxes.size == election.boxes.size + election.boxes.count(it => it.kind is not :local)
   for at, batch in room.ledger.batches {
     :halted(first, second) = batch.stage else continue
-    sealed = Sheet(election.offices(), room.boxes[at].accepted)
+    sealed = Sheet(room.boxes[at].accepted)
     for sheet in [first.sheet, second.sheet] {
       expect sheet.ballots - sealed.ballots >= 9
       expect room.candidates().all(it => sheet.votes(it) >= sealed.votes(it))

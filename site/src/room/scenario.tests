@@ -8,14 +8,13 @@ test "every box holds what intake says, marked for its own district" (
   expect deliveries.sum(it => it.intake.ballots) == 610
   for delivery in deliveries {
     expect delivery.ballots.size + delivery.challenges.size == delivery.intake.ballots
-    expect Sheet(scenario.plan().offices(), delivery.ballots)
-      .is_possible_in(delivery.intake.district)
+    expect Sheet(delivery.ballots).is_possible_in(delivery.intake.district)
   }
 }
 
 test "a scripted evening has the same votes however they're shuffled" (seed: Int) {
   offices = Scenario.close.plan().offices()
-  sheet = Sheet(offices, Scenario.close.deliveries(seed).flat_map(it => it.ballots))
+  sheet = Sheet(Scenario.close.deliveries(seed).flat_map(it => it.ballots))
   expect offices.flat_map(it => it.candidates()).map(it => sheet.votes(it))
     == [291, 196, 104, 78, 157, 99, 98, 41, 86, 30]
 }
@@ -37,7 +36,7 @@ test "every ballot, even a sealed one, has at most one vote for each of its own 
 // A saved count has only its seed. These returns are from before races had several seats.
 test "a seed deals the ballots that it always has" {
   offices = Scenario.unseen.plan().offices()
-  sheets = Scenario.unseen.deliveries(7).map(it => Sheet(offices, it.ballots))
+  sheets = Scenario.unseen.deliveries(7).map(it => Sheet(it.ballots))
   returns = [0, 1, 9].map(
     at => offices.flat_map(it => it.candidates()).map(it => "{sheets[at].votes(it)}").join(" ")
   )

@@ -91,8 +91,7 @@ fn Evening.review(edit self, team: Team, at: Size) {
 }
 
 fn Evening.tally(edit self, team: Team, at: Size, station: Station) {
-  sheet = @boxes[at].tallied_at(station, @election.offices())
-  @record(at, :tally(Tally { team, sheet }))
+  @record(at, :tally(Tally { team, sheet: @boxes[at].tallied_at(station) }))
   @note(:custody(at, :tallied(team)))
   due = @ledger.batches[at].due()
   if @ledger.batches[at].is_counted() { @note(:custody(at, :counted(due))) }

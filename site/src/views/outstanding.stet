@@ -7,10 +7,14 @@ pub view Outstanding() {
 
   <section aria-label="Outstanding ballots" id="outstanding">
     <header class="section-head">
-      <h2>"{@ledger.outstanding(:nation).with_commas()} of {@ledger.cast.with_commas()} ballots outstanding"</h2>
+      <h2>
+        "{@ledger.outstanding(:nation).with_commas()} of {@ledger.cast.with_commas()} ballots outstanding"
+      </h2>
       <ul class="key">
         for pile in Pile.all {
-          <li><i class="pile-{pile.name}"></i>"{pile.size_in(@ledger).with_commas()} {pile.label}"</li>
+          <li>
+            <i class="pile-{pile.name}"></i>"{pile.size_in(@ledger).with_commas()} {pile.label}"
+          </li>
         }
       </ul>
     </header>

@@ -56,7 +56,8 @@ fn still_to_count(contest: Race) -> Text {
   match (contest.uncounted, contest.challenged) {
     (uncounted, 0) => uncounted.with_noun("uncounted ballot", "uncounted ballots")
     (0, challenged) => challenged.with_noun("challenged ballot", "challenged ballots")
-    (uncounted, challenged) => "{uncounted.with_commas()} uncounted and {challenged} challenged ballots"
+    (uncounted, challenged) =>
+      "{uncounted.with_commas()} uncounted and {challenged} challenged ballots"
   }
 }
 
