@@ -105,7 +105,7 @@ The secrecy has three limits:
 - **Comparing two runs of an evening** shows an envelope's vote, if it's accepted in one and rejected
   in the other. Rewind makes that easy here. A real count is run only once.
 - **Whoever gave an own election's votes** can take them from the final totals, which leaves the
-  accepted envelopes' votes. If only one was accepted, that's its vote. Drawn votes are never shown.
+  accepted envelopes' votes. If only one was accepted, that's its vote. Drawn votes avoid this.
 
 ## The rules that it keeps
 
