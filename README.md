@@ -12,6 +12,15 @@ been tried only in Chromium.
     stet prove          # proves the claims
     stet test           # runs the tests, which need Chromium
 
+## An open question for the owner
+
+**Should a withdrawal be able to take back a call?** The ticket on withdrawals doesn't mention the
+rule that Elected and Out are never taken back, and two kinds of withdrawal would break it: that of
+someone who is already elected, and one that would put someone who is out back in reach of a seat.
+The rule is kept, so the desk refuses those two, and says why. A candidate who is refused goes on
+running, and may win. To allow them, the board would have to say what becomes of a call that it has
+announced.
+
 ## Using it
 
 - **Start** runs the evening. The clock waits whenever only you can move things on.
@@ -21,6 +30,8 @@ been tried only in Chromium.
   A mislaid or stray ballot takes a search. Either way, the batch is rushed through two new tallies.
 - **Rule on each challenged envelope.** You can go against the board's rule, and the report will say
   so. Those that you accept join the ballots that are held back in their district's tray.
+- **Record a withdrawal** by picking the candidate and confirming, from 8:00 pm on, and after the
+  count has closed too. The question pauses the clock, as Set up does.
 - **Open a batch** to see its tally sheets and its chain of custody, or to rush it. Your rushing
   it, or taking the rush off, goes in the log, that chain and the report. A recount's own doesn't.
 - **Set up** picks one of five evenings, and sets the board's rules on deadlines, witnesses, missing
@@ -86,6 +97,28 @@ are its uncounted and challenged ones, and a candidate's "at most" adds them all
   winner with that time, and every tie. A race's winners who are elected together share a line.
 - With several seats, the returns give the votes that weren't used, in place of blank ballots.
 - A misread moves a mark in the batch's first race, or adds one if that was left blank.
+
+## When a candidate withdraws
+
+- Their votes are still tallied, and stay on the sheets, the returns, the card and the report. The
+  card and the report mark them **Withdrawn**, with no "at most". No ballot, sheet, total or time at
+  the tables changes.
+- They're never given a seat or a place in a tie, and are nobody's rival. All of "Calling a race",
+  the lead and the line on the bars go by those who are still running.
+- When only as many are running as the race has seats, they're elected, and the card says that
+  they're unopposed.
+- It takes effect at once, and takes no time. The log and the report say who withdrew, from which
+  race and when. Whoever it elects is logged and announced at that minute.
+- A tie that it narrows or ends is shown as it now stands. The log keeps the old tie, and adds a
+  narrowed one.
+- It's a decision like any other, for saving, tabs and Rewind. A new count has everyone running.
+
+A withdrawal is refused, with nothing changed and the reason on the desk, just when:
+
+- the candidate has already withdrawn,
+- it would leave fewer running than the race has seats,
+- the candidate is already elected, or
+- someone else who is out would no longer be. Someone who is out may withdraw themselves.
 
 ## Keeping an envelope's vote secret
 
@@ -195,6 +228,8 @@ and 3×, 89 minutes passed in 30 seconds. A reload took half a second, and a Rew
   stray one in its place.
 - A mislaid ballot may leave nine held-back ballots on a tray's halted sheets.
 - The limits on carrying over an old save, which are given above, stand.
+- So does the limit on secrecy where an own election's votes were given.
+- A title and a box's place have 1 to 40 characters, and places may be alike.
 - If two tabs save within a few milliseconds of each other, one change may be lost, since a browser
   has no lock on its storage. That's an accepted limit.
 
