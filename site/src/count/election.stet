@@ -9,7 +9,8 @@ pub type Electorate = nation | district(District)
 pub type SeatCount = Int where 1 <= it <= 5
 pub type RunnerCount = Int where 2 <= it <= 12
 
-// What a race is for. `number` is its place on the ballot, and `runners` is how many are running.
+// What a race is for. `number` is its place on the ballot, and `runners` is how many names are
+// printed there, even if some of them withdraw.
 pub data Office { number: Size, electorate: Electorate, seats: SeatCount, runners: RunnerCount }
   where seats < runners
 
@@ -36,7 +37,7 @@ pub fn Office.candidates(self) -> List<Candidate> {
   List.filled_by(@runners, place => Candidate { office: self, place })
 }
 
-// The claims go by this definition, and not by the code above.
+// Everyone on the ballot. The claims go by this definition, and not by the code above.
 pub spec fn running_for(office: Office) -> List<Candidate> {
   claim result.size == office.runners
   claim every place, candidate in result { candidate.office == office and candidate.place == place }

@@ -1,8 +1,9 @@
 import ./ballot { Ballot, Choice }
 import ./batch { Step, Tally }
 import ./election { Candidate, District, Office, Team }
-import ./ledger { Ledger }
-import ./sheet { Sheet }
+import ./ledger { Intake, Ledger }
+import ./race { Fate }
+import ./sheet { Sheet, written }
 
 pub const river: District = 1
 pub const uplands: District = 2
@@ -43,4 +44,24 @@ pub fn review(edit ledger: Ledger, at: Size, challenges: Size = 0, holds_back: B
 pub fn tally_twice(edit ledger: Ledger, at: Size, for_frost: Size, for_garneau: Size) {
   ledger.record(at, tally(:alder, for_frost, for_garneau))
   ledger.record(at, tally(:birch, for_frost, for_garneau))
+}
+
+pub fn ledger_with(office: Office, votes: List<Size>, uncounted: Size) -> Ledger {
+  var ledger =
+    Ledger([1000, uncounted].map(ballots => Intake { district: river, kind: :local, ballots }))
+  review(edit ledger, 0)
+  sheet = written(1000, office, votes)
+  ledger.record(0, :tally(Tally { team: :alder, sheet }))
+  ledger.record(0, :tally(Tally { team: :birch, sheet }))
+  ledger
+}
+
+pub type Few = u8 where it <= 6
+pub type Field = List<Few> where 2 <= it.size <= 7
+
+// Sorting the totals shows who has a seat outright, and who doesn't even tie for one.
+pub fn outcome(totals: [Int], seats: Int, place: Size) -> Fate {
+  ranked = totals.sorted().reversed()
+  if ranked.size == seats or totals[place] > ranked[seats] { return :elected }
+  if totals[place] < ranked[seats - 1] { :out } else { :tied }
 }

@@ -3,7 +3,9 @@
 import ./batch {
   Batch, Kind, Refusal, Step, ballots_held_back, gave_up_one, gave_up_ten, is_ready_for, took_step,
 }
-import ./election { Candidate, District, Electorate }
+import ./election { Candidate, District, Electorate, Office, running_for }
+import ./race { calls_stand }
+import ./withdrawal { may_withdraw, obstacle_to }
 
 pub type Ruling = accept | reject
 
@@ -15,6 +17,8 @@ pub type Ledger {
   pub readonly envelopes: List<Envelope> = [],
   // How many ballots were cast, by the poll books and the mail log.
   pub readonly cast: Int = 0,
+  // Their names are still on the ballots, and are tallied like any other.
+  pub readonly withdrawn: List<Candidate> = [],
 }
   // Every ballot that was cast is in just one batch, or is challenged, or has been rejected.
   claim @cast == @batches.sum(batch => batch.due()) + @envelopes.count(it => it.ruling != :accept)
@@ -49,6 +53,10 @@ pub type Ledger {
   claim every envelope in @envelopes {
     if envelope.ruling == :accept { has_held_back(@batches, envelope.district) }
   }
+  // No race has fewer running than it has seats.
+  claim every office: Office {
+    running_for(office).count(it => not @withdrawn.has(it)) >= office.seats
+  }
 
 fn has_held_back(batches: [Batch], district: District) -> Bool {
   batches.any(it => it.kind is :held_back and it.district == district)
@@ -63,6 +71,7 @@ pub fn Ledger.new(manifest: [Intake]) -> Ledger {
   claim result.cast == manifest.sum(intake => intake.ballots)
   claim every batch in result.batches { batch.stage is :expected }
   claim result.batches.size == manifest.size and result.envelopes.is_empty()
+  claim result.withdrawn.is_empty()
   claim every at, batch in result.batches {
     listed = manifest[at]
     (batch.district, batch.kind, batch.intake) == (listed.district, listed.kind, listed.ballots)
@@ -253,6 +262,19 @@ pub fn Ledger.rule(edit self, at: Size, ruling: Ruling) {
   }
 
   @envelopes[at].ruling = ruling
+}
+
+pub fn Ledger.withdraw(edit self, leaving: Candidate) {
+  claim narrows(old self, self)
+  claim succeeds == may_withdraw(old self, leaving)
+  claim if fails { identical(self, old self) } else { @withdrawn == old @withdrawn + [leaving] }
+
+  // It changes no ballot, sheet or total, and takes back nobody's call.
+  claim identical(self, Ledger { ..old self, withdrawn: @withdrawn })
+  claim calls_stand(old self, self)
+
+  if obstacle_to(self, leaving) is some(obstacle) { fail obstacle }
+  @withdrawn.push(leaving)
 }
 
 spec fn is_tray_for(batch: Batch, district: District) -> Bool {

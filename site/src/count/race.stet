@@ -6,7 +6,7 @@ part ranking
 
 // A race, or a candidate, is `tied` only when nothing is left that could break the tie.
 pub type Standing = open | settled | tied
-pub type Fate = open | elected | out | tied
+pub type Fate = open | elected | out | tied | withdrawn
 
 // `ceiling` is what they'd have if every outstanding ballot went their way.
 pub data Runner { candidate: Candidate, votes: Int, ceiling: Int, fate: Fate }
@@ -21,10 +21,16 @@ pub type Race {
   pub readonly challenged: Int,
 }
   claim @runners.map(runner => runner.candidate) == running_for(@office)
+  claim @runners.count(runner => runner.fate is not :withdrawn) >= @office.seats
 
 pub fn Race.new(ledger: Ledger, office: Office) -> Race {
   claim result.office == office
   claim is_rightly_called(ledger, result)
+
+  // Nobody who has withdrawn has a seat, or a place in a tie.
+  claim every runner in result.runners {
+    if ledger.withdrawn.has(runner.candidate) { runner.fate is :withdrawn }
+  }
 
   // Each figure is the ledger's, and a ceiling has the challenged ballots in it too.
   claim result.uncounted + result.challenged == still_out(ledger, office.electorate)
@@ -51,14 +57,19 @@ fn runners_in(ledger: Ledger, office: Office) -> List<Runner> {
   claim every runner in result { is_true_to(ledger, runner) }
 
   outstanding = ledger.outstanding(office.electorate)
-  totals = office.candidates().map(candidate => ledger.votes(candidate))
+  totals =
+    office.candidates().filter(it => not ledger.withdrawn.has(it)).map(it => ledger.votes(it))
   runners = office.candidates().map(candidate => {
-    votes = totals[candidate.place]
+    votes = ledger.votes(candidate)
     Runner {
       candidate,
       votes,
       ceiling: votes + outstanding,
-      fate: fate_of(votes, totals, outstanding, office.seats),
+      fate: if ledger.withdrawn.has(candidate) {
+        :withdrawn
+      } else {
+        fate_of(votes, totals, outstanding, office.seats)
+      },
     }
   })
 
@@ -69,7 +80,8 @@ fn runners_in(ledger: Ledger, office: Office) -> List<Runner> {
   runners
 }
 
-// `totals` has the candidate's own votes too, which are always within reach of themselves.
+// `totals` has the votes of all who are running. That includes the candidate's own, which are
+// always within reach of themselves.
 fn fate_of(votes: Int, totals: [Int], outstanding: Int, seats: Int) -> Fate {
   claim (result is :elected) == (totals.count(other => other + outstanding >= votes) <= seats)
   claim if result is not :elected {
@@ -77,34 +89,47 @@ fn fate_of(votes: Int, totals: [Int], outstanding: Int, seats: Int) -> Fate {
   }
 
   claim if result is not :elected | :out { (result is :tied) == (outstanding == 0) }
+  claim result is not :withdrawn
 
   if totals.count(other => other + outstanding >= votes) <= seats { return :elected }
   if totals.count(other => other > votes + outstanding) >= seats { return :out }
   if outstanding == 0 { :tied } else { :open }
 }
 
+// Only those who are running have a fate of their own, or are anyone's rival.
+pub spec fn is_running(ledger: Ledger, name: Candidate) -> Bool { not ledger.withdrawn.has(name) }
+
 // Fewer rivals than there are seats could pass or tie them, each with every uncounted and every
 // challenged ballot.
 pub spec fn is_beyond_reach(ledger: Ledger, winner: Candidate) -> Bool {
   outstanding = still_out(ledger, winner.office.electorate)
-  running_for(winner.office).count(rival => {
-    rival != winner and total(ledger, rival) + outstanding >= total(ledger, winner)
-  }) < winner.office.seats
+  is_running(ledger, winner)
+    and running_for(winner.office).count(rival => {
+      is_running(ledger, rival)
+        and rival != winner
+        and total(ledger, rival) + outstanding >= total(ledger, winner)
+    }) < winner.office.seats
 }
 
 // There's a rival for each seat who already has more than they could end with.
 pub spec fn is_out(ledger: Ledger, loser: Candidate) -> Bool {
   at_most = total(ledger, loser) + still_out(ledger, loser.office.electorate)
-  running_for(loser.office).count(rival => total(ledger, rival) > at_most) >= loser.office.seats
+  is_running(ledger, loser)
+    and running_for(loser.office)
+        .count(rival => is_running(ledger, rival) and total(ledger, rival) > at_most)
+      >= loser.office.seats
 }
 
 // Nothing is outstanding. Those above them don't fill the seats, and those who are level with them
 // are too many for the rest.
 pub spec fn is_level(ledger: Ledger, one: Candidate) -> Bool {
-  still_out(ledger, one.office.electorate) == 0
-    and running_for(one.office).count(it => total(ledger, it) > total(ledger, one))
+  is_running(ledger, one)
+    and still_out(ledger, one.office.electorate) == 0
+    and running_for(one.office)
+        .count(it => is_running(ledger, it) and total(ledger, it) > total(ledger, one))
       < one.office.seats
-    and running_for(one.office).count(it => total(ledger, it) >= total(ledger, one))
+    and running_for(one.office)
+        .count(it => is_running(ledger, it) and total(ledger, it) >= total(ledger, one))
       > one.office.seats
 }
 
@@ -114,6 +139,7 @@ pub spec fn is_true_to(ledger: Ledger, runner: Runner) -> Bool {
     and (runner.fate is :elected) == is_beyond_reach(ledger, runner.candidate)
     and (runner.fate is :out) == is_out(ledger, runner.candidate)
     and (runner.fate is :tied) == is_level(ledger, runner.candidate)
+    and (runner.fate is :withdrawn) == not is_running(ledger, runner.candidate)
 }
 
 pub spec fn seats_filled(ledger: Ledger, office: Office) -> Int {
@@ -130,26 +156,49 @@ pub spec fn is_rightly_called(ledger: Ledger, contest: Race) -> Bool {
       == (contest.standing is not :settled and still_out(ledger, office.electorate) > 0)
 }
 
-// The harm to rule out is telling someone that they've won or lost, and then taking it back. Each
-// change to a ledger narrows it, and by `changes_add_up` so does any series of changes.
+// The harm to rule out is telling someone that they've won or lost, and then taking it back.
+// Someone who is out may still withdraw, and nobody who has withdrawn comes back.
+pub spec fn calls_stand(earlier: Ledger, later: Ledger) -> Bool {
+  every name: Candidate {
+    (if is_beyond_reach(earlier, name) { is_beyond_reach(later, name) })
+      and (if is_out(earlier, name) { is_out(later, name) or not is_running(later, name) })
+      and (if not is_running(earlier, name) { not is_running(later, name) })
+  }
+}
+
+// A withdrawal claims for itself that the calls stand, and this covers every other change. By
+// `changes_add_up`, they stand through any series of changes.
+pub proof fn counting_keeps_the_calls(earlier: Ledger, later: Ledger) {
+  require narrows(earlier, later) and later.withdrawn == earlier.withdrawn
+  claim calls_stand(earlier, later)
+}
+
 pub proof fn a_call_is_never_taken_back(earlier: Ledger, later: Ledger, name: Candidate) {
-  require narrows(earlier, later)
+  require calls_stand(earlier, later)
   claim if is_beyond_reach(earlier, name) { is_beyond_reach(later, name) }
-  claim if is_out(earlier, name) { is_out(later, name) }
+  claim if is_out(earlier, name) and is_running(later, name) { is_out(later, name) }
+  claim if is_out(earlier, name) {
+    not is_beyond_reach(later, name) and not is_level(later, name)
+  }
 
   // However the count ends, a winner has a seat outright, and someone who is out doesn't even tie.
   spec (field, seats) = (running_for(name.office), name.office.seats)
   claim if is_beyond_reach(earlier, name) {
-    field.count(rival => rival != name and total(later, rival) >= total(later, name)) < seats
+    field.count(
+      rival => is_running(later, rival)
+        and rival != name
+        and total(later, rival) >= total(later, name)
+    ) < seats
   }
 
-  claim if is_out(earlier, name) {
-    field.count(rival => total(later, rival) > total(later, name)) >= seats
+  claim if is_out(earlier, name) and is_running(later, name) {
+    field.count(rival => is_running(later, rival) and total(later, rival) > total(later, name))
+      >= seats
   }
 }
 
 pub proof fn a_settled_race_stays_settled(earlier: Ledger, later: Ledger, office: Office) {
-  require narrows(earlier, later) and seats_filled(earlier, office) == office.seats
+  require calls_stand(earlier, later) and seats_filled(earlier, office) == office.seats
   claim seats_filled(later, office) == office.seats
 
   // No winner is lost, and there's no room for another.
@@ -163,6 +212,7 @@ pub proof fn a_settled_race_stays_settled(earlier: Ledger, later: Ledger, office
 pub proof fn changes_add_up(first: Ledger, second: Ledger, third: Ledger) {
   require narrows(first, second) and narrows(second, third)
   claim narrows(first, third)
+  claim if calls_stand(first, second) and calls_stand(second, third) { calls_stand(first, third) }
 }
 
 // Nobody who has been told "at most 138" ever has more, or loses a vote that they were shown.
@@ -181,18 +231,29 @@ pub fn Race.who_is(self, fate: Fate) -> List<Candidate> {
   @runners.filter(runner => runner.fate == fate).map(runner => runner.candidate)
 }
 
-// The votes of whoever would take the last seat if the count stopped here.
-pub fn Race.last_seat_votes(self) -> Int {
-  @runners.sorted_by(runner => -runner.votes)[@office.seats - 1].votes
+pub fn Race.running(self) -> List<Runner> {
+  @runners.filter(runner => runner.fate is not :withdrawn)
 }
 
-// The leader, and then the nearest rival.
+pub fn Race.is_unopposed(self) -> Bool { @running().size == @office.seats }
+
+// The votes of whoever would take the last seat if the count stopped here.
+pub fn Race.last_seat_votes(self) -> Int {
+  @running().sorted_by(runner => -runner.votes)[@office.seats - 1].votes
+}
+
+// The leader, and then the nearest rival, of those who are running.
 pub fn Race.top_two(self) -> (Runner, Runner) {
+  require not @is_unopposed()
   claim @runners.has(result.0) and @runners.has(result.1)
-  claim every runner in @runners { runner.votes <= result.0.votes }
-  claim every runner in @runners { runner == result.0 or runner.votes <= result.1.votes }
+  claim result.0.fate is not :withdrawn and result.1.fate is not :withdrawn
+  claim every runner in @runners { runner.fate is :withdrawn or runner.votes <= result.0.votes }
+  claim every runner in @runners {
+    runner.fate is :withdrawn or runner == result.0 or runner.votes <= result.1.votes
+  }
+
   claim result.0.candidate != result.1.candidate
 
-  ranked = @runners.sorted_by(runner => -runner.votes)
+  ranked = @running().sorted_by(runner => -runner.votes)
   (ranked[0], ranked[1])
 }

@@ -1,10 +1,9 @@
-import ./batch { Tally }
 import ./election { SeatCount }
 import ./helpers {
-  chair, council, frost, garneau, review, river, river_seat, tally, tally_twice, uplands,
+  Few, Field, chair, council, frost, garneau, ledger_with, outcome, review, river, river_seat,
+  tally, tally_twice, uplands,
 }
 import ./ledger { Intake }
-import ./sheet { written }
 
 // One batch has been counted, and a second is still on the road.
 fn one_counted(
@@ -76,13 +75,7 @@ test "a level race stays open while an envelope is challenged, which either runn
 }
 
 fn race_with(office: Office, votes: List<Size>, uncounted: Size) -> Race {
-  var ledger =
-    Ledger([1000, uncounted].map(ballots => Intake { district: river, kind: :local, ballots }))
-  review(edit ledger, 0)
-  sheet = written(1000, office, votes)
-  ledger.record(0, :tally(Tally { team: :alder, sheet }))
-  ledger.record(0, :tally(Tally { team: :birch, sheet }))
-  Race(ledger, office)
+  Race(ledger_with(office, votes, uncounted), office)
 }
 
 fn for_two_seats(votes: List<Size>, uncounted: Size) -> Text {
@@ -99,16 +92,6 @@ test for_two_seats {
   [7, 7, 7, 6], 0     => "tied: tied tied tied out"
   [7, 7, 6, 6], 0     => "settled: elected elected out out"
   [0, 0, 0, 0], 0     => "tied: tied tied tied tied"
-}
-
-type Few = u8 where it <= 6
-type Field = List<Few> where 2 <= it.size <= 7
-
-// Sorting the totals shows who has a seat outright, and who doesn't even tie for one.
-fn outcome(totals: [Int], seats: Int, place: Size) -> Fate {
-  ranked = totals.sorted().reversed()
-  if totals[place] > ranked[seats] { return :elected }
-  if totals[place] < ranked[seats - 1] { :out } else { :tied }
 }
 
 test "a candidate is called just when their best and their worst finish agree" (

@@ -70,6 +70,7 @@ table fate_label(fate: Fate) -> Str {
   :elected => "Elected"
   :out     => "Out"
   :tied    => "Tied"
+  :withdrawn => "Withdrawn"
 }
 
 view RunnerRow(runner: Runner, contest: Race) {
