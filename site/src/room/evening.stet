@@ -3,7 +3,8 @@
 import ../count/batch { Step, Tally, ballots_held_back, took_step }
 import ../count/election { Candidate, District, Office, Team }
 import ../count/ledger { Ledger, Ruling, narrows }
-import ../count/race { Race, is_beyond_reach, is_rightly_called }
+import ../count/race { Race, calls_stand, is_beyond_reach, is_rightly_called }
+import ../count/withdrawal { obstacle_to }
 import ./ballot_box { BallotBox, Miscount, Planted }
 import ./crew { Crew, Job, Station, opening_crews, station_of }
 import ./dealing { Challenge, Delivery }
@@ -44,8 +45,8 @@ pub fn Evening.new(rules: Ordinance, election: Plan, deliveries: [Delivery]) -> 
   Evening { rules, election, ledger, boxes, crews: opening_crews() }
 }
 
-// Every minute and every order claims this, so neither can unsettle a seat or change the board's
-// rules.
+// Every minute and every order claims this, so neither can lower a total, raise an "at most" or
+// change the board's rules.
 pub spec fn goes_forward(earlier: Evening, later: Evening) -> Bool {
   narrows(earlier.ledger, later.ledger)
     and later.ledger.cast == earlier.ledger.cast
@@ -86,7 +87,11 @@ pub fn Evening.elected_at(self, candidate: Candidate) -> Int? {
   )?.minute
 }
 
-// The minute at which a race was settled, or found to be tied.
+pub fn Evening.withdrew_at(self, candidate: Candidate) -> Int? {
+  @entries.first_where(entry => entry.event is :withdrew(it) and it == candidate)?.minute
+}
+
+// The minute at which a race was first settled, or found to be tied.
 pub fn Evening.called_at(self, office: Office) -> Int? {
   @entries.first_where(entry => {
     entry.event is :called(it, _) and it.office == office and it.standing is not :open
@@ -98,7 +103,7 @@ pub fn Evening.batch_in(self, event: Event) -> Size? {
   match event {
     :custody(at, _) => at
     :ruled(at, _) => @ledger.envelopes[at].batch
-    :assigned(_, _) | :called(_, _) => none
+    :assigned(_, _) | :withdrew(_) | :called(_, _) => none
   }
 }
 

@@ -223,6 +223,7 @@ type Move =
   | recount(Place)
   | search(Place)
   | rule(Place, Ruling)
+  | withdraw(Place)
   // Single orders seldom get a batch to its second halt, so these give several at once.
   | rotate_teams(Place)
   | recount_all
@@ -234,6 +235,11 @@ fn Evening.rotate_teams(edit self, shift: Int) {
   }
 }
 
+fn Evening.withdraw_one(edit self, pick: Size) {
+  leaving = @candidates()[pick % @candidates().size]
+  @obey(:withdraw(leaving.office.number, leaving.place))
+}
+
 fn Evening.play(edit self, move: Move) {
   match move {
     :wait(turns) => @run(minutes: Int(turns) * 10)
@@ -243,6 +249,7 @@ fn Evening.play(edit self, move: Move) {
     :recount(at) => @obey(:recount(at))
     :search(at) => @obey(:search(at))
     :rule(at, ruling) => @obey(:rule(at, ruling))
+    :withdraw(pick) => @withdraw_one(pick)
     :rotate_teams(shift) => @rotate_teams(shift)
     :recount_all => {
       for shift in 0..5 {
@@ -331,22 +338,40 @@ fn Evening.audit_paper(self) {
 }
 
 // Nothing that the log said of a race was taken back, and it has each winner and the end just once.
+// Only a withdrawal from a tie can change that end, and then the log has the new one.
 fn Evening.audit_calls(self, office: Office) {
   last = Race(@ledger, office)
   var named = List<Candidate>(), endings = List<Standing>()
+  var gone = List<Candidate>(), tied = List<Candidate>()
   for entry in @entries {
+    if entry.event is :withdrew(leaving) and leaving.office == office {
+      expect not gone.has(leaving) and not named.has(leaving)
+      gone.push(leaving)
+      if tied.has(leaving) { endings.clear() }
+    }
+
     :called(then, winners) = entry.event else continue
     if then.office != office { continue }
     for place, runner in then.runners {
-      expect runner.fate is :open or runner.fate == last.runners[place].fate
+      fate = last.runners[place].fate
+      expect match runner.fate {
+        :open => true
+        :elected | :withdrawn => fate == runner.fate
+        :out => fate is :out | :withdrawn
+        :tied => fate is :tied | :withdrawn
+          or (fate is :elected and last.who_is(:withdrawn).size > gone.size)
+      }
     }
 
+    expect gone.sorted_by(it => it.place) == then.who_is(:withdrawn)
+    tied = then.who_is(:tied)
     named.extend(winners)
     expect named.sorted_by(it => it.place) == then.who_is(:elected)
     if then.standing is not :open { endings.push(then.standing) }
   }
 
   expect endings == [last.standing] and named.size == last.who_is(:elected).size
+  expect tied == last.who_is(:tied) and gone.sorted_by(it => it.place) == last.who_is(:withdrawn)
 }
 
 fn rehearse(rules: Ordinance, election: Plan, deliveries: [Delivery], moves: [Move]) -> Evening {
@@ -567,4 +592,105 @@ test "the largest election can be counted" {
   expect room.is_over()
   expect [Pile.counted, :rejected].map(it => it.size_in(room.ledger)) == [6000, 120]
   for office in room.election.offices() { room.audit_calls(office) }
+}
+
+test "Arden withdraws at 8:00 pm, and is tallied, but the chair goes to Belcourt" (seed: Int) {
+  var room = Evening(Ordinance {}, tamarack(), Scenario.close.deliveries(seed))
+  room.obey(:withdraw(0, 0))
+  room.run_to(149)
+  room.rule_by_the_book()
+  room.run()
+  expect room.is_over() and room.minute == 175
+  expect room.totals() == [292, 199, 105, 79, 158, 99, 100, 41, 86, 31]
+  expect room.fates() == "settled: withdrawn elected out"
+  expect room.fates(number: 2) == "settled: out elected"
+}
+
+test "Dumont withdraws at 8:10 pm, and Ellery is elected with no ballot counted" (seed: Int) {
+  var room = Evening(Ordinance {}, tamarack(), Scenario.close.deliveries(seed))
+  room.run_to(10)
+  room.obey(:withdraw(1, 0))
+  expect room.fates(number: 1) == "settled: withdrawn elected" and room.totals().sum() == 0
+  room.run_to(149)
+  room.rule_by_the_book()
+  room.run()
+  expect room.totals()[3..5] == [79, 158] and room.times_elected()[3..5] == [none, 10]
+  room.audit_calls(tamarack().offices()[1])
+}
+
+test "in Spring without A, B and C are elected with 20 ballots uncounted" (seed: Int) {
+  var room = own(spring(), seed)
+  room.obey(:withdraw(0, 0))
+  room.run_to(39)
+  expect room.fates() == "open: withdrawn open open open"
+  room.run_to(40)
+  expect room.fates() == "settled: withdrawn elected elected out" and room.totals()[0] == 80
+  expect room.ledger.uncounted(:nation) == 20
+  room.run()
+  expect room.is_over() and room.minute == 49 and room.totals() == [100, 50, 50, 0]
+}
+
+test "after the count has closed, a withdrawal ends a tie or narrows it" (seed: Int) {
+  var ended = own(spring(), seed)
+  ended.run()
+  ended.obey(:withdraw(0, 1))
+  expect ended.fates() == "settled: elected withdrawn elected out"
+  expect ended.times_elected() == [40, none, 49, none] and ended.minute == 49
+
+  var narrowed = own(spring(votes: [100, 30, 30, 30]), seed)
+  narrowed.run()
+  expect narrowed.fates() == "tied: elected tied tied tied" and narrowed.minute == 49
+  narrowed.obey(:withdraw(0, 3))
+  expect narrowed.fates() == "tied: elected tied tied withdrawn"
+}
+
+test "a batch that halts is tallied again for someone who has withdrawn" (seed: Int) {
+  var room = own(spring(), seed)
+  room.obey(:withdraw(0, 0))
+  expect not room.allows(:withdraw(0, 0))
+  room.obey(:inject(0, :misread))
+  room.run_to(40)
+  expect room.halted() == [0]
+  room.obey(:search(0))
+  room.run()
+  expect room.is_over() and room.minute == 82 and room.totals() == [100, 50, 50, 0]
+  expect room.times_elected() == [none, 82, 82, none]
+}
+
+test "a withdrawal that's refused changes nothing" {
+  var room = own(spring(), 1)
+  room.run()
+  room.obey(:withdraw(0, 3))
+  before = copy room
+  for (race, place) in [(0, 0), (0, 3), (0, 4), (1, 0)] { room.obey(:withdraw(race, place)) }
+  expect room == before
+}
+
+fn Evening.log_of_the_tables(self) -> List<Entry> {
+  @entries.filter(it => it.event is not :withdrew(_) | :called(_, _))
+}
+
+test "withdrawals change nothing at the tables, and whoever they elect is logged at once" (
+  seed: Int,
+  turns: List<(Move, Place)>,
+  after_the_close: List<Place>,
+) {
+  election = any_election(seed)
+  var room = own(election, seed), plain = own(election, seed)
+  for (move, pick) in turns {
+    room.withdraw_one(pick)
+    for winner in election.offices().flat_map(it => Race(room.ledger, it).who_is(:elected)) {
+      expect room.elected_at(winner) is not none
+    }
+
+    room.play(move)
+    if move is not :withdraw(_) { plain.play(move) }
+  }
+
+  room.wind_up()
+  plain.wind_up()
+  for pick in after_the_close { room.withdraw_one(pick) }
+  expect room.log_of_the_tables() == plain.log_of_the_tables() and room.minute == plain.minute
+  expect room.ledger.batches == plain.ledger.batches and room.boxes == plain.boxes
+  for office in election.offices() { room.audit_calls(office) }
 }

@@ -12,6 +12,7 @@ pub type Event =
   | custody(batch: Size, handling: Handling)
   | assigned(team: Team, station: Station?)
   | ruled(envelope: Size, ruling: Ruling)
+  | withdrew(Candidate)
   // `winners` has just those who weren't elected before.
   | called(race: Race, winners: List<Candidate>)
 

@@ -44,7 +44,7 @@ fn renumbered(order: Order, places: [Size]) -> Order? {
     :inject(at, miscount) => Order.inject(try places.get(at), miscount)
     :recount(at) => Order.recount(try places.get(at))
     :search(at) => Order.search(try places.get(at))
-    :assign(_, _) | :rule(_, _) => order
+    :assign(_, _) | :rule(_, _) | :withdraw(_, _) => order
   }
 }
 

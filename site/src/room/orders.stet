@@ -10,6 +10,8 @@ pub type Order =
   | recount(batch: Size)
   | search(batch: Size)
   | rule(envelope: Size, ruling: Ruling)
+  // These are the race's place on the ballot, and the candidate's in the race.
+  | withdraw(race: Size, place: Size)
 
 // An order may come from a stale screen or from saved text, so it can name anything at all.
 pub fn Evening.allows(self, order: Order) -> Bool {
@@ -21,6 +23,8 @@ pub fn Evening.allows(self, order: Order) -> Bool {
     :inject(at, _) => @open_to_miscount().has(at)
     :recount(at) | :search(at) => @halted().has(at) and @boxes[at].search_ends is none
     :rule(at, _) => @undecided().has(at)
+    :withdraw(race, place) =>
+      @election.candidate_at(race, place) is some(leaving) and obstacle_to(@ledger, leaving) is none
   }
 }
 
@@ -40,6 +44,7 @@ pub fn Evening.open_to_miscount(self) -> List<Size> {
 // Does nothing if the order isn't allowed.
 pub fn Evening.obey(edit self, order: Order) {
   claim goes_forward(old self, self)
+  claim calls_stand(old @ledger, @ledger)
 
   // An undecided envelope gets the ruling that the clerk gave, even one against the board's rule.
   claim if order is :rule(at, ruling) and at < old @challenges.size {
@@ -63,6 +68,7 @@ pub fn Evening.obey(edit self, order: Order) {
     :recount(at) => @send_back(at)
     :search(at) => @begin_search(at)
     :rule(at, ruling) => @rule(at, ruling)
+    :withdraw(race, place) => @withdraw(@election.offices()[race].candidates()[place])
   }
 
   @follow_up(outstanding)
@@ -73,6 +79,13 @@ fn Evening.assign(edit self, team: Team, station: Station?) {
   before = replace(edit @crews[Int(team)], Crew { team, station })
   if before.job is some(job) { @note(:custody(job.batch, :put_back(team))) }
   @note(:assigned(team, station))
+}
+
+// No ballot moves, so the race is called here, even if it has already been found to be tied.
+fn Evening.withdraw(edit self, leaving: Candidate) {
+  @ledger.withdraw(leaving) catch _ { panic("the ledger refused a withdrawal") }
+  @note(:withdrew(leaving))
+  @call(leaving.office)
 }
 
 fn Evening.rush(edit self, at: Size, is_rushed: Bool) {

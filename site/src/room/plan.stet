@@ -101,6 +101,10 @@ pub fn Plan.offices_in(self, district: District) -> List<Office> {
   @offices().filter(office => office.electorate.has(district))
 }
 
+pub fn Plan.candidate_at(self, race: Size, place: Size) -> Candidate? {
+  (try @offices().get(race)).candidates().get(place)
+}
+
 pub fn Plan.race_name(self, office: Office) -> Text { @races[office.number].name }
 
 pub fn Plan.name_of(self, candidate: Candidate) -> Text {

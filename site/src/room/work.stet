@@ -4,6 +4,7 @@ part of evening
 // Lets a minute pass. The clock stands still while the room is idle.
 pub fn Evening.tick(edit self) {
   claim goes_forward(old self, self)
+  claim calls_stand(old @ledger, @ledger)
 
   // Only the clerk decides an envelope.
   claim every at: Size { ruling_on(self, at) == ruling_on(old self, at) }
@@ -35,16 +36,20 @@ fn Evening.follow_up(edit self, were_outstanding: Int) {
   @seal_trays()
   for team in Team.all { @take_next(team) }
 
-  // A race moves only when ballots are counted or rejected.
+  // But for a withdrawal, a race moves only when ballots are counted or rejected.
   if @ledger.outstanding(:nation) == were_outstanding { return }
   for office in @election.offices().filter(office => @called_at(office) is none) { @call(office) }
 }
 
-// Logs a race's new winners, or its tie.
+// Logs a race's new winners, or a tie that's new or has narrowed.
 fn Evening.call(edit self, office: Office) {
   latest = Race(@ledger, office)
   winners = latest.who_is(:elected).filter(winner => @elected_at(winner) is none)
-  if not winners.is_empty() or latest.standing is :tied { @note(:called(latest, winners)) }
+  is_new_tie = latest.standing is :tied
+    and not @entries.any(
+      entry => entry.event is :called(it, _) and it.who_is(:tied) == latest.who_is(:tied)
+    )
+  if not winners.is_empty() or is_new_tie { @note(:called(latest, winners)) }
 }
 
 fn Evening.receive(edit self, at: Size) {

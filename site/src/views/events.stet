@@ -16,6 +16,7 @@ pub fn describe(room: Evening, event: Event) -> Text {
     :assigned(team, some(station)) => "{team.label} went to {station.phrase}."
     :assigned(team, none) => "{team.label} went on a break."
     :ruled(at, ruling) => "The clerk {ruling_word(ruling)} envelope {at + 1}."
+    :withdrew(leaving) => "{room.election.race_name(leaving.office)}: {room.election.name_of(leaving)} withdrew."
     :called(contest, winners) => describe_call(room, contest, winners)
   }
 }
@@ -61,10 +62,16 @@ pub fn name_of(room: Evening, order: Order) -> Text {
     :search(at) => "the search of {code_of(room, at)}"
     :rule(at, :accept) => "the acceptance of envelope {at + 1}"
     :rule(at, :reject) => "the rejection of envelope {at + 1}"
+    :withdraw(race, place) => "the withdrawal of {candidate_name(room, race, place)}"
   }
 }
 
 // An order from saved text can name any batch at all.
 fn code_of(room: Evening, at: Size) -> Text {
   room.boxes.get(at)?.code else "a batch that isn't here"
+}
+
+fn candidate_name(room: Evening, race: Size, place: Size) -> Text {
+  leaving = room.election.candidate_at(race, place) else return "a candidate who isn't here"
+  room.election.name_of(leaving)
 }

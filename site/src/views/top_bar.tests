@@ -42,7 +42,9 @@ const named_orders: List<(Order, Text)> = [
   (:search(0), "the search of L1"),
   (:rule(0, :accept), "the acceptance of envelope 1"),
   (:rule(1, :reject), "the rejection of envelope 2"),
-  // Only a save that was written by hand can have this.
+  (:withdraw(0, 2), "the withdrawal of Joy Corbin"),
+  // Only a save that was written by hand can have these.
+  (:withdraw(1, 2), "the withdrawal of a candidate who isn't here"),
   (:search(99), "the search of a batch that isn't here"),
 ]
 
