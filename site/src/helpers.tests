@@ -1,7 +1,7 @@
 import json
 import test_tabs { BrowserTab, open_tab, wait }
 import ./room/plan { Plan }
-import ./room/script { Script, Setup }
+import ./room/script { Decision, Script, Setup }
 
 // Runs the evening's clock, and leaves it paused.
 pub fn run_for(tab: BrowserTab, minutes: Int) {
@@ -27,6 +27,10 @@ pub fn opened_with(script: Script) -> BrowserTab {
 
 pub fn own_at(election: Plan, minute: Int) -> Script {
   Script { setup: Setup { scenario: :own, own: election }, minute }
+}
+
+pub fn with_withdrawal(script: Script, minute: Int, race: Size, place: Size) -> Script {
+  Script { ..script, decisions: script.decisions + [Decision { minute, order: :withdraw(race, place) }] }
 }
 
 pub fn rule_on(tab: BrowserTab, envelopes: [Int], button: Str) {

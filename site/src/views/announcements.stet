@@ -17,9 +17,9 @@ live calls = rehearsal.room.entries.filter(it => it.event is :called(_, _)).map(
 
 pub view Announcements() {
   for office in rehearsal.election.offices() key office.number {
-    // Each call fills a seat or ties for those that are left, so there are no more calls than
-    // seats.
-    for nth in 0..office.seats { <Announcer news={news_of_call(office, nth)}/> }
+    // Each call fills a seat, ties for those that are left, or follows a withdrawal from that tie.
+    // So there are no more calls than candidates.
+    for nth in 0..office.runners { <Announcer news={news_of_call(office, nth)}/> }
   }
   for at in rehearsal.room.batch_ids() { <Announcer news={news_of_batch(at)}/> }
   <toasts.ToastList/>
@@ -44,14 +44,15 @@ view Announcer(news: News?) {
 }
 
 fn news_of_call(office: Office, nth: Size) -> News? {
-  event = try @calls.filter(it => it is :called(contest, _) and contest.office == office).get(nth)
+  in_race = @calls.filter(it => it is :called(contest, _) and contest.office == office)
+  event = try in_race.get(nth)
+  is_tie = event is :called(contest, _) and contest.standing is :tied
+
+  // A tie is called again only when a withdrawal has narrowed or ended it.
+  if is_tie and nth + 1 < in_race.size { return none }
   News {
     text: describe(rehearsal.room, event),
-    kind: if event is :called(contest, _) and contest.standing is :tied {
-      :warning
-    } else {
-      :success
-    },
+    kind: if is_tie { :warning } else { :success },
     place: "race-{office.number}",
   }
 }

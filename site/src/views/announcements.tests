@@ -1,5 +1,6 @@
+import json
 import test_tabs { BrowserTab, css, wait }
-import ../helpers { opened_at, opened_with, own_at, rule_on, run_for }
+import ../helpers { opened_at, opened_with, own_at, rule_on, run_for, with_withdrawal }
 import ../room/helpers as elections { spring }
 import ../room/script { Decision, Script }
 
@@ -136,4 +137,22 @@ test "each winner of a race for two seats is announced once, when elected" {
     css(".toast"),
     "Council: B is elected, with 0 ballots outstanding. That settles it.",
   )
+}
+
+test "a tie's toast gives way to each narrower tie, and then to its winner" {
+  var script = own_at(spring(votes: [100, 20, 20, 20, 20, 0]), 40)
+  tab = opened_with(script)
+  wait(6s)
+  script.minute = 49
+  seat = "are tied at 20 for one seat"
+  for (place, news) in [
+    (5, "B, C, D and E {seat}"),
+    (4, "B, C and D {seat}"),
+    (3, "B and C {seat}"),
+    (1, "C is elected"),
+  ] {
+    script = with_withdrawal(script, 49, 0, place)
+    tab.store(:local, "rehearsal", json.encode(script))
+    expect tab.count(css(".toast")) == 1 and tab.has_text(css(".toast"), "Council: {news}")
+  }
 }

@@ -10,12 +10,16 @@
 .filled { margin-top: -0.5rem; font-size: 0.78rem; color: var(--muted-foreground) }
 .fate { text-align: end; white-space: nowrap; font-size: 0.7rem; font-weight: 700; color: var(--warning) }
 .winner .fate { color: var(--success) }
-.beaten .fate { color: inherit }
+.beaten .fate, .withdrawn .fate { color: inherit }
 .votes, .ceiling { text-align: end; white-space: nowrap; font-variant-numeric: tabular-nums }
 .ceiling { grid-column: span 2; font-size: 0.7rem; color: var(--muted-foreground) }
 .winner { font-weight: 700 }
 .winner .ceiling { font-weight: 400 }
-.beaten { --counted: var(--input); color: var(--muted-foreground) }
+.beaten, .withdrawn { --counted: var(--input); color: var(--muted-foreground) }
+/* The word is wider than its column, so it takes room from the name and leaves the bar to scale. */
+.withdrawn .name { padding-inline-end: 1.4rem }
+.withdrawn .fate { justify-self: end }
+.withdrawn .ceiling { min-height: 1lh }
 
 .bar { position: relative; height: 0.65rem; background: var(--secondary) }
 .bar i { position: absolute; inset-block: 0; transition: width 0.5s, left 0.5s }

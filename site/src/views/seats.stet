@@ -66,27 +66,38 @@ fn bar_percent(votes: Int, office: Office) -> F64 {
 }
 
 table fate_label(fate: Fate) -> Str {
-  :open    => ""
-  :elected => "Elected"
-  :out     => "Out"
-  :tied    => "Tied"
+  :open      => ""
+  :elected   => "Elected"
+  :out       => "Out"
+  :tied      => "Tied"
   :withdrawn => "Withdrawn"
 }
 
 view RunnerRow(runner: Runner, contest: Race) {
   live to_catch = contest.last_seat_votes()
+  live has_withdrawn = runner.fate is :withdrawn
 
-  <li class.beaten={runner.fate is :out} class.winner={runner.fate is :elected}>
+  <li
+    class.beaten={runner.fate is :out}
+    class.winner={runner.fate is :elected}
+    class.withdrawn={@has_withdrawn}
+  >
     <span class="name">{rehearsal.election.name_of(runner.candidate)}</span>
     <small class="fate">{fate_label(runner.fate)}</small>
     <b class="votes">{runner.votes.with_commas()}</b>
     <div class="bar" aria-hidden="true">
-      <i class="reach" style.width="{bar_percent(runner.ceiling, contest.office)}%"></i>
+      if not @has_withdrawn {
+        <i class="reach" style.width="{bar_percent(runner.ceiling, contest.office)}%"></i>
+      }
       <i class="won" style.width="{bar_percent(runner.votes, contest.office)}%"></i>
       <i class="goal" style.left="{bar_percent(@to_catch, contest.office)}%"></i>
     </div>
     <small class="ceiling">
-      if contest.outstanding() > 0 { "at most {runner.ceiling.with_commas()}" } else { "final" }
+      if contest.outstanding() == 0 {
+        "final"
+      } else if not @has_withdrawn {
+        "at most {runner.ceiling.with_commas()}"
+      }
     </small>
   </li>
 }

@@ -1,6 +1,7 @@
 import test_tabs { BrowserTab, css }
-import ../helpers { opened_at, opened_with, own_at, rule_on }
+import ../helpers { opened_at, opened_with, own_at, rule_on, with_withdrawal }
 import ../room/helpers as elections { spring, spring_with_south }
+import ../room/script { Script }
 
 with test_tabs
 
@@ -115,4 +116,44 @@ test "a ruling elects a candidate at once" {
   expect tab.texts(css("#race-1 .badge, #race-1 .filled")) == ["Open", "0 of 1 seat filled"]
   rule_on(tab, [2], "Reject")
   expect tab.texts(css("#race-1 .badge, #race-1 .fate")) == ["Settled", "Elected", "Out"]
+}
+
+test "someone who has withdrawn keeps their votes, but has no reach and doesn't lead" {
+  tab = opened_with(with_withdrawal(Script { minute: 100 }, 0, 0, 0))
+  expect first_card(tab) == [
+    "Open",
+    "0 of 1 seat filled",
+    "Marlene Arden Withdrawn 151",
+    "Tom Belcourt 104 at most 400",
+    "Joy Corbin 53 at most 349",
+    "Tom Belcourt leads by 51, but 286 uncounted and 10 challenged ballots could change that.",
+  ]
+  expect tab.count(css(".withdrawn .reach")) == 0
+
+  // The line is at Belcourt's 104, of 610.
+  expect tab.attribute(css(".withdrawn .goal"), "style") == "left: 17%;"
+}
+
+test "a race for two seats is settled among the others, and then left to them unopposed" {
+  without_a = with_withdrawal(own_at(spring(votes: [100, 100, 0, 0]), 39), 0, 0, 0)
+  expect first_card(opened_with(with_withdrawal(without_a, 5, 0, 1))) == [
+    "Settled",
+    "2 of 2 seats filled",
+    "A Withdrawn 0",
+    "B Withdrawn 0",
+    "C Elected 0 at most 100",
+    "D Elected 0 at most 100",
+    "C and D are elected, unopposed.",
+  ]
+  tab = opened_with(with_withdrawal(own_at(spring(), 40), 0, 0, 0))
+  expect tab.texts(css(".withdrawn, .beaten, .verdict")) == [
+    "A Withdrawn 80",
+    "D Out 0 at most 20",
+    "B and C are elected, and 20 uncounted ballots can't change or tie that.",
+  ]
+}
+
+test "a winner whose last rival withdraws is unopposed" {
+  tab = opened_with(with_withdrawal(Script { minute: 107 }, 107, 1, 0))
+  expect tab.texts(css("#race-1 .verdict")) == ["Nadine Ellery is elected, unopposed."]
 }

@@ -80,6 +80,10 @@ fn report(room: Evening) -> Text {
         text.add(", elected at {time_elected(room, runner.candidate)}")
       }
 
+      if room.withdrew_at(runner.candidate) is some(minute) {
+        text.add(", Withdrawn at {clock_time(minute)}")
+      }
+
       text.add("\n")
     }
   }

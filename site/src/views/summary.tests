@@ -1,5 +1,5 @@
 import test_tabs { css, wait }
-import ../helpers { opened_at, opened_with, own_at, rule_on, run_for }
+import ../helpers { opened_at, opened_with, own_at, rule_on, run_for, with_withdrawal }
 import ../room/helpers as elections { spring }
 
 with test_tabs
@@ -106,4 +106,36 @@ test "the summary and the report give each winner with their own time, and each 
     "  8:40 pm  Council: A is elected, with 20 ballots outstanding.",
     "  8:49 pm  Council: {tie}",
   ]
+}
+
+test "a tie that a withdrawal ends is left only in the report's log" {
+  tab = opened_with(with_withdrawal(own_at(spring(), 49), 49, 0, 1))
+  expect tab.texts(css(".results li *"))
+    == ["A", "Council, elected at 8:40 pm", "C", "Council, elected at 8:49 pm"]
+  tab.click("Download the report")
+  lines = tab.downloads()[0].text().lines()
+  expect lines[2..7] == [
+    "Council: A and C are elected.",
+    "  A: 100, elected at 8:40 pm",
+    "  B: 50, Withdrawn at 8:49 pm",
+    "  C: 50, elected at 8:49 pm",
+    "  D: 0",
+  ]
+  expect lines[7..].filter(it => it.contains("Council")) == [
+    "  8:40 pm  Council: A is elected, with 20 ballots outstanding.",
+    "  8:49 pm  Council: B and C are tied at 50 for one seat, which goes to a runoff election.",
+    "  8:49 pm  Council: B withdrew.",
+    "  8:49 pm  Council: C is elected, with 0 ballots outstanding. That settles it.",
+  ]
+}
+
+test "a tie that a withdrawal narrows is shown as it now stands" {
+  tab = opened_with(with_withdrawal(own_at(spring(votes: [100, 30, 30, 30]), 49), 49, 0, 3))
+  tie = "B and C are tied at 30 for one seat, which goes to a runoff election."
+  expect tab.texts(css(".verdict")) == ["A is elected. {tie}"]
+  expect tab.texts(css(".results li *"))[2..] == ["A tie", "Council: {tie}"]
+  tab.click("Download the report")
+  lines = tab.downloads()[0].text().lines()
+  expect lines[2] == "Council: A is elected. {tie}" and lines[6] == "  D: 30, Withdrawn at 8:49 pm"
+  expect lines[lines.size - 2..] == ["  8:49 pm  Council: D withdrew.", "  8:49 pm  Council: {tie}"]
 }

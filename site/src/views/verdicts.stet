@@ -5,8 +5,9 @@ import ../room/evening { Evening }
 import ./wording { ballots }
 
 pub fn verdict(room: Evening, contest: Race) -> Text {
-  if contest.office.seats == 1 and contest.standing is not :tied { return lead_in(room, contest) }
   winners = contest.who_is(:elected)
+  if contest.is_unopposed() { return "{are_elected(room, winners)}, unopposed." }
+  if contest.office.seats == 1 and contest.standing is not :tied { return lead_in(room, contest) }
   (so_far, rest) = (are_elected(room, winners), still_to_count(contest))
   match contest.standing {
     :tied if winners.is_empty() => tie_in(room, contest)
@@ -21,7 +22,7 @@ pub fn verdict(room: Evening, contest: Race) -> Text {
 // The log's line for a race's new winners, or its tie.
 pub fn describe_call(room: Evening, contest: Race, winners: [Candidate]) -> Text {
   name = room.election.race_name(contest.office)
-  margin = "with {ballots(contest.outstanding())} outstanding"
+  margin: Text = if contest.is_unopposed() { "unopposed" } else { "with {ballots(contest.outstanding())} outstanding" }
   match (contest.office.seats, contest.standing) {
     (1, :tied) => "{name}: tied."
     (1, _) => "{name}: settled for {names(room, winners)}, {margin}."
@@ -38,7 +39,7 @@ pub fn tie_in(room: Evening, contest: Race) -> Text {
   "{names(room, contest.who_is(:tied))} are tied at {contest.last_seat_votes().with_commas()} for {prize} to {room.rules.tiebreak.label}."
 }
 
-// For a race with one seat.
+// For a race with one seat, and at least two running.
 fn lead_in(room: Evening, contest: Race) -> Text {
   (leader, rival) = contest.top_two()
   (name, lead) = (room.election.name_of(leader.candidate), leader.votes - rival.votes)
