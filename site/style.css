@@ -22,6 +22,7 @@ h2 { font-family: var(--font-heading) }
 :where(main) :is(ul, ol) { margin: 0; padding: 0; list-style: none }
 
 .pair { display: grid; grid-template-columns: 1fr 1fr; gap: 0.4rem }
+.target { display: grid; grid-template-columns: minmax(0, 1fr) auto; gap: 0.4rem }
 .panel { padding: 0.8rem; border: 1px solid var(--border); border-radius: 0.6rem; background: var(--card) }
 
 .section-head {

@@ -18,6 +18,9 @@ claim before rehearsal.begin(_, _, _) {
   dialog.confirm returned true or rehearsal.is_untouched returned true
 }
 
+// Nor is a withdrawal recorded unless they've confirmed it.
+claim before rehearsal.give(order) { if order is :withdraw(_, _) { dialog.confirm returned true } }
+
 view Page() {
   <div>
     <TopBar/>

@@ -5,13 +5,14 @@ import ../rehearsal
 import ./batch_record
 import ./events { describe }
 import ./setup
+import ./withdrawals
 import ./wording { batch_name }
 
 // `place` is the id of the part of the page that it's about.
 data News { text: Text, kind: toasts.Kind, place: Text }
 
 // Toasts are drawn above any dialog, so the news waits until there's none.
-live is_dialog_open = setup.is_open or batch_record.opened is not none
+live is_dialog_open = setup.is_open or batch_record.opened is not none or withdrawals.is_asking
 
 live calls = rehearsal.room.entries.filter(it => it.event is :called(_, _)).map(it => it.event)
 

@@ -6,6 +6,7 @@ import ../room/crew { Station }
 import ./challenges { Challenges }
 import ./miscounts { HaltedBatches, MiscountForm }
 import ./summary { Summary }
+import ./withdrawals { WithdrawalForm }
 
 pub view Desk() {
   <aside aria-label="The clerk's desk" tabindex="-1">
@@ -24,6 +25,7 @@ pub view Desk() {
     }
     <Challenges/>
     if not rehearsal.room.is_over() { <MiscountForm key={rehearsal.setup.seed}/> }
+    <WithdrawalForm key={rehearsal.setup}/>
     <StandingRules/>
   </aside>
 }

@@ -1,5 +1,4 @@
 .kind[aria-pressed="true"] { background: var(--selected); box-shadow: inset 0 0 0 1.5px var(--counted) }
-.target { display: grid; grid-template-columns: minmax(0, 1fr) auto; gap: 0.4rem }
 .remedies { display: grid; grid-template-columns: auto auto; gap: 0.4rem }
 
 .halt { border-color: var(--halted); background: var(--destructive-soft) }
