@@ -19,7 +19,9 @@ claim before rehearsal.begin(_, _, _) {
 }
 
 // Nor is a withdrawal recorded unless they've confirmed it.
-claim before rehearsal.give(order) { if order is :withdraw(_, _) { dialog.confirm returned true } }
+claim before rehearsal.give(order) {
+  if order is :withdraw(_, _) { dialog.confirm returned true }
+}
 
 view Page() {
   <div>

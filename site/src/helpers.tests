@@ -30,7 +30,10 @@ pub fn own_at(election: Plan, minute: Int) -> Script {
 }
 
 pub fn with_withdrawal(script: Script, minute: Int, race: Size, place: Size) -> Script {
-  Script { ..script, decisions: script.decisions + [Decision { minute, order: :withdraw(race, place) }] }
+  Script {
+    ..script,
+    decisions: script.decisions + [Decision { minute, order: :withdraw(race, place) }],
+  }
 }
 
 pub fn rule_on(tab: BrowserTab, envelopes: [Int], button: Str) {

@@ -5,7 +5,7 @@ import ./batch {
 }
 import ./election { Candidate, District, Electorate, Office, running_for }
 import ./race { calls_stand }
-import ./withdrawal { may_withdraw, obstacle_to }
+import ./withdrawal { a_withdrawal_keeps_the_calls, may_withdraw, obstacle_to }
 
 pub type Ruling = accept | reject
 
@@ -186,7 +186,7 @@ pub fn Ledger.challenge(edit self, at: Size) {
       and gave_up_one(source, @batches[at])
   }
 
-  claim @cast == old @cast and @batches.size == old @batches.size
+  claim @cast == old @cast and @withdrawn == old @withdrawn and @batches.size == old @batches.size
   claim every other, batch in old @batches { other == at or @batches[other] == batch }
 
   @batches[at] = @batches[at].less_one()
@@ -215,7 +215,7 @@ pub fn Ledger.hold_back(edit self, at: Size) {
       and @batches[old @batches.size].intake == 10
   }
 
-  claim @cast == old @cast and @envelopes == old @envelopes
+  claim @cast == old @cast and @withdrawn == old @withdrawn and @envelopes == old @envelopes
   claim every other, batch in old @batches { other == at or @batches[other] == batch }
 
   district = @batches[at].district
@@ -246,7 +246,9 @@ pub fn Ledger.rule(edit self, at: Size, ruling: Ruling) {
 
   // A ruling decides one envelope. No batch changes but a tray, and then only to take it in.
   claim if succeeds { @envelopes[at] == Envelope { ..ruled_on, ruling } }
-  claim @cast == old @cast and @envelopes.size == old @envelopes.size
+  claim @cast == old @cast
+    and @withdrawn == old @withdrawn
+    and @envelopes.size == old @envelopes.size
   claim every other, envelope in old @envelopes { other == at or @envelopes[other] == envelope }
   claim if ruling is :reject { @batches == old @batches }
   claim @batches.size == old @batches.size
@@ -275,6 +277,7 @@ pub fn Ledger.withdraw(edit self, leaving: Candidate) {
 
   if obstacle_to(self, leaving) is some(obstacle) { fail obstacle }
   @withdrawn.push(leaving)
+  proof a_withdrawal_keeps_the_calls(old self, self, leaving)
 }
 
 spec fn is_tray_for(batch: Batch, district: District) -> Bool {

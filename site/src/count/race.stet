@@ -57,10 +57,11 @@ fn runners_in(ledger: Ledger, office: Office) -> List<Runner> {
   claim every runner in result { is_true_to(ledger, runner) }
 
   outstanding = ledger.outstanding(office.electorate)
+  tallied = office.candidates().map(candidate => ledger.votes(candidate))
   totals =
-    office.candidates().filter(it => not ledger.withdrawn.has(it)).map(it => ledger.votes(it))
+    office.candidates().filter(it => not ledger.withdrawn.has(it)).map(it => tallied[it.place])
   runners = office.candidates().map(candidate => {
-    votes = ledger.votes(candidate)
+    votes = tallied[candidate.place]
     Runner {
       candidate,
       votes,
@@ -74,7 +75,9 @@ fn runners_in(ledger: Ledger, office: Office) -> List<Runner> {
   })
 
   prove every runner in runners { is_true_to(ledger, runner) } by {
-    fates_are_right(ledger, runner.candidate, totals, outstanding, runner.votes)
+    if is_running(ledger, runner.candidate) {
+      fates_are_right(ledger, runner.candidate, totals, outstanding, runner.votes)
+    }
   }
 
   runners
@@ -207,6 +210,13 @@ pub proof fn a_settled_race_stays_settled(earlier: Ledger, later: Ledger, office
   }
 
   no_more_winners_than_seats(later, office)
+}
+
+pub proof fn the_unopposed_are_elected(ledger: Ledger, name: Candidate) {
+  require running_for(name.office).count(it => is_running(ledger, it)) == name.office.seats
+  claim is_beyond_reach(ledger, name) == is_running(ledger, name)
+
+  if is_running(ledger, name) { within_own_reach(ledger, name) }
 }
 
 pub proof fn changes_add_up(first: Ledger, second: Ledger, third: Ledger) {

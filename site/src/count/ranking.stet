@@ -4,18 +4,22 @@ part of race
 // How many could end with as many votes as this candidate has now, who is one of them.
 spec fn in_reach(ledger: Ledger, one: Candidate) -> Int {
   outstanding = still_out(ledger, one.office.electorate)
-  running_for(one.office).count(it => total(ledger, it) + outstanding >= total(ledger, one))
+  running_for(one.office)
+    .count(it => is_running(ledger, it) and total(ledger, it) + outstanding >= total(ledger, one))
 }
 
 proof fn within_own_reach(ledger: Ledger, one: Candidate) {
+  require is_running(ledger, one)
   claim is_beyond_reach(ledger, one) == (in_reach(ledger, one) <= one.office.seats)
 
   outstanding = still_out(ledger, one.office.electorate)
   count_differs_at(
     running_for(one.office),
     one.place,
-    it => total(ledger, it) + outstanding >= total(ledger, one),
-    it => it != one and total(ledger, it) + outstanding >= total(ledger, one),
+    it => is_running(ledger, it) and total(ledger, it) + outstanding >= total(ledger, one),
+    it => is_running(ledger, it)
+      and it != one
+      and total(ledger, it) + outstanding >= total(ledger, one),
   )
 }
 
@@ -27,7 +31,9 @@ proof fn fates_are_right(
   outstanding: Int,
   votes: Int,
 ) {
-  require totals == running_for(one.office).map(it => total(ledger, it))
+  require is_running(ledger, one)
+  require totals
+    == running_for(one.office).filter(it => is_running(ledger, it)).map(it => total(ledger, it))
   require outstanding == still_out(ledger, one.office.electorate) and votes == total(ledger, one)
   claim is_beyond_reach(ledger, one)
     == (totals.count(other => other + outstanding >= votes) <= one.office.seats)
@@ -66,9 +72,9 @@ proof fn full_or_level(ledger: Ledger, office: Office) {
   field = running_for(office)
   no_more_winners_than_seats(ledger, office)
   prove every it in field {
-    is_beyond_reach(ledger, it) == (in_reach(ledger, it) <= office.seats)
+    is_beyond_reach(ledger, it) == (is_running(ledger, it) and in_reach(ledger, it) <= office.seats)
   } by {
-    within_own_reach(ledger, it)
+    if is_running(ledger, it) { within_own_reach(ledger, it) }
   }
 
   // Every winner is above anyone who is level.
@@ -82,21 +88,25 @@ proof fn full_or_level(ledger: Ledger, office: Office) {
     }
 
     prove seats_filled(ledger, office)
-      <= field.count(it => total(ledger, it) > total(ledger, level))
+      <= field.count(it => is_running(ledger, it) and total(ledger, it) > total(ledger, level))
   }
 
   // Only winners are above the best of the rest.
-  rest = field.filter(it => not is_beyond_reach(ledger, it))
+  rest = field.filter(it => is_running(ledger, it) and not is_beyond_reach(ledger, it))
   if rest.size > 0 {
     best = farthest(ledger, rest, :highest)
     within_own_reach(ledger, best)
-    prove in_reach(ledger, best) == field.count(it => total(ledger, it) >= total(ledger, best))
+    prove in_reach(ledger, best)
+      == field.count(it => is_running(ledger, it) and total(ledger, it) >= total(ledger, best))
     prove best.office == office and not is_beyond_reach(ledger, best)
     prove every it in field {
-      if total(ledger, it) > total(ledger, best) { is_beyond_reach(ledger, it) }
+      if is_running(ledger, it) and total(ledger, it) > total(ledger, best) {
+        is_beyond_reach(ledger, it)
+      }
     }
 
-    prove field.count(it => total(ledger, it) > total(ledger, best)) <= seats_filled(ledger, office)
+    prove field.count(it => is_running(ledger, it) and total(ledger, it) > total(ledger, best))
+      <= seats_filled(ledger, office)
     prove if seats_filled(ledger, office) < office.seats { is_level(ledger, best) }
   }
 }

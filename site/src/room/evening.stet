@@ -4,7 +4,7 @@ import ../count/batch { Step, Tally, ballots_held_back, took_step }
 import ../count/election { Candidate, District, Office, Team }
 import ../count/ledger { Ledger, Ruling, narrows }
 import ../count/race { Race, calls_stand, is_beyond_reach, is_rightly_called }
-import ../count/withdrawal { obstacle_to }
+import ../count/withdrawal { may_withdraw, obstacle_to }
 import ./ballot_box { BallotBox, Miscount, Planted }
 import ./crew { Crew, Job, Station, opening_crews, station_of }
 import ./dealing { Challenge, Delivery }

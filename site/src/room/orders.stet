@@ -56,6 +56,22 @@ pub fn Evening.obey(edit self, order: Order) {
     (order is :rule(named, _) and named == at) or ruling_on(self, at) == ruling_on(old self, at)
   }
 
+  // Only the candidate whom the clerk names withdraws, whenever they may. It takes no time, and
+  // changes no ballot, sheet or total.
+  claim if order is :withdraw(race, place)
+      and (old @election).candidate_at(race, place) is some(leaving)
+      and may_withdraw(old @ledger, leaving) {
+    @ledger.withdrawn == (old @ledger).withdrawn + [leaving]
+  } else {
+    @ledger.withdrawn == (old @ledger).withdrawn
+  }
+
+  claim if order is :withdraw(_, _) {
+    identical(self, Evening { ..old self, ledger: @ledger, entries: @entries })
+      and identical(@ledger.batches, (old @ledger).batches)
+      and identical(@ledger.envelopes, (old @ledger).envelopes)
+  }
+
   // Every order that's carried out leaves a line in the log.
   claim if old @allows(order) { @entries.size > old @entries.size }
 
@@ -68,7 +84,7 @@ pub fn Evening.obey(edit self, order: Order) {
     :recount(at) => @send_back(at)
     :search(at) => @begin_search(at)
     :rule(at, ruling) => @rule(at, ruling)
-    :withdraw(race, place) => @withdraw(@election.offices()[race].candidates()[place])
+    :withdraw(race, place) => return @withdraw(@election.offices()[race].candidates()[place])
   }
 
   @follow_up(outstanding)
@@ -81,7 +97,7 @@ fn Evening.assign(edit self, team: Team, station: Station?) {
   @note(:assigned(team, station))
 }
 
-// No ballot moves, so the race is called here, even if it has already been found to be tied.
+// No ballot moves, so all there is to follow up is the race, even one that has ended in a tie.
 fn Evening.withdraw(edit self, leaving: Candidate) {
   @ledger.withdraw(leaving) catch _ { panic("the ledger refused a withdrawal") }
   @note(:withdrew(leaving))

@@ -102,6 +102,9 @@ pub fn Plan.offices_in(self, district: District) -> List<Office> {
 }
 
 pub fn Plan.candidate_at(self, race: Size, place: Size) -> Candidate? {
+  claim (result is not none) == (race < @races.size and place < @races[race].candidates.size)
+  claim if result is some(it) { it.office.number == race and it.place == place }
+
   (try @offices().get(race)).candidates().get(place)
 }
 

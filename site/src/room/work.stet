@@ -6,7 +6,8 @@ pub fn Evening.tick(edit self) {
   claim goes_forward(old self, self)
   claim calls_stand(old @ledger, @ledger)
 
-  // Only the clerk decides an envelope.
+  // Only the clerk records a withdrawal, or decides an envelope.
+  claim @ledger.withdrawn == (old @ledger).withdrawn
   claim every at: Size { ruling_on(self, at) == ruling_on(old self, at) }
 
   if @is_idle() { return }

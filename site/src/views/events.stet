@@ -16,7 +16,8 @@ pub fn describe(room: Evening, event: Event) -> Text {
     :assigned(team, some(station)) => "{team.label} went to {station.phrase}."
     :assigned(team, none) => "{team.label} went on a break."
     :ruled(at, ruling) => "The clerk {ruling_word(ruling)} envelope {at + 1}."
-    :withdrew(leaving) => "{room.election.race_name(leaving.office)}: {room.election.name_of(leaving)} withdrew."
+    :withdrew(leaving) =>
+      "{room.election.race_name(leaving.office)}: {room.election.name_of(leaving)} withdrew."
     :called(contest, winners) => describe_call(room, contest, winners)
   }
 }

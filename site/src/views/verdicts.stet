@@ -22,7 +22,12 @@ pub fn verdict(room: Evening, contest: Race) -> Text {
 // The log's line for a race's new winners, or its tie.
 pub fn describe_call(room: Evening, contest: Race, winners: [Candidate]) -> Text {
   name = room.election.race_name(contest.office)
-  margin: Text = if contest.is_unopposed() { "unopposed" } else { "with {ballots(contest.outstanding())} outstanding" }
+  margin: Text = if contest.is_unopposed() {
+    "unopposed"
+  } else {
+    "with {ballots(contest.outstanding())} outstanding"
+  }
+
   match (contest.office.seats, contest.standing) {
     (1, :tied) => "{name}: tied."
     (1, _) => "{name}: settled for {names(room, winners)}, {margin}."
