@@ -59,7 +59,6 @@ pub proof fn no_more_winners_than_seats(ledger: Ledger, office: Office) {
     }
 
     within_own_reach(ledger, last)
-    prove seats_filled(ledger, office) <= in_reach(ledger, last)
   }
 }
 

@@ -65,7 +65,6 @@ proof fn rivals_are_right(ledger: Ledger, contest: Race, loser: Runner, leaving:
       it => it.fate is not :withdrawn and it.candidate != leaving and it.votes > loser.ceiling
     ) >= contest.office.seats)
 
-  prove loser.candidate.office == contest.office
   prove contest.runners.count(
     it => it.fate is not :withdrawn and it.candidate != leaving and it.votes > loser.ceiling
   )

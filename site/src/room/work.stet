@@ -15,11 +15,7 @@ pub fn Evening.tick(edit self) {
   @minute += 1
   for at in @batch_ids().filter(at => @boxes[at].arrives == @minute) { @receive(at) }
 
-  for at in @batch_ids().filter(at => @boxes[at].search_ends == @minute) {
-    invariant goes_forward(old self, self)
-
-    @end_search(at)
-  }
+  for at in @batch_ids().filter(at => @boxes[at].search_ends == @minute) { @end_search(at) }
 
   for team in Team.all {
     job = @crews[Int(team)].job else continue
