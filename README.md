@@ -31,7 +31,8 @@ announced.
 - **Rule on each challenged envelope.** You can go against the board's rule, and the report will say
   so. Those that you accept join the ballots that are held back in their district's tray.
 - **Record a withdrawal** by picking the candidate and confirming, from 8:00 pm on, and after the
-  count has closed too. The question pauses the clock, as Set up does.
+  count has closed too. The question pauses the clock, as Set up does, and goes away if another tab
+  begins a new count.
 - **Open a batch** to see its tally sheets and its chain of custody, or to rush it. Your rushing
   it, or taking the rush off, goes in the log, that chain and the report. A recount's own doesn't.
 - **Set up** picks one of five evenings, and sets the board's rules on deadlines, witnesses, missing
@@ -161,10 +162,17 @@ These are **proved**, of the ledger in site/src/count, for any districts, races 
 - A batch joins the totals once. They grow by just its sheet, at the step that counts it, and it
   takes no step after that. No challenge, ruling or holding back changes a total.
 - A candidate is elected, out or tied, and a race is settled or tied, exactly as "Calling a race"
-  says. Halted batches, trays and batches still to come are uncounted. A race never has more winners
-  than seats, and is never left open with nothing outstanding.
-- However the count goes on, someone who is elected keeps a seat outright, and someone who is out
-  never even ties for one. Neither is taken back, and a settled race stays settled.
+  says, among those who are still running. Halted batches, trays and batches still to come are
+  uncounted. A race never has more winners than seats, and is never left open with nothing
+  outstanding.
+- However the count goes on, and whoever withdraws, someone who is elected keeps a seat outright, and
+  someone who is out never even ties for one. Neither is taken back, though someone who is out may
+  withdraw, and a settled race stays settled.
+- Everyone is running at the start. A withdrawal is refused just when "When a candidate withdraws"
+  says, and then changes nothing. Which reason the desk gives is only tested. One that's recorded
+  changes no batch, envelope or total.
+- Someone who has withdrawn stays withdrawn, and is never elected or tied. A race never has fewer
+  running than seats, and when it has just as many, they're elected.
 - A race's card is given each of its candidates' totals, and an "at most" that adds every uncounted
   and challenged ballot. No later change to the ledger can pass that figure.
 - A challenged envelope names the batch that it came from, and has that batch's district. It's ruled
@@ -176,6 +184,9 @@ These are **proved**, of the room in site/src/room:
 
 - No minute that passes, and no order of the clerk's, can take back who is elected or out, unsettle
   a race or change the board's rules.
+- The candidate whom the clerk names withdraws whenever they may, and nobody withdraws in any other
+  way. That order changes only who has withdrawn and the log, and not the clock, a box or a team.
+  That the tables keep the same times afterwards is only tested.
 - The ruling that the clerk gives an undecided envelope is the one that's recorded. No other order,
   and no minute that passes, decides an envelope.
 - Every order that's carried out adds to the log. What its line says is only tested.
@@ -184,10 +195,12 @@ These are **proved**, of the room in site/src/room:
 - When the log notes a winner, or a race as settled or tied, the ledger bears that out. That each
   winner is noted once, and at once, is only tested.
 
-This is **proved** of the page, if Stet's experimental model of pages is right:
+These are **proved** of the page, if Stet's experimental model of pages is right:
 
 - A new count is begun only if the clerk has said yes, or the evening was found to be untouched.
   Finding that is only tested.
+- A withdrawal is ordered only after the clerk has said yes. That the question named that candidate
+  is only tested.
 
 **Where the proofs stop.** They take the races, the list of batches and the teams' sheets as given,
 and end at the figures that the views are handed. They cover one run of an evening: Rewind and Set up
@@ -195,8 +208,8 @@ start another, so they can reopen a seat. They say nothing of a call that panics
 
 These are **checked at run time**, with a panic if they fail, and are tested too:
 
-- That the room never asks the ledger for a step, a challenge, a tray or a ruling that it refuses, or
-  names a batch or an envelope that isn't there.
+- That the room never asks the ledger for a step, a challenge, a tray, a ruling or a withdrawal that
+  it refuses, or names a batch or an envelope that isn't there.
 - That no practice ballot is dealt more marks than a race has seats, or another district's race.
 - That an election from the form keeps Set up's rules. A saved one that doesn't can't be read.
 
@@ -245,5 +258,7 @@ The page uses Stet's look, icons, sortable board, data tables, dialogs, tabs, to
 It leaves out extra/undo: Rewind drops the last saved decision, which outlasts a reload, and Undo
 rewind is a plain list of scripts, with no redo and no limit.
 It has no use for widgets/menus, since its choices fit plain selects, or for widgets/shortcuts.
+A withdrawal's candidate is picked from a plain select too, and not from widgets/combobox, since
+there are at most twelve under each race's name.
 The own election's form isn't an `editing.Draft`, which follows a saved value as others change it and
 reads each entry by its type. Here most problems lie between rows, and each is told beside one entry.
