@@ -143,53 +143,54 @@ The secrecy has three limits:
 
 ## The rules that it keeps
 
-These are **proved**, of the ledger in site/src/count, for any districts, races and boxes:
+The *ledger* is the board's record of the batches, envelopes and withdrawals. The *room* plays out the
+evening, and carries out the clerk's decisions.
 
-- It starts with just the batches that it's given, each with its district, kind and intake count.
-  Those never change. The only batches that are added are trays, which grow until they go to check-in.
+These are **proved** of the ledger, in site/src/count, for any districts, races and boxes:
+
+- It starts with just the batches that it's given. A batch's district, kind and intake count never
+  change, except that a tray grows until it goes to check-in. Trays are the only batches added.
 - A tray is made by moving ten unchallenged ballots out of an absentee batch of its district, and a
   district has at most one. It always has those ten and one for each of the district's accepted
-  envelopes, and no envelope can be accepted without it.
-- A batch takes the very step that the ledger is given, whenever it's at that step's table and only
-  then. No table can be skipped, and a halted batch needs two new tallies.
-- A batch is counted only if two different teams' sheets are the same, and their ballots, with the
-  envelopes that were set aside and the ballots that were held back, come to the intake count. It's
-  counted whenever that's so, unless a sheet is impossible: one on which a candidate has more votes
-  than it has ballots with their race on them, or a race has more than that many for each seat. A
-  tray is held to the same rule.
+  envelopes. No envelope can be accepted without a tray to go in.
 - No ballot gives a candidate more than one vote, a race more votes than it has seats, or any vote to
-  a race that its own district doesn't vote in.
-- A batch joins the totals once. They grow by just its sheet, at the step that counts it, and it
-  takes no step after that. No challenge, ruling or holding back changes a total.
-- A candidate is elected, out or tied, and a race is settled or tied, exactly as "Calling a race"
-  says, among those who are still running. Halted batches, trays and batches still to come are
+  a race that its own district doesn't vote in. A sheet that would need such a ballot is refused, and
+  so is a second tally by the team that made the first.
+- Any other work on a batch is recorded just as it's reported, whenever the batch is at that table
+  and only then. No table can be skipped, and a halted batch needs two new tallies.
+- A batch is counted just when its two recorded sheets are the same, and their ballots come to the
+  intake count, less any that were set aside or held back. That goes for trays too.
+- A batch joins the totals once. They grow by just its sheet, and nothing more is done to it. No
+  challenge, ruling or holding back changes a total.
+- Who is elected, out or tied, and whether a race is settled or tied, is exactly as "Calling a race"
+  defines it, among those who are still running. Halted batches, trays and batches still to come are
   uncounted. A race never has more winners than seats, and is never left open with nothing
   outstanding.
-- However the count goes on, and whoever withdraws, someone who is elected keeps a seat outright, and
-  someone who is out never even ties for one. Neither is taken back, though someone who is out may
-  withdraw, and a settled race stays settled.
-- Everyone is running at the start. A withdrawal is refused just when "When a candidate withdraws"
-  says, and then changes nothing. Which reason the desk gives is only tested. One that's recorded
-  changes no batch, envelope or total.
+- However the count goes on, someone who is elected keeps a seat outright, someone who is out never
+  even ties for one, and a settled race stays settled. A withdrawal that would undo any of that is
+  refused.
+- Everyone is running at the start. A withdrawal is refused in just the four cases under "When a
+  candidate withdraws", and then changes nothing. Which reason the desk gives is only tested. One
+  that's recorded changes no batch, envelope or total.
 - Someone who has withdrawn stays withdrawn, and is never elected or tied. A race never has fewer
   running than seats, and when it has just as many, they're elected.
 - A race's card is given each of its candidates' totals, and an "at most" that adds every uncounted
-  and challenged ballot. No later change to the ledger can pass that figure.
+  and challenged ballot. Nobody's total ever passes an "at most" that they were given.
 - A challenged envelope names the batch that it came from, and has that batch's district. It's ruled
-  on only once, and if it's accepted it goes in that district's tray, and can't be challenged again.
+  on only once. If it's accepted, it goes in that district's tray, and can't be challenged again.
 - The ballots in the batches, with those that are challenged or rejected, add up to the number that
-  were cast, which never changes. So do the six piles in the bar of outstanding ballots.
+  were cast, which never changes. The six piles in the bar of outstanding ballots add up to it too.
 
-These are **proved**, of the room in site/src/room:
+These are **proved** of the room, in site/src/room:
 
-- No minute that passes, and no order of the clerk's, can take back who is elected or out, unsettle
-  a race or change the board's rules.
+- No minute that passes, and no decision of the clerk's, can take back who is elected or out,
+  unsettle a race or change the board's rules.
 - The candidate whom the clerk names withdraws whenever they may, and nobody withdraws in any other
-  way. That order changes only who has withdrawn and the log, and not the clock, a box or a team.
-  That the tables keep the same times afterwards is only tested.
-- The ruling that the clerk gives an undecided envelope is the one that's recorded. No other order,
-  and no minute that passes, decides an envelope.
-- Every order that's carried out adds to the log. What its line says is only tested.
+  way. That changes only who has withdrawn and the log, and not the clock, a box or a team. That the
+  tables keep the same times afterwards is only tested.
+- The ruling that the clerk gives an undecided envelope is the one that's recorded, and nothing else
+  decides an envelope.
+- Every decision that's carried out adds to the log. What its line says is only tested.
 - An absentee batch's review always ends with ten of its ballots held back.
 - Whatever the miscount, a sheet has every vote from the accepted envelopes in its box, just once.
 - When the log notes a winner, or a race as settled or tied, the ledger bears that out. That each
@@ -199,12 +200,19 @@ These are **proved** of the page, if Stet's experimental model of pages is right
 
 - A new count is begun only if the clerk has said yes, or the evening was found to be untouched.
   Finding that is only tested.
-- A withdrawal is ordered only after the clerk has said yes. That the question named that candidate
+- A new withdrawal is made only after the clerk has said yes. That the question named that candidate
   is only tested.
 
-**Where the proofs stop.** They take the races, the list of batches and the teams' sheets as given,
-and end at the figures that the views are handed. They cover one run of an evening: Rewind and Set up
-start another, so they can reopen a seat. They say nothing of a call that panics.
+**Where the proofs stop.**
+
+- They take the races, the list of batches and the teams' sheets as given.
+- They begin once a decision reaches the room. That a press gets there, as the right decision about
+  the right batch, envelope or candidate, is only tested.
+- They end at the totals, piles and calls that the page is handed. The size of a lead, the line on the
+  bars, the total given for a tie, and the returns' blank and unused votes are only tested.
+- They cover one run of an evening. Rewind and Set up start another, so they can reopen a seat or put
+  a candidate back in the running.
+- They say nothing of an action that a panic cuts short.
 
 These are **checked at run time**, with a panic if they fail, and are tested too:
 
