@@ -46,3 +46,50 @@ One small bug. No wrong total or call was found, and no panic.
 - The form with markup, emoji, Cherokee letters, huge numbers, odd times and a removed district, and
   Escape at its question.
 - Double clicks with two batches halted, full storage, and the log's pages and search.
+
+## 2027-01-08, of cc6b85f
+
+A second review, which looked where the first didn't. No new bug, wrong total or panic was found.
+The code hasn't changed since the first, so its bug and its five points still stand.
+
+### For the owner to decide
+
+1. **Drawn votes can give away part of an envelope's vote,** which isn't among README.md's three
+   limits. Take a race for 5 seats with 6 candidates and drawn votes, two local boxes of 300, and an
+   absentee box of 100 with one envelope. Accept it. In 40 of 60 deals, somebody was on every ballot
+   in the other batches. In 14, such a candidate had 10 of the tray's 11, as with B's 300 of 300,
+   300 of 300, 90 of 90 and 10 of 11. Any observer would conclude, rightly, that envelope 1's voter
+   left B out. Also, where the votes were given, Set up shows them to anyone, and not just to
+   "whoever gave" them.
+2. **A press is often lost while another window runs the clock.** Each minute is a save, so the
+   accepted limit on two saves at once doesn't take two people. Accept in the second window did
+   nothing, or didn't last, in 17 of 170 tries at 10×, and in 3 of 50 at 3×. At least four times the
+   envelope was stamped Accepted, and then went back to undecided. Those that I timed were up to
+   14 ms from the clock's save.
+3. **A typed election can be lost without a question.** Begin the own election "Spring", and open
+   Set up in a second tab. In the first, enter "Fall" and begin it, but don't start the clock. Press
+   "Begin a new count" in the second, and Spring replaces Fall for good, since Fall's evening counts
+   as untouched. A reload also drops whatever is typed in the form, with no warning.
+4. **The last races' returns can be out of a plain mouse's reach.** At 1366 by 800, with eight races
+   named like "Gaming Commission" and "Enrollment Committee", The record's tabs end at "Enro", with no
+   scroll bar and no sign of the eighth. Neither the wheel nor clicking that tab moves them. The
+   arrow keys and sideways scrolling do.
+5. **On a touch screen, Rewind doesn't name the decision that it will take back.** A long press shows
+   no tip.
+6. **Two of the form's refusals puzzle.** Votes of "1,200", as the page itself writes them, get "Enter
+   a whole number, from 0 up." An arrival of "9 pm" gets "Enter a time from 8:01 to 11:59 pm."
+
+### What was tried, all in Chromium
+
+- 98 small own elections under random team moves, miscounts, recounts, searches, rushes, rulings,
+  Rewinds and reloads, with and without fresh teams, and with boxes as late as 11:59 pm. They had 377
+  halts, and all finished. At each step the bar matched the batches, and the desk explained any wait.
+  A reload showed the same evening. The returns added up to the cards, which had the given votes and
+  at most one more for each accepted envelope. In each report, every batch joined once, no team gave
+  both of its tallies or a barred recount, and no miscount got through.
+- Double clicks on the desk's and the dialogs' buttons at six window sizes, and on the form's Remove.
+  A held Enter on Accept, Recount, Inject and Record. None made a second decision or answered a question.
+- Moving a team by the keys while the clock ran, and by touch. Blocked storage, eight winners in one
+  minute, and a Rewind from the log's last page.
+- The largest election's pace late in the count, after 120 rulings: 44 minutes in 15 seconds at 3×,
+  and 138 at 10×. Its returns and tally sheets at widths from 320 to 1366 pixels.
