@@ -1,4 +1,4 @@
-import test_tabs { css }
+import test_tabs { css, open_tab, wait }
 import ../helpers { opened_at, rule_on, run_for }
 
 with test_tabs
@@ -56,4 +56,19 @@ test "a decision that's made before Start isn't erased unless the clerk agrees" 
   tab.click("Set up")
   tab.click("Begin a new count")
   expect tab.is_visible("Abandon this count?")
+}
+
+test "Set up pauses a clock that another tab runs, until Resume is pressed in either" {
+  set_time_limit(120s)
+  tabs = [opened_at(120), open_tab("/")]
+  tabs[0].click("Resume")
+  for button in ["Set up", "Cancel"] {
+    tabs[1].click(button)
+    wait(5s)
+    for tab in tabs { expect tab.texts(css(".clock *")) == ["10:00 pm", "Paused"] }
+  }
+
+  tabs[each(0, 1)].click("Resume")
+  wait(1100ms)
+  for tab in tabs { expect tab.texts(css(".clock time")) == ["10:03 pm"] }
 }

@@ -137,6 +137,28 @@ test "the question pauses the clock and holds the toasts, and Cancel changes not
   expect tab.stored(:local, "rehearsal") == saved and tab.count(css(".toast")) == 1
 }
 
+test "the question pauses a clock that another tab runs, so Arden withdraws at 10:00 pm" {
+  set_time_limit(120s)
+  (first, second) = (opened_at(120), open_tab("/"))
+  first.click("Resume")
+  ask_about(second, "Marlene Arden")
+  wait(5s)
+  for tab in [first, second] { expect tab.texts(css(".clock *")) == ["10:00 pm", "Paused"] }
+  second.click("Confirm the withdrawal")
+  for tab in [first, second] {
+    expect tab.texts(css("#records tbody tr"))
+      .has("10:00 pm Council Chair: Marlene Arden withdrew.")
+  }
+
+  second.close()
+  run_for(first, 29)
+  rule_on(first, [1, 3, 5, 7, 9], "Accept")
+  rule_on(first, [2, 4, 6, 8, 10], "Reject")
+  run_for(first, 30)
+  expect first.is_visible("The count closed at 10:55 pm")
+    and first.is_visible("Tom Belcourt wins by 94 votes.")
+}
+
 test "when two tabs withdraw the two who are tied, only the first is recorded" {
   (first, second) = (opened_with(own_at(spring(), 49)), open_tab("/"))
   ask_about(first, "B")
