@@ -1,5 +1,5 @@
 import json
-import test_tabs { BrowserTab, css, wait }
+import test_tabs { BrowserTab, css, open_tab, wait }
 import ./helpers { opened_at, opened_with, rule_on, run_for }
 import ./views/wording { clock_time }
 
@@ -176,4 +176,51 @@ test "the notice of a damaged save stays while nothing has replaced it" {
   tab.set_storage_full(false)
   tab.click("Next event")
   expect tab.texts(css(".clock time")) == ["8:04 pm"] and not has_notice(tab)
+}
+
+// Tabs in two browsers share only what's passed on, so a test can choose what each of them misses.
+fn pass_on(from: BrowserTab, to: BrowserTab, is_heard: Bool) {
+  for key in from.stored_keys(:local) {
+    text = from.stored(:local, key)
+    if to.stored(:local, key) != text { to.store(:local, key, text, is_heard: is_heard) }
+  }
+}
+
+test "once a question or Set up opens, no minute passes until Resume, whatever either tab missed" {
+  set_time_limit(120s)
+  opener = each("Record", "Set up")
+  (asker, other) = (opened_at(10), open_tab("/", browser: "other"))
+  pass_on(asker, other, true)
+  asker.type("Candidate who has withdrawn", "Ray Dumont")
+  var minute = 10
+  for (runner, idler) in [(asker, other), (other, asker)] {
+    for (hears_start, hears_pause) in [(true, true), (true, false), (false, true), (false, false)] {
+      runner.click("Resume")
+      wait(400ms)
+      minute += 1
+      pass_on(runner, idler, hears_start)
+      asker.click(opener)
+      pass_on(asker, other, hears_pause)
+      wait(1s)
+      asker.click("Cancel")
+      wait(1s)
+      for tab in [asker, other] {
+        expect saved_in(tab).minute == minute and tab.texts(css(".clock small")) == ["Paused"]
+      }
+    }
+
+    // The next runner begins from the newest evening.
+    idler.reload()
+    asker.type("Candidate who has withdrawn", "Ray Dumont")
+  }
+}
+
+test "a tab that missed another's pause resumes at the first press" {
+  (asker, other) = (opened_at(10), open_tab("/", browser: "other"))
+  pass_on(asker, other, true)
+  asker.click("Set up")
+  pass_on(asker, other, false)
+  other.click("Resume")
+  wait(1100ms)
+  expect other.texts(css(".clock *")) == ["8:13 pm", "Counting"]
 }
