@@ -31,8 +31,9 @@ announced.
 - **Rule on each challenged envelope.** You can go against the board's rule, and the report will say
   so. Those that you accept join the ballots that are held back in their district's tray.
 - **Record a withdrawal** by picking the candidate and confirming, from 8:00 pm on, and after the
-  count has closed too. The question pauses the clock, as Set up does, and goes away if another tab
-  begins a new count.
+  count has closed too. The question goes away if another tab begins a new count.
+- Opening that question or Set up pauses the clock in every tab, until someone presses Start or
+  Resume. Next event still skips ahead in a tab that has no dialog open.
 - **Open a batch** to see its tally sheets and its chain of custody, or to rush it. Your rushing
   it, or taking the rush off, goes in the log, that chain and the report. A recount's own doesn't.
 - **Set up** picks one of five evenings, and sets the board's rules on deadlines, witnesses, missing

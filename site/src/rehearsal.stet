@@ -19,11 +19,13 @@ pub var speed = Speed.brisk
 // The evening as it was before each Rewind that can still be undone, with the latest last.
 var rewound: List<Script> = []
 
-// Tabs share the evening. So this one pauses when another changes it, or starts its clock.
+// Tabs share the evening. So this one pauses when another changes it, or pauses the clock.
 live saved =
   storage.slot("rehearsal", Script {}, from_text: read_save, on.outside_change: catch_up())
 
-live clock_starts =
+// Pauses are counted only so that the other tabs hear of each. Starting the clock is one of them,
+// since it pauses any other tab that was running it.
+live pauses =
   storage.slot("clock-starts", 0, shows_notice: false, on.outside_change: @is_playing = false)
 
 var bookmark = Bookmark { script: @saved.value, room: @saved.value.replay() }
@@ -52,6 +54,10 @@ task run_clock {
 
   loop {
     await sleep(@speed.minute_takes)
+
+    // A tab that slept may have missed a pause.
+    @pauses.read_again()
+    if not @is_playing { return }
     go_to(@room.minute + 1)
   }
 }
@@ -80,11 +86,16 @@ fn save(next: Script, undoable: List<Script> = []) -> ignorable Bool {
 fn go_to(minute: Int) { save(Script { ..@saved.value, minute }) }
 
 pub fn play_or_pause() {
-  @is_playing = not @is_playing
-  if @is_playing { @clock_starts.change(it => it = it +% 1) }
+  was_playing = copy @is_playing
+  pause()
+  @is_playing = not was_playing
 }
 
-pub fn pause() { @is_playing = false }
+// Pauses the clock in every tab.
+pub fn pause() {
+  @is_playing = false
+  @pauses.change(it => it = it +% 1)
+}
 
 pub fn set_speed(choice: Speed) { @speed = choice }
 
