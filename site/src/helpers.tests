@@ -3,6 +3,8 @@ import test_tabs { BrowserTab, open_tab, wait }
 import ./room/plan { Plan }
 import ./room/script { Decision, Script, Setup }
 
+pub const not_recorded = "That wasn't recorded, since another tab had changed the evening."
+
 // Runs the evening's clock, and leaves it paused.
 pub fn run_for(tab: BrowserTab, minutes: Int) {
   tab.click("10×")

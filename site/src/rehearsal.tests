@@ -1,6 +1,6 @@
 import json
 import test_tabs { BrowserTab, css, open_tab, wait }
-import ./helpers { opened_at, opened_with, rule_on, run_for }
+import ./helpers { not_recorded, opened_at, opened_with, rule_on, run_for }
 import ./views/wording { clock_time }
 
 with test_tabs
@@ -12,6 +12,20 @@ test "a ruling in a tab that slept doesn't land in the count that another tab be
   tab.click("Accept")
   expect tab.texts(css(".clock *")) == ["8:00 pm", "Polls closed"]
   expect tab.stored(:local, "rehearsal") == new_count
+}
+
+test "Accept says that it wasn't recorded, just when the tab had missed a change" {
+  is_heard = each(true, false)
+  tab = opened_at(100)
+  tab.store(:local, "rehearsal", json.encode(Script { minute: 101 }), is_heard: is_heard)
+  if not is_heard {
+    tab.click("Accept")
+    expect tab.is_visible(not_recorded) and tab.is_visible("Envelope 1, undecided")
+  }
+
+  expect tab.texts(css(".clock time")) == ["9:41 pm"]
+  tab.click("Accept")
+  expect tab.is_visible("Envelope 1, accepted") and not tab.is_visible(not_recorded)
 }
 
 const every_change: List<List<Text>> = [

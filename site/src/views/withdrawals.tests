@@ -1,6 +1,8 @@
 import json
 import test_tabs { BrowserTab, css, open_tab, wait }
-import ../helpers { opened_at, opened_with, own_at, rule_on, run_for, with_withdrawal }
+import ../helpers {
+  not_recorded, opened_at, opened_with, own_at, rule_on, run_for, with_withdrawal,
+}
 import ../room/helpers as elections { largest, spring }
 import ../room/script { Script, Setup }
 
@@ -177,6 +179,21 @@ test "a withdrawal doesn't land in a count that another tab began while the ques
   if not is_heard { tab.click("Confirm the withdrawal") }
   expect tab.count(css("dialog")) == 0 and tab.stored(:local, "rehearsal") == new_count
   expect tab.value(picker) == ""
+}
+
+test "a tab that's behind says that Dumont's withdrawal wasn't recorded, and takes it next time" {
+  set_time_limit(120s)
+  tab = opened_at(10)
+  ask_about(tab, "Ray Dumont")
+  newest = json.encode(Script { minute: 20 })
+  tab.store(:local, "rehearsal", newest, is_heard: false)
+  tab.click("Confirm the withdrawal")
+  expect tab.texts(css(".clock time")) == ["8:20 pm"] and tab.is_visible(not_recorded)
+  expect tab.count(css(".withdrawn")) == 0 and tab.stored(:local, "rehearsal") == newest
+  for button in ["Record", "Confirm the withdrawal"] { tab.click(button) }
+  expect not tab.is_visible(not_recorded)
+  expect tab.texts(css("#records tbody tr"))[0]
+    == "8:20 pm Lakeshore seat: settled for Nadine Ellery, unopposed."
 }
 
 test "the largest election takes every withdrawal that it can, and fits a phone" {
