@@ -56,6 +56,98 @@ test "whatever is pressed in a tab that's behind, it only catches up" {
   expect tab.texts(css(".clock *")) == [clock_time(newest.minute), "Paused"]
 }
 
+type Press = assign | rush | inject | recount | search | rule | withdraw | rewind | undo | begin
+
+// Makes the press from start to finish, or from wherever a dropped one left off.
+fn make(tab: BrowserTab, press: Press) {
+  match press {
+    :assign => {
+      tab.press_in("Move Cedar", "space")
+      for key in ["down", "space"] { tab.press(key) }
+    }
+    :rush => {
+      if tab.count(css("dialog")) == 0 { tab.click(css("#batch-9")) }
+      tab.click("Rush it to the front of each line")
+    }
+    :inject => tab.click("Inject")
+    :recount => tab.click("Recount L1")
+    :search => tab.click("Search L1")
+    :rule => tab.click("Reject")
+    :withdraw => {
+      tab.type("Candidate who has withdrawn", "Ray Dumont")
+      for button in ["Record", "Confirm the withdrawal"] { tab.click(button) }
+    }
+    :rewind => tab.click("Rewind")
+    :undo => {
+      if not tab.is_visible("Undo rewind") { tab.click("Rewind") }
+      tab.click("Undo rewind")
+    }
+    :begin => {
+      if tab.count(css("dialog")) == 0 { tab.click("Set up") }
+      for button in ["Begin a new count", "Abandon it"] { tab.click(button) }
+    }
+  }
+}
+
+test "every press is either recorded, or is said not to have been" {
+  set_time_limit(120s)
+  press = Press.all[each(0..Press.all.size)]
+  decisions = [
+    (5, Order.inject(0, :stray)), (60, Order.rush(3, true)), (60, Order.rush(4, true)),
+  ].map(((minute, order)) => Decision { minute, order })
+  tab = opened_with(Script { decisions, minute: 60 })
+  tab.resize(1440, 1000)
+  tab.click("Rewind")
+  newest = Script { ..saved_in(tab), minute: 61 }
+  tab.store(:local, "rehearsal", json.encode(newest), is_heard: false)
+  make(tab, press)
+  expect saved_in(tab) == newest and tab.texts(css(".clock time")) == ["9:01 pm"]
+  expect tab.is_visible(not_recorded)
+  make(tab, press)
+  expect not tab.is_visible(not_recorded)
+  expect (saved_in(tab) == newest) == (press is :undo)
+}
+
+test "the notice is for that tab's dropped presses alone, and stays until one takes effect" {
+  set_time_limit(120s)
+  tab = opened_at(30)
+  for (minute, button) in [(40, "Next event"), (50, "Resume"), (60, "Accept")] {
+    expect not tab.is_visible(not_recorded)
+    tab.store(:local, "rehearsal", json.encode(Script { minute }), is_heard: false)
+    tab.click(button)
+    wait(1s)
+  }
+
+  other = open_tab("/")
+  expect tab.is_visible(not_recorded) and not other.is_visible(not_recorded)
+  other.click("Accept")
+  for button in ["Next event", "Set up", "Begin a new count", "Keep it", "Cancel"] {
+    tab.click(button)
+  }
+
+  run_for(tab, 2)
+  wait(10m)
+  expect tab.is_visible(not_recorded) and not other.is_visible(not_recorded)
+
+  // One that has been dismissed comes back for the next.
+  tab.click("OK")
+  expect not tab.is_visible(not_recorded)
+  tab.store(:local, "rehearsal", "not a script", is_heard: false)
+  tab.click("Rewind")
+  expect tab.is_visible(not_recorded)
+}
+
+test "a tab that's behind says so even of a decision that its own evening refuses" {
+  tab = opened_at(127)
+  tab.type("Candidate who has withdrawn", "Marlene Arden")
+  tab.click("Record")
+  tab.store(:local, "rehearsal", json.encode(Script { minute: 128 }))
+  tab.store(:local, "rehearsal", json.encode(Script { minute: 120 }), is_heard: false)
+  tab.click("Confirm the withdrawal")
+  expect tab.texts(css(".clock time")) == ["10:00 pm"] and tab.is_visible(not_recorded)
+  expect saved_in(tab) == Script { minute: 120 }
+}
+
 test "a tab that can't save isn't taken to be behind" {
   tab = opened_at(100)
   tab.set_storage_full(true)

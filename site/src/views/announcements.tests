@@ -1,7 +1,9 @@
 import json
 import test_tabs { BrowserTab, css, wait }
-import ../helpers { opened_at, opened_with, own_at, rule_on, run_for, with_withdrawal }
-import ../room/helpers as elections { spring }
+import ../helpers {
+  not_recorded, opened_at, opened_with, own_at, rule_on, run_for, with_withdrawal,
+}
+import ../room/helpers as elections { largest, spring }
 import ../room/script { Decision, Script }
 
 with test_tabs
@@ -83,7 +85,7 @@ test "a toast's button brings its seat or its halted batch into view" {
 }
 
 fn covers_a_dialog(tab: BrowserTab) -> Bool {
-  if not tab.is_visible(css(".toast")) { return false }
+  if not tab.is_visible(css(".toast")) or tab.count(css("dialog")) == 0 { return false }
   dialogs = tab.bounding_boxes(css("dialog"))
   tab.bounding_boxes(css(".toast")).any(toast => dialogs.any(it => it.overlaps(toast)))
 }
@@ -123,6 +125,46 @@ test "no toast covers any dialog, at any size, and its news is told once that ha
   wait(6s)
   for target in to_open + to_close { tab.click(target) }
   expect tab.count(css(".toast")) == 0
+}
+
+// Pointing at it fails if anything else is in the way.
+fn expect_notice_in_sight(tab: BrowserTab, width: Int, height: Int) {
+  notice = css(".toast", showing: not_recorded)
+  box = tab.bounding_box(notice)
+  expect 0.0 <= box.x and box.x + box.width <= F64(width)
+  expect 0.0 <= box.y and box.y + box.height <= F64(height)
+  tab.point_at(notice, box.width / 2.0, box.height / 2.0)
+  expect tab.bounding_box(notice) == box and not covers_a_dialog(tab)
+}
+
+test "the notice of a dropped press is in sight with any dialog, at any size, and covers none" {
+  set_time_limit(120s)
+  (width, height) = each((1366, 800), (1024, 600), (320, 700))
+  tab = opened_at(10)
+  tab.resize(width, height)
+  tab.type("Candidate who has withdrawn", "Ray Dumont")
+  tab.store(:local, "rehearsal", `{"minute": 20}`, is_heard: false)
+  for target in [
+    "Inject", "Record", "Cancel", css("#batch-0"), "Close", "Set up", "Our own election",
+    "Begin a new count", "Keep it", "Cancel",
+  ] {
+    if target == "Our own election" { tab.click(target) } else { tab.press_in(target, "enter") }
+    wait(1s)
+    expect_notice_in_sight(tab, width, height)
+  }
+}
+
+test "that notice isn't lost among the news that the tab had missed" {
+  set_time_limit(120s)
+  var script = own_at(largest(), 0)
+  tab = opened_with(script)
+  tab.resize(320, 700)
+  for at in 0..56 { script = with_withdrawal(script, 0, at / 7, at % 7) }
+  tab.store(:local, "rehearsal", json.encode(script), is_heard: false)
+  tab.click("Inject")
+  wait(1s)
+  expect tab.count(css(".toast")) == 9
+  expect_notice_in_sight(tab, 320, 700)
 }
 
 test "each winner of a race for two seats is announced once, when elected" {
