@@ -44,9 +44,13 @@ announced.
   paused. Several are undone one by one. It's offered in the tab that rewound, until that's reloaded
   or the evening changes in any other way, in any tab.
 - A toast announces each halt, winner and tie, and goes as soon as that's no longer so.
-  While a dialog is open, the toasts wait for it to close.
+  While a dialog is open, those toasts wait for it to close.
 - The evening is saved in your browser, and its tabs share it. If a tab has missed another's changes,
-  the first press there only brings it up to date.
+  the first press there only brings it up to date. Tabs hear of each other through the browser's
+  storage, so while that's full or blocked, each goes its own way.
+- If that press was a decision, Rewind, Undo rewind or "Begin a new count", that tab says, "That
+  wasn't recorded, since another tab had changed the evening." The notice shows above any dialog, and
+  stays until one of those presses takes effect there, or it's dismissed.
 - If the saved count can't be read, you get a fresh evening, and the desk says so until it's replaced.
 - A count that was saved before ballots were held back is played again with them. Each decision is
   made as near to its old time as it can be, and is left out if it no longer can be made at all.

@@ -53,8 +53,13 @@ dialog.roomy { width: min(52rem, 100vw - 1.5rem); max-width: none }
 .figures dt { font-size: 0.78rem; color: var(--muted-foreground) }
 .figures dd { margin: 0; font-size: 1.4rem; font-weight: 700; line-height: 1.2 }
 
-/* Eight races may be called at once. */
+/* Eight races may be called at once, and mustn't push the notice of a dropped press out of sight. */
 .toasts { max-height: 50dvh !important; overflow-y: auto }
+.toast[data-kind="error"] { position: sticky; inset-block: 0; z-index: 1 }
+
+/* That notice is the only toast that shows with a dialog, and it goes above it. */
+:root:has(dialog) .toasts { --toasts-inset: 0 0.75rem auto auto }
+:root:has(.toast[data-kind="error"]) dialog { top: 5rem; max-height: calc(100dvh - 7rem) }
 
 @media (width < 40rem) {
   .toasts { --toasts-inset: auto 0.75rem 4.5rem auto }

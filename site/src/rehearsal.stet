@@ -19,6 +19,9 @@ pub var speed = Speed.brisk
 // The evening as it was before each Rewind that can still be undone, with the latest last.
 var rewound: List<Script> = []
 
+// How many of the clerk's presses have only brought this tab up to date, since one took effect.
+pub var dropped_presses = 0
+
 // Tabs share the evening. So this one pauses when another changes it, or pauses the clock.
 live saved =
   storage.slot("rehearsal", Script {}, from_text: read_save, on.outside_change: catch_up())
@@ -62,17 +65,20 @@ task run_clock {
   }
 }
 
+// Brings the tab up to date, and says whether it had missed a change.
+fn was_behind() -> Bool {
+  // A damaged save reads as a fresh evening, so comparing the two evenings could miss it.
+  (shown, has_warned) = (copy @saved.value, copy @saved.is_unreadable)
+  @saved.read_again()
+  @saved.value != shown or (@saved.is_unreadable and not has_warned)
+}
+
 // Every change is worked out from the evening that's shown, and a tab that slept may be showing an
 // old one. In that case this saves nothing and returns false, and the tab catches up. After a
 // change, only the Rewinds in `undoable` can be undone.
-fn save(next: Script, undoable: List<Script> = []) -> ignorable Bool {
+fn save(next: Script, undoable: List<Script> = []) -> Bool {
   shown = copy @saved.value
-
-  // A damaged save reads as a fresh evening, so the comparison below could miss it.
-  has_warned = @saved.is_unreadable
-  @saved.read_again()
-  if @saved.is_unreadable and not has_warned { return false }
-
+  if was_behind() { return false }
   is_saved = @saved.change(newest => {
     if newest != shown { return false }
     newest = copy next
@@ -83,7 +89,15 @@ fn save(next: Script, undoable: List<Script> = []) -> ignorable Bool {
   is_saved
 }
 
-fn go_to(minute: Int) { save(Script { ..@saved.value, minute }) }
+// The clock's own moves are no decisions, so nobody is told of one that's dropped.
+fn go_to(minute: Int) { _ = save(Script { ..@saved.value, minute }) }
+
+// Saves what the clerk has pressed for, or has them told that it wasn't.
+fn record(next: Script, undoable: List<Script> = []) -> ignorable Bool {
+  is_saved = save(next, undoable: undoable)
+  @dropped_presses = if is_saved { 0 } else { @dropped_presses + 1 }
+  is_saved
+}
 
 pub fn play_or_pause() {
   was_playing = copy @is_playing
@@ -107,24 +121,29 @@ pub fn step() {
 }
 
 pub fn give(order: Order) {
-  if not @room.allows(order) { return }
+  // The evening that's shown may be refusing what the newest one would allow.
+  if not @room.allows(order) {
+    if was_behind() { @dropped_presses += 1 }
+    return
+  }
+
   var next = copy @saved.value
   next.decisions.push(Decision { minute: @room.minute, order })
-  save(next)
+  record(next)
 }
 
 pub fn rewind() {
   @is_playing = false
   var next = copy @saved.value
   next.rewind()
-  save(next, undoable: @rewound + [@saved.value])
+  record(next, undoable: @rewound + [@saved.value])
 }
 
 pub fn undo_rewind() {
   @is_playing = false
   var undoable = copy @rewound
   before = undoable.pop() else return
-  save(before, undoable: undoable)
+  record(before, undoable: undoable)
 }
 
 // Whether there's nothing to the evening yet but its setup.
@@ -134,5 +153,5 @@ pub fn is_untouched() -> Bool { @saved.value == Script { setup: @setup } }
 // election of the board's own, the last is kept.
 pub fn begin(choice: Scenario, rules: Ordinance, entered: Plan?) -> Bool {
   own = entered else @setup.own
-  save(Script { setup: Setup { scenario: choice, seed: Random.below(1_000_000), rules, own } })
+  record(Script { setup: Setup { scenario: choice, seed: Random.below(1_000_000), rules, own } })
 }

@@ -16,6 +16,16 @@ live is_dialog_open = setup.is_open or batch_record.opened is not none or withdr
 
 live calls = rehearsal.room.entries.filter(it => it.event is :called(_, _)).map(it => it.event)
 
+// This one doesn't wait for a dialog, which makes room for it in style.css. Stopping the task
+// withdraws it.
+task tell_of_dropped_press {
+  run while rehearsal.dropped_presses > 0
+  restart on rehearsal.dropped_presses
+
+  notice = "That wasn't recorded, since another tab had changed the evening."
+  _ = await toasts.show_with_button(notice, "OK", kind: :error, duration: 0s)
+}
+
 pub view Announcements() {
   for office in rehearsal.election.offices() key office.number {
     // Each call fills a seat, ties for those that are left, or follows a withdrawal from that tie.

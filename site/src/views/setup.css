@@ -5,3 +5,4 @@ legend { font-weight: 700 }
 .scenario:has(:checked) { border-color: var(--counted); background: var(--selected) }
 .scenario span { display: grid }
 .scenario small { color: var(--muted-foreground) }
+#begin { scroll-margin-block: 1.5rem }

@@ -49,7 +49,13 @@ view SetupForm() {
     }
 
     if not await may_start_over() { return }
-    if rehearsal.begin(@choice, @rules, entered) { @is_open = false }
+    if rehearsal.begin(@choice, @rules, entered) {
+      @is_open = false
+    } else {
+      // The notice shortens the dialog, which would put another button under the pointer.
+      await next_draw()
+      Window.scroll_into_view("begin")
+    }
   }
 
   // A stray click outside mustn't throw away an election that has been typed in. Escape cancels.
@@ -89,7 +95,7 @@ view SetupForm() {
       }
       <footer>
         <button type="button" on.click={@is_open = false}>"Cancel"</button>
-        <button class="primary">"Begin a new count"</button>
+        <button class="primary" id="begin">"Begin a new count"</button>
       </footer>
     </form>
   </dialog.Dialog>

@@ -1,5 +1,5 @@
 import test_tabs { css, open_tab, wait }
-import ../helpers { opened_at, rule_on, run_for }
+import ../helpers { not_recorded, opened_at, rule_on, run_for }
 
 with test_tabs
 
@@ -71,4 +71,17 @@ test "Set up pauses a clock that another tab runs, until Resume is pressed in ei
   tabs[each(0, 1)].click("Resume")
   wait(1100ms)
   for tab in tabs { expect tab.texts(css(".clock time")) == ["10:03 pm"] }
+}
+
+test "the notice of a dropped Begin leaves that button where it was" {
+  tab = opened_at(0)
+  tab.resize(each(1366, 320), 800)
+  for button in ["Set up", "Our own election"] { tab.click(button) }
+  tab.scroll_by(css("dialog"), 0.0, 20_000.0)
+  wait(1s)
+  before = tab.bounding_box("Begin a new count")
+  tab.store(:local, "rehearsal", `{"minute": 10}`, is_heard: false)
+  tab.click("Begin a new count")
+  expect tab.is_visible(not_recorded)
+    and (tab.bounding_box("Begin a new count").y - before.y).abs() < 4.0
 }
