@@ -172,6 +172,37 @@ test "drawn votes stay as they were dealt, and the election outlasts another eve
   expect tab.value("Title of the election") == "Spring" and tab.value("Place of box 2") == "School"
 }
 
+// Begins Spring, and then Fall while a second tab's Set up still has Spring.
+fn fall_behind_a_form() -> (BrowserTab, BrowserTab) {
+  (first, second) = (opened_with(own_at(spring(), 0)), open_tab("/"))
+  for tab in [second, first] { tab.click("Set up") }
+  first.type("Title of the election", "Fall")
+  first.click("Begin a new count")
+  expect first.count(css("dialog")) == 0
+  (first, second)
+}
+
+test "a form that has Spring asks before it replaces Fall" {
+  set_time_limit(120s)
+  (first, second) = fall_behind_a_form()
+  second.click("Begin a new count")
+  expect second.texts(css("dialog.confirm h2")) == ["Replace the election “Fall”?"]
+  second.click("Keep it")
+  for tab in [first, second] { expect tab.texts(css("h1")) == ["Fall"] }
+  expect second.value("Title of the election") == "Spring"
+  for button in ["Begin a new count", "Replace it"] { second.click(button) }
+  for tab in [first, second] { expect tab.texts(css("h1")) == ["Spring"] }
+}
+
+test "another evening is begun from that form with no question, and Fall is kept" {
+  set_time_limit(120s)
+  (_, second) = fall_behind_a_form()
+  for button in ["Down to the envelopes", "Begin a new count"] { second.click(button) }
+  expect second.count(css("dialog")) == 0 and second.texts(css("h1")) == ["Ballot Count Rehearsal"]
+  open_form(second)
+  expect second.value("Title of the election") == "Fall"
+}
+
 test "the largest form fits a phone, and has no room for another row" {
   set_time_limit(120s)
   tab = opened_with(own_at(largest(), 0))
