@@ -27,6 +27,10 @@ pub fn opened_with(script: Script) -> BrowserTab {
   tab
 }
 
+pub fn saved_in(tab: BrowserTab) -> Script {
+  json.decode<Script>(tab.stored(:local, "rehearsal") else panic("nothing is saved"))
+}
+
 pub fn own_at(election: Plan, minute: Int) -> Script {
   Script { setup: Setup { scenario: :own, own: election }, minute }
 }

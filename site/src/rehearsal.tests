@@ -1,6 +1,6 @@
 import json
 import test_tabs { BrowserTab, css, open_tab, wait }
-import ./helpers { not_recorded, opened_at, opened_with, rule_on, run_for }
+import ./helpers { not_recorded, opened_at, opened_with, rule_on, run_for, saved_in }
 import ./views/wording { clock_time }
 
 with test_tabs
@@ -181,10 +181,6 @@ test "a count that closed before any ballots were held back opens, and ends with
 }
 
 type Deed = rewind | undo | step | start_clock | rule | begin | other_tab | other_tab_unheard
-
-fn saved_in(tab: BrowserTab) -> Script {
-  json.decode<Script>(tab.stored(:local, "rehearsal") else panic("nothing is saved"))
-}
 
 // `undoable` has each evening that a Rewind left, for as long as nothing else has changed it.
 fn check_undo(tab: BrowserTab, deeds: [Deed]) {

@@ -1,14 +1,10 @@
 import json
 import test_tabs { BrowserTab, css, open_tab, role }
-import ../helpers { opened_at, opened_with, own_at, rule_on, run_for }
+import ../helpers { opened_at, opened_with, own_at, rule_on, run_for, saved_in }
 import ../room/helpers as elections { largest, spring, spring_with_south }
 import ../room/script { Script }
 
 with test_tabs
-
-fn saved_in(tab: BrowserTab) -> Script {
-  json.decode<Script>(tab.stored(:local, "rehearsal") else panic("nothing is saved"))
-}
 
 fn open_form(tab: BrowserTab) {
   tab.click("Set up")

@@ -1,5 +1,9 @@
+import json
 import test_tabs { css, open_tab, wait }
-import ../helpers { not_recorded, opened_at, rule_on, run_for }
+import ../helpers { not_recorded, opened_at, opened_with, own_at, rule_on, run_for, saved_in }
+import ../room/helpers as elections { spring }
+import ../room/plan { Plan }
+import ../room/script { Script, Setup }
 
 with test_tabs
 
@@ -84,4 +88,74 @@ test "the notice of a dropped Begin leaves that button where it was" {
   tab.click("Begin a new count")
   expect tab.is_visible(not_recorded)
     and (tab.bounding_box("Begin a new count").y - before.y).abs() < 4.0
+}
+
+// What another tab may have begun, by the time that a form which opened with Spring is submitted.
+fn begun_elsewhere() -> List<Script> {
+  fall = Plan { ..spring(), title: "Fall" }
+  [
+    own_at(fall, 0),
+    own_at(fall, 20),
+    Script { setup: Setup { scenario: :clear, own: fall } },
+    own_at(spring(hall: 90), 0),
+    own_at(spring(), 20),
+    Script { setup: Setup { scenario: :clear, own: spring() } },
+    own_at(Plan { ..spring(), title: "Typed" }, 0),
+  ]
+}
+
+type Timing = heard | missed | during_a_question
+
+test "Set up names any election that it would lose and hasn't shown, and asks nothing needless" {
+  set_time_limit(120s)
+  timing = each(Timing.heard, Timing.missed, Timing.during_a_question)
+  typed = Plan { ..spring(), title: "Typed" }
+  tab = opened_at(0)
+  for newest in begun_elsewhere() {
+    tab.store(:local, "rehearsal", json.encode(own_at(spring(), 0)))
+    tab.click("Set up")
+    tab.type("Title of the election", "Typed")
+    if timing is :during_a_question {
+      tab.store(:local, "rehearsal", json.encode(own_at(spring(), 5)))
+      tab.click("Begin a new count")
+    }
+
+    tab.store(:local, "rehearsal", json.encode(newest), is_heard: timing is not :missed)
+    if timing is :missed { tab.click("Begin a new count") }
+    tab.click(if timing is :during_a_question { "Abandon it" } else { "Begin a new count" })
+
+    own = newest.setup.own_election()
+    question: List<Text> = if own != spring() and own != typed {
+      ["Replace the election “{own.title}”?"]
+    } else if newest.minute > 0 and timing is not :during_a_question {
+      ["Abandon this count?"]
+    } else {
+      []
+    }
+
+    expect tab.texts(css("dialog.confirm h2")) == question
+    if not question.is_empty() {
+      tab.click("Keep it")
+      expect saved_in(tab) == newest and tab.value("Title of the election") == "Typed"
+      tab.click("Begin a new count")
+      expect tab.texts(css("dialog.confirm h2")) == question
+      tab.click(css("dialog.confirm .danger"))
+    }
+
+    expect saved_in(tab).setup.own == typed and tab.count(css("dialog")) == 0
+  }
+}
+
+test "a yes to losing one election isn't taken for another that's begun meanwhile" {
+  tab = opened_at(0)
+  for button in ["Set up", "Our own election"] { tab.click(button) }
+  tab.store(:local, "rehearsal", json.encode(own_at(spring(), 0)))
+  tab.click("Begin a new count")
+  expect tab.is_visible("Replace the election “Spring”?")
+  winter = own_at(Plan { ..spring(), title: "Winter" }, 0)
+  tab.store(:local, "rehearsal", json.encode(winter))
+  tab.click("Replace it")
+  expect tab.is_visible("Replace the election “Winter”?") and saved_in(tab) == winter
+  tab.click("Replace it")
+  expect tab.texts(css("h1")) == ["Tamarack Narrows Nation"]
 }
