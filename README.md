@@ -84,6 +84,11 @@ typed. Cancel and Escape drop what was typed, but a click outside the form doesn
 - An arrival is typed as "8:30 pm", "8:30" or "20:30".
 - Removing a district leaves its races and boxes to be given another.
 - The last own election is saved with the count, so it's lost if that can't be read.
+- If another tab has begun an own election that differs from the one that the form opened with, Set up
+  names it and asks before replacing it, whether or not its count has started. That one question
+  covers the count too, and is asked afresh if yet another is begun meanwhile. Declining keeps that
+  election, its count and what's typed. Nothing is replaced if what's typed is that very election,
+  or if another evening is picked, so then Set up asks only about the count.
 
 The evening runs by the same rules and times as the others. A district's boxes are numbered as they're
 listed, and then its tray. The votes are dealt among the boxes at random, and each envelope's ground

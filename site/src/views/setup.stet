@@ -3,6 +3,7 @@ import widgets/dialog
 import ../rehearsal
 import ../room/form { Form, Problems }
 import ../room/ordinance { Deadline, Ordinance, Tiebreak }
+import ../room/plan { Plan }
 import ../room/scenario { Scenario }
 import ./election_form { ElectionFields, id_of }
 
@@ -30,10 +31,43 @@ fn may_start_over() -> Bool {
   )
 }
 
+// A yes gives up the count too, so the clerk is asked only once.
+fn may_replace(own: Plan) -> Bool {
+  await dialog.confirm(
+    "Replace the election “{own.title}”?",
+    detail: "It was begun in another tab, and isn't the one that this form opened with. It will be lost, along with the current count.",
+    accept: "Replace it",
+    decline: "Keep it",
+    is_destructive: true,
+  )
+}
+
+// The saved own election, if `entered` would replace it and it isn't among those that are `known`.
+fn unseen_loss(entered: Plan?, known: [Plan]) -> Plan? {
+  own = try rehearsal.setup.own
+  if entered is none or entered == own or known.has(own) { none } else { own }
+}
+
+// Another tab may begin an election while a question is open, so this looks again after each.
+fn may_begin(entered: Plan?, opened_with: Plan) -> Bool {
+  var known: List<Plan> = [opened_with]
+  loop {
+    if unseen_loss(entered, known) is some(own) {
+      if not await may_replace(own) { return false }
+      known.push(own)
+    } else if not await may_start_over() {
+      return false
+    }
+
+    if unseen_loss(entered, known) is none { return true }
+  }
+}
+
 view SetupForm() {
   var choice = rehearsal.setup.scenario
   var rules = rehearsal.setup.rules
-  var typed = Form(rehearsal.setup.own_election())
+  var opened_with = rehearsal.setup.own_election()
+  var typed = Form(@opened_with)
 
   // An entry isn't marked while it's being typed for the first time.
   var was_refused = false
@@ -48,7 +82,7 @@ view SetupForm() {
       return Window.focus(id_of(@problems.keys()[0]))
     }
 
-    if not await may_start_over() { return }
+    if not await may_begin(entered, @opened_with) { return }
     if rehearsal.begin(@choice, @rules, entered) {
       @is_open = false
     } else {
