@@ -1,6 +1,7 @@
-import test_tabs { css, role }
+import test_tabs { BrowserTab, css, role, wait }
 import ../helpers { opened_at, opened_with, own_at, rule_on, run_for }
 import ../room/helpers as elections { spring }
+import ../room/plan { Name, Plan, RacePlan }
 
 with test_tabs
 
@@ -43,4 +44,39 @@ test "the returns of a race for two seats have its unused votes, and go when the
     == ["Total", "90", "50", "30", "30", "100"]
   tab.store(:local, "rehearsal", "\{}")
   expect tab.is_visible("Nothing has happened yet.")
+}
+
+fn eight_races() -> Plan {
+  names: List<Name> = [
+    "Tribal Council Chair", "Tribal Council Secretary", "Tribal Council Treasurer",
+    "Education Committee", "Housing Authority Board", "Gaming Commission", "Enrollment Committee",
+    "Tribal Court Judge",
+  ]
+  races = names.map(name => RacePlan {
+    name,
+    electorate: :nation,
+    seats: 1,
+    candidates: ["A", "B"],
+    votes: [60, 40],
+  })
+
+  Plan { ..spring(), races }
+}
+
+// A test's click would scroll sideways to its target, so this measures instead.
+fn lie_within(tab: BrowserTab, target: Str, frame: Str) -> Bool {
+  outer = tab.bounding_box(frame)
+  tab.bounding_boxes(target).all(it => outer.x <= it.x and it.x + it.width <= outer.x + outer.width)
+}
+
+test "the last of eight races' returns are reached and read with no sideways scrolling" {
+  set_time_limit(120s)
+  tab = opened_with(own_at(eight_races(), 49))
+  tab.resize(each(1366, 320), 800)
+  wait(6s)
+  expect tab.is_visible("The count closed at 8:49 pm")
+  expect lie_within(tab, role(:tab), css("#records"))
+  tab.click(role(:tab, "Tribal Court Judge"))
+  expect tab.texts(css("#records tbody tr")).last() == "Total 60 40 0 100"
+  expect lie_within(tab, css("#records td"), css("#records"))
 }
