@@ -1,6 +1,6 @@
 import test_tabs { BrowserTab, css, role, wait }
 import ../helpers { opened_at, opened_with, own_at, rule_on, run_for }
-import ../room/helpers as elections { spring }
+import ../room/helpers as elections { largest, spring }
 import ../room/plan { Name, Plan, RacePlan }
 
 with test_tabs
@@ -79,4 +79,25 @@ test "the last of eight races' returns are reached and read with no sideways scr
   tab.click(role(:tab, "Tribal Court Judge"))
   expect tab.texts(css("#records tbody tr")).last() == "Total 60 40 0 100"
   expect lie_within(tab, css("#records td"), css("#records"))
+  tab.scroll_by(role(:tab, "Tribal Court Judge"), 0.0, 2000.0)
+  wait(1s)
+  expect not tab.bounding_box(css("#records table")).overlaps(tab.bounding_box(css(".transport")))
+}
+
+test "no control on the page is cut off at the side, at any width, however long the names" {
+  set_time_limit(120s)
+  tab = opened_with(own_at([eight_races(), largest()][each(0, 1)], 100))
+  for width in [320, 390, 480, 639, 640, 768, 1023, 1024, 1366, 1920] {
+    tab.resize(width, 800)
+    expect not tab.overflows_horizontally(css("html"))
+    for part in ["html", "aside", ".count", "#records"] {
+      expect lie_within(tab, css("{part} :is(button, select, input)"), css(part))
+    }
+
+    // Nor is a race's name, since two may differ only at the end.
+    expect tab.count(role(:tab)) == 9
+    for nth in 1..=9 {
+      expect not tab.overflows_horizontally(css("[role=tab]:nth-child({nth})"))
+    }
+  }
 }
