@@ -36,6 +36,8 @@ announced.
   Resume. Next event still skips ahead in a tab that has no dialog open.
 - **Open a batch** to see its tally sheets and its chain of custody, or to rush it. Your rushing
   it, or taking the rush off, goes in the log, that chain and the report. A recount's own doesn't.
+- **The record** has the log, and a tab for each race's returns. The tabs take as many rows as they
+  need, so all of them show at any width from 320 pixels.
 - **Set up** picks one of five evenings, and sets the board's rules on deadlines, witnesses, missing
   signatures, recounts and ties. In the first evening, those rules decide who wins the River seat.
   It asks before it replaces a count, even a finished one.

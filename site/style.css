@@ -6,6 +6,7 @@
   --font-sans: -apple-system, "Segoe UI", Roboto, "Liberation Sans", sans-serif;
   --font-heading: "Iowan Old Style", Georgia, "Liberation Serif", serif;
   --page-margin: clamp(0.75rem, 2vw, 1.5rem);
+  --clock-bar: 4.5rem;
   --paper: light-dark(#f5f1e8, #131514);
   --gold: #e9b949;
   --counted: light-dark(#17726a, #4fb8ab);
@@ -62,5 +63,10 @@ dialog.roomy { width: min(52rem, 100vw - 1.5rem); max-width: none }
 :root:has(.toast[data-kind="error"]) dialog { top: 5rem; max-height: calc(100dvh - 7rem) }
 
 @media (width < 40rem) {
-  .toasts { --toasts-inset: auto 0.75rem 4.5rem auto }
+  .toasts { --toasts-inset: auto 0.75rem var(--clock-bar) auto }
+}
+
+/* The clock's bar, which is at the bottom on a phone, takes two rows on a narrow one. */
+@media (width < 24rem) {
+  :root { --clock-bar: 7rem }
 }

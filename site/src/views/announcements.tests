@@ -135,6 +135,7 @@ fn expect_notice_in_sight(tab: BrowserTab, width: Int, height: Int) {
   expect 0.0 <= box.y and box.y + box.height <= F64(height)
   tab.point_at(notice, box.width / 2.0, box.height / 2.0)
   expect tab.bounding_box(notice) == box and not covers_a_dialog(tab)
+  expect tab.count(css("dialog")) > 0 or not box.overlaps(tab.bounding_box(css(".transport")))
 }
 
 test "the notice of a dropped press is in sight with any dialog, at any size, and covers none" {
