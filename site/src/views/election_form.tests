@@ -2,6 +2,7 @@ import json
 import test_tabs { BrowserTab, css, open_tab, role }
 import ../helpers { opened_at, opened_with, own_at, rule_on, run_for, saved_in }
 import ../room/helpers as elections { largest, spring, spring_with_south }
+import ../room/plan { BoxPlan, Plan }
 import ../room/script { Script }
 
 with test_tabs
@@ -100,6 +101,58 @@ test "a mistake is shown beside its entry, keeps what was typed and leaves the c
     "The votes add up to 201, but 100 unchallenged ballots have at most 200 for 2 seats.",
   ]
   expect saved_in(tab) == running
+}
+
+test "votes can be typed with commas, as the page writes them" {
+  set_time_limit(120s)
+  box = BoxPlan { place: "Hall", district: 0, kind: :local, ballots: 300, arrives: 1 }
+  tab = opened_with(own_at(Plan { ..spring(), boxes: List.filled(4, box) }, 0))
+  open_form(tab)
+  for at, votes in ["1,200", "700", "500", "0"] {
+    tab.type("Votes of candidate {at + 1} in race 1", votes)
+  }
+
+  not_a_number = "Enter a whole number, from 0 up."
+  for (votes, problem) in [
+    ("1,201", "The race has only 1200 unchallenged ballots."),
+    ("12,00", not_a_number),
+    ("1,20", not_a_number),
+    (",200", not_a_number),
+  ] {
+    tab.type("Votes of candidate 1 in race 1", votes)
+    tab.click("Begin a new count")
+    expect tab.texts(css(".field-error")) == [problem]
+  }
+
+  tab.type("Votes of candidate 1 in race 1", "1,200")
+  tab.click("Begin a new count")
+  tab.store(:local, "rehearsal", json.encode(Script { ..saved_in(tab), minute: 300 }))
+  expect tab.is_visible("The count closed at 12:33 am")
+  expect tab.texts(css(".winner .name")) == ["A", "B"]
+    and tab.texts(css(".votes")) == ["1,200", "700", "500", "0"]
+}
+
+test "an arrival can be typed as an hour with pm" {
+  set_time_limit(120s)
+  tab = opened_with(own_at(spring(), 0))
+  open_form(tab)
+  for time in ["8 pm", "12 pm", "9 am", "9"] {
+    tab.type("Arrival of box 2", time)
+    tab.click("Begin a new count")
+    expect tab.texts(css(".field-error")) == ["Enter a time from 8:01 to 11:59 pm."]
+  }
+
+  tab.click("Cancel")
+  for time in ["9 pm", "9pm", "9 PM"] {
+    tab.store(:local, "rehearsal", json.encode(own_at(spring(), 0)))
+    open_form(tab)
+    tab.type("Arrival of box 2", time)
+    tab.click("Begin a new count")
+    expect tab.texts(css("#batch-1 :is(.tag, .custody)")) == ["N2", "Due 9:00 pm"]
+  }
+
+  run_for(tab, 80)
+  expect tab.is_visible("The count closed at 9:19 pm")
 }
 
 fn click_outside(tab: BrowserTab) {
