@@ -1,4 +1,5 @@
 import ./helpers { any_election, largest, spring, spring_with_south }
+import ./plan { BoxPlan, Plan }
 import ./scenario { Scenario }
 
 test "an election that keeps the rules is read back from its form" (seed: Int) {
@@ -80,6 +81,57 @@ test arrival {
   "8:60"      => none
   "8:5"       => none
   ""          => none
+}
+
+// Types A's votes in a race that has 6,000 ballots, which is the most that there can be.
+fn with_votes(text: Str) -> Form {
+  box = BoxPlan { place: "Hall", district: 0, kind: :local, ballots: 300, arrives: 1 }
+  var form = Form(Plan { ..spring(), boxes: List.filled(20, box) })
+  give(edit form, [text])
+  form
+}
+
+test "any votes are read back as the page writes them" (drawn: u16) {
+  votes = Int(drawn) * 7 % 6001
+  expect with_votes(votes.with_commas()).election()?.races[0].votes == [votes, 50, 50, 0]
+}
+
+test "votes are a number just when any commas are where the page would put them" {
+  for size in 1..=9 {
+    for commas in 0..2.pow(size) {
+      text =
+        List.filled_by(size, at => if (commas >> at) & 1 == 1 { "," } else { "{at + 1}" }).join("")
+      is_number = text.replace(",", "").to_int() is some(count)
+        and (text == "{count}" or text == count.with_commas())
+      expect (text, with_votes(text).problems().values().has("Enter a whole number, from 0 up."))
+        == (text, not is_number)
+    }
+  }
+}
+
+test "no other number may have commas" {
+  expect refused(form => form.races[0].seats = "0,002") == "6 seats"
+  expect refused(form => form.boxes[0].ballots = "0,080") == "7 ballots"
+}
+
+test "an arrival is read just when it's a time in the evening, in one of the ways to write it" {
+  minutes: List<(Text, Int?)> = [("", none), (":", none), (":0", none), (":00", 0), (":59", 59)]
+  for hour in 0..=24 {
+    for (written, minute) in minutes {
+      for ending in ["", "pm", " pm", "PM", " Pm ", " am", " p", " pm pm"] {
+        is_pm = ending.trim().lower_ascii() == "pm"
+        var expected: Int? = none
+        if written == "" and is_pm and hour is 9 | 10 | 11 { expected = (hour - 8) * 60 }
+        if minute is some(past) and (is_pm or ending == "") and hour is 8..=11 | 20..=23 {
+          expected = (hour % 12 - 8) * 60 + past
+        }
+
+        text = "{hour}{written}{ending}"
+        expect (text, arrival(text).map(it => Int(it)))
+          == (text, if expected == 0 { none } else { expected })
+      }
+    }
+  }
 }
 
 test "a name has 1 to 40 characters, however many bytes they take" {
