@@ -83,7 +83,9 @@ typed. Cancel and Escape drop what was typed, but a click outside the form doesn
 
 - The title and a box's place are names too, though two places may be alike. A letter with its
   accents is one character, and a district's capital may be from any alphabet.
-- An arrival is typed as "8:30 pm", "8:30" or "20:30".
+- An arrival is typed as "8:30 pm", "8:30", "20:30" or "9 pm". The "pm" may be in either case, with or
+  without the space. An hour alone needs it, and "21 pm" is refused.
+- Votes may have commas between groups of three digits, as in "1,200". No other number may.
 - Removing a district leaves its races and boxes to be given another.
 - The last own election is saved with the count, so it's lost if that can't be read.
 - If another tab has begun an own election that differs from the one that the form opened with, Set up

@@ -118,7 +118,7 @@ pub fn Form.election(self) -> Plan? {
       seats: sound(number(race.seats)),
       candidates: race.candidates.map(it => Name(tidy(it.name))),
       votes: if has_votes(race) {
-        race.candidates.map(it => sound(number(it.votes)))
+        race.candidates.map(it => sound(vote_count(it.votes)))
       } else {
         none
       },
@@ -143,6 +143,13 @@ fn tidy(text: Str) -> Text { unicode.trim(text) }
 
 fn number(text: Str) -> Size? { Size.of(try tidy(text).parse_digits(10)) }
 
+// Reads "1200" or "1,200".
+fn vote_count(text: Str) -> Size? {
+  (first, some(rest)) = tidy(text).cut(',') else return number(text)
+  if first.size is not 1..=3 or rest.split(',').list().any(group => group.size != 3) { return none }
+  number(text.replace(",", ""))
+}
+
 fn has_votes(race: RaceRow) -> Bool { race.candidates.any(it => not tidy(it.votes).is_empty()) }
 
 fn ballots_in(box: BoxRow) -> BallotCount? {
@@ -150,11 +157,13 @@ fn ballots_in(box: BoxRow) -> BallotCount? {
   if box.is_absentee and count < fewest_absentee { none } else { count }
 }
 
-// Reads "8:30 pm", "8:30" or "20:30".
+// Reads "8:30 pm", "8:30", "20:30" or "9 pm".
 fn arrival(text: Str) -> Arrival? {
   typed = tidy(text).lower_ascii()
-  (hours, some(minutes)) = tidy(typed.strip_suffix("pm") else typed).cut(':') else return none
+  (hours, past) = tidy(typed.strip_suffix("pm") else typed).cut(':')
+  minutes = past else "00"
   (hour, minute) = (try hours.parse_digits(10), try minutes.parse_digits(10))
+  if past is none and (hour > 12 or not typed.ends_with("pm")) { return none }
   if hour is not 8..=11 | 20..=23 or minutes.size != 2 or minute > 59 { return none }
   Arrival.of((hour - 8) % 12 * 60 + minute)
 }
@@ -240,7 +249,7 @@ fn Form.check_race(self, edit found: Problems, race: RaceRow) {
   for at, CandidateRow { id, name, votes } in race.candidates {
     check_name(edit found, id, name, earlier: race.candidates[..at].map(it => it.name))
     if not has_votes(race) { continue }
-    match (number(votes), voters) {
+    match (vote_count(votes), voters) {
       (none, _) if tidy(votes).is_empty() =>
         report(edit found, id, :votes, "Give every candidate's votes, or nobody's.")
       (none, _) => report(edit found, id, :votes, "Enter a whole number, from 0 up.")

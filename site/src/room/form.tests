@@ -109,7 +109,12 @@ test "votes are a number just when any commas are where the page would put them"
   }
 }
 
-test "no other number may have commas" {
+test "commas bring no spaces or signs with them, and no other number may have any" {
+  for text in ["1 ,200", "1, 20", "1, 200", "-1,200", "+1,200", "1,+20", "1.200", "1,200.0"] {
+    expect with_votes(text).problems().values() == ["Enter a whole number, from 0 up."]
+  }
+
+  expect with_votes(" 1,200 ").election() is not none
   expect refused(form => form.races[0].seats = "0,002") == "6 seats"
   expect refused(form => form.boxes[0].ballots = "0,080") == "7 ballots"
 }
