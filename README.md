@@ -12,15 +12,6 @@ been tried only in Chromium.
     stet prove          # proves the claims
     stet test           # runs the tests, which need Chromium
 
-## An open question for the owner
-
-**Should a withdrawal be able to take back a call?** The ticket on withdrawals doesn't mention the
-rule that Elected and Out are never taken back, and two kinds of withdrawal would break it: that of
-someone who is already elected, and one that would put someone who is out back in reach of a seat.
-The rule is kept, so the desk refuses those two, and says why. A candidate who is refused goes on
-running, and may win. To allow them, the board would have to say what becomes of a call that it has
-announced.
-
 ## Using it
 
 - **Start** runs the evening. The clock waits whenever only you can move things on.
@@ -79,7 +70,7 @@ afterwards the last own election that was begun, even after a reload or another 
   alike, ignoring case and outer spaces.
 
 A form that breaks a rule begins nothing. It says what's wrong beside the entry, and keeps what was
-typed. Cancel and Escape drop what was typed, but a click outside the form doesn't close it.
+typed. Cancel, Escape and a reload drop what was typed, but a click outside the form doesn't close it.
 
 - The title and a box's place are names too, though two places may be alike. A letter with its
   accents is one character, and a district's capital may be from any alphabet.
@@ -146,14 +137,17 @@ A withdrawal is refused, with nothing changed and the reason on the desk, just w
   recount would then show its vote. A mislaid ballot is one of the ten, so until the search, the
   halted sheets have just the other nine with the envelopes.
 
-The secrecy has three limits:
+The secrecy has four limits:
 
 - **If a batch's voters all chose alike,** its returns show how each of them voted. They likewise show
   that nobody in it chose a candidate who got no votes there.
+- **Where nearly all voters chose alike,** the returns can suggest an envelope's vote, even with drawn
+  votes. If a candidate is on every ballot elsewhere, and on 10 of a tray's 11, that points to the
+  envelope.
 - **Comparing two runs of an evening** shows an envelope's vote, if it's accepted in one and rejected
   in the other. Rewind makes that easy here. A real count is run only once.
-- **Whoever gave an own election's votes** can take them from the final totals, which leaves the
-  accepted envelopes' votes. If only one was accepted, that's its vote. Drawn votes avoid this.
+- **Set up shows an own election's given votes to anyone,** who can take them from the final totals.
+  That leaves the accepted envelopes' votes, and if only one was accepted, that's its vote.
 
 ## The rules that it keeps
 
@@ -246,6 +240,10 @@ These are **only tested**:
   finish, its totals equal a plain count of the paper, and each batch is in just one team's hands at
   a time. The elections that are drawn for this are small, and the largest is counted one way.
 - What the board's rules say about each envelope, and which teams may do a recount.
+- That no minute passes in any tab after a withdrawal's question or Set up opens, until someone moves
+  the clock on.
+- That a tab that's behind never overwrites a newer evening, and says so when it drops a decision.
+- That Set up names an own election that its form hasn't shown, and gets a yes, before replacing it.
 - All that's drawn and worded, along with the clock, saving, old saves, sharing between tabs, Rewind
   and its undoing.
 
@@ -263,10 +261,15 @@ and 3×, 89 minutes passed in 30 seconds. A reload took half a second, and a Rew
   stray one in its place.
 - A mislaid ballot may leave nine held-back ballots on a tray's halted sheets.
 - The limits on carrying over an old save, which are given above, stand.
-- So does the limit on secrecy where an own election's votes were given.
+- So do the limits on secrecy where nearly all voters chose alike, and where Set up shows the given
+  votes. The deal stays as it is.
+- A withdrawal never takes back a call. Both refusals stand, of someone who is elected and of a
+  withdrawal that would bring back someone who is out, even though a refused candidate may win.
+- A reload drops what's typed in the form.
 - A title and a box's place have 1 to 40 characters, and places may be alike.
-- If two tabs save within a few milliseconds of each other, one change may be lost, since a browser
-  has no lock on its storage. That's an accepted limit.
+- If two tabs save within a few milliseconds of each other, one change may be lost, with no notice,
+  since a browser has no lock on its storage. A running clock saves each minute, so decisions are
+  safest in the tab that runs it.
 
 ## The code
 
