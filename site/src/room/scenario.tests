@@ -1,4 +1,8 @@
+import codec
+import sha256
 import ../count/sheet { Sheet }
+import ./helpers { spring_with_south }
+import ./script { Setup }
 
 test "every box holds what intake says, marked for its own district" (
   scenario: Scenario,
@@ -42,4 +46,31 @@ test "a seed deals the ballots that it always has" {
   )
   expect returns
     == ["24 22 38 51 32 0 0 0 0 0", "24 25 29 0 0 47 30 0 0 0", "17 11 26 0 0 0 0 13 20 20"]
+}
+
+// It covers every mark on every ballot, in the order that they lie, and each envelope's ground. If
+// one changes, a saved count would open with other ballots.
+fn fingerprint(scenario: Scenario, own: Plan?) -> Text {
+  var paper = ""
+  for seed in [1, 7, 999_999] {
+    for box in Setup { scenario, seed, own }.opening().boxes {
+      for ballot in box.ballots.value + box.challenges.map(it => it.ballot) {
+        for choice in ballot.choices { paper.add("{choice.office.number}{choice.ovals}") }
+      }
+
+      paper.add("{box.code} {box.challenges.map(it => it.ground)}")
+    }
+  }
+
+  codec.hex(sha256.sha256(paper)[..6])
+}
+
+test fingerprint {
+  :close, none                 => "aae3cf7be1d9"
+  :clear, none                 => "db979dd4a13d"
+  :dead_heat, none             => "d2775ea889fc"
+  :unseen, none                => "faaa1f1ce966"
+  :own, none                   => "f178fff88294"
+  :own, spring_with_south(5)   => "a3d009b6f85e"
+  :close, spring_with_south(5) => "aae3cf7be1d9"
 }

@@ -1,4 +1,4 @@
-import test_tabs { css }
+import test_tabs { css, open_tab, wait }
 import ../helpers { opened_at, rule_on }
 
 with test_tabs
@@ -60,4 +60,22 @@ test "a rushed batch goes ahead of those in line, and back when it's no longer r
   expect tab.texts(css("#table-first_tally .tag")) == ["L2", "L3", "U1", "R2"]
   tab.click("Rush it to the front of each line")
   expect tab.texts(css("#table-first_tally .tag")) == ["L2", "U1", "R2", "L3"]
+}
+
+test "the clock runs on behind a record, which closes if another tab rewinds its batch away" {
+  set_time_limit(120s)
+  (first, second) = (opened_at(10), open_tab("/"))
+  for target in [css("#batch-1"), "Rush it to the front of each line", "Close", "1×", "Resume"] {
+    first.click(target)
+  }
+
+  wait(15.5s)
+  expect second.texts(css(".clock time")) == ["8:25 pm"]
+  second.click(css("#batch-10"))
+  wait(2s)
+  expect second.texts(css(".clock time, dialog h2")) == ["8:27 pm", "L5 Held back"]
+  first.click("Rewind")
+  wait(5s)
+  expect second.count(css("dialog")) == 0
+  for tab in [first, second] { expect tab.texts(css(".clock *")) == ["8:10 pm", "Paused"] }
 }

@@ -271,3 +271,19 @@ test "random clicks and typing in the form break nothing" {
   open_form(tab)
   tab.run_random_steps(60)
 }
+
+test "the form counts its problems, focuses the first, and counts again as they're mended" {
+  set_time_limit(120s)
+  tab = opened_with(own_at(spring(), 0))
+  open_form(tab)
+  tab.type("Title of the election", "")
+  tab.type("Letter of district 1", "n")
+  tab.type("Seats of race 1", "6")
+  tab.click("Begin a new count")
+  expect tab.texts(css(".field-error"))
+    == ["Enter 1 to 40 characters.", "Enter one capital letter.", "A race fills 1 to 5 seats."]
+  expect tab.is_focused("Title of the election")
+  expect tab.is_visible("Nothing has begun. Mend the 3 problems marked above.")
+  tab.type("Title of the election", "Spring")
+  expect tab.is_visible("Nothing has begun. Mend the 2 problems marked above.")
+}

@@ -1,5 +1,6 @@
 import test_tabs { css }
-import ../helpers { opened_at, run_for }
+import ../helpers { opened_at, opened_with, own_at, run_for }
+import ../room/helpers as elections { spring }
 
 with test_tabs
 
@@ -43,4 +44,20 @@ test "a team can be moved by the keys, and a move that's canceled changes nothin
   expect tab.texts(css("#batch-2 .custody")) == ["In line"]
   expect tab.texts(css("#records td:last-child"))[..2]
     == ["Cedar went to the second tally.", "Cedar left it at the table, unfinished."]
+}
+
+test "a box that arrives at 11:59 pm is sealed after midnight, and closes the count" {
+  set_time_limit(120s)
+  var election = spring()
+  election.boxes[1].arrives = 239
+  tab = opened_with(own_at(election, 239))
+  run_for(tab, 30)
+  expect tab.texts(css("#batch-1 :is(.tag, .custody)")) == ["N2", "Sealed 12:18 am"]
+  expect tab.is_visible("The count closed at 12:18 am")
+  expect tab.texts(css(".results li *")) == [
+    "A",
+    "Council, elected at 8:40 pm",
+    "A tie",
+    "Council: B and C are tied at 50 for one seat, which goes to a runoff election.",
+  ]
 }

@@ -1,5 +1,6 @@
 import test_tabs { css }
-import ../helpers { opened_at, rule_on, run_for }
+import ../helpers { opened_at, opened_with, own_at, rule_on, run_for }
+import ../room/helpers as elections { spring }
 
 with test_tabs
 
@@ -76,4 +77,24 @@ test "a ballot that's mislaid from a tray is a held-back one, and a search finds
   run_for(tab, 20)
   expect tab.texts(css(".clock *")) == ["11:13 pm", "Count complete"]
   expect tab.texts(css(".votes")).join(" ") == "292 199 105 79 158 99 100 41 86 31"
+}
+
+test "a search after a double count finds nothing, and the recount mends it" {
+  set_time_limit(120s)
+  tab = opened_with(own_at(spring(), 0))
+  for button in ["Double count", "Inject"] { tab.click(button) }
+  run_for(tab, 40)
+  expect tab.texts(css(".clock time, .halt p")) == [
+    "8:40 pm",
+    "Cedar counted 81 ballots and Maple counted 80. By the intake count there should be 80.",
+  ]
+  tab.click("Search N1")
+  run_for(tab, 10)
+  tab.click(css("#batch-0"))
+  expect tab.texts(css(".chain li")).has("8:50 pm The search found nothing out of place.")
+  tab.click("Close")
+  run_for(tab, 40)
+  expect tab.is_visible("The count closed at 9:22 pm")
+  expect tab.texts(css(".votes")) == ["100", "50", "50", "0"]
+  expect tab.texts(css("#summary dd")) == ["1", "1", "0 of 0"]
 }

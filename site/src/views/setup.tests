@@ -159,3 +159,12 @@ test "a yes to losing one election isn't taken for another that's begun meanwhil
   tab.click("Replace it")
   expect tab.texts(css("h1")) == ["Tamarack Narrows Nation"]
 }
+
+test "Next event in another tab moves the clock behind Set up, which then asks about the count" {
+  (first, second) = (open_tab("/"), open_tab("/"))
+  second.click("Set up")
+  first.click("Next event")
+  for tab in [first, second] { expect tab.texts(css(".clock *")) == ["8:01 pm", "Paused"] }
+  second.click("Begin a new count")
+  expect second.texts(css("dialog.confirm h2")) == ["Abandon this count?"]
+}

@@ -1,4 +1,4 @@
-import test_tabs { css, wait }
+import test_tabs { BrowserTab, css, open_tab, wait }
 import ../helpers { opened_at, opened_with, own_at, rule_on, run_for, with_withdrawal }
 import ../room/helpers as elections { spring }
 
@@ -138,4 +138,49 @@ test "a tie that a withdrawal narrows is shown as it now stands" {
   lines = tab.downloads()[0].text().lines()
   expect lines[2] == "Council: A is elected. {tie}" and lines[6] == "  D: 30, Withdrawn at 8:49 pm"
   expect lines[lines.size - 2..] == ["  8:49 pm  Council: D withdrew.", "  8:49 pm  Council: {tie}"]
+}
+
+// Begins a count with whatever Set up has, and pauses it where it waits for the clerk.
+fn begin_and_pause_at_the_envelopes(tab: BrowserTab) {
+  for button in ["Begin a new count", "10×", "Start"] { tab.click(button) }
+  wait(20s)
+  expect tab.texts(css(".clock *")) == ["10:29 pm", "Waiting for you"]
+  tab.click("Pause")
+}
+
+test "with envelopes due by noon, three are accepted, and Garneau wins by one vote" {
+  set_time_limit(120s)
+  tab = open_tab("/")
+  tab.click("Set up")
+  tab.type("Absentee envelopes are due by", "noon")
+  begin_and_pause_at_the_envelopes(tab)
+  for number in 1..=10 {
+    rule_on(tab, [number], if number is 3 | 5 | 7 { "Accept" } else { "Reject" })
+  }
+
+  run_for(tab, 30)
+  expect tab.is_visible("The count closed at 10:54 pm")
+  expect tab.is_visible("603 counted") and tab.is_visible("7 rejected")
+  expect tab.texts(css("#summary dd")) == ["0", "0", "10 of 10"]
+  expect tab.texts(css("#race-0 .votes")) == ["292", "197", "105"]
+  expect tab.texts(css("#race-2 :is(.name, .votes)")) == ["Lena Frost", "99", "Wes Garneau", "100"]
+}
+
+test "the dead heat goes to the board's tiebreak, and the card names those who are tied" {
+  set_time_limit(120s)
+  tab = open_tab("/")
+  for button in ["Set up", "A dead heat"] { tab.click(button) }
+  tab.type("A tie is broken by", "a drawing of lots")
+  begin_and_pause_at_the_envelopes(tab)
+  for number in 1..=10 {
+    rule_on(tab, [number], if number % 2 == 1 { "Accept" } else { "Reject" })
+  }
+
+  run_for(tab, 30)
+  expect tab.is_visible("The count closed at 10:55 pm")
+  expect tab.texts(css("#race-0 .beaten")) == ["Joy Corbin Out 102 final"]
+  expect tab.texts(css("#race-0 .verdict")) == [
+    "Marlene Arden and Tom Belcourt are tied at 248 for one seat, which goes to a drawing of lots.",
+  ]
+  expect tab.texts(css("#records tbody tr")).has("10:55 pm Council Chair: tied.")
 }
