@@ -148,6 +148,21 @@ test "a tab that's behind says so even of a decision that its own evening refuse
   expect saved_in(tab) == Script { minute: 120 }
 }
 
+test "a refusal in a tab that's up to date neither brings the notice nor ends it" {
+  had_notice = each(false, true)
+  tab = opened_at(126)
+  if had_notice {
+    tab.store(:local, "rehearsal", json.encode(Script { minute: 127 }), is_heard: false)
+    tab.click("Inject")
+  }
+
+  tab.type("Candidate who has withdrawn", "Marlene Arden")
+  tab.click("Record")
+  tab.store(:local, "rehearsal", json.encode(Script { minute: 128 }))
+  tab.click("Confirm the withdrawal")
+  expect saved_in(tab) == Script { minute: 128 } and tab.is_visible(not_recorded) == had_notice
+}
+
 test "a tab that can't save isn't taken to be behind" {
   tab = opened_at(100)
   tab.set_storage_full(true)

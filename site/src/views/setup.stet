@@ -10,7 +10,7 @@ import ./election_form { ElectionFields, id_of }
 pub var is_open = false
 
 pub fn open_setup() {
-  rehearsal.pause()
+  rehearsal.pause_every_tab()
   @is_open = true
 }
 

@@ -12,7 +12,7 @@ pub live is_asking = ask_to_withdraw.running
 action ask_to_withdraw(leaving: Candidate) {
   skip if running
 
-  rehearsal.pause()
+  rehearsal.pause_every_tab()
   is_confirmed = await dialog.confirm(
     "Has {rehearsal.election.name_of(leaving)} withdrawn?",
     detail: "{rehearsal.election.race_name(leaving.office)}: their votes will still be tallied, but they can't win or tie.",
