@@ -4,10 +4,10 @@ import ./election { Candidate, District, Office }
 
 // One race on a ballot, with an oval for each candidate. A voter may leave any of them empty.
 pub data Choice { office: Office, ovals: List<Bool> }
-  where ovals.size == office.runners and ovals.count(it => it) <= office.seats
+  where ovals.size == office.candidate_count and ovals.count(it => it) <= office.seats
 
 pub fn Choice.new(office: Office, places: [Size]) -> Choice {
-  Choice { office, ovals: List.filled_by(office.runners, place => places.has(place)) }
+  Choice { office, ovals: List.filled_by(office.candidate_count, place => places.has(place)) }
 }
 
 pub data Ballot { district: District, choices: List<Choice> }

@@ -7,14 +7,18 @@ pub type District = Size
 pub type Electorate = nation | district(District)
 
 pub type SeatCount = Int where 1 <= it <= 5
-pub type RunnerCount = Int where 2 <= it <= 12
+pub type CandidateCount = Int where 2 <= it <= 12
 
-// What a race is for. `number` is its place on the ballot, and `runners` is how many names are
-// printed there, even if some of them withdraw.
-pub data Office { number: Size, electorate: Electorate, seats: SeatCount, runners: RunnerCount }
-  where seats < runners
+// What a race is for. `number` is its place on the ballot, and `candidate_count` is how many names
+// are printed there, even if some of them withdraw.
+pub data Office {
+  number: Size,
+  electorate: Electorate,
+  seats: SeatCount,
+  candidate_count: CandidateCount,
+} where seats < candidate_count
 
-pub data Candidate { office: Office, place: Size } where place < office.runners
+pub data Candidate { office: Office, place: Size } where place < office.candidate_count
 
 pub table Team | label: Str {
   alder        | "Alder"
@@ -32,15 +36,16 @@ pub fn Electorate.has(self, district: District) -> Bool {
 }
 
 pub fn Office.candidates(self) -> List<Candidate> {
-  claim result == running_for(self)
+  claim result == on_the_ballot(self)
 
-  List.filled_by(@runners, place => Candidate { office: self, place })
+  List.filled_by(@candidate_count, place => Candidate { office: self, place })
 }
 
-// Everyone on the ballot. The claims go by this definition, and not by the code above.
-pub spec fn running_for(office: Office) -> List<Candidate> {
-  claim result.size == office.runners
+// It includes those who have withdrawn. The claims go by this definition, and not by the code
+// above.
+pub spec fn on_the_ballot(office: Office) -> List<Candidate> {
+  claim result.size == office.candidate_count
   claim every place, candidate in result { candidate.office == office and candidate.place == place }
 
-  List.filled_by(office.runners, place => Candidate { office, place })
+  List.filled_by(office.candidate_count, place => Candidate { office, place })
 }

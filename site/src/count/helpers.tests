@@ -8,9 +8,16 @@ import ./sheet { Sheet, written }
 pub const river: District = 1
 pub const uplands: District = 2
 
-pub const chair = Office { number: 0, electorate: :nation, seats: 1, runners: 3 }
-pub const river_seat = Office { number: 1, electorate: :district(river), seats: 1, runners: 2 }
-pub const council = Office { number: 2, electorate: :nation, seats: 2, runners: 4 }
+pub const chair = Office { number: 0, electorate: :nation, seats: 1, candidate_count: 3 }
+
+pub const river_seat = Office {
+  number: 1,
+  electorate: :district(river),
+  seats: 1,
+  candidate_count: 2,
+}
+
+pub const council = Office { number: 2, electorate: :nation, seats: 2, candidate_count: 4 }
 pub const offices: List<Office> = [chair, river_seat, council]
 
 pub const arden = Candidate { office: chair, place: 0 }

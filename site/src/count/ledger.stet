@@ -3,7 +3,7 @@
 import ./batch {
   Batch, Kind, Refusal, Step, ballots_held_back, gave_up_one, gave_up_ten, is_ready_for, took_step,
 }
-import ./election { Candidate, District, Electorate, Office, running_for }
+import ./election { Candidate, District, Electorate, Office, on_the_ballot }
 import ./race { calls_stand }
 import ./withdrawal { a_withdrawal_keeps_the_calls, may_withdraw, obstacle_to }
 
@@ -55,7 +55,7 @@ pub type Ledger {
   }
   // No race has fewer running than it has seats.
   claim every office: Office {
-    running_for(office).count(it => not @withdrawn.has(it)) >= office.seats
+    on_the_ballot(office).count(it => not @withdrawn.has(it)) >= office.seats
   }
 
 fn has_held_back(batches: [Batch], district: District) -> Bool {

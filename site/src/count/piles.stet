@@ -19,7 +19,7 @@ pub table pile_for(stage: Stage) -> Pile {
 }
 
 pub fn Pile.size_in(self, ledger: Ledger) -> Int {
-  claim result == held(ledger, self)
+  claim result == pile_size(ledger, self)
 
   match self {
     :rejected => ledger.envelopes.count(it => it.ruling == :reject)
@@ -30,7 +30,7 @@ pub fn Pile.size_in(self, ledger: Ledger) -> Int {
 }
 
 // The claims go by this definition, and not by the code above.
-pub spec fn held(ledger: Ledger, pile: Pile) -> Int {
+pub spec fn pile_size(ledger: Ledger, pile: Pile) -> Int {
   match pile {
     :counted => ledger.batches.sum(it => if it.stage is :counted(_, _) { it.due() } else { 0 })
     :rejected => ledger.envelopes.count(it => it.ruling == :reject)
@@ -45,10 +45,11 @@ pub spec fn held(ledger: Ledger, pile: Pile) -> Int {
 
 // The bar has every ballot once, and agrees with the count of outstanding ballots above it.
 pub proof fn the_piles_add_up(ledger: Ledger) {
-  claim held(ledger, :counted) + held(ledger, :rejected) + still_out(ledger, :nation) == ledger.cast
+  claim pile_size(ledger, :counted) + pile_size(ledger, :rejected) + still_out(ledger, :nation)
+    == ledger.cast
   claim still_out(ledger, :nation)
-    == held(ledger, :at_tables)
-      + held(ledger, :halted)
-      + held(ledger, :challenged)
-      + held(ledger, :to_come)
+    == pile_size(ledger, :at_tables)
+      + pile_size(ledger, :halted)
+      + pile_size(ledger, :challenged)
+      + pile_size(ledger, :to_come)
 }

@@ -1,5 +1,5 @@
 // How a race stands, and who is beyond reach in it.
-import ./election { Candidate, Office, running_for }
+import ./election { Candidate, Office, on_the_ballot }
 import ./ledger { Ledger, narrows, still_out, total }
 
 part ranking
@@ -11,8 +11,9 @@ pub type Fate = open | elected | out | tied | withdrawn
 // `ceiling` is what they'd have if every outstanding ballot went their way.
 pub data Runner { candidate: Candidate, votes: Int, ceiling: Int, fate: Fate }
 
-// All that the page shows about a race. The runners are in the order that they have on the ballot.
-// Its fields are read-only, so that a view can draw only what `Race.new` has made.
+// All that the page shows about a race. `runners` has a line for each name on the ballot, in that
+// order, and `running` leaves out those who have withdrawn. Its fields are read-only, so that a
+// view can draw only what `Race.new` has made.
 pub type Race {
   pub readonly office: Office,
   pub readonly standing: Standing,
@@ -20,7 +21,7 @@ pub type Race {
   pub readonly uncounted: Int,
   pub readonly challenged: Int,
 }
-  claim @runners.map(runner => runner.candidate) == running_for(@office)
+  claim @runners.map(runner => runner.candidate) == on_the_ballot(@office)
   claim @runners.count(runner => runner.fate is not :withdrawn) >= @office.seats
 
 pub fn Race.new(ledger: Ledger, office: Office) -> Race {
@@ -53,7 +54,7 @@ pub fn Race.new(ledger: Ledger, office: Office) -> Race {
 }
 
 fn runners_in(ledger: Ledger, office: Office) -> List<Runner> {
-  claim result.map(runner => runner.candidate) == running_for(office)
+  claim result.map(runner => runner.candidate) == on_the_ballot(office)
   claim every runner in result { is_true_to(ledger, runner) }
 
   outstanding = ledger.outstanding(office.electorate)
@@ -107,7 +108,7 @@ pub spec fn is_running(ledger: Ledger, name: Candidate) -> Bool { not ledger.wit
 pub spec fn is_beyond_reach(ledger: Ledger, winner: Candidate) -> Bool {
   outstanding = still_out(ledger, winner.office.electorate)
   is_running(ledger, winner)
-    and running_for(winner.office).count(rival => {
+    and on_the_ballot(winner.office).count(rival => {
       is_running(ledger, rival)
         and rival != winner
         and total(ledger, rival) + outstanding >= total(ledger, winner)
@@ -118,7 +119,7 @@ pub spec fn is_beyond_reach(ledger: Ledger, winner: Candidate) -> Bool {
 pub spec fn is_out(ledger: Ledger, loser: Candidate) -> Bool {
   at_most = total(ledger, loser) + still_out(ledger, loser.office.electorate)
   is_running(ledger, loser)
-    and running_for(loser.office)
+    and on_the_ballot(loser.office)
         .count(rival => is_running(ledger, rival) and total(ledger, rival) > at_most)
       >= loser.office.seats
 }
@@ -128,10 +129,10 @@ pub spec fn is_out(ledger: Ledger, loser: Candidate) -> Bool {
 pub spec fn is_level(ledger: Ledger, one: Candidate) -> Bool {
   is_running(ledger, one)
     and still_out(ledger, one.office.electorate) == 0
-    and running_for(one.office)
+    and on_the_ballot(one.office)
         .count(it => is_running(ledger, it) and total(ledger, it) > total(ledger, one))
       < one.office.seats
-    and running_for(one.office)
+    and on_the_ballot(one.office)
         .count(it => is_running(ledger, it) and total(ledger, it) >= total(ledger, one))
       > one.office.seats
 }
@@ -146,7 +147,7 @@ pub spec fn is_true_to(ledger: Ledger, runner: Runner) -> Bool {
 }
 
 pub spec fn seats_filled(ledger: Ledger, office: Office) -> Int {
-  running_for(office).count(it => is_beyond_reach(ledger, it))
+  on_the_ballot(office).count(it => is_beyond_reach(ledger, it))
 }
 
 // The ledger bears out all that's said of the race, and of each candidate in it.
@@ -154,7 +155,7 @@ pub spec fn is_rightly_called(ledger: Ledger, contest: Race) -> Bool {
   office = contest.office
   (every runner in contest.runners { is_true_to(ledger, runner) })
     and (contest.standing is :settled) == (seats_filled(ledger, office) == office.seats)
-    and (contest.standing is :tied) == (any it in running_for(office) { is_level(ledger, it) })
+    and (contest.standing is :tied) == (any it in on_the_ballot(office) { is_level(ledger, it) })
     and (contest.standing is :open)
       == (contest.standing is not :settled and still_out(ledger, office.electorate) > 0)
 }
@@ -185,7 +186,7 @@ pub proof fn a_call_is_never_taken_back(earlier: Ledger, later: Ledger, name: Ca
   }
 
   // However the count ends, a winner has a seat outright, and someone who is out doesn't even tie.
-  spec (field, seats) = (running_for(name.office), name.office.seats)
+  spec (field, seats) = (on_the_ballot(name.office), name.office.seats)
   claim if is_beyond_reach(earlier, name) {
     field.count(
       rival => is_running(later, rival)
@@ -205,7 +206,7 @@ pub proof fn a_settled_race_stays_settled(earlier: Ledger, later: Ledger, office
   claim seats_filled(later, office) == office.seats
 
   // No winner is lost, and there's no room for another.
-  prove every it in running_for(office) {
+  prove every it in on_the_ballot(office) {
     if is_beyond_reach(earlier, it) { is_beyond_reach(later, it) }
   }
 
@@ -213,7 +214,7 @@ pub proof fn a_settled_race_stays_settled(earlier: Ledger, later: Ledger, office
 }
 
 pub proof fn the_unopposed_are_elected(ledger: Ledger, name: Candidate) {
-  require running_for(name.office).count(it => is_running(ledger, it)) == name.office.seats
+  require on_the_ballot(name.office).count(it => is_running(ledger, it)) == name.office.seats
   claim is_beyond_reach(ledger, name) == is_running(ledger, name)
 
   if is_running(ledger, name) { within_own_reach(ledger, name) }

@@ -100,7 +100,7 @@ test "a candidate is called just when their best and their worst finish agree" (
   uncounted: Few,
 ) {
   if seats >= votes.size { return }
-  office = Office { number: 0, electorate: :nation, seats, runners: votes.size }
+  office = Office { number: 0, electorate: :nation, seats, candidate_count: votes.size }
   contest = race_with(office, votes.map(it => Size(it)), uncounted)
   for place, runner in contest.runners {
     worst =

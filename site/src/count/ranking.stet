@@ -4,7 +4,7 @@ part of race
 // How many could end with as many votes as this candidate has now, who is one of them.
 spec fn in_reach(ledger: Ledger, one: Candidate) -> Int {
   outstanding = still_out(ledger, one.office.electorate)
-  running_for(one.office)
+  on_the_ballot(one.office)
     .count(it => is_running(ledger, it) and total(ledger, it) + outstanding >= total(ledger, one))
 }
 
@@ -14,7 +14,7 @@ proof fn within_own_reach(ledger: Ledger, one: Candidate) {
 
   outstanding = still_out(ledger, one.office.electorate)
   count_differs_at(
-    running_for(one.office),
+    on_the_ballot(one.office),
     one.place,
     it => is_running(ledger, it) and total(ledger, it) + outstanding >= total(ledger, one),
     it => is_running(ledger, it)
@@ -33,7 +33,7 @@ proof fn fates_are_right(
 ) {
   require is_running(ledger, one)
   require totals
-    == running_for(one.office).filter(it => is_running(ledger, it)).map(it => total(ledger, it))
+    == on_the_ballot(one.office).filter(it => is_running(ledger, it)).map(it => total(ledger, it))
   require outstanding == still_out(ledger, one.office.electorate) and votes == total(ledger, one)
   claim is_beyond_reach(ledger, one)
     == (totals.count(other => other + outstanding >= votes) <= one.office.seats)
@@ -50,11 +50,11 @@ pub proof fn no_more_winners_than_seats(ledger: Ledger, office: Office) {
   claim seats_filled(ledger, office) <= office.seats
 
   // Every winner is within reach of the one with the fewest votes.
-  winners = running_for(office).filter(it => is_beyond_reach(ledger, it))
+  winners = on_the_ballot(office).filter(it => is_beyond_reach(ledger, it))
   if winners.size > 0 {
     last = farthest(ledger, winners, :lowest)
     prove last.office == office and is_beyond_reach(ledger, last)
-    prove every it in running_for(office) {
+    prove every it in on_the_ballot(office) {
       if is_beyond_reach(ledger, it) { total(ledger, it) >= total(ledger, last) }
     }
 
@@ -66,9 +66,9 @@ pub proof fn no_more_winners_than_seats(ledger: Ledger, office: Office) {
 proof fn full_or_level(ledger: Ledger, office: Office) {
   require still_out(ledger, office.electorate) == 0
   claim (seats_filled(ledger, office) == office.seats)
-    == not any it in running_for(office) { is_level(ledger, it) }
+    == not any it in on_the_ballot(office) { is_level(ledger, it) }
 
-  field = running_for(office)
+  field = on_the_ballot(office)
   no_more_winners_than_seats(ledger, office)
   prove every it in field {
     is_beyond_reach(ledger, it) == (is_running(ledger, it) and in_reach(ledger, it) <= office.seats)

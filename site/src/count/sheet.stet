@@ -1,8 +1,8 @@
 // The sheet that a team fills in when it tallies a stack of ballots.
 import ./ballot { Ballot }
-import ./election { Candidate, District, Office, running_for }
+import ./election { Candidate, District, Office, on_the_ballot }
 
-data Column { office: Office, lines: List<Size> } where lines.size == office.runners
+data Column { office: Office, lines: List<Size> } where lines.size == office.candidate_count
 
 pub type Sheet { pub readonly ballots: Size, columns: List<Column> }
 
@@ -52,7 +52,10 @@ pub fn Sheet.is_possible_in(self, district: District) -> Bool {
     }
   }
 
-  prove every candidate: Candidate { running_for(candidate.office)[candidate.place] == candidate }
+  prove every candidate: Candidate {
+    on_the_ballot(candidate.office)[candidate.place] == candidate
+  }
+
   @columns.all(column => @is_possible_for(column.office, district))
 }
 
@@ -70,7 +73,7 @@ pub spec fn is_possible(sheet: Sheet, district: District) -> Bool {
 
 spec fn race_is_possible(sheet: Sheet, district: District, office: Office) -> Bool {
   voters = voting(sheet, district, office)
-  (every candidate in running_for(office) { sheet.votes(candidate) <= voters })
+  (every candidate in on_the_ballot(office) { sheet.votes(candidate) <= voters })
     and votes_in_race(sheet, office) <= office.seats * voters
 }
 
@@ -80,7 +83,7 @@ spec fn voting(sheet: Sheet, district: District, office: Office) -> Int {
 }
 
 pub spec fn votes_in_race(sheet: Sheet, office: Office) -> Int {
-  running_for(office).sum(candidate => sheet.votes(candidate))
+  on_the_ballot(office).sum(candidate => sheet.votes(candidate))
 }
 
 // Nobody gives a candidate two votes, or a race more votes than it has seats, or votes in another

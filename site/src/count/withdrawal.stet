@@ -1,5 +1,5 @@
 // Who may withdraw. A call is never taken back, so a withdrawal that would do that is refused.
-import ./election { Candidate, running_for }
+import ./election { Candidate, on_the_ballot }
 import ./ledger { Ledger, still_out, total }
 import ./race { Race, Runner, calls_stand, is_beyond_reach, is_out, is_rightly_called, is_running }
 
@@ -10,7 +10,7 @@ pub fn obstacle_to(ledger: Ledger, leaving: Candidate) -> Obstacle? {
 
   contest = Race(ledger, leaving.office)
   fate = contest.runners[leaving.place].fate
-  spec field = running_for(leaving.office)
+  spec field = on_the_ballot(leaving.office)
   prove every at, it in field { contest.runners[at].candidate == it }
   prove (fate is :withdrawn) == not is_running(ledger, leaving)
   prove (fate is :elected) == is_beyond_reach(ledger, leaving)
@@ -41,7 +41,7 @@ pub fn obstacle_to(ledger: Ledger, leaving: Candidate) -> Obstacle? {
 
 // The claims go by this definition, and not by the code above.
 pub spec fn may_withdraw(ledger: Ledger, leaving: Candidate) -> Bool {
-  field = running_for(leaving.office)
+  field = on_the_ballot(leaving.office)
   is_running(ledger, leaving)
     and field.count(it => is_running(ledger, it)) > leaving.office.seats
     and not is_beyond_reach(ledger, leaving)
@@ -52,7 +52,7 @@ pub spec fn may_withdraw(ledger: Ledger, leaving: Candidate) -> Bool {
 
 spec fn is_out_without(ledger: Ledger, loser: Candidate, leaving: Candidate) -> Bool {
   at_most = total(ledger, loser) + still_out(ledger, loser.office.electorate)
-  running_for(loser.office).count(rival => {
+  on_the_ballot(loser.office).count(rival => {
     is_running(ledger, rival) and rival != leaving and total(ledger, rival) > at_most
   }) >= loser.office.seats
 }
@@ -91,7 +91,7 @@ pub proof fn a_withdrawal_keeps_the_calls(earlier: Ledger, later: Ledger, leavin
   prove every name: Candidate {
     if is_out(earlier, name) and name != leaving { is_out(later, name) }
   } by {
-    prove running_for(name.office)[name.place] == name
+    prove on_the_ballot(name.office)[name.place] == name
     prove if is_out(earlier, name) and name != leaving { is_out_without(earlier, name, leaving) }
   }
 }

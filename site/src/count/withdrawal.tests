@@ -64,7 +64,7 @@ test "a withdrawal is as if the name had never been there, unless that would tak
   picks: List<Few>,
 ) {
   if seats >= votes.size { return }
-  office = Office { number: 0, electorate: :nation, seats, runners: votes.size }
+  office = Office { number: 0, electorate: :nation, seats, candidate_count: votes.size }
   var ledger = ledger_with(office, votes.map(it => Size(it)), uncounted)
   var running = office.candidates().map(it => it.place)
   for pick in picks {

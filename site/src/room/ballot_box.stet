@@ -26,8 +26,8 @@ pub data BallotBox {
   accepted: List<Ballot> = [],
   challenges: List<Challenge> = [],
   arrives: Int? = none,
-  // When it joined the line that it's in.
-  waiting_since: Int = 0,
+  // The minute of its latest step, such as joining a line or being sealed in the totals.
+  last_moved: Int = 0,
   is_rushed: Bool = false,
   planted: Planted? = none,
   search_ends: Int? = none,
@@ -65,7 +65,7 @@ fn misread(ballot: Ballot) -> Ballot {
 // It's printed like the others, and marks only the first race's last candidate.
 fn test_ballot(like: Ballot) -> Ballot {
   office = like.choices[0].office
-  Ballot { ..like, choices: [Choice(office, [office.runners - 1])] }
+  Ballot { ..like, choices: [Choice(office, [office.candidate_count - 1])] }
 }
 
 // Whatever a miscount does to a sheet, it would do the same if there were no envelopes in the box.

@@ -74,7 +74,7 @@ fn drawn_envelope(district: District, offices: [Office], edit rng: random.Rng) -
   ]
   choices = offices.map(office => {
     marks = rng.between(1, office.seats)
-    Choice(office, rng.sample(places(office.runners), marks))
+    Choice(office, rng.sample(places(office.candidate_count), marks))
   })
 
   // allow(slow-guard): a ballot has at most eight races.

@@ -73,7 +73,7 @@ pub fn Evening.holder_of(self, at: Size) -> Crew? { @crews.first_where(it => it.
 pub fn Evening.line_at(self, station: Station) -> List<Size> {
   @batch_ids()
     .filter(at => station_of(@ledger.batches[at].stage) == station and @holder_of(at) is none)
-    .sorted_by(at => (not @boxes[at].is_rushed, @boxes[at].waiting_since))
+    .sorted_by(at => (not @boxes[at].is_rushed, @boxes[at].last_moved))
 }
 
 pub fn Evening.may_take(self, team: Team, at: Size) -> Bool {
@@ -131,5 +131,5 @@ fn Evening.record(edit self, at: Size, step: Step) {
   claim took_step((old @ledger).batches[at], step, @ledger.batches[at])
 
   @ledger.record(at, step) catch refusal { panic("the ledger refused a step: {refusal.name}") }
-  @boxes[at].waiting_since = @minute
+  @boxes[at].last_moved = @minute
 }

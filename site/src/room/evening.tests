@@ -9,8 +9,8 @@ import ./scenario { Scenario }
 
 fn tamarack() -> Plan { Scenario.close.plan() }
 
-const chair = Office { number: 0, electorate: :nation, seats: 1, runners: 3 }
-const river = Office { number: 2, electorate: :district(1), seats: 1, runners: 2 }
+const chair = Office { number: 0, electorate: :nation, seats: 1, candidate_count: 3 }
+const river = Office { number: 2, electorate: :district(1), seats: 1, candidate_count: 2 }
 
 fn opening(rules: Ordinance = Ordinance {}) -> Evening {
   Evening(rules, tamarack(), Scenario.close.deliveries(1))

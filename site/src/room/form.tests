@@ -25,7 +25,7 @@ fn give(edit form: Form, votes: [Text]) {
   for at, count in votes { form.races[0].candidates[at].votes = count }
 }
 
-test "each of the ticket's mistakes is refused beside its entry" {
+test "a mistake in a race, a district or a box is refused beside its entry" {
   expect refused(form => form.races[0].seats = "4") == "6 seats"
   expect refused(form => give(edit form, ["101", "49"])) == "2 votes"
   expect refused(form => give(edit form, ["100", "51"])) == "6 candidates"

@@ -1,4 +1,4 @@
-// Elections to rehearse: the ticket's, and any that a seed can draw.
+// Elections to rehearse: a small one called Spring, the largest, and any that a seed can draw.
 import random
 import ../count/election { Electorate }
 import ./plan { BoxPlan, DistrictPlan, Name, Plan, RacePlan, unchallenged }

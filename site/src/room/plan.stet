@@ -93,7 +93,7 @@ pub fn unchallenged(voters: Electorate, boxes: [BoxPlan]) -> Int {
 pub fn Plan.offices(self) -> List<Office> {
   List.filled_by(@races.size, number => {
     RacePlan { electorate, seats, candidates, .. } = @races[number]
-    Office { number, electorate, seats, runners: candidates.size }
+    Office { number, electorate, seats, candidate_count: candidates.size }
   })
 }
 

@@ -30,7 +30,7 @@ pub view Announcements() {
   for office in rehearsal.election.offices() key office.number {
     // Each call fills a seat, ties for those that are left, or follows a withdrawal from that tie.
     // So there are no more calls than candidates.
-    for nth in 0..office.runners { <Announcer news={news_of_call(office, nth)}/> }
+    for nth in 0..office.candidate_count { <Announcer news={news_of_call(office, nth)}/> }
   }
   for at in rehearsal.room.batch_ids() { <Announcer news={news_of_batch(at)}/> }
   <toasts.ToastList/>

@@ -28,13 +28,13 @@ pub view BatchRecordDialog() {
 }
 
 view BatchRecord(at: Size) {
-  live held = rehearsal.room.ledger.batches[at]
+  live batch = rehearsal.room.ledger.batches[at]
 
   <header class="dialog-head">
     <hgroup>
       <h2>{batch_name(rehearsal.room, at)}</h2>
       <p>
-        "{rehearsal.election.districts[@held.district].name} district · {custody(rehearsal.room, at)}"
+        "{rehearsal.election.districts[@batch.district].name} district · {custody(rehearsal.room, at)}"
       </p>
     </hgroup>
     <button class="icon ghost" aria-label="Close" on.click={@opened = none}>
@@ -44,17 +44,17 @@ view BatchRecord(at: Size) {
   <div class="halves">
     <section class="stack">
       <dl class="figures">
-        <div><dt>"Intake count"</dt><dd>"{@held.intake}"</dd></div>
-        <div><dt>"Set aside"</dt><dd>"{@held.set_aside}"</dd></div>
-        if @held.kind is :absentee { <div><dt>"Held back"</dt><dd>"{@held.held_back}"</dd></div> }
-        <div><dt>"To be tallied"</dt><dd>"{@held.due()}"</dd></div>
+        <div><dt>"Intake count"</dt><dd>"{@batch.intake}"</dd></div>
+        <div><dt>"Set aside"</dt><dd>"{@batch.set_aside}"</dd></div>
+        if @batch.kind is :absentee { <div><dt>"Held back"</dt><dd>"{@batch.held_back}"</dd></div> }
+        <div><dt>"To be tallied"</dt><dd>"{@batch.due()}"</dd></div>
       </dl>
-      if @held.stage is :halted(first, second) | :counted(first, second) {
-        <TallySheets held={@held} first={first} second={second}/>
+      if @batch.stage is :halted(first, second) | :counted(first, second) {
+        <TallySheets batch={@batch} first={first} second={second}/>
       } else {
         <p class="muted">"The tally sheets stay face down until both are in."</p>
       }
-      if not @held.is_counted() {
+      if not @batch.is_counted() {
         <label>
           <input
             type="checkbox"
@@ -74,9 +74,9 @@ view BatchRecord(at: Size) {
 data SheetLine { number: Int, heading: Text, name: Text, first: Int, second: Int, is_wrong: Bool }
 SheetLine is fields.Fields
 
-fn sheet_lines(held: Batch, first: Tally, second: Tally) -> List<SheetLine> {
+fn sheet_lines(batch: Batch, first: Tally, second: Tally) -> List<SheetLine> {
   (one, other) = (first.sheet, second.sheet)
-  is_wrong = one.ballots != held.due() or other.ballots != held.due()
+  is_wrong = one.ballots != batch.due() or other.ballots != batch.due()
   var lines: List<SheetLine> = [
     SheetLine {
       number: 0,
@@ -87,7 +87,7 @@ fn sheet_lines(held: Batch, first: Tally, second: Tally) -> List<SheetLine> {
       is_wrong,
     },
   ]
-  for candidate in rehearsal.election.offices_in(held.district).flat_map(it => it.candidates()) {
+  for candidate in rehearsal.election.offices_in(batch.district).flat_map(it => it.candidates()) {
     (votes, check) = (one.votes(candidate), other.votes(candidate))
     lines.push(SheetLine {
       number: lines.size,
@@ -106,13 +106,13 @@ fn sheet_lines(held: Batch, first: Tally, second: Tally) -> List<SheetLine> {
   lines
 }
 
-view TallySheets(held: Batch, first: Tally, second: Tally) {
+view TallySheets(batch: Batch, first: Tally, second: Tally) {
   live columns = [
     data_table.column("name", "Tallied by", sortable: false, cell_class: "wrap"),
     data_table.column("first", first.team.label, sortable: false),
     data_table.column("second", second.team.label, sortable: false),
   ]
-  live lines = sheet_lines(held, first, second)
+  live lines = sheet_lines(batch, first, second)
   live one_page = data_table.Query { page_size: @lines.size }
   live sheets = data_table.table(@lines, line => "{line.number}", @columns, @one_page)
 

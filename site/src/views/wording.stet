@@ -1,4 +1,4 @@
-// How the page puts times and events into words.
+// Words that several views share: the time, and a batch's name, who has it and why it halted.
 import ../count/batch { Tally }
 import ../room/evening { Evening }
 import ../room/plan { Plan }
@@ -26,7 +26,7 @@ pub fn custody(room: Evening, at: Size) -> Text {
       "In the clerk's tray"
     }
     :halted(_, _) => "With the clerk"
-    :counted(_, _) => "Sealed {clock_time(box.waiting_since)}"
+    :counted(_, _) => "Sealed {clock_time(box.last_moved)}"
     :check_in | :review | :first_tally | :second_tally(_) => if box.is_rushed {
       "In line, rushed"
     } else {
