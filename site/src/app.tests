@@ -1,6 +1,5 @@
-import json
 import test_tabs { css, open_tab, role, wait }
-import ./helpers { opened_at, opened_with, own_at, run_for }
+import ./helpers { opened_at, opened_with, own_at, run_for, store_script, store_text }
 import ./room/helpers as elections { largest }
 import ./room/script { Decision, Script }
 
@@ -51,7 +50,7 @@ test "the evening runs when storage is full" {
 
 test "saved text that can't be read gives a fresh evening" {
   tab = opened_at(50)
-  tab.store(:local, "rehearsal", "not a script")
+  store_text(tab, "not a script")
   tab.reload()
   run_for(tab, 2)
   expect tab.texts(css(".clock time")) == ["8:02 pm"]
@@ -61,7 +60,7 @@ test "the desk says that a save was cut short, until it's replaced" {
   notice = "The saved count couldn't be read. Going on will replace it."
   tab = open_tab("/")
   expect not tab.is_visible(notice)
-  tab.store(:local, "rehearsal", `{"minute": 100, "decisions": [{"minute": 3`)
+  store_text(tab, `{"minute": 100, "decisions": [{"minute": 3`)
   for _ in 0..2 {
     tab.reload()
     expect tab.texts(css(".clock time")) == ["8:00 pm"] and tab.is_visible(notice)
@@ -93,7 +92,7 @@ test "the largest election is counted in full, and fits a phone" {
   expect not tab.overflows_horizontally(css("html"))
 
   decisions = List.filled_by(120, at => Decision { minute: 200, order: :rule(at, :reject) })
-  tab.store(:local, "rehearsal", json.encode(Script { ..own_at(largest(), 2000), decisions }))
+  store_script(tab, Script { ..own_at(largest(), 2000), decisions })
   expect tab.is_visible("Count complete")
     and tab.is_visible("6,000 counted")
     and tab.is_visible("120 rejected")

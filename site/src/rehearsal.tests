@@ -1,6 +1,9 @@
 import json
 import test_tabs { BrowserTab, css, open_tab, wait }
-import ./helpers { not_recorded, opened_at, opened_with, rule_on, run_for, saved_in }
+import ./helpers {
+  ask_about, not_recorded, opened_at, opened_with, picker, rule_on, run_for, saved_in, store_script,
+  store_text, stored_text, withdraw,
+}
 import ./views/wording { clock_time }
 
 with test_tabs
@@ -8,16 +11,16 @@ with test_tabs
 test "a ruling in a tab that slept doesn't land in the count that another tab began" {
   tab = opened_at(100)
   new_count = json.encode(Script { setup: Setup { scenario: :clear } })
-  tab.store(:local, "rehearsal", new_count, is_heard: false)
+  store_text(tab, new_count, is_heard: false)
   tab.click("Accept")
   expect tab.texts(css(".clock *")) == ["8:00 pm", "Polls closed"]
-  expect tab.stored(:local, "rehearsal") == new_count
+  expect stored_text(tab) == new_count
 }
 
 test "Accept says that it wasn't recorded, just when the tab had missed a change" {
   is_heard = each(true, false)
   tab = opened_at(100)
-  tab.store(:local, "rehearsal", json.encode(Script { minute: 101 }), is_heard: is_heard)
+  store_script(tab, Script { minute: 101 }, is_heard: is_heard)
   if not is_heard {
     tab.click("Accept")
     expect tab.is_visible(not_recorded) and tab.is_visible("Envelope 1, undecided")
@@ -49,10 +52,10 @@ test "whatever is pressed in a tab that's behind, it only catches up" {
   buttons = every_change[each(0..every_change.size)]
 
   tab = opened_with(shown)
-  tab.store(:local, "rehearsal", json.encode(newest), is_heard: false)
+  store_script(tab, newest, is_heard: false)
   for button in buttons { tab.click(button) }
   wait(1s)
-  expect tab.stored(:local, "rehearsal") == json.encode(newest)
+  expect stored_text(tab) == json.encode(newest)
   expect tab.texts(css(".clock *")) == [clock_time(newest.minute), "Paused"]
 }
 
@@ -73,10 +76,7 @@ fn make(tab: BrowserTab, press: Press) {
     :recount => tab.click("Recount L1")
     :search => tab.click("Search L1")
     :rule => tab.click("Reject")
-    :withdraw => {
-      tab.type("Candidate who has withdrawn", "Ray Dumont")
-      for button in ["Record", "Confirm the withdrawal"] { tab.click(button) }
-    }
+    :withdraw => withdraw(tab, "Ray Dumont")
     :rewind => tab.click("Rewind")
     :undo => {
       if not tab.is_visible("Undo rewind") { tab.click("Rewind") }
@@ -99,7 +99,7 @@ test "every press is either recorded, or is said not to have been" {
   tab.resize(1440, 1000)
   tab.click("Rewind")
   newest = Script { ..saved_in(tab), minute: 61 }
-  tab.store(:local, "rehearsal", json.encode(newest), is_heard: false)
+  store_script(tab, newest, is_heard: false)
   make(tab, press)
   expect saved_in(tab) == newest and tab.texts(css(".clock time")) == ["9:01 pm"]
   expect tab.is_visible(not_recorded)
@@ -113,7 +113,7 @@ test "the notice is for that tab's dropped presses alone, and stays until one ta
   tab = opened_at(30)
   for (minute, button) in [(40, "Next event"), (50, "Resume"), (60, "Accept")] {
     expect not tab.is_visible(not_recorded)
-    tab.store(:local, "rehearsal", json.encode(Script { minute }), is_heard: false)
+    store_script(tab, Script { minute }, is_heard: false)
     tab.click(button)
     wait(1s)
   }
@@ -132,17 +132,16 @@ test "the notice is for that tab's dropped presses alone, and stays until one ta
   // One that has been dismissed comes back for the next.
   tab.click("OK")
   expect not tab.is_visible(not_recorded)
-  tab.store(:local, "rehearsal", "not a script", is_heard: false)
+  store_text(tab, "not a script", is_heard: false)
   tab.click("Rewind")
   expect tab.is_visible(not_recorded)
 }
 
 test "a tab that's behind says so even of a decision that its own evening refuses" {
   tab = opened_at(127)
-  tab.type("Candidate who has withdrawn", "Marlene Arden")
-  tab.click("Record")
-  tab.store(:local, "rehearsal", json.encode(Script { minute: 128 }))
-  tab.store(:local, "rehearsal", json.encode(Script { minute: 120 }), is_heard: false)
+  ask_about(tab, "Marlene Arden")
+  store_script(tab, Script { minute: 128 })
+  store_script(tab, Script { minute: 120 }, is_heard: false)
   tab.click("Confirm the withdrawal")
   expect tab.texts(css(".clock time")) == ["10:00 pm"] and tab.is_visible(not_recorded)
   expect saved_in(tab) == Script { minute: 120 }
@@ -152,13 +151,12 @@ test "a refusal in a tab that's up to date neither brings the notice nor ends it
   had_notice = each(false, true)
   tab = opened_at(126)
   if had_notice {
-    tab.store(:local, "rehearsal", json.encode(Script { minute: 127 }), is_heard: false)
+    store_script(tab, Script { minute: 127 }, is_heard: false)
     tab.click("Inject")
   }
 
-  tab.type("Candidate who has withdrawn", "Marlene Arden")
-  tab.click("Record")
-  tab.store(:local, "rehearsal", json.encode(Script { minute: 128 }))
+  ask_about(tab, "Marlene Arden")
+  store_script(tab, Script { minute: 128 })
   tab.click("Confirm the withdrawal")
   expect saved_in(tab) == Script { minute: 128 } and tab.is_visible(not_recorded) == had_notice
 }
@@ -188,7 +186,7 @@ test "a count that closed before any ballots were held back opens, and ends with
   })
 
   tab = opened_at(0)
-  tab.store(:local, "rehearsal", "\{\"minute\": 174, \"decisions\": [{rulings.join(", ")}]}")
+  store_text(tab, "\{\"minute\": 174, \"decisions\": [{rulings.join(", ")}]}")
   tab.reload()
   run_for(tab, 5)
   expect tab.is_visible("Count complete")
@@ -202,7 +200,7 @@ fn check_undo(tab: BrowserTab, deeds: [Deed]) {
   decisions = [
     (10, Order.rush(3, true)), (20, Order.inject(3, :stray)), (25, Order.rule(0, :accept)),
   ].map(((minute, order)) => Decision { minute, order })
-  tab.store(:local, "rehearsal", json.encode(Script { decisions, minute: 30 }))
+  store_script(tab, Script { decisions, minute: 30 })
   var undoable = List<Script>()
   for deed in deeds {
     before = saved_in(tab)
@@ -224,11 +222,11 @@ fn check_undo(tab: BrowserTab, deeds: [Deed]) {
         for button in ["Set up", "Begin a new count"] { tab.click(button) }
         if tab.is_visible("Abandon it") { tab.click("Abandon it") }
       }
-      :other_tab => tab.store(:local, "rehearsal", later)
+      :other_tab => store_text(tab, later)
       :other_tab_unheard => if not undoable.is_empty() {
-        tab.store(:local, "rehearsal", later, is_heard: false)
+        store_text(tab, later, is_heard: false)
         tab.click("Undo rewind")
-        expect tab.stored(:local, "rehearsal") == later
+        expect stored_text(tab) == later
       }
     }
 
@@ -266,17 +264,17 @@ test "whatever is pressed, a damaged save is replaced only after the notice has 
     ["Set up", "Begin a new count", "Abandon it", "Cancel"],
   ]
   for buttons in presses {
-    tab.store(:local, "rehearsal", json.encode(Script { minute }))
+    store_script(tab, Script { minute })
     expect not has_notice(tab)
-    tab.store(:local, "rehearsal", damaged, is_heard: is_heard)
+    store_text(tab, damaged, is_heard: is_heard)
     expect has_notice(tab) == is_heard
     for _ in 0..2 {
-      was_warned = has_notice(tab) or tab.stored(:local, "rehearsal") != damaged
+      was_warned = has_notice(tab) or stored_text(tab) != damaged
       for button in buttons {
         if tab.is_visible(button) and tab.is_enabled(button) { tab.click(button) }
       }
 
-      is_kept = tab.stored(:local, "rehearsal") == damaged
+      is_kept = stored_text(tab) == damaged
       expect is_kept == not was_warned and has_notice(tab) == is_kept
     }
   }
@@ -284,12 +282,12 @@ test "whatever is pressed, a damaged save is replaced only after the notice has 
 
 test "the notice of a damaged save stays while nothing has replaced it" {
   tab = opened_at(0)
-  tab.store(:local, "rehearsal", "not a script")
+  store_text(tab, "not a script")
   for button in ["1×", "Start", "Pause", "Set up", "Cancel"] { tab.click(button) }
   expect has_notice(tab)
   tab.set_storage_full(true)
   tab.click("Next event")
-  expect tab.stored(:local, "rehearsal") == "not a script" and has_notice(tab)
+  expect stored_text(tab) == "not a script" and has_notice(tab)
   tab.set_storage_full(false)
   tab.click("Next event")
   expect tab.texts(css(".clock time")) == ["8:04 pm"] and not has_notice(tab)
@@ -308,7 +306,7 @@ test "once a question or Set up opens, no minute passes until Resume, whatever e
   opener = each("Record", "Set up")
   (asker, other) = (opened_at(10), open_tab("/", browser: "other"))
   pass_on(asker, other, true)
-  asker.type("Candidate who has withdrawn", "Ray Dumont")
+  asker.type(picker, "Ray Dumont")
   var minute = 10
   for (runner, idler) in [(asker, other), (other, asker)] {
     for (hears_start, hears_pause) in [(true, true), (true, false), (false, true), (false, false)] {
@@ -328,7 +326,7 @@ test "once a question or Set up opens, no minute passes until Resume, whatever e
 
     // The next runner begins from the newest evening.
     idler.reload()
-    asker.type("Candidate who has withdrawn", "Ray Dumont")
+    asker.type(picker, "Ray Dumont")
   }
 }
 

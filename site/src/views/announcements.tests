@@ -1,7 +1,7 @@
-import json
 import test_tabs { BrowserTab, css, wait }
 import ../helpers {
-  not_recorded, opened_at, opened_with, own_at, rule_on, run_for, with_withdrawal,
+  not_recorded, opened_at, opened_with, own_at, picker, rule_on, run_for, store_script, store_text,
+  with_withdrawal,
 }
 import ../room/helpers as elections { largest, spring }
 import ../room/script { Decision, Script }
@@ -114,7 +114,7 @@ test "no toast covers any dialog, at any size, and its news is told once that ha
   expect tab.count(css(".toast")) == 1
   for target in to_open { tab.press_in(target, "enter") }
   expect not covers_a_dialog(tab)
-  tab.store(:local, "rehearsal", `{"minute": 149}`)
+  store_text(tab, `{"minute": 149}`)
   expect not covers_a_dialog(tab)
   wait(10s)
   for target in to_close { tab.click(target) }
@@ -143,8 +143,8 @@ test "the notice of a dropped press is in sight with any dialog, at any size, an
   (width, height) = each((1366, 800), (1024, 600), (320, 700))
   tab = opened_at(10)
   tab.resize(width, height)
-  tab.type("Candidate who has withdrawn", "Ray Dumont")
-  tab.store(:local, "rehearsal", `{"minute": 20}`, is_heard: false)
+  tab.type(picker, "Ray Dumont")
+  store_text(tab, `{"minute": 20}`, is_heard: false)
   for target in [
     "Inject", "Record", "Cancel", css("#batch-0"), "Close", "Set up", "Our own election",
     "Begin a new count", "Keep it", "Cancel",
@@ -161,7 +161,7 @@ test "that notice isn't lost among the news that the tab had missed" {
   tab = opened_with(script)
   tab.resize(320, 700)
   for at in 0..56 { script = with_withdrawal(script, 0, at / 7, at % 7) }
-  tab.store(:local, "rehearsal", json.encode(script), is_heard: false)
+  store_script(tab, script, is_heard: false)
   tab.click("Inject")
   wait(1s)
   expect tab.count(css(".toast")) == 9
@@ -195,7 +195,7 @@ test "a tie's toast gives way to each narrower tie, and then to its winner" {
     (1, "C is elected"),
   ] {
     script = with_withdrawal(script, 49, 0, place)
-    tab.store(:local, "rehearsal", json.encode(script))
+    store_script(tab, script)
     expect tab.count(css(".toast")) == 1 and tab.has_text(css(".toast"), "Council: {news}")
   }
 }

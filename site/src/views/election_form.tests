@@ -1,6 +1,7 @@
-import json
 import test_tabs { BrowserTab, css, open_tab, role }
-import ../helpers { opened_at, opened_with, own_at, rule_on, run_for, saved_in }
+import ../helpers {
+  opened_at, opened_with, own_at, rule_by_the_book, run_for, saved_in, store_script,
+}
 import ../room/helpers as elections { largest, spring, spring_with_south }
 import ../room/plan { BoxPlan, Plan }
 import ../room/script { Script }
@@ -126,7 +127,7 @@ test "votes can be typed with commas, as the page writes them" {
 
   tab.type("Votes of candidate 1 in race 1", "1,200")
   tab.click("Begin a new count")
-  tab.store(:local, "rehearsal", json.encode(Script { ..saved_in(tab), minute: 300 }))
+  store_script(tab, Script { ..saved_in(tab), minute: 300 })
   expect tab.is_visible("The count closed at 12:33 am")
   expect tab.texts(css(".winner .name")) == ["A", "B"]
     and tab.texts(css(".votes")) == ["1,200", "700", "500", "0"]
@@ -144,7 +145,7 @@ test "an arrival can be typed as an hour with pm" {
 
   tab.click("Cancel")
   for time in ["9 pm", "9pm", "9 PM"] {
-    tab.store(:local, "rehearsal", json.encode(own_at(spring(), 0)))
+    store_script(tab, own_at(spring(), 0))
     open_form(tab)
     tab.type("Arrival of box 2", time)
     tab.click("Begin a new count")
@@ -210,9 +211,8 @@ test "drawn votes stay as they were dealt, and the election outlasts another eve
     tab.click(button)
   }
 
-  tab.store(:local, "rehearsal", json.encode(Script { ..saved_in(tab), minute: 149 }))
-  rule_on(tab, [1, 3, 5, 7, 9], "Accept")
-  rule_on(tab, [2, 4, 6, 8, 10], "Reject")
+  store_script(tab, Script { ..saved_in(tab), minute: 149 })
+  rule_by_the_book(tab)
   run_for(tab, 26)
   expect tab.is_visible("The count closed at 10:55 pm")
     and tab.texts(css("#race-2 .votes")) == ["99", "100"]

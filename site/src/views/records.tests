@@ -1,5 +1,5 @@
 import test_tabs { BrowserTab, css, role, wait }
-import ../helpers { opened_at, opened_with, own_at, rule_on, run_for }
+import ../helpers { opened_at, opened_with, own_at, rule_on, run_for, store_text }
 import ../room/helpers as elections { largest, spring }
 import ../room/plan { Name, Plan, RacePlan }
 
@@ -42,7 +42,7 @@ test "the returns of a race for two seats have its unused votes, and go when the
   expect tab.texts(css("#records th")) == ["Batch", "A", "B", "C", "Unused votes", "Ballots"]
   expect tab.texts(css("#records tbody tr:last-child td"))
     == ["Total", "90", "50", "30", "30", "100"]
-  tab.store(:local, "rehearsal", "\{}")
+  store_text(tab, "\{}")
   expect tab.is_visible("Nothing has happened yet.")
 }
 

@@ -1,6 +1,7 @@
-import json
 import test_tabs { css, open_tab, wait }
-import ../helpers { not_recorded, opened_at, opened_with, own_at, rule_on, run_for, saved_in }
+import ../helpers {
+  not_recorded, opened_at, own_at, rule_on, run_for, saved_in, store_script, store_text,
+}
 import ../room/helpers as elections { spring }
 import ../room/plan { Plan }
 import ../room/script { Script, Setup }
@@ -84,7 +85,7 @@ test "the notice of a dropped Begin leaves that button where it was" {
   tab.scroll_by(css("dialog"), 0.0, 20_000.0)
   wait(1s)
   before = tab.bounding_box("Begin a new count")
-  tab.store(:local, "rehearsal", `{"minute": 10}`, is_heard: false)
+  store_text(tab, `{"minute": 10}`, is_heard: false)
   tab.click("Begin a new count")
   expect tab.is_visible(not_recorded)
     and (tab.bounding_box("Begin a new count").y - before.y).abs() < 4.0
@@ -112,15 +113,15 @@ test "Set up names any election that it would lose and hasn't shown, and asks no
   typed = Plan { ..spring(), title: "Typed" }
   tab = opened_at(0)
   for newest in begun_elsewhere() {
-    tab.store(:local, "rehearsal", json.encode(own_at(spring(), 0)))
+    store_script(tab, own_at(spring(), 0))
     tab.click("Set up")
     tab.type("Title of the election", "Typed")
     if timing is :during_a_question {
-      tab.store(:local, "rehearsal", json.encode(own_at(spring(), 5)))
+      store_script(tab, own_at(spring(), 5))
       tab.click("Begin a new count")
     }
 
-    tab.store(:local, "rehearsal", json.encode(newest), is_heard: timing is not :missed)
+    store_script(tab, newest, is_heard: timing is not :missed)
     if timing is :missed { tab.click("Begin a new count") }
     tab.click(if timing is :during_a_question { "Abandon it" } else { "Begin a new count" })
 
@@ -149,11 +150,11 @@ test "Set up names any election that it would lose and hasn't shown, and asks no
 test "a yes to losing one election isn't taken for another that's begun meanwhile" {
   tab = opened_at(0)
   for button in ["Set up", "Our own election"] { tab.click(button) }
-  tab.store(:local, "rehearsal", json.encode(own_at(spring(), 0)))
+  store_script(tab, own_at(spring(), 0))
   tab.click("Begin a new count")
   expect tab.is_visible("Replace the election “Spring”?")
   winter = own_at(Plan { ..spring(), title: "Winter" }, 0)
-  tab.store(:local, "rehearsal", json.encode(winter))
+  store_script(tab, winter)
   tab.click("Replace it")
   expect tab.is_visible("Replace the election “Winter”?") and saved_in(tab) == winter
   tab.click("Replace it")

@@ -1,5 +1,7 @@
 import test_tabs { BrowserTab, css, open_tab, wait }
-import ../helpers { opened_at, opened_with, own_at, rule_on, run_for, with_withdrawal }
+import ../helpers {
+  opened_at, opened_with, own_at, report_of, rule_by_the_book, rule_on, run_for, with_withdrawal,
+}
 import ../room/helpers as elections { spring }
 
 with test_tabs
@@ -7,8 +9,7 @@ with test_tabs
 test "ruling by the book turns the River seat, and the summary has the results" {
   set_time_limit(120s)
   tab = opened_at(149)
-  rule_on(tab, [1, 3, 5, 7, 9], "Accept")
-  rule_on(tab, [2, 4, 6, 8, 10], "Reject")
+  rule_by_the_book(tab)
   expect tab.texts(css("#table-check_in .tag")) == ["L5", "R4", "U4"]
   expect tab.texts(css("#table-check_in .ballots")) == ["12", "12", "11"]
   run_for(tab, 30)
@@ -40,8 +41,7 @@ test "one wrong ruling ties the seat, and the summary and the report say so" {
   expect tab.is_visible("River seat: {tie}")
   expect tab.texts(css("#summary dd")) == ["1", "2", "9 of 10"]
 
-  tab.click("Download the report")
-  text = tab.downloads()[0].text()
+  text = report_of(tab).join("\n")
   expect text.contains("River seat: {tie}\n  Lena Frost: 100\n")
   expect text.contains("Envelope 4 was accepted against the rule")
   expect text.contains("11:15 pm  L5: The search found the stray ballot.")
@@ -80,8 +80,7 @@ test "a rush, and taking it off, are in the log, the batch's chain of custody an
   tab.click("Close")
   rule_on(tab, [1, 2, 3, 4, 5, 6, 7, 8, 9, 10], "Reject")
   run_for(tab, 23)
-  tab.click("Download the report")
-  expect tab.downloads()[0].text().lines().filter(it => it.contains("rush"))
+  expect report_of(tab).filter(it => it.contains("rush"))
     == ["  8:10 pm  R1: {rushed}", "  8:11 pm  R1: {unrushed}"]
 }
 
@@ -91,8 +90,7 @@ test "the summary and the report give each winner with their own time, and each 
   expect tab.is_visible("The count closed at 8:49 pm")
   expect tab.texts(css(".results li *"))
     == ["A", "Council, elected at 8:40 pm", "A tie", "Council: {tie}"]
-  tab.click("Download the report")
-  lines = tab.downloads()[0].text().lines()
+  lines = report_of(tab)
   expect lines[..7] == [
     "Spring: a practice count, and not a real result",
     "",
@@ -112,8 +110,7 @@ test "a tie that a withdrawal ends is left only in the report's log" {
   tab = opened_with(with_withdrawal(own_at(spring(), 49), 49, 0, 1))
   expect tab.texts(css(".results li *"))
     == ["A", "Council, elected at 8:40 pm", "C", "Council, elected at 8:49 pm"]
-  tab.click("Download the report")
-  lines = tab.downloads()[0].text().lines()
+  lines = report_of(tab)
   expect lines[2..7] == [
     "Council: A and C are elected.",
     "  A: 100, elected at 8:40 pm",
@@ -134,8 +131,7 @@ test "a tie that a withdrawal narrows is shown as it now stands" {
   tie = "B and C are tied at 30 for one seat, which goes to a runoff election."
   expect tab.texts(css(".verdict")) == ["A is elected. {tie}"]
   expect tab.texts(css(".results li *"))[2..] == ["A tie", "Council: {tie}"]
-  tab.click("Download the report")
-  lines = tab.downloads()[0].text().lines()
+  lines = report_of(tab)
   expect lines[2] == "Council: A is elected. {tie}" and lines[6] == "  D: 30, Withdrawn at 8:49 pm"
   expect lines[lines.size - 2..] == ["  8:49 pm  Council: D withdrew.", "  8:49 pm  Council: {tie}"]
 }

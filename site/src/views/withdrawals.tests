@@ -1,24 +1,13 @@
 import json
 import test_tabs { BrowserTab, css, open_tab, wait }
 import ../helpers {
-  not_recorded, opened_at, opened_with, own_at, rule_on, run_for, with_withdrawal,
+  ask_about, not_recorded, opened_at, opened_with, own_at, picker, report_of, rule_by_the_book,
+  run_for, store_text, stored_text, with_withdrawal, withdraw,
 }
 import ../room/helpers as elections { largest, spring }
 import ../room/script { Script, Setup }
 
 with test_tabs
-
-const picker = "Candidate who has withdrawn"
-
-fn ask_about(tab: BrowserTab, name: Str) {
-  tab.type(picker, name)
-  tab.click("Record")
-}
-
-fn withdraw(tab: BrowserTab, name: Str) {
-  ask_about(tab, name)
-  tab.click("Confirm the withdrawal")
-}
 
 fn refusal_of(tab: BrowserTab, name: Str) -> List<Text> {
   tab.type(picker, name)
@@ -28,18 +17,12 @@ fn refusal_of(tab: BrowserTab, name: Str) -> List<Text> {
 
 fn fates(tab: BrowserTab) -> List<Text> { tab.texts(css("#race-0 .fate")) }
 
-fn report_of(tab: BrowserTab) -> List<Text> {
-  tab.click("Download the report")
-  tab.downloads()[0].text().lines().map(line => copy line)
-}
-
 test "Arden withdraws at 8:00 pm, and Belcourt wins by 94 votes" {
   set_time_limit(120s)
   tab = open_tab("/")
   withdraw(tab, "Marlene Arden")
   run_for(tab, 149)
-  rule_on(tab, [1, 3, 5, 7, 9], "Accept")
-  rule_on(tab, [2, 4, 6, 8, 10], "Reject")
+  rule_by_the_book(tab)
   run_for(tab, 30)
   expect tab.is_visible("The count closed at 10:55 pm")
   expect fates(tab) == ["Withdrawn", "Elected", "Out"]
@@ -66,8 +49,7 @@ test "Dumont withdraws at 8:10 pm, and Ellery is announced at once, unopposed" {
     "Nadine Ellery can't withdraw, since Lakeshore seat would have fewer running than it has seats.",
   ]
   run_for(tab, 139)
-  rule_on(tab, [1, 3, 5, 7, 9], "Accept")
-  rule_on(tab, [2, 4, 6, 8, 10], "Reject")
+  rule_by_the_book(tab)
   run_for(tab, 30)
   expect tab.texts(css("#race-1 .votes")) == ["79", "158"]
   expect tab.is_visible("Lakeshore seat, settled at 8:10 pm")
@@ -132,11 +114,11 @@ test "the question pauses the clock and holds the toasts, and Cancel changes not
   expect tab.is_disabled("Record") and tab.count(css(".toast")) == 1
   tab.type(picker, "Joy Corbin")
   for button in ["1×", "Resume", "Record"] { tab.click(button) }
-  saved = tab.stored(:local, "rehearsal")
+  saved = stored_text(tab)
   wait(10s)
   expect tab.is_visible("Has Joy Corbin withdrawn?") and tab.count(css(".toast")) == 0
   tab.click("Cancel")
-  expect tab.stored(:local, "rehearsal") == saved and tab.count(css(".toast")) == 1
+  expect stored_text(tab) == saved and tab.count(css(".toast")) == 1
 }
 
 test "the question pauses a clock that another tab runs, so Arden withdraws at 10:00 pm" {
@@ -154,8 +136,7 @@ test "the question pauses a clock that another tab runs, so Arden withdraws at 1
 
   second.close()
   run_for(first, 29)
-  rule_on(first, [1, 3, 5, 7, 9], "Accept")
-  rule_on(first, [2, 4, 6, 8, 10], "Reject")
+  rule_by_the_book(first)
   run_for(first, 30)
   expect first.is_visible("The count closed at 10:55 pm")
     and first.is_visible("Tom Belcourt wins by 94 votes.")
@@ -175,9 +156,9 @@ test "a withdrawal doesn't land in a count that another tab began while the ques
   tab = opened_at(10)
   ask_about(tab, "Ray Dumont")
   new_count = json.encode(Script { setup: Setup { scenario: :clear } })
-  tab.store(:local, "rehearsal", new_count, is_heard: is_heard)
+  store_text(tab, new_count, is_heard: is_heard)
   if not is_heard { tab.click("Confirm the withdrawal") }
-  expect tab.count(css("dialog")) == 0 and tab.stored(:local, "rehearsal") == new_count
+  expect tab.count(css("dialog")) == 0 and stored_text(tab) == new_count
   expect tab.value(picker) == ""
 }
 
@@ -186,10 +167,10 @@ test "a tab that's behind says that Dumont's withdrawal wasn't recorded, and tak
   tab = opened_at(10)
   ask_about(tab, "Ray Dumont")
   newest = json.encode(Script { minute: 20 })
-  tab.store(:local, "rehearsal", newest, is_heard: false)
+  store_text(tab, newest, is_heard: false)
   tab.click("Confirm the withdrawal")
   expect tab.texts(css(".clock time")) == ["8:20 pm"] and tab.is_visible(not_recorded)
-  expect tab.count(css(".withdrawn")) == 0 and tab.stored(:local, "rehearsal") == newest
+  expect tab.count(css(".withdrawn")) == 0 and stored_text(tab) == newest
   for button in ["Record", "Confirm the withdrawal"] { tab.click(button) }
   expect not tab.is_visible(not_recorded)
   expect tab.texts(css("#records tbody tr"))[0]
