@@ -28,11 +28,7 @@ pub fn stored_text(tab: BrowserTab) -> Text? { tab.stored(:local, save_key) }
 
 // Left alone, the first evening counts L1 at minute 42, and then R1 at 58, L2 at 67, U1 at 81, R2
 // at 92, L3 at 107, U2 at 115, R3 at 128, L4 at 137 and U3 at 149.
-pub fn opened_at(minute: Int) -> BrowserTab {
-  tab = open_tab("/")
-  store_text(tab, "\{\"minute\": {minute}}")
-  tab
-}
+pub fn opened_at(minute: Int) -> BrowserTab { opened_with(Script { minute }) }
 
 pub fn opened_with(script: Script) -> BrowserTab {
   tab = open_tab("/")

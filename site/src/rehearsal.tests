@@ -179,20 +179,6 @@ test "the clock starts, whatever count of its starts is saved" {
   expect tab.is_visible("Counting")
 }
 
-test "a count that closed before any ballots were held back opens, and ends with the same totals" {
-  rulings = List.filled_by(10, at => {
-    ruling = if at % 2 == 0 { "accept" } else { "reject" }
-    "\{\"minute\": 153, \"order\": \{\"rule\": [{at}, \"{ruling}\"]}}"
-  })
-
-  tab = opened_at(0)
-  store_text(tab, "\{\"minute\": 174, \"decisions\": [{rulings.join(", ")}]}")
-  tab.reload()
-  run_for(tab, 5)
-  expect tab.is_visible("Count complete")
-  expect tab.texts(css(".votes")).join(" ") == "292 199 105 79 158 99 100 41 86 31"
-}
-
 type Deed = rewind | undo | step | start_clock | rule | begin | other_tab | other_tab_unheard
 
 // `undoable` has each evening that a Rewind left, for as long as nothing else has changed it.

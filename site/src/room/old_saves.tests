@@ -6,6 +6,14 @@ import ./script { Setup }
 
 fn opened(text: Str) -> Evening { (read_save(text) else panic("it can't be read")).replay() }
 
+test "an old save with no decisions is at its own minute, or where the room now waits" {
+  for minute in 0..=160 {
+    expect read_save("\{\"minute\": {minute}}") == Script { minute: min(minute, 149) }
+  }
+
+  expect read_save("\{}") == Script {}
+}
+
 // Lakeshore's envelopes were all rejected, so it had no tray, and R2's review ended at minute 35.
 // Batch 10 was R4.
 const early_rulings = `

@@ -1,6 +1,6 @@
 import test_tabs { BrowserTab, css, wait }
 import ../helpers {
-  not_recorded, opened_at, opened_with, own_at, picker, rule_on, run_for, store_script, store_text,
+  not_recorded, opened_at, opened_with, own_at, picker, rule_on, run_for, store_script,
   with_withdrawal,
 }
 import ../room/helpers as elections { largest, spring }
@@ -114,7 +114,7 @@ test "no toast covers any dialog, at any size, and its news is told once that ha
   expect tab.count(css(".toast")) == 1
   for target in to_open { tab.press_in(target, "enter") }
   expect not covers_a_dialog(tab)
-  store_text(tab, `{"minute": 149}`)
+  store_script(tab, Script { minute: 149 })
   expect not covers_a_dialog(tab)
   wait(10s)
   for target in to_close { tab.click(target) }
@@ -144,7 +144,7 @@ test "the notice of a dropped press is in sight with any dialog, at any size, an
   tab = opened_at(10)
   tab.resize(width, height)
   tab.type(picker, "Ray Dumont")
-  store_text(tab, `{"minute": 20}`, is_heard: false)
+  store_script(tab, Script { minute: 20 }, is_heard: false)
   for target in [
     "Inject", "Record", "Cancel", css("#batch-0"), "Close", "Set up", "Our own election",
     "Begin a new count", "Keep it", "Cancel",

@@ -1,7 +1,8 @@
 import test_tabs { BrowserTab, css, role, wait }
-import ../helpers { opened_at, opened_with, own_at, rule_on, run_for, store_text }
+import ../helpers { opened_at, opened_with, own_at, rule_on, run_for, store_script }
 import ../room/helpers as elections { largest, spring }
 import ../room/plan { Name, Plan, RacePlan }
+import ../room/script { Script }
 
 with test_tabs
 
@@ -42,7 +43,7 @@ test "the returns of a race for two seats have its unused votes, and go when the
   expect tab.texts(css("#records th")) == ["Batch", "A", "B", "C", "Unused votes", "Ballots"]
   expect tab.texts(css("#records tbody tr:last-child td"))
     == ["Total", "90", "50", "30", "30", "100"]
-  store_text(tab, "\{}")
+  store_script(tab, Script {})
   expect tab.is_visible("Nothing has happened yet.")
 }
 

@@ -1,7 +1,5 @@
 import test_tabs { css, open_tab, wait }
-import ../helpers {
-  not_recorded, opened_at, own_at, rule_on, run_for, saved_in, store_script, store_text,
-}
+import ../helpers { not_recorded, opened_at, own_at, rule_on, run_for, saved_in, store_script }
 import ../room/helpers as elections { spring }
 import ../room/plan { Plan }
 import ../room/script { Script, Setup }
@@ -85,7 +83,7 @@ test "the notice of a dropped Begin leaves that button where it was" {
   tab.scroll_by(css("dialog"), 0.0, 20_000.0)
   wait(1s)
   before = tab.bounding_box("Begin a new count")
-  store_text(tab, `{"minute": 10}`, is_heard: false)
+  store_script(tab, Script { minute: 10 }, is_heard: false)
   tab.click("Begin a new count")
   expect tab.is_visible(not_recorded)
     and (tab.bounding_box("Begin a new count").y - before.y).abs() < 4.0
