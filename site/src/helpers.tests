@@ -1,7 +1,8 @@
 import json
 import test_tabs { BrowserTab, open_tab, wait }
+import ./room/helpers as elections { own }
 import ./room/plan { Plan }
-import ./room/script { Decision, Script, Setup }
+import ./room/script { Decision, Script }
 
 pub const not_recorded = "That wasn't recorded, since another tab had changed the evening."
 
@@ -41,7 +42,7 @@ pub fn saved_in(tab: BrowserTab) -> Script {
 }
 
 pub fn own_at(election: Plan, minute: Int) -> Script {
-  Script { setup: Setup { scenario: :own, own: election }, minute }
+  Script { setup: own(election, 1), minute }
 }
 
 pub fn with_withdrawal(script: Script, minute: Int, race: Size, place: Size) -> Script {

@@ -2,7 +2,7 @@ import ./ballot { Ballot, Choice }
 import ./batch { Step, Tally }
 import ./election { Candidate, District, Office, Team }
 import ./ledger { Intake, Ledger }
-import ./race { Fate }
+import ./race { Fate, Race }
 import ./sheet { Sheet, written }
 
 pub const river: District = 1
@@ -61,6 +61,11 @@ pub fn ledger_with(office: Office, votes: List<Size>, uncounted: Size) -> Ledger
   ledger.record(0, :tally(Tally { team: :alder, sheet }))
   ledger.record(0, :tally(Tally { team: :birch, sheet }))
   ledger
+}
+
+// A race's standing, and then each candidate's fate.
+pub fn fates_in(contest: Race) -> Text {
+  "{contest.standing.name}: {contest.runners.map(it => it.fate.name).join(" ")}"
 }
 
 pub type Few = u8 where it <= 6

@@ -1,7 +1,7 @@
 import ./election { SeatCount }
 import ./helpers {
-  Few, Field, chair, council, frost, garneau, ledger_with, outcome, review, river, river_seat,
-  tally, tally_twice, uplands,
+  Few, Field, chair, council, fates_in, frost, garneau, ledger_with, outcome, review, river,
+  river_seat, tally, tally_twice, uplands,
 }
 import ./ledger { Intake }
 
@@ -79,8 +79,7 @@ fn race_with(office: Office, votes: List<Size>, uncounted: Size) -> Race {
 }
 
 fn for_two_seats(votes: List<Size>, uncounted: Size) -> Text {
-  contest = race_with(council, votes, uncounted)
-  "{contest.standing.name}: {contest.runners.map(it => it.fate.name).join(" ")}"
+  fates_in(race_with(council, votes, uncounted))
 }
 
 test for_two_seats {

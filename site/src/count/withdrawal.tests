@@ -1,5 +1,5 @@
 import ./election { Office, SeatCount }
-import ./helpers { Few, Field, arden, belcourt, chair, council, ledger_with, outcome }
+import ./helpers { Few, Field, arden, belcourt, chair, council, fates_in, ledger_with, outcome }
 import ./race { Fate }
 
 // How the race stands once those in these places have withdrawn, or why one of them couldn't.
@@ -16,8 +16,7 @@ fn for_two_seats(votes: List<Size>, uncounted: Size, places: List<Size>) -> Text
     }
   }
 
-  contest = Race(ledger, council)
-  "{contest.standing.name}: {contest.runners.map(it => it.fate.name).join(" ")}"
+  fates_in(Race(ledger, council))
 }
 
 test for_two_seats {

@@ -3,43 +3,33 @@ import ../count/election { Candidate }
 import ../count/piles { Pile }
 import ../count/race { Standing }
 import ../count/sheet { Sheet }
+import ./clerk {
+  candidates, fates, rotate_teams, rule_by_the_book, run, run_to, times_elected, totals,
+}
 import ./dealing { deal }
-import ./helpers { any_election, largest, spring, spring_with_south }
+import ./helpers { any_election, largest, own, spring, spring_with_south }
 import ./scenario { Scenario }
+import ./script { Setup }
 
 fn tamarack() -> Plan { Scenario.close.plan() }
 
 const chair = Office { number: 0, electorate: :nation, seats: 1, candidate_count: 3 }
 const river = Office { number: 2, electorate: :district(1), seats: 1, candidate_count: 2 }
 
-fn opening(rules: Ordinance = Ordinance {}) -> Evening {
-  Evening(rules, tamarack(), Scenario.close.deliveries(1))
-}
-
-fn Evening.run(edit self, minutes: Int = 1000) {
-  for _ in 0..minutes { @tick() }
-}
-
-fn Evening.candidates(self) -> List<Candidate> {
-  @election.offices().flat_map(it => it.candidates())
-}
-
-fn Evening.totals(self) -> List<Int> { @candidates().map(it => @ledger.votes(it)) }
-
 // The first evening's votes, without the envelopes or the thirty ballots that are held back.
 const before_any_ruling: List<Int> = [274, 189, 98, 76, 149, 93, 94, 39, 82, 28]
 
 test "left alone, the room counts all but the trays, and then waits for the clerk" {
-  var room = opening()
-  room.run()
-  expect room.totals() == before_any_ruling
+  var room = Setup {}.opening()
+  run(edit room)
+  expect totals(room) == before_any_ruling
   expect room.is_idle() and not room.is_over() and room.minute < 200
   expect tamarack().offices().map(it => room.called_at(it) is not none) == [true, true, false, true]
 }
 
 test "a team that's moved puts its batch back, and the next team starts over" {
-  var room = opening()
-  room.run(minutes: 10)
+  var room = Setup {}.opening()
+  run(edit room, minutes: 10)
   expect room.holder_of(0)?.team == :cedar
   room.obey(:assign(:cedar, none))
   expect room.line_at(:first_tally) == [0]
@@ -48,9 +38,9 @@ test "a team that's moved puts its batch back, and the next team starts over" {
 }
 
 test "a team never takes the second tally of a batch that it tallied first" {
-  var room = opening()
+  var room = Setup {}.opening()
   room.obey(:assign(:maple, none))
-  room.run(minutes: 25)
+  run(edit room, minutes: 25)
   room.obey(:assign(:cedar, Station.second_tally))
   expect room.line_at(:second_tally) == [0]
   room.obey(:assign(:willow, Station.second_tally))
@@ -58,60 +48,60 @@ test "a team never takes the second tally of a batch that it tallied first" {
 }
 
 test "a rushed batch goes to the front of the line" {
-  var room = opening()
+  var room = Setup {}.opening()
   room.obey(:assign(:alder, none))
-  room.run(minutes: 8)
+  run(edit room, minutes: 8)
   room.obey(:rush(2, true))
   expect room.line_at(:check_in) == [2, 0, 1]
 }
 
 test "the log has each change that the clerk makes to a rush, and not a recount's own" {
-  var room = opening()
+  var room = Setup {}.opening()
   for is_rushed in [false, true, true, false] { room.obey(:rush(0, is_rushed)) }
   room.obey(:inject(0, :misread))
-  room.run()
+  run(edit room)
   room.obey(:recount(0))
   expect room.entries.map(it => it.event).filter(it => it is :custody(_, :rushed(_)))
     == [:custody(0, :rushed(true)), :custody(0, :rushed(false))]
 }
 
 test "every miscount halts its batch, whichever table it has reached" {
-  var room = opening()
-  room.run(minutes: each(0, 2, 6, 24, 25, 41))
+  var room = Setup {}.opening()
+  run(edit room, minutes: each(0, 2, 6, 24, 25, 41))
   room.obey(:inject(0, Miscount.all[each(0..4)]))
-  room.run()
+  run(edit room)
   expect room.halted() == [0] and room.ledger.uncounted(:nation) == 84 + 30
 }
 
 test "a recount mends a slip, and only a search mends the stack" {
   miscount = Miscount.all[each(0..4)]
-  var room = opening()
+  var room = Setup {}.opening()
   room.obey(:inject(0, miscount))
-  room.run()
+  run(edit room)
   room.obey(:recount(0))
-  room.run()
+  run(edit room)
   expect room.halted().is_empty() == (miscount is :misread | :doubled)
   room.obey(:search(0))
   expect not room.allows(:recount(0)) and not room.allows(:search(0))
-  room.run()
-  expect room.totals() == before_any_ruling
+  run(edit room)
+  expect totals(room) == before_any_ruling
 }
 
 test "a batch takes one miscount at a time, and is rushed after a recount or a search" {
-  var room = opening()
+  var room = Setup {}.opening()
   room.obey(:inject(0, :misread))
-  room.run(minutes: 30)
+  run(edit room, minutes: 30)
   expect not room.allows(:inject(0, :misread))
-  room.run()
+  run(edit room)
   room.obey(each(Order.recount(0), Order.search(0)))
-  room.run(minutes: search_minutes)
+  run(edit room, minutes: search_minutes)
   expect room.boxes[0].is_rushed and room.allows(:inject(0, :misread))
 }
 
 test "the board can keep a recount from the teams that made the halted tallies" {
-  var room = opening(rules: Ordinance { needs_fresh_teams: true })
+  var room = Setup { rules: Ordinance { needs_fresh_teams: true } }.opening()
   room.obey(:inject(0, :misread))
-  room.run()
+  run(edit room)
   room.obey(:recount(0))
   room.obey(:assign(:maple, Station.first_tally))
   expect room.is_idle()
@@ -119,22 +109,22 @@ test "the board can keep a recount from the teams that made the halted tallies" 
   expect room.holder_of(0)?.team == :alder
 }
 
-fn Evening.recount_by(edit self, at: Size, first: Team, second: Team) {
-  for team in Team.all { @obey(:assign(team, none)) }
-  @obey(:recount(at))
-  @obey(:assign(first, Station.first_tally))
-  @obey(:assign(second, Station.second_tally))
-  @run()
+fn recount_by(edit room: Evening, at: Size, first: Team, second: Team) {
+  for team in Team.all { room.obey(:assign(team, none)) }
+  room.obey(:recount(at))
+  room.obey(:assign(first, Station.first_tally))
+  room.obey(:assign(second, Station.second_tally))
+  run(edit room)
 }
 
 test "after a second halt, only the two teams that made the latest tallies are barred" {
-  var room = opening(rules: Ordinance { needs_fresh_teams: true })
+  var room = Setup { rules: Ordinance { needs_fresh_teams: true } }.opening()
   room.obey(:inject(0, :stray))
-  room.run()
-  room.recount_by(0, :alder, :birch)
+  run(edit room)
+  recount_by(edit room, 0, :alder, :birch)
   expect room.halted() == [0]
   room.obey(each(Order.recount(0), Order.search(0)))
-  room.run()
+  run(edit room)
   expect room.line_at(:first_tally) == [0]
   expect Team.all.filter(team => room.may_take(team, 0)) == [:cedar, :maple, :willow]
 }
@@ -142,38 +132,36 @@ test "after a second halt, only the two teams that made the latest tallies are b
 test "any two teams can finish a recount, unless the board's rule bars one of them" {
   needs_fresh_teams = each(false, true)
   (first, second) = (Team.all[each(0..5)], Team.all[each(0..5)])
-  var room = opening(rules: Ordinance { needs_fresh_teams })
+  var room = Setup { rules: Ordinance { needs_fresh_teams } }.opening()
   room.obey(:inject(0, :misread))
-  room.run()
-  room.recount_by(0, first, second)
+  run(edit room)
+  recount_by(edit room, 0, first, second)
   are_fresh = first is not :cedar | :maple and second is not :cedar | :maple
   expect room.ledger.batches[0].is_counted()
     == (first != second and (are_fresh or not needs_fresh_teams))
 }
 
-fn Evening.rule_by_the_book(edit self) {
-  for at in @undecided() { @obey(:rule(at, @rules.calls_for(@challenges[at].ground))) }
-}
-
-fn finished(rules: Ordinance, scenario: Scenario = :close) -> Evening {
-  var room = Evening(rules, scenario.plan(), scenario.deliveries(1))
-  room.run()
-  room.rule_by_the_book()
-  room.run()
+fn finished(setup: Setup) -> Evening {
+  var room = setup.opening()
+  run(edit room)
+  rule_by_the_book(edit room)
+  run(edit room)
   room
 }
 
 test "the board's rules decide the close race, and the dead heat is a tie" {
-  expect Race(finished(Ordinance {}).ledger, river).who_is(:elected) == [river.candidates()[1]]
-  expect Race(finished(Ordinance { deadline: :eight }).ledger, river).standing == :tied
+  expect Race(finished(Setup {}).ledger, river).who_is(:elected) == [river.candidates()[1]]
+  late = Ordinance { deadline: :eight }
+  expect Race(finished(Setup { rules: late }).ledger, river).standing == :tied
   lenient = Ordinance { deadline: :eight, needs_witness: false }
-  expect Race(finished(lenient).ledger, river).who_is(:elected) == [river.candidates()[0]]
-  expect Race(finished(Ordinance {}, scenario: :dead_heat).ledger, chair).standing == :tied
+  expect Race(finished(Setup { rules: lenient }).ledger, river).who_is(:elected)
+    == [river.candidates()[0]]
+  expect Race(finished(Setup { scenario: :dead_heat }).ledger, chair).standing == :tied
 }
 
 test "a tray waits for its district's last ruling, and for no other" {
-  var room = opening()
-  room.run()
+  var room = Setup {}.opening()
+  run(edit room)
   room.obey(:rule(0, :accept))
   room.obey(:rule(1, :accept))
   expect room.is_idle() and room.departures() == [1]
@@ -183,12 +171,12 @@ test "a tray waits for its district's last ruling, and for no other" {
 }
 
 test "a tray passes every table with its ten ballots, even if no envelope is accepted" {
-  var room = opening()
-  room.run()
+  var room = Setup {}.opening()
+  run(edit room)
   for at in 0..10 { room.obey(:rule(at, :reject)) }
-  room.run()
+  run(edit room)
   expect room.is_over() and room.minute == 172
-  expect room.totals() == [291, 196, 104, 78, 157, 99, 98, 41, 86, 30]
+  expect totals(room) == [291, 196, 104, 78, 157, 99, 98, 41, 86, 30]
   for tray in 10..13 {
     handlings = room.entries.filter_map(it => {
       if it.event is :custody(at, handling) and at == tray { some(handling) } else { none }
@@ -206,7 +194,7 @@ test "the ballots that are held back are the top ten, however they're marked" (
 ) {
   deliveries = scenario.deliveries(seed)
   var room = Evening(Ordinance {}, scenario.plan(), deliveries)
-  room.run(minutes: 60)
+  run(edit room, minutes: 60)
   for (source, tray) in [(2, 10), (4, 11), (6, 12)] {
     expect room.boxes[tray].ballots.value == deliveries[source].ballots[..10]
     expect room.boxes[source].ballots.value == deliveries[source].ballots[10..]
@@ -228,62 +216,55 @@ type Move =
   | rotate_teams(Place)
   | recount_all
 
-// Puts a team at each table. Any five shifts in a row give every team a turn at every table.
-fn Evening.rotate_teams(edit self, shift: Int) {
-  for team in Team.all {
-    @obey(:assign(team, Station.all.get((Int(team) + shift) % 5)))
-  }
+fn withdraw_one(edit room: Evening, pick: Size) {
+  leaving = candidates(room)[pick % candidates(room).size]
+  room.obey(:withdraw(leaving.office.number, leaving.place))
 }
 
-fn Evening.withdraw_one(edit self, pick: Size) {
-  leaving = @candidates()[pick % @candidates().size]
-  @obey(:withdraw(leaving.office.number, leaving.place))
-}
-
-fn Evening.play(edit self, move: Move) {
+fn play(edit room: Evening, move: Move) {
   match move {
-    :wait(turns) => @run(minutes: Int(turns) * 10)
-    :assign(team, station) => @obey(:assign(team, station))
-    :rush(at, is_rushed) => @obey(:rush(at, is_rushed))
-    :inject(at, miscount) => @obey(:inject(at, miscount))
-    :recount(at) => @obey(:recount(at))
-    :search(at) => @obey(:search(at))
-    :rule(at, ruling) => @obey(:rule(at, ruling))
-    :withdraw(pick) => @withdraw_one(pick)
-    :rotate_teams(shift) => @rotate_teams(shift)
+    :wait(turns) => run(edit room, minutes: Int(turns) * 10)
+    :assign(team, station) => room.obey(:assign(team, station))
+    :rush(at, is_rushed) => room.obey(:rush(at, is_rushed))
+    :inject(at, miscount) => room.obey(:inject(at, miscount))
+    :recount(at) => room.obey(:recount(at))
+    :search(at) => room.obey(:search(at))
+    :rule(at, ruling) => room.obey(:rule(at, ruling))
+    :withdraw(pick) => withdraw_one(edit room, pick)
+    :rotate_teams(shift) => rotate_teams(edit room, shift)
     :recount_all => {
       for shift in 0..5 {
-        @rotate_teams(shift)
-        @run()
-        for at in @halted() { @obey(:recount(at)) }
+        rotate_teams(edit room, shift)
+        run(edit room)
+        for at in room.halted() { room.obey(:recount(at)) }
       }
     }
   }
 }
 
-fn Evening.wind_up(edit self) {
-  for each_crew in opening_crews() { @obey(:assign(each_crew.team, each_crew.station)) }
+fn wind_up(edit room: Evening) {
+  for each_crew in opening_crews() { room.obey(:assign(each_crew.team, each_crew.station)) }
   for _ in 0..3 {
-    @obey(:assign(:willow, Station.second_tally))
-    @run()
-    @rule_by_the_book()
-    for at in @halted() { @obey(:search(at)) }
+    room.obey(:assign(:willow, Station.second_tally))
+    run(edit room)
+    rule_by_the_book(edit room)
+    for at in room.halted() { room.obey(:search(at)) }
   }
 
   // The teams at the tally tables may be barred. At worst, a batch has four tallies to go.
-  if not @rules.needs_fresh_teams { return }
+  if not room.rules.needs_fresh_teams { return }
   for shift in 0..20 {
-    @rotate_teams(shift)
-    @run()
-    for at in @halted() { @obey(:search(at)) }
+    rotate_teams(edit room, shift)
+    run(edit room)
+    for at in room.halted() { room.obey(:search(at)) }
   }
 }
 
 // The ballots that should count. They come from the deliveries, and not from the room's boxes.
-fn Evening.valid_paper(self, deliveries: [Delivery]) -> List<Ballot> {
+fn valid_paper(room: Evening, deliveries: [Delivery]) -> List<Ballot> {
   var paper = deliveries.flat_map(it => it.ballots)
   for at, delivery in deliveries {
-    taken_out = @ledger.envelopes.filter(it => it.batch == at)
+    taken_out = room.ledger.envelopes.filter(it => it.batch == at)
     expect taken_out.size == delivery.challenges.size
     for place, envelope in taken_out {
       if envelope.ruling == :accept { paper.push(delivery.challenges[place].ballot) }
@@ -294,10 +275,10 @@ fn Evening.valid_paper(self, deliveries: [Delivery]) -> List<Ballot> {
 }
 
 // Reads a counted batch's chain of custody as an observer would, with no help from the room's code.
-fn Evening.audit_custody(self, at: Size, rules: Ordinance) {
+fn audit_custody(room: Evening, at: Size, rules: Ordinance) {
   var holder: Team? = none
   var tallied_by = List<Team>(), barred = List<Team>(), times_counted = 0, is_spoiled = false
-  for entry in @entries {
+  for entry in room.entries {
     :custody(about, handling) = entry.event else continue
     if about != at { continue }
     expect times_counted == 0
@@ -332,18 +313,18 @@ fn Evening.audit_custody(self, at: Size, rules: Ordinance) {
 }
 
 // Each box has just the paper that the ledger says it has.
-fn Evening.audit_paper(self) {
-  expect @boxes.map(box => box.ballots.size + box.accepted.size + box.challenges.size)
-    == @ledger.batches.map(batch => Int(batch.due()))
+fn audit_paper(room: Evening) {
+  expect room.boxes.map(box => box.ballots.size + box.accepted.size + box.challenges.size)
+    == room.ledger.batches.map(batch => Int(batch.due()))
 }
 
 // Nothing that the log said of a race was taken back, and it has each winner and the end just once.
 // Only a withdrawal from a tie can change that end, and then the log has the new one.
-fn Evening.audit_calls(self, office: Office) {
-  last = Race(@ledger, office)
+fn audit_calls(room: Evening, office: Office) {
+  last = Race(room.ledger, office)
   var named = List<Candidate>(), endings = List<Standing>()
   var gone = List<Candidate>(), tied = List<Candidate>()
-  for entry in @entries {
+  for entry in room.entries {
     if entry.event is :withdrew(leaving) and leaving.office == office {
       expect not gone.has(leaving) and not named.has(leaving)
       gone.push(leaving)
@@ -377,17 +358,17 @@ fn Evening.audit_calls(self, office: Office) {
 fn rehearse(rules: Ordinance, election: Plan, deliveries: [Delivery], moves: [Move]) -> Evening {
   var room = Evening(rules, election, deliveries)
   for move in moves {
-    room.play(move)
-    room.audit_paper()
+    play(edit room, move)
+    audit_paper(room)
   }
 
-  room.wind_up()
+  wind_up(edit room)
   expect room.is_over()
 
-  paper = room.valid_paper(deliveries)
-  expect room.totals() == room.candidates().map(name => Int(paper.count(it => it.marks(name))))
-  for at in room.batch_ids() { room.audit_custody(at, rules) }
-  for office in election.offices() { room.audit_calls(office) }
+  paper = valid_paper(room, deliveries)
+  expect totals(room) == candidates(room).map(name => Int(paper.count(it => it.marks(name))))
+  for at in room.batch_ids() { audit_custody(room, at, rules) }
+  for office in election.offices() { audit_calls(room, office) }
 
   room
 }
@@ -429,10 +410,11 @@ fn with_only_envelopes_marked(deliveries: [Delivery]) -> List<Delivery> {
 
 // A sheet has none of its district's accepted envelopes, or all of them, intact and among ten
 // other ballots. If one of those has been mislaid, the batch still has it.
-fn Evening.audit_secrecy(self, at: Size, sheet: Sheet) {
-  batch = @ledger.batches[at]
-  opened = @candidates().filter(it => it.office != chair).sum(it => sheet.votes(it))
-  accepted = @ledger.envelopes.count(it => it.ruling == :accept and it.district == batch.district)
+fn audit_secrecy(room: Evening, at: Size, sheet: Sheet) {
+  batch = room.ledger.batches[at]
+  opened = candidates(room).filter(it => it.office != chair).sum(it => sheet.votes(it))
+  accepted =
+    room.ledger.envelopes.count(it => it.ruling == :accept and it.district == batch.district)
   is_of_envelopes = batch.kind is not :local | :absentee
   expect opened == (if is_of_envelopes { accepted } else { 0 })
     and sheet.votes(chair.candidates()[1]) == opened
@@ -451,11 +433,11 @@ test "no sheet singles out an envelope's vote, whatever is ruled or miscounted" 
   room = rehearse(Ordinance {}, tamarack(), deliveries, moves + after)
   for entry in room.entries {
     :custody(at, :halted(first, second, _)) = entry.event else continue
-    for tally in [first, second] { room.audit_secrecy(at, tally.sheet) }
+    for tally in [first, second] { audit_secrecy(room, at, tally.sheet) }
   }
 
   for at, batch in room.ledger.batches {
-    if batch.stage is :counted(tally, _) { room.audit_secrecy(at, tally.sheet) }
+    if batch.stage is :counted(tally, _) { audit_secrecy(room, at, tally.sheet) }
   }
 }
 
@@ -473,7 +455,7 @@ test "in any election, each miscount halts each batch, and spares the envelopes"
   miscount: Miscount,
 ) {
   election = any_election(seed)
-  var room = Evening(Ordinance {}, election, deal(election, seed))
+  var room = own(election, seed).opening()
   while not room.is_idle() {
     room.tick()
     for at in room.open_to_miscount() { room.obey(:inject(at, miscount)) }
@@ -487,83 +469,68 @@ test "in any election, each miscount halts each batch, and spares the envelopes"
     sealed = Sheet(room.boxes[at].accepted)
     for sheet in [first.sheet, second.sheet] {
       expect sheet.ballots - sealed.ballots >= 9
-      expect room.candidates().all(it => sheet.votes(it) >= sealed.votes(it))
+      expect candidates(room).all(it => sheet.votes(it) >= sealed.votes(it))
     }
   }
 }
 
-fn own(election: Plan, seed: Int) -> Evening {
-  Evening(Ordinance {}, election, deal(election, seed))
-}
-
-fn Evening.run_to(edit self, minute: Int) { @run(minutes: minute - @minute) }
-
-// A race's standing, and then each candidate's fate.
-fn Evening.fates(self, number: Size = 0) -> Text {
-  contest = Race(@ledger, @election.offices()[number])
-  "{contest.standing.name}: {contest.runners.map(it => it.fate.name).join(" ")}"
-}
-
-fn Evening.times_elected(self) -> List<Int?> { @candidates().map(it => @elected_at(it)) }
-
 test "in Spring, one candidate is elected early, and two tie for the other seat" (seed: Int) {
-  var room = own(spring(), seed)
-  room.run_to(39)
-  expect room.fates() == "open: open open open open"
-  room.run_to(40)
-  expect room.fates() == "open: elected open open out" and room.totals()[0] == 80
-  room.run()
-  expect room.is_over() and room.minute == 49 and room.totals() == [100, 50, 50, 0]
-  expect room.fates() == "tied: elected tied tied out"
-  expect room.times_elected() == [40, none, none, none]
+  var room = own(spring(), seed).opening()
+  run_to(edit room, 39)
+  expect fates(room) == "open: open open open open"
+  run_to(edit room, 40)
+  expect fates(room) == "open: elected open open out" and totals(room)[0] == 80
+  run(edit room)
+  expect room.is_over() and room.minute == 49 and totals(room) == [100, 50, 50, 0]
+  expect fates(room) == "tied: elected tied tied out"
+  expect times_elected(room) == [40, none, none, none]
 
-  var closer = own(spring(votes: [100, 51, 49, 0]), seed)
-  closer.run()
-  expect closer.fates() == "settled: elected elected out out"
+  var closer = own(spring(votes: [100, 51, 49, 0]), seed).opening()
+  run(edit closer)
+  expect fates(closer) == "settled: elected elected out out"
 }
 
 test "two seats stay open while a rival could tie, and one more ballot settles both" (seed: Int) {
-  var level = own(spring(votes: [60, 60, 0], hall: 30, school: 30), seed)
-  var ahead = own(spring(votes: [61, 61, 0], hall: 31, school: 30), seed)
-  level.run_to(24)
-  ahead.run_to(24)
-  expect level.totals() == [30, 30, 0] and level.ledger.outstanding(:nation) == 30
-  expect level.fates() == "open: open open open"
-  expect ahead.fates() == "settled: elected elected out" and ahead.ledger.uncounted(:nation) == 30
-  level.run()
-  ahead.run()
+  var level = own(spring(votes: [60, 60, 0], hall: 30, school: 30), seed).opening()
+  var ahead = own(spring(votes: [61, 61, 0], hall: 31, school: 30), seed).opening()
+  run_to(edit level, 24)
+  run_to(edit ahead, 24)
+  expect totals(level) == [30, 30, 0] and level.ledger.outstanding(:nation) == 30
+  expect fates(level) == "open: open open open"
+  expect fates(ahead) == "settled: elected elected out" and ahead.ledger.uncounted(:nation) == 30
+  run(edit level)
+  run(edit ahead)
   expect (level.minute, ahead.minute) == (53, 53) and level.is_over() and ahead.is_over()
-  expect ahead.times_elected() == [24, 24, none]
+  expect times_elected(ahead) == [24, 24, none]
 }
 
 test "with no race for the whole nation, a rejected envelope elects a candidate at once" (
   seed: Int,
 ) {
-  var room = own(spring_with_south(5), seed)
-  room.run()
-  expect room.minute == 81 and not room.is_over() and room.totals() == [100, 50, 50, 0, 15, 0]
-  expect room.fates() == "tied: elected tied tied out"
-    and room.elected_at(room.candidates()[0]) == 40
+  var room = own(spring_with_south(5), seed).opening()
+  run(edit room)
+  expect room.minute == 81 and not room.is_over() and totals(room) == [100, 50, 50, 0, 15, 0]
+  expect fates(room) == "tied: elected tied tied out" and room.elected_at(candidates(room)[0]) == 40
   expect (room.ledger.uncounted(:district(1)), room.ledger.challenged(:district(1))) == (10, 5)
   room.obey(:rule(0, :accept))
-  expect room.fates(number: 1) == "open: open open"
+  expect fates(room, number: 1) == "open: open open"
   room.obey(:rule(1, :reject))
-  expect room.fates(number: 1) == "settled: elected out"
-    and room.elected_at(room.candidates()[4]) == 81
+  expect fates(room, number: 1) == "settled: elected out"
+    and room.elected_at(candidates(room)[4]) == 81
   for at in 2..5 { room.obey(:rule(at, :reject)) }
   expect (room.boxes[3].code, room.ledger.batches[3].intake) == ("S2", 11)
-  room.run()
+  run(edit room)
   expect room.is_over() and room.minute == 96
   expect [Pile.counted, :rejected].map(it => it.size_in(room.ledger)) == [126, 4]
 }
 
 test "a tray with no envelope to wait for goes straight to check-in" (seed: Int) {
-  var room = own(spring_with_south(0), seed)
-  room.run_to(71)
+  var room = own(spring_with_south(0), seed).opening()
+  run_to(edit room, 71)
   expect (room.boxes[3].code, room.ledger.batches[3].intake) == ("S2", 10)
   expect room.holder_of(3)?.job == Job { batch: 3, station: :check_in, began: 71, ends: 74 }
-  room.run()
-  expect room.is_over() and room.minute == 86 and room.totals()[4] == 25
+  run(edit room)
+  expect room.is_over() and room.minute == 86 and totals(room)[4] == 25
 }
 
 test "each miscount halts Spring's first batch, even if every ballot is blank" (
@@ -572,102 +539,102 @@ test "each miscount halts Spring's first batch, even if every ballot is blank" (
   is_blank: Bool,
 ) {
   votes: List<Size> = if is_blank { [0, 0, 0, 0] } else { [100, 50, 50, 0] }
-  var room = own(spring(votes: votes), seed)
+  var room = own(spring(votes: votes), seed).opening()
   room.obey(:inject(0, miscount))
-  room.run_to(39)
+  run_to(edit room, 39)
   expect room.halted() == []
-  room.run_to(40)
-  expect room.halted() == [0] and room.fates() == "open: open open open open"
+  run_to(edit room, 40)
+  expect room.halted() == [0] and fates(room) == "open: open open open open"
   room.obey(:search(0))
-  room.run()
-  expect room.is_over() and room.minute == 82 and room.totals() == votes.map(it => Int(it))
+  run(edit room)
+  expect room.is_over() and room.minute == 82 and totals(room) == votes.map(it => Int(it))
 }
 
 test "the largest election can be counted" {
-  var room = own(largest(), 1)
+  var room = own(largest(), 1).opening()
   expect room.ledger.outstanding(:nation) == 6120
-  room.run(minutes: 2000)
+  run(edit room, minutes: 2000)
   for at in room.undecided() { room.obey(:rule(at, :reject)) }
-  room.run()
+  run(edit room)
   expect room.is_over()
   expect [Pile.counted, :rejected].map(it => it.size_in(room.ledger)) == [6000, 120]
-  for office in room.election.offices() { room.audit_calls(office) }
+  for office in room.election.offices() { audit_calls(room, office) }
 }
 
 test "Arden withdraws at 8:00 pm, and is tallied, but the chair goes to Belcourt" (seed: Int) {
-  var room = Evening(Ordinance {}, tamarack(), Scenario.close.deliveries(seed))
+  var room = Setup { seed }.opening()
   room.obey(:withdraw(0, 0))
-  room.run_to(149)
-  room.rule_by_the_book()
-  room.run()
+  run_to(edit room, 149)
+  rule_by_the_book(edit room)
+  run(edit room)
   expect room.is_over() and room.minute == 175
-  expect room.totals() == [292, 199, 105, 79, 158, 99, 100, 41, 86, 31]
-  expect room.fates() == "settled: withdrawn elected out"
-  expect room.fates(number: 2) == "settled: out elected"
+  expect totals(room) == [292, 199, 105, 79, 158, 99, 100, 41, 86, 31]
+  expect fates(room) == "settled: withdrawn elected out"
+  expect fates(room, number: 2) == "settled: out elected"
 }
 
 test "Dumont withdraws at 8:10 pm, and Ellery is elected with no ballot counted" (seed: Int) {
-  var room = Evening(Ordinance {}, tamarack(), Scenario.close.deliveries(seed))
-  room.run_to(10)
+  var room = Setup { seed }.opening()
+  run_to(edit room, 10)
   room.obey(:withdraw(1, 0))
-  expect room.fates(number: 1) == "settled: withdrawn elected" and room.totals().sum() == 0
-  room.run_to(149)
-  room.rule_by_the_book()
-  room.run()
-  expect room.totals()[3..5] == [79, 158] and room.times_elected()[3..5] == [none, 10]
-  room.audit_calls(tamarack().offices()[1])
+  expect fates(room, number: 1) == "settled: withdrawn elected" and totals(room).sum() == 0
+  run_to(edit room, 149)
+  rule_by_the_book(edit room)
+  run(edit room)
+  expect totals(room)[3..5] == [79, 158] and times_elected(room)[3..5] == [none, 10]
+  audit_calls(room, tamarack().offices()[1])
 }
 
 test "in Spring without A, B and C are elected with 20 ballots uncounted" (seed: Int) {
-  var room = own(spring(), seed)
+  var room = own(spring(), seed).opening()
   room.obey(:withdraw(0, 0))
-  room.run_to(39)
-  expect room.fates() == "open: withdrawn open open open"
-  room.run_to(40)
-  expect room.fates() == "settled: withdrawn elected elected out" and room.totals()[0] == 80
+  run_to(edit room, 39)
+  expect fates(room) == "open: withdrawn open open open"
+  run_to(edit room, 40)
+  expect fates(room) == "settled: withdrawn elected elected out" and totals(room)[0] == 80
   expect room.ledger.uncounted(:nation) == 20
-  room.run()
-  expect room.is_over() and room.minute == 49 and room.totals() == [100, 50, 50, 0]
+  run(edit room)
+  expect room.is_over() and room.minute == 49 and totals(room) == [100, 50, 50, 0]
 }
 
 test "after the count has closed, a withdrawal ends a tie or narrows it" (seed: Int) {
-  var ended = own(spring(), seed)
-  ended.run()
+  var ended = own(spring(), seed).opening()
+  run(edit ended)
   ended.obey(:withdraw(0, 1))
-  expect ended.fates() == "settled: elected withdrawn elected out"
-  expect ended.times_elected() == [40, none, 49, none] and ended.minute == 49
+  expect fates(ended) == "settled: elected withdrawn elected out"
+  expect times_elected(ended) == [40, none, 49, none] and ended.minute == 49
 
-  var narrowed = own(spring(votes: [100, 30, 30, 30]), seed)
-  narrowed.run()
-  expect narrowed.fates() == "tied: elected tied tied tied" and narrowed.minute == 49
+  var narrowed = own(spring(votes: [100, 30, 30, 30]), seed).opening()
+  run(edit narrowed)
+  expect fates(narrowed) == "tied: elected tied tied tied" and narrowed.minute == 49
   narrowed.obey(:withdraw(0, 3))
-  expect narrowed.fates() == "tied: elected tied tied withdrawn"
+  expect fates(narrowed) == "tied: elected tied tied withdrawn"
 }
 
 test "a batch that halts is tallied again for someone who has withdrawn" (seed: Int) {
-  var room = own(spring(), seed)
+  var room = own(spring(), seed).opening()
   room.obey(:withdraw(0, 0))
   expect not room.allows(:withdraw(0, 0))
   room.obey(:inject(0, :misread))
-  room.run_to(40)
+  run_to(edit room, 40)
   expect room.halted() == [0]
   room.obey(:search(0))
-  room.run()
-  expect room.is_over() and room.minute == 82 and room.totals() == [100, 50, 50, 0]
-  expect room.times_elected() == [none, 82, 82, none]
+  run(edit room)
+  expect room.is_over() and room.minute == 82 and totals(room) == [100, 50, 50, 0]
+  expect times_elected(room) == [none, 82, 82, none]
 }
 
 test "a withdrawal that's refused changes nothing" {
-  var room = own(spring(), 1)
-  room.run()
+  var room = own(spring(), 1).opening()
+  run(edit room)
   room.obey(:withdraw(0, 3))
   before = copy room
   for (race, place) in [(0, 0), (0, 3), (0, 4), (1, 0)] { room.obey(:withdraw(race, place)) }
   expect room == before
 }
 
-fn Evening.log_of_the_tables(self) -> List<Entry> {
-  @entries.filter(it => it.event is not :withdrew(_) | :called(_, _))
+fn log_of_the_tables(room: Evening) -> List<Entry> {
+  room.entries.filter(it => it.event is not :withdrew(_) | :called(_, _))
 }
 
 test "withdrawals change nothing at the tables, and whoever they elect is logged at once" (
@@ -676,21 +643,21 @@ test "withdrawals change nothing at the tables, and whoever they elect is logged
   after_the_close: List<Place>,
 ) {
   election = any_election(seed)
-  var room = own(election, seed), plain = own(election, seed)
+  var room = own(election, seed).opening(), plain = own(election, seed).opening()
   for (move, pick) in turns {
-    room.withdraw_one(pick)
+    withdraw_one(edit room, pick)
     for winner in election.offices().flat_map(it => Race(room.ledger, it).who_is(:elected)) {
       expect room.elected_at(winner) is not none
     }
 
-    room.play(move)
-    if move is not :withdraw(_) { plain.play(move) }
+    play(edit room, move)
+    if move is not :withdraw(_) { play(edit plain, move) }
   }
 
-  room.wind_up()
-  plain.wind_up()
-  for pick in after_the_close { room.withdraw_one(pick) }
-  expect room.log_of_the_tables() == plain.log_of_the_tables() and room.minute == plain.minute
+  wind_up(edit room)
+  wind_up(edit plain)
+  for pick in after_the_close { withdraw_one(edit room, pick) }
+  expect log_of_the_tables(room) == log_of_the_tables(plain) and room.minute == plain.minute
   expect room.ledger.batches == plain.ledger.batches and room.boxes == plain.boxes
-  for office in election.offices() { room.audit_calls(office) }
+  for office in election.offices() { audit_calls(room, office) }
 }

@@ -2,8 +2,11 @@
 import random
 import ../count/election { Electorate }
 import ./plan { BoxPlan, DistrictPlan, Name, Plan, RacePlan, unchallenged }
+import ./script { Setup }
 
 const alphabet: List<Name> = ["A", "B", "C", "D", "E", "F", "G", "H", "I", "J", "K", "L"]
+
+pub fn own(election: Plan, seed: Int) -> Setup { Setup { scenario: :own, seed, own: election } }
 
 pub fn spring(votes: List<Size>? = [100, 50, 50, 0], hall: Int = 80, school: Int = 20) -> Plan {
   candidates = alphabet[..(votes?.size else 4)].list()

@@ -1,5 +1,4 @@
-import ../count/election { Team }
-import ./crew { Station }
+import ./clerk { rotate_teams }
 import ./helpers { any_election, spring }
 import ./plan { Plan }
 import ./script { Setup }
@@ -46,13 +45,8 @@ test "any old save opens and can be finished" (saved: Script) {
   text = json.encode(Script { ..saved, edition: 2 }).replace(`,"edition":2`, "")
   expect not text.contains(`"edition":`)
   var room = opened(text)
-
-  // Any five shifts in a row give every team a turn at every table.
   for shift in 0..20 {
-    for team in Team.all {
-      room.obey(:assign(team, Station.all.get((Int(team) + shift) % 5)))
-    }
-
+    rotate_teams(edit room, shift)
     for at in room.undecided() { room.obey(:rule(at, :accept)) }
     for at in room.halted() { room.obey(:search(at)) }
     run_until(edit room, Int.max_value())
