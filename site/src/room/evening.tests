@@ -1,23 +1,14 @@
-import ../count/ballot { Ballot, Choice }
-import ../count/election { Candidate }
 import ../count/piles { Pile }
-import ../count/race { Standing }
 import ../count/sheet { Sheet }
-import ./clerk {
-  candidates, fates, rotate_teams, rule_by_the_book, run, run_to, times_elected, totals,
+import ./audits { audit_calls }
+import ./clerk { candidates, fates, rule_by_the_book, run, run_to, times_elected, totals }
+import ./helpers {
+  any_election, before_any_ruling, chair, largest, own, spring, spring_with_south, tamarack,
 }
-import ./dealing { deal }
-import ./helpers { any_election, largest, own, spring, spring_with_south }
 import ./scenario { Scenario }
 import ./script { Setup }
 
-fn tamarack() -> Plan { Scenario.close.plan() }
-
-const chair = Office { number: 0, electorate: :nation, seats: 1, candidate_count: 3 }
 const river = Office { number: 2, electorate: :district(1), seats: 1, candidate_count: 2 }
-
-// The first evening's votes, without the envelopes or the thirty ballots that are held back.
-const before_any_ruling: List<Int> = [274, 189, 98, 76, 149, 93, 94, 39, 82, 28]
 
 test "left alone, the room counts all but the trays, and then waits for the clerk" {
   var room = Setup {}.opening()
@@ -201,255 +192,6 @@ test "the ballots that are held back are the top ten, however they're marked" (
   }
 }
 
-type Place = u8 where it < 14
-
-type Move =
-  | wait(Place)
-  | assign(Team, Station?)
-  | rush(Place, Bool)
-  | inject(Place, Miscount)
-  | recount(Place)
-  | search(Place)
-  | rule(Place, Ruling)
-  | withdraw(Place)
-  // Single orders seldom get a batch to its second halt, so these give several at once.
-  | rotate_teams(Place)
-  | recount_all
-
-fn withdraw_one(edit room: Evening, pick: Size) {
-  leaving = candidates(room)[pick % candidates(room).size]
-  room.obey(:withdraw(leaving.office.number, leaving.place))
-}
-
-fn play(edit room: Evening, move: Move) {
-  match move {
-    :wait(turns) => run(edit room, minutes: Int(turns) * 10)
-    :assign(team, station) => room.obey(:assign(team, station))
-    :rush(at, is_rushed) => room.obey(:rush(at, is_rushed))
-    :inject(at, miscount) => room.obey(:inject(at, miscount))
-    :recount(at) => room.obey(:recount(at))
-    :search(at) => room.obey(:search(at))
-    :rule(at, ruling) => room.obey(:rule(at, ruling))
-    :withdraw(pick) => withdraw_one(edit room, pick)
-    :rotate_teams(shift) => rotate_teams(edit room, shift)
-    :recount_all => {
-      for shift in 0..5 {
-        rotate_teams(edit room, shift)
-        run(edit room)
-        for at in room.halted() { room.obey(:recount(at)) }
-      }
-    }
-  }
-}
-
-fn wind_up(edit room: Evening) {
-  for each_crew in opening_crews() { room.obey(:assign(each_crew.team, each_crew.station)) }
-  for _ in 0..3 {
-    room.obey(:assign(:willow, Station.second_tally))
-    run(edit room)
-    rule_by_the_book(edit room)
-    for at in room.halted() { room.obey(:search(at)) }
-  }
-
-  // The teams at the tally tables may be barred. At worst, a batch has four tallies to go.
-  if not room.rules.needs_fresh_teams { return }
-  for shift in 0..20 {
-    rotate_teams(edit room, shift)
-    run(edit room)
-    for at in room.halted() { room.obey(:search(at)) }
-  }
-}
-
-// The ballots that should count. They come from the deliveries, and not from the room's boxes.
-fn valid_paper(room: Evening, deliveries: [Delivery]) -> List<Ballot> {
-  var paper = deliveries.flat_map(it => it.ballots)
-  for at, delivery in deliveries {
-    taken_out = room.ledger.envelopes.filter(it => it.batch == at)
-    expect taken_out.size == delivery.challenges.size
-    for place, envelope in taken_out {
-      if envelope.ruling == :accept { paper.push(delivery.challenges[place].ballot) }
-    }
-  }
-
-  paper
-}
-
-// Reads a counted batch's chain of custody as an observer would, with no help from the room's code.
-fn audit_custody(room: Evening, at: Size, rules: Ordinance) {
-  var holder: Team? = none
-  var tallied_by = List<Team>(), barred = List<Team>(), times_counted = 0, is_spoiled = false
-  for entry in room.entries {
-    :custody(about, handling) = entry.event else continue
-    if about != at { continue }
-    expect times_counted == 0
-    match handling {
-      :taken(team, _) => {
-        expect holder is none and not tallied_by.has(team) and not barred.has(team)
-        holder = team
-      }
-      :put_back(team) | :checked_in(team, _) | :reviewed(team, _) | :tallied(team) => {
-        expect holder == team
-        holder = none
-        if handling is :tallied(_) { tallied_by.push(team) }
-      }
-      :rushed(_) => {}
-      :planted(_) => is_spoiled = true
-      :halted(first, second, _) => expect tallied_by == [first.team, second.team]
-      :sent_back => {
-        if rules.needs_fresh_teams { barred = tallied_by }
-        tallied_by = []
-        is_spoiled = false
-      }
-      :counted(_) => {
-        expect tallied_by.size == 2 and not is_spoiled
-        times_counted += 1
-      }
-      :arrived | :held_back(_, _) | :filled(_, _) | :search_begun | :searched(_) =>
-        expect holder is none
-    }
-  }
-
-  expect times_counted == 1
-}
-
-// Each box has just the paper that the ledger says it has.
-fn audit_paper(room: Evening) {
-  expect room.boxes.map(box => box.ballots.size + box.accepted.size + box.challenges.size)
-    == room.ledger.batches.map(batch => Int(batch.due()))
-}
-
-// Nothing that the log said of a race was taken back, and it has each winner and the end just once.
-// Only a withdrawal from a tie can change that end, and then the log has the new one.
-fn audit_calls(room: Evening, office: Office) {
-  last = Race(room.ledger, office)
-  var named = List<Candidate>(), endings = List<Standing>()
-  var gone = List<Candidate>(), tied = List<Candidate>()
-  for entry in room.entries {
-    if entry.event is :withdrew(leaving) and leaving.office == office {
-      expect not gone.has(leaving) and not named.has(leaving)
-      gone.push(leaving)
-      if tied.has(leaving) { endings.clear() }
-    }
-
-    :called(then, winners) = entry.event else continue
-    if then.office != office { continue }
-    for place, runner in then.runners {
-      fate = last.runners[place].fate
-      expect match runner.fate {
-        :open => true
-        :elected | :withdrawn => fate == runner.fate
-        :out => fate is :out | :withdrawn
-        :tied => fate is :tied | :withdrawn
-          or (fate is :elected and last.who_is(:withdrawn).size > gone.size)
-      }
-    }
-
-    expect gone.sorted_by(it => it.place) == then.who_is(:withdrawn)
-    tied = then.who_is(:tied)
-    named.extend(winners)
-    expect named.sorted_by(it => it.place) == then.who_is(:elected)
-    if then.standing is not :open { endings.push(then.standing) }
-  }
-
-  expect endings == [last.standing] and named.size == last.who_is(:elected).size
-  expect tied == last.who_is(:tied) and gone.sorted_by(it => it.place) == last.who_is(:withdrawn)
-}
-
-fn rehearse(rules: Ordinance, election: Plan, deliveries: [Delivery], moves: [Move]) -> Evening {
-  var room = Evening(rules, election, deliveries)
-  for move in moves {
-    play(edit room, move)
-    audit_paper(room)
-  }
-
-  wind_up(edit room)
-  expect room.is_over()
-
-  paper = valid_paper(room, deliveries)
-  expect totals(room) == candidates(room).map(name => Int(paper.count(it => it.marks(name))))
-  for at in room.batch_ids() { audit_custody(room, at, rules) }
-  for office in election.offices() { audit_calls(room, office) }
-
-  room
-}
-
-test "whatever the clerk does, the count can finish, is true, and bears out each call" (
-  rules: Ordinance,
-  scenario: Scenario,
-  seed: u8,
-  moves: List<Move>,
-) {
-  _ = rehearse(rules, scenario.plan(), scenario.deliveries(seed), moves)
-}
-
-test "the count can finish when every batch halts again and again, and needs fresh teams" {
-  var moves = List.filled_by(10, at => Move.inject(Place(at), :mislaid))
-  moves.grow_by(3, :recount_all)
-  room =
-    rehearse(Ordinance { needs_fresh_teams: true }, tamarack(), Scenario.close.deliveries(1), moves)
-  for at in 0..10 {
-    expect room.entries.count(it => it.event is :custody(about, :halted(_, _, _)) and about == at)
-      > 2
-  }
-}
-
-// Only the sealed ballots are marked, so a sheet shows just how many of them were in its stack.
-fn with_only_envelopes_marked(deliveries: [Delivery]) -> List<Delivery> {
-  deliveries.map(delivery => Delivery {
-    ..delivery,
-    ballots: delivery.ballots.map(it => Ballot {
-      ..it,
-      choices: it.choices.map(choice => Choice(choice.office, [])),
-    }),
-    challenges: delivery.challenges.map(it => Challenge {
-      ..it,
-      ballot: Ballot { ..it.ballot, choices: [Choice(chair, [1]), it.ballot.choices[1]] },
-    }),
-  })
-}
-
-// A sheet has none of its district's accepted envelopes, or all of them, intact and among ten
-// other ballots. If one of those has been mislaid, the batch still has it.
-fn audit_secrecy(room: Evening, at: Size, sheet: Sheet) {
-  batch = room.ledger.batches[at]
-  opened = candidates(room).filter(it => it.office != chair).sum(it => sheet.votes(it))
-  accepted =
-    room.ledger.envelopes.count(it => it.ruling == :accept and it.district == batch.district)
-  is_of_envelopes = batch.kind is not :local | :absentee
-  expect opened == (if is_of_envelopes { accepted } else { 0 })
-    and sheet.votes(chair.candidates()[1]) == opened
-  expect batch.due() - opened >= 10 and sheet.ballots - opened >= 9
-}
-
-test "no sheet singles out an envelope's vote, whatever is ruled or miscounted" (
-  before: List<Move>,
-  accepted: List<Place>,
-  miscounts: List<Miscount>,
-  after: List<Move>,
-) {
-  var moves = before + [Move.wait(13)] + accepted.map(at => Move.rule(at, :accept))
-  for at, miscount in miscounts { moves.push(:inject(Place(10 + at % 3), miscount)) }
-  deliveries = with_only_envelopes_marked(Scenario.close.deliveries(1))
-  room = rehearse(Ordinance {}, tamarack(), deliveries, moves + after)
-  for entry in room.entries {
-    :custody(at, :halted(first, second, _)) = entry.event else continue
-    for tally in [first, second] { audit_secrecy(room, at, tally.sheet) }
-  }
-
-  for at, batch in room.ledger.batches {
-    if batch.stage is :counted(tally, _) { audit_secrecy(room, at, tally.sheet) }
-  }
-}
-
-test "any election that Set up accepts can be counted to its end, whatever the clerk does" (
-  rules: Ordinance,
-  seed: Int,
-  moves: List<Move>,
-) {
-  election = any_election(seed)
-  _ = rehearse(rules, election, deal(election, seed), moves)
-}
-
 test "in any election, each miscount halts each batch, and spares the envelopes" (
   seed: Int,
   miscount: Miscount,
@@ -631,33 +373,4 @@ test "a withdrawal that's refused changes nothing" {
   before = copy room
   for (race, place) in [(0, 0), (0, 3), (0, 4), (1, 0)] { room.obey(:withdraw(race, place)) }
   expect room == before
-}
-
-fn log_of_the_tables(room: Evening) -> List<Entry> {
-  room.entries.filter(it => it.event is not :withdrew(_) | :called(_, _))
-}
-
-test "withdrawals change nothing at the tables, and whoever they elect is logged at once" (
-  seed: Int,
-  turns: List<(Move, Place)>,
-  after_the_close: List<Place>,
-) {
-  election = any_election(seed)
-  var room = own(election, seed).opening(), plain = own(election, seed).opening()
-  for (move, pick) in turns {
-    withdraw_one(edit room, pick)
-    for winner in election.offices().flat_map(it => Race(room.ledger, it).who_is(:elected)) {
-      expect room.elected_at(winner) is not none
-    }
-
-    play(edit room, move)
-    if move is not :withdraw(_) { play(edit plain, move) }
-  }
-
-  wind_up(edit room)
-  wind_up(edit plain)
-  for pick in after_the_close { withdraw_one(edit room, pick) }
-  expect log_of_the_tables(room) == log_of_the_tables(plain) and room.minute == plain.minute
-  expect room.ledger.batches == plain.ledger.batches and room.boxes == plain.boxes
-  for office in election.offices() { audit_calls(room, office) }
 }

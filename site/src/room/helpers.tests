@@ -1,10 +1,19 @@
-// Elections to rehearse: a small one called Spring, the largest, and any that a seed can draw.
+// Elections to rehearse: the first evening's, a small one called Spring, the largest, and any that
+// a seed can draw.
 import random
-import ../count/election { Electorate }
+import ../count/election { Electorate, Office }
 import ./plan { BoxPlan, DistrictPlan, Name, Plan, RacePlan, unchallenged }
+import ./scenario { Scenario }
 import ./script { Setup }
 
 const alphabet: List<Name> = ["A", "B", "C", "D", "E", "F", "G", "H", "I", "J", "K", "L"]
+
+pub fn tamarack() -> Plan { Scenario.close.plan() }
+
+pub const chair = Office { number: 0, electorate: :nation, seats: 1, candidate_count: 3 }
+
+// The first evening's votes, without the envelopes or the thirty ballots that are held back.
+pub const before_any_ruling: List<Int> = [274, 189, 98, 76, 149, 93, 94, 39, 82, 28]
 
 pub fn own(election: Plan, seed: Int) -> Setup { Setup { scenario: :own, seed, own: election } }
 
