@@ -17,8 +17,13 @@ pub data Delivery {
   challenges: List<Challenge>,
 }
 
-// The seed decides which box each vote is in, and what's in each envelope.
-pub fn deal(election: Plan, seed: Int) -> List<Delivery> {
+// An envelope that's settled beforehand. `marks` has the place of its one choice in each of its
+// district's races.
+pub data GivenEnvelope { district: District, ground: Ground, marks: List<Size> }
+
+// The seed decides which box each vote is in, and what's in each envelope unless they're given. All
+// the piles are shuffled before any envelope is drawn, so giving them changes no other ballot.
+pub fn deal(election: Plan, seed: Int, envelopes: List<GivenEnvelope>? = none) -> List<Delivery> {
   var rng = random.new(seed)
   var piles = election.offices().map(office => shuffled_pile(election, office, edit rng))
   election.boxes.map(box => {
@@ -29,7 +34,12 @@ pub fn deal(election: Plan, seed: Int) -> List<Delivery> {
     })
 
     challenged = if box.kind is :absentee(count) { count } else { 0 }
-    challenges = List.filled_by(challenged, _ => drawn_envelope(box.district, offices, edit rng))
+    challenges = List.filled_by(challenged, nth => if envelopes is some(given) {
+      given_envelope(given.filter(it => it.district == box.district)[nth], offices)
+    } else {
+      drawn_envelope(box.district, offices, edit rng)
+    })
+
     intake = Intake {
       district: box.district,
       kind: if box.kind is :local { :local } else { :absentee },
@@ -62,6 +72,11 @@ fn shuffled_pile(election: Plan, office: Office, edit rng: random.Rng) -> List<C
 fn drawn_votes(office: Office, voters: Int, edit rng: random.Rng) -> List<Size> {
   support = office.candidates().map(_ => rng.between(50, 100))
   support.map(share => min(voters, voters * office.seats * share / support.sum()))
+}
+
+fn given_envelope(given: GivenEnvelope, offices: [Office]) -> Challenge {
+  choices = List.filled_by(offices.size, at => Choice(offices[at], [given.marks[at]]))
+  Challenge { ground: given.ground, ballot: Ballot { district: given.district, choices } }
 }
 
 fn drawn_envelope(district: District, offices: [Office], edit rng: random.Rng) -> Challenge {

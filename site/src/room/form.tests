@@ -1,6 +1,6 @@
 import ./helpers { any_election, largest, spring, spring_with_south }
 import ./plan { BoxPlan, Plan }
-import ./scenario { Scenario }
+import ./script { Setup }
 
 test "an election that keeps the rules is read back from its form" (seed: Int) {
   election = any_election(seed)
@@ -8,7 +8,7 @@ test "an election that keeps the rules is read back from its form" (seed: Int) {
 }
 
 test "so are the first one and the largest" {
-  election = each(Scenario.own.plan(), largest())
+  election = each(Setup {}.own_election(), largest())
   expect Form(election).election() == election
 }
 

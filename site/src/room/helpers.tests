@@ -3,12 +3,11 @@
 import random
 import ../count/election { Electorate, Office }
 import ./plan { BoxPlan, DistrictPlan, Name, Plan, RacePlan, unchallenged }
-import ./scenario { Scenario }
 import ./script { Setup }
 
 const alphabet: List<Name> = ["A", "B", "C", "D", "E", "F", "G", "H", "I", "J", "K", "L"]
 
-pub fn tamarack() -> Plan { Scenario.close.plan() }
+pub fn tamarack() -> Plan { Setup {}.election() }
 
 pub const chair = Office { number: 0, electorate: :nation, seats: 1, candidate_count: 3 }
 

@@ -8,13 +8,13 @@ import ./audits {
 import ./ballot_box { Miscount }
 import ./clerk { candidates, rotate_teams, rule_by_the_book, run, totals }
 import ./crew { Station, opening_crews }
-import ./dealing { Delivery, deal }
+import ./dealing { Delivery }
 import ./evening { Evening }
-import ./helpers { any_election, own, tamarack }
+import ./helpers { any_election, own }
 import ./log { Entry }
 import ./ordinance { Ordinance }
-import ./plan { Plan }
 import ./scenario { Scenario }
+import ./script { Setup }
 
 type Place = u8 where it < 14
 
@@ -75,7 +75,9 @@ fn wind_up(edit room: Evening) {
   }
 }
 
-fn rehearse(rules: Ordinance, election: Plan, deliveries: [Delivery], moves: [Move]) -> Evening {
+// A test may pass other paper than the setup's own.
+fn rehearse(setup: Setup, deliveries: [Delivery], moves: [Move]) -> Evening {
+  (rules, election) = (setup.rules, setup.election())
   var room = Evening(rules, election, deliveries)
   for move in moves {
     play(edit room, move)
@@ -103,7 +105,8 @@ test "whatever the clerk does, the count can finish, is true, and bears out each
   seed: u8,
   moves: List<Move>,
 ) {
-  _ = rehearse(rules, scenario.plan(), scenario.deliveries(seed), moves)
+  setup = Setup { scenario, seed, rules }
+  _ = rehearse(setup, setup.deliveries(), moves)
 }
 
 test "any election that Set up accepts can be counted to its end, whatever the clerk does" (
@@ -111,15 +114,15 @@ test "any election that Set up accepts can be counted to its end, whatever the c
   seed: Int,
   moves: List<Move>,
 ) {
-  election = any_election(seed)
-  _ = rehearse(rules, election, deal(election, seed), moves)
+  setup = Setup { ..own(any_election(seed), seed), rules }
+  _ = rehearse(setup, setup.deliveries(), moves)
 }
 
 test "the count can finish when every batch halts again and again, and needs fresh teams" {
   var moves = List.filled_by(10, at => Move.inject(Place(at), :mislaid))
   moves.grow_by(3, :recount_all)
-  room =
-    rehearse(Ordinance { needs_fresh_teams: true }, tamarack(), Scenario.close.deliveries(1), moves)
+  setup = Setup { rules: Ordinance { needs_fresh_teams: true } }
+  room = rehearse(setup, setup.deliveries(), moves)
   for at in 0..10 {
     expect room.entries.count(it => it.event is :custody(about, :halted(_, _, _)) and about == at)
       > 2
@@ -134,8 +137,8 @@ test "no sheet singles out an envelope's vote, whatever is ruled or miscounted" 
 ) {
   var moves = before + [Move.wait(13)] + accepted.map(at => Move.rule(at, :accept))
   for at, miscount in miscounts { moves.push(:inject(Place(10 + at % 3), miscount)) }
-  deliveries = with_only_envelopes_marked(Scenario.close.deliveries(1))
-  room = rehearse(Ordinance {}, tamarack(), deliveries, moves + after)
+  deliveries = with_only_envelopes_marked(Setup {}.deliveries())
+  room = rehearse(Setup {}, deliveries, moves + after)
   for entry in room.entries {
     :custody(at, :halted(first, second, _)) = entry.event else continue
     for tally in [first, second] { audit_secrecy(room, at, tally.sheet) }

@@ -1,9 +1,6 @@
 // The evenings that the board can choose from. Tamarack Narrows and its people are invented.
-import ../count/ballot { Ballot, Choice }
-import ../count/election { District, Electorate }
-import ./dealing { Challenge, Delivery, deal }
-import ./ordinance { Ground }
-import ./plan { BoxKind, BoxPlan, DistrictPlan, Name, Plan, RacePlan }
+import ./dealing { GivenEnvelope }
+import ./plan { BoxPlan, DistrictPlan, Plan, RacePlan }
 
 pub table Scenario | label: Str              | summary: Str {
   close            | "Down to the envelopes" | "One seat turns on how the challenges are decided."
@@ -13,58 +10,33 @@ pub table Scenario | label: Str              | summary: Str {
   own              | "Our own election"      | "Enter your board's districts, races and boxes."
 }
 
+// `own` is the board's last own election. Until there is one, Tamarack Narrows stands in for it.
+pub fn Scenario.election(self, own: Plan?) -> Plan {
+  match self {
+    :close => tamarack_narrows(votes: [[291, 196, 104], [78, 157], [99, 98], [41, 86, 30]])
+    :clear => tamarack_narrows(votes: [[372, 141, 80], [78, 157], [131, 64], [41, 86, 30]])
+    :dead_heat => tamarack_narrows(votes: [[247, 245, 101], [78, 157], [131, 64], [41, 86, 30]])
+    :unseen => tamarack_narrows()
+    :own => own else tamarack_narrows()
+  }
+}
+
+// The set evenings all have the same envelopes, whatever the seed, so that the board's rules can
+// decide a seat. An own election has none given, so its envelopes are drawn.
+pub fn Scenario.envelopes(self) -> List<GivenEnvelope>? {
+  match self {
+    :close | :clear | :dead_heat | :unseen => tamarack_envelopes
+    :own => none
+  }
+}
+
 const lakeshore = 0
 const river = 1
 const uplands = 2
 
-table Seat  | label: Str       | electorate: Electorate | candidates: List<Name> {
-  chair     | "Council Chair"  | :nation                | ["Marlene Arden", "Tom Belcourt", "Joy Corbin"]
-  lakeshore | "Lakeshore seat" | :district(lakeshore)   | ["Ray Dumont", "Nadine Ellery"]
-  river     | "River seat"     | :district(river)       | ["Lena Frost", "Wes Garneau"]
-  uplands   | "Uplands seat"   | :district(uplands)     | ["Curtis Hale", "Dolores Ives", "Sam Jourdain"]
-}
-
-// The votes on the ballots that nobody challenges. Any ballots that are left over are blank.
-table scripted_votes(scenario: Scenario, seat: Seat) -> List<Size>? {
-  :close          | :chair     => [291, 196, 104]
-  :clear          | :chair     => [372, 141, 80]
-  :dead_heat      | :chair     => [247, 245, 101]
-  :close          | :river     => [99, 98]
-  :unseen or :own | _          => none
-  _               | :river     => [131, 64]
-  _               | :lakeshore => [78, 157]
-  _               | :uplands   => [41, 86, 30]
-}
-
-table Source | place: Str        | district: District | kind: BoxKind | ballots: Size | arrives: Int {
-  l1         | "Community Hall"  | lakeshore          | :local        | 84            | 1
-  r1         | "Fish Hatchery"   | river              | :local        | 78            | 4
-  l2         | "Absentee"        | lakeshore          | :absentee(3)  | 46            | 8
-  u1         | "Fire Hall"       | uplands            | :local        | 66            | 16
-  r2         | "Absentee"        | river              | :absentee(4)  | 60            | 24
-  l3         | "Day School"      | lakeshore          | :local        | 72            | 34
-  u2         | "Absentee"        | uplands            | :absentee(3)  | 40            | 44
-  r3         | "Health Clinic"   | river              | :local        | 62            | 55
-  l4         | "Elders' Center"  | lakeshore          | :local        | 38            | 66
-  u3         | "Forestry Office" | uplands            | :local        | 54            | 80
-}
-
-// Each envelope's ground, and the places on the ballot of its choices for chair and for councilor.
-const envelopes: List<(District, Ground, Size, Size)> = [
-  (lakeshore, :late(15 * 60 + 40), 1, 0),
-  (lakeshore, :voted_in_person, 2, 0),
-  (lakeshore, :unsigned(is_cured: true), 0, 1),
-  (river, :late(18 * 60 + 15), 0, 0),
-  (river, :off_roll(is_enrolled: true), 1, 1),
-  (river, :unwitnessed, 2, 0),
-  (river, :unsigned(is_cured: true), 2, 1),
-  (uplands, :off_roll(is_enrolled: false), 0, 0),
-  (uplands, :late(17 * 60), 1, 2),
-  (uplands, :unsigned(is_cured: false), 1, 1),
-]
-
-// The board's own election begins as Tamarack Narrows' too.
-pub fn Scenario.plan(self) -> Plan {
+// `votes` has each race's votes on the ballots that nobody challenges, and any ballots that are
+// left over are blank. Without it, they're drawn.
+fn tamarack_narrows(votes: List<List<Size>> = []) -> Plan {
   Plan {
     title: "Tamarack Narrows Nation",
     districts: [
@@ -72,35 +44,91 @@ pub fn Scenario.plan(self) -> Plan {
       DistrictPlan { name: "River", letter: "R" },
       DistrictPlan { name: "Uplands", letter: "U" },
     ],
-    races: Seat.all.map(seat => RacePlan {
-      name: seat.label,
-      electorate: seat.electorate,
-      seats: 1,
-      candidates: seat.candidates,
-      votes: scripted_votes(self, seat),
-    }),
-    boxes: Source.all.map(it => BoxPlan {
-      place: it.place,
-      district: it.district,
-      kind: it.kind,
-      ballots: it.ballots,
-      arrives: it.arrives,
-    }),
+    races: [
+      RacePlan {
+        name: "Council Chair",
+        electorate: :nation,
+        seats: 1,
+        candidates: ["Marlene Arden", "Tom Belcourt", "Joy Corbin"],
+        votes: votes.get(0),
+      },
+      RacePlan {
+        name: "Lakeshore seat",
+        electorate: :district(lakeshore),
+        seats: 1,
+        candidates: ["Ray Dumont", "Nadine Ellery"],
+        votes: votes.get(1),
+      },
+      RacePlan {
+        name: "River seat",
+        electorate: :district(river),
+        seats: 1,
+        candidates: ["Lena Frost", "Wes Garneau"],
+        votes: votes.get(2),
+      },
+      RacePlan {
+        name: "Uplands seat",
+        electorate: :district(uplands),
+        seats: 1,
+        candidates: ["Curtis Hale", "Dolores Ives", "Sam Jourdain"],
+        votes: votes.get(3),
+      },
+    ],
+    boxes: [
+      BoxPlan {
+        place: "Community Hall",
+        district: lakeshore,
+        kind: :local,
+        ballots: 84,
+        arrives: 1,
+      },
+      BoxPlan { place: "Fish Hatchery", district: river, kind: :local, ballots: 78, arrives: 4 },
+      BoxPlan {
+        place: "Absentee",
+        district: lakeshore,
+        kind: :absentee(3),
+        ballots: 46,
+        arrives: 8,
+      },
+      BoxPlan { place: "Fire Hall", district: uplands, kind: :local, ballots: 66, arrives: 16 },
+      BoxPlan { place: "Absentee", district: river, kind: :absentee(4), ballots: 60, arrives: 24 },
+      BoxPlan { place: "Day School", district: lakeshore, kind: :local, ballots: 72, arrives: 34 },
+      BoxPlan {
+        place: "Absentee",
+        district: uplands,
+        kind: :absentee(3),
+        ballots: 40,
+        arrives: 44,
+      },
+      BoxPlan { place: "Health Clinic", district: river, kind: :local, ballots: 62, arrives: 55 },
+      BoxPlan {
+        place: "Elders' Center",
+        district: lakeshore,
+        kind: :local,
+        ballots: 38,
+        arrives: 66,
+      },
+      BoxPlan {
+        place: "Forestry Office",
+        district: uplands,
+        kind: :local,
+        ballots: 54,
+        arrives: 80,
+      },
+    ],
   }
 }
 
-pub fn Scenario.deliveries(self, seed: Int) -> List<Delivery> {
-  election = @plan()
-  deal(election, seed).map(delivery => {
-    if delivery.challenges.is_empty() { return delivery }
-    Delivery { ..delivery, challenges: sealed_in(election, delivery.intake.district) }
-  })
-}
-
-fn sealed_in(election: Plan, district: District) -> List<Challenge> {
-  offices = election.offices_in(district)
-  envelopes.filter(it => it.0 == district).map(((_, ground, chair, councilor)) => {
-    choices: List<Choice> = [Choice(offices[0], [chair]), Choice(offices[1], [councilor])]
-    Challenge { ground, ballot: Ballot { district, choices } }
-  })
-}
+// Each marks its choice for chair, and then for councilor.
+const tamarack_envelopes: List<GivenEnvelope> = [
+  GivenEnvelope { district: lakeshore, ground: :late(15 * 60 + 40), marks: [1, 0] },
+  GivenEnvelope { district: lakeshore, ground: :voted_in_person, marks: [2, 0] },
+  GivenEnvelope { district: lakeshore, ground: :unsigned(is_cured: true), marks: [0, 1] },
+  GivenEnvelope { district: river, ground: :late(18 * 60 + 15), marks: [0, 0] },
+  GivenEnvelope { district: river, ground: :off_roll(is_enrolled: true), marks: [1, 1] },
+  GivenEnvelope { district: river, ground: :unwitnessed, marks: [2, 0] },
+  GivenEnvelope { district: river, ground: :unsigned(is_cured: true), marks: [2, 1] },
+  GivenEnvelope { district: uplands, ground: :off_roll(is_enrolled: false), marks: [0, 0] },
+  GivenEnvelope { district: uplands, ground: :late(17 * 60), marks: [1, 2] },
+  GivenEnvelope { district: uplands, ground: :unsigned(is_cured: false), marks: [1, 1] },
+]

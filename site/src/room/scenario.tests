@@ -8,7 +8,7 @@ test "every box holds what intake says, marked for its own district" (
   scenario: Scenario,
   seed: Int,
 ) {
-  deliveries = scenario.deliveries(seed)
+  deliveries = Setup { scenario, seed }.deliveries()
   expect deliveries.sum(it => it.intake.ballots) == 610
   for delivery in deliveries {
     expect delivery.ballots.size + delivery.challenges.size == delivery.intake.ballots
@@ -17,8 +17,8 @@ test "every box holds what intake says, marked for its own district" (
 }
 
 test "a scripted evening has the same votes however they're shuffled" (seed: Int) {
-  offices = Scenario.close.plan().offices()
-  sheet = Sheet(Scenario.close.deliveries(seed).flat_map(it => it.ballots))
+  offices = Setup {}.election().offices()
+  sheet = Sheet(Setup { seed }.deliveries().flat_map(it => it.ballots))
   expect offices.flat_map(it => it.candidates()).map(it => sheet.votes(it))
     == [291, 196, 104, 78, 157, 99, 98, 41, 86, 30]
 }
@@ -28,7 +28,8 @@ test "every ballot, even a sealed one, has at most one vote for each of its own 
   scenario: Scenario,
   seed: Int,
 ) {
-  for delivery in scenario.deliveries(seed) {
+  deliveries = Setup { scenario, seed }.deliveries()
+  for delivery in deliveries {
     for ballot in delivery.ballots + delivery.challenges.map(it => it.ballot) {
       district = delivery.intake.district
       expect ballot.choices.map(it => it.office.electorate) == [:nation, :district(district)]
@@ -39,8 +40,9 @@ test "every ballot, even a sealed one, has at most one vote for each of its own 
 
 // A saved count has only its seed. These returns are from before races had several seats.
 test "a seed deals the ballots that it always has" {
-  offices = Scenario.unseen.plan().offices()
-  sheets = Scenario.unseen.deliveries(7).map(it => Sheet(it.ballots))
+  setup = Setup { scenario: :unseen, seed: 7 }
+  offices = setup.election().offices()
+  sheets = setup.deliveries().map(it => Sheet(it.ballots))
   returns = [0, 1, 9].map(
     at => offices.flat_map(it => it.candidates()).map(it => "{sheets[at].votes(it)}").join(" ")
   )

@@ -1,7 +1,7 @@
 // All that's needed to play an evening again. The page saves this and never a total, so whatever is
 // saved has to pass the ledger's rules each time it's loaded.
 import json { Json }
-import ./dealing { deal }
+import ./dealing { Delivery, deal }
 import ./evening { Evening, Order }
 import ./ordinance { Ordinance }
 import ./plan { Plan }
@@ -27,17 +27,17 @@ pub data Script {
 
 pub Script is Json
 
-pub fn Setup.own_election(self) -> Plan { @own else Scenario.own.plan() }
+pub fn Setup.election(self) -> Plan { @scenario.election(@own) }
+
+// What the own election's form opens with, whichever evening this is.
+pub fn Setup.own_election(self) -> Plan { Scenario.own.election(@own) }
+
+pub fn Setup.deliveries(self) -> List<Delivery> {
+  deal(@election(), @seed, envelopes: @scenario.envelopes())
+}
 
 // The evening as it is when the polls close.
-pub fn Setup.opening(self) -> Evening {
-  if @scenario is not :own {
-    return Evening(@rules, @scenario.plan(), @scenario.deliveries(@seed))
-  }
-
-  election = @own_election()
-  Evening(@rules, election, deal(election, @seed))
-}
+pub fn Setup.opening(self) -> Evening { Evening(@rules, @election(), @deliveries()) }
 
 pub fn Script.replay(self) -> Evening { @played_on(@setup.opening(), @decisions) }
 

@@ -1,9 +1,7 @@
 // The ballots that are held back, and the tray in which they wait.
 import ./clerk { run, run_to, totals }
 import ./crew { Job, Station }
-import ./evening { Evening }
 import ./helpers { own, spring_with_south }
-import ./ordinance { Ordinance }
 import ./scenario { Scenario }
 import ./script { Setup }
 
@@ -11,8 +9,9 @@ test "the ballots that are held back are the top ten, however they're marked" (
   scenario: Scenario,
   seed: Int,
 ) {
-  deliveries = scenario.deliveries(seed)
-  var room = Evening(Ordinance {}, scenario.plan(), deliveries)
+  setup = Setup { scenario, seed }
+  deliveries = setup.deliveries()
+  var room = setup.opening()
   run(edit room, minutes: 60)
   for (source, tray) in [(2, 10), (4, 11), (6, 12)] {
     expect room.boxes[tray].ballots.value == deliveries[source].ballots[..10]
