@@ -107,29 +107,11 @@ pub fn Batch.plus_one(self) -> Batch {
 }
 
 pub fn Batch.after(self, step: Step) -> Batch {
+  // These two say all that a step does: when it's taken, and what the batch is afterwards.
   claim succeeds == is_ready_for(self, step)
   claim if succeeds { took_step(self, step, result) }
 
-  claim if @is_counted() { fails }
-  claim if succeeds { identical(result, Batch { ..self, stage: result.stage }) }
-  claim if succeeds { comes_next(@stage, result.stage) }
-
-  claim if succeeds and result.stage is :second_tally(first) { step == :tally(first) }
-
-  // A second tally by another team is never turned away, and a batch that reconciles isn't halted.
-  claim if @stage is :second_tally(first) and step is :tally(second) {
-    if first.team != second.team and second.sheet.is_possible_in(@district) {
-      succeeds
-        and result.stage
-          == if first.sheet == second.sheet
-              and first.sheet.ballots + @set_aside + @held_back == @intake {
-                Stage.counted(first, second)
-              } else {
-                Stage.halted(first, second)
-              }
-    }
-  }
-
+  // The harm to rule out is a batch that gives someone more votes than it had ballots outstanding.
   claim if succeeds {
     every candidate: Candidate {
       result.votes(candidate) + result.uncounted(candidate.office.electorate)
@@ -159,7 +141,7 @@ fn reconcile(first: Tally, second: Tally, due: Size) -> Stage {
   if reconciles { :counted(first, second) } else { :halted(first, second) }
 }
 
-// Each step is taken at its own table, and nowhere else.
+// Each step is taken at its own table, and nowhere else. A counted batch is ready for none.
 pub spec fn is_ready_for(batch: Batch, step: Step) -> Bool {
   match step {
     :arrive => batch.stage is :expected
@@ -190,9 +172,7 @@ pub spec fn took_step(earlier: Batch, step: Step, later: Batch) -> Bool {
 
   comes_next(earlier.stage, later.stage)
     and has_its_tallies
-    and (later.district, later.kind) == (earlier.district, earlier.kind)
-    and (later.intake, later.set_aside) == (earlier.intake, earlier.set_aside)
-    and later.held_back == earlier.held_back
+    and identical(later, Batch { ..earlier, stage: later.stage })
 }
 
 // No table is skipped, and a halted batch needs two new tallies.

@@ -26,12 +26,9 @@ pub type Race {
 
 pub fn Race.new(ledger: Ledger, office: Office) -> Race {
   claim result.office == office
-  claim is_rightly_called(ledger, result)
 
-  // Nobody who has withdrawn has a seat, or a place in a tie.
-  claim every runner in result.runners {
-    if ledger.withdrawn.has(runner.candidate) { runner.fate is :withdrawn }
-  }
+  // This has every call, including that nobody who has withdrawn has a seat or a place in a tie.
+  claim is_rightly_called(ledger, result)
 
   // Each figure is the ledger's, and a ceiling has the challenged ballots in it too.
   claim result.uncounted + result.challenged == still_out(ledger, office.electorate)
