@@ -1,5 +1,5 @@
-import test_tabs { css, open_tab, role, wait }
-import ./helpers { opened_at, opened_with, own_at, run_for, store_script, store_text }
+import test_tabs { BrowserTab, css, open_tab, role, wait }
+import ./helpers { opened_at, opened_with, own_at, report_of, run_for, store_script, store_text }
 import ./room/helpers as elections { largest }
 import ./room/script { Decision, Script }
 
@@ -26,6 +26,47 @@ test "a step goes to the next event, and the clock holds when only the clerk can
   run_for(tab, 10)
   expect tab.texts(css(".clock *")) == ["10:29 pm", "Waiting for you"]
   expect tab.is_disabled("Next event")
+}
+
+// Follows the example in README.md at the opening speed, and takes five seconds over each envelope.
+fn rehearse_the_example(pauses: Bool) -> BrowserTab {
+  tab = open_tab("/")
+  tab.click("Start")
+  wait(1m)
+  expect tab.texts(css(".clock *")) == ["10:29 pm", "Waiting for you"]
+  expect tab.texts(css(".seat .badge")) == ["Settled", "Settled", "Open", "Settled"]
+  if pauses { tab.click("Pause") }
+  for number in 1..=10 {
+    wait(5s)
+    tab.click(if number % 2 == 1 { "Accept" } else { "Reject" })
+    if number < 10 { tab.click("Next envelope") }
+  }
+
+  if pauses { tab.click("Resume") }
+  wait(10s)
+  expect tab.is_visible("605 counted") and tab.is_visible("5 rejected")
+  expect tab.texts(css(".votes")).join(" ") == "292 199 105 79 158 99 100 41 86 31"
+  tab
+}
+
+test "the example in README.md runs as it's shown" {
+  set_time_limit(120s)
+  tab = rehearse_the_example(true)
+  expect tab.is_visible("The count closed at 10:55 pm") and tab.is_visible("10 of 10")
+  expect report_of(tab)[..6] == [
+    "Tamarack Narrows Nation: a practice count, and not a real result",
+    "",
+    "Council Chair: Marlene Arden wins by 93 votes.",
+    "  Marlene Arden: 292, elected at 10:29 pm",
+    "  Tom Belcourt: 199",
+    "  Joy Corbin: 105",
+  ]
+  expect tab.downloads()[0].name == "rehearsal-report.txt"
+}
+
+test "without the Pause, the trays move on while the clerk reads, and the count closes later" {
+  set_time_limit(120s)
+  expect rehearse_the_example(false).texts(css(".clock *")) == ["11:18 pm", "Count complete"]
 }
 
 test "the evening outlasts a reload, and only one tab runs its clock" {
