@@ -41,9 +41,7 @@ pub fn saved_in(tab: BrowserTab) -> Script {
   json.decode<Script>(stored_text(tab) else panic("nothing is saved"))
 }
 
-pub fn own_at(election: Plan, minute: Int) -> Script {
-  Script { setup: own(election, 1), minute }
-}
+pub fn own_at(election: Plan, minute: Int) -> Script { Script { setup: own(election, 1), minute } }
 
 pub fn with_withdrawal(script: Script, minute: Int, race: Size, place: Size) -> Script {
   Script {

@@ -1,6 +1,8 @@
 // The page with a save from before ballots were held back. The other page tests write today's.
 import test_tabs { BrowserTab, css, open_tab }
-import ./helpers { not_recorded, opened_at, rule_on, run_for, saved_in, store_text, stored_text, withdraw }
+import ./helpers {
+  not_recorded, opened_at, rule_on, run_for, saved_in, store_text, stored_text, withdraw,
+}
 import ./room/script { Script }
 
 with test_tabs

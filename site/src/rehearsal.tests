@@ -1,6 +1,9 @@
 import json
 import test_tabs { BrowserTab, css, open_tab, wait }
-import ./helpers { ask_about, not_recorded, opened_at, opened_with, picker, rule_on, run_for, saved_in, store_script, store_text, stored_text, withdraw }
+import ./helpers {
+  ask_about, not_recorded, opened_at, opened_with, picker, rule_on, run_for, saved_in, store_script,
+  store_text, stored_text, withdraw,
+}
 import ./views/wording { clock_time }
 
 with test_tabs

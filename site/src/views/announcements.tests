@@ -1,5 +1,8 @@
 import test_tabs { BrowserTab, css, wait }
-import ../helpers { not_recorded, opened_at, opened_with, own_at, picker, rule_on, run_for, store_script, with_withdrawal }
+import ../helpers {
+  not_recorded, opened_at, opened_with, own_at, picker, rule_on, run_for, store_script,
+  with_withdrawal,
+}
 import ../room/helpers as elections { largest, spring }
 import ../room/script { Decision, Script }
 

@@ -1,5 +1,7 @@
 import test_tabs { BrowserTab, css, open_tab, role }
-import ../helpers { opened_at, opened_with, own_at, rule_by_the_book, run_for, saved_in, store_script }
+import ../helpers {
+  opened_at, opened_with, own_at, rule_by_the_book, run_for, saved_in, store_script,
+}
 import ../room/helpers as elections { largest, spring, spring_with_south }
 import ../room/plan { BoxPlan, Plan }
 import ../room/script { Script }

@@ -1,5 +1,7 @@
 import test_tabs { BrowserTab, css, open_tab, wait }
-import ../helpers { opened_at, opened_with, own_at, report_of, rule_by_the_book, rule_on, run_for, with_withdrawal }
+import ../helpers {
+  opened_at, opened_with, own_at, report_of, rule_by_the_book, rule_on, run_for, with_withdrawal,
+}
 import ../room/helpers as elections { spring }
 
 with test_tabs

@@ -1,6 +1,9 @@
 import json
 import test_tabs { BrowserTab, css, open_tab, wait }
-import ../helpers { ask_about, not_recorded, opened_at, opened_with, own_at, picker, report_of, rule_by_the_book, run_for, store_text, stored_text, with_withdrawal, withdraw }
+import ../helpers {
+  ask_about, not_recorded, opened_at, opened_with, own_at, picker, report_of, rule_by_the_book,
+  run_for, store_text, stored_text, with_withdrawal, withdraw,
+}
 import ../room/helpers as elections { largest, spring }
 import ../room/script { Script, Setup }
 
